@@ -4,5 +4,10 @@
 pub module
 
 import ./src/fraction
+import ./src/game
 
 pub type Fraction = fraction.Fraction
+pub type Game = game.Game
+pub type InvalidGame = game.InvalidGame
+pub type Responder = game.Responder
+pub type Response = game.Response

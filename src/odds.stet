@@ -1,0 +1,84 @@
+// Odds over the leader's options.
+
+import big { Integer }
+import ./fraction { Fraction }
+
+// Each option's chance is its share of the total, so the chances always add up to one.
+pub type Odds { pub readonly shares: List<Integer>, pub readonly total: Integer }
+  claim every share in @shares { share.value() >= 0 }
+  claim @total.value() > 0 and @total.value() == @shares.sum(share => share.value())
+
+// Why some shares were refused as odds.
+pub type InvalidOdds = negative_share | no_positive_share
+
+InvalidOdds is Shown {
+  fn text(self) -> Text {
+    match self {
+      :negative_share => "an option has a negative share of the odds"
+      :no_positive_share => "no option has a share of the odds"
+    }
+  }
+}
+
+// Makes odds from a share for each option, so [1, 0, 3] gives 1/4, 0 and 3/4.
+pub fn Odds.new(shares: [Int]) -> Odds fails InvalidOdds {
+  Odds.of_integers(shares.map(share => Integer.from_int(share)))
+}
+
+// The same as `new`, for shares of any size.
+pub fn Odds.of_integers(take shares: List<Integer>) -> Odds fails InvalidOdds {
+  claim if succeeds { result.shares == old shares }
+
+  var total = Integer.from_int(0)
+  for at, share in shares {
+    invariant total.value() == shares[..at].sum(each => each.value())
+    invariant every each in shares[..at] { each.value() >= 0 }
+
+    if share.sign() < 0 { fail :negative_share }
+    total = total.add(share)
+  }
+
+  if total.is_zero() { fail :no_positive_share }
+  Odds { shares, total }
+}
+
+// The odds of always taking one option.
+pub fn Odds.certain(option: Size, option_count: Size) -> Odds {
+  require option < option_count
+  claim result.shares.size == option_count
+  claim result.shares[option].value() == result.total.value()
+
+  var shares = List.filled(option_count, Integer.from_int(0))
+  shares[option] = Integer.from_int(1)
+  Odds { shares, total: Integer.from_int(1) }
+}
+
+// Returns each option's chance, in the order of the game's options.
+pub fn Odds.chances(self) -> List<Fraction> {
+  claim result.size == @shares.size
+  claim every option, chance in result { chance.is_ratio(@shares[option].value(), @total.value()) }
+
+  @shares.map(share => fraction.reduced(share, @total))
+}
+
+// Returns the expected value of a payoff for each option, times `total`. That keeps it whole.
+pub fn Odds.weigh(self, payoffs: [Int]) -> Integer {
+  require payoffs.size == @shares.size
+  claim result.value() == @weighed(payoffs)
+
+  var sum = Integer.from_int(0)
+  for option, share in @shares {
+    invariant sum.value() == @weighed_below(option, payoffs)
+
+    if not share.is_zero() { sum = sum.add(share.mul_int(payoffs[option])) }
+  }
+
+  sum
+}
+
+pub spec fn Odds.weighed(self, payoffs: [Int]) -> Int { @weighed_below(@shares.size, payoffs) }
+
+spec fn Odds.weighed_below(self, end: Int, payoffs: [Int]) -> Int {
+  if not 0 < end <= min(@shares.size, payoffs.size) { return 0 }
+  @weighed_below(end - 1, payoffs) + @shares[end - 1].value() * payoffs[end - 1]
+}

@@ -1,0 +1,79 @@
+// How one responder replies to announced odds.
+
+import ./game { Responder }
+import ./odds { Odds }
+
+// Responses are given by their positions in the responder's list.
+pub data Reply {
+  response: Size,
+  // The other responses that are exactly as good for the responder. None is better for the leader.
+  tied_with: List<Size>,
+}
+
+// Whether the prediction counts on the responder's goodwill, since it has another reply as good.
+pub fn Reply.is_tied(self) -> Bool {
+  claim result == (@tied_with.size > 0)
+
+  not @tied_with.is_empty()
+}
+
+// Returns the responder's best reply. A tie goes to the response that's best for the leader, and
+// then to the first one listed.
+pub fn predict(responder: Responder, odds: Odds) -> Reply {
+  proved require responder.fits(odds.shares.size)
+  claim result.is_right(responder, odds)
+
+  own = responder.responses.map(response => odds.weigh(response.responder_payoffs))
+  var best = 0
+  for other in 1..own.size {
+    invariant 0 <= best < own.size
+    invariant every earlier in 0..other { gives_way(responder, odds, earlier, best) }
+
+    order = own[other].compare(own[best])
+    if order > 0 or (order == 0 and is_better_for_leader(responder, odds, other, best)) {
+      best = other
+    }
+  }
+
+  var tied_with = List<Size>()
+  for other in 0..own.size {
+    if other != best and own[other].compare(own[best]) == 0 { tied_with.push(other) }
+  }
+
+  Reply { response: best, tied_with }
+}
+
+fn is_better_for_leader(responder: Responder, odds: Odds, response: Size, other: Size) -> Bool {
+  payoff = odds.weigh(responder.responses[response].leader_payoffs)
+  payoff.compare(odds.weigh(responder.responses[other].leader_payoffs)) > 0
+}
+
+// Whether this is a best reply, with ties settled in the leader's favor, and all of them flagged.
+pub spec fn Reply.is_right(self, responder: Responder, odds: Odds) -> Bool {
+  count = responder.responses.size
+  @response < count
+    and (every other in 0..count { gives_way(responder, odds, other, @response) })
+    and (every other in @tied_with { other < count })
+    and every other in 0..count {
+      @tied_with.has(other)
+        == (other != @response
+          and for_responder(responder, odds, other) == for_responder(responder, odds, @response))
+    }
+}
+
+// Whether `other` is worse than `chosen` for the responder, or equal and no better for the leader.
+spec fn gives_way(responder: Responder, odds: Odds, other: Int, chosen: Int) -> Bool {
+  margin = for_responder(responder, odds, chosen) - for_responder(responder, odds, other)
+  margin > 0
+    or (margin == 0 and for_leader(responder, odds, other) <= for_leader(responder, odds, chosen))
+}
+
+// What a response is expected to bring the responder, times the odds' total.
+pub spec fn for_responder(responder: Responder, odds: Odds, response: Int) -> Int {
+  if responder.responses.get(response) is some(it) { odds.weighed(it.responder_payoffs) } else { 0 }
+}
+
+// What a response is expected to bring the leader, times the odds' total.
+pub spec fn for_leader(responder: Responder, odds: Odds, response: Int) -> Int {
+  if responder.responses.get(response) is some(it) { odds.weighed(it.leader_payoffs) } else { 0 }
+}

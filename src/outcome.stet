@@ -1,0 +1,53 @@
+// What announcing some odds leads to.
+
+import big { Integer }
+import ./fraction { Fraction }
+import ./game { Game }
+import ./odds { Odds }
+import ./reply { Reply }
+
+pub data Outcome {
+  odds: Odds,
+  // One for each of the game's responders, in the same order.
+  replies: List<Reply>,
+  // What the leader can expect, over its own odds and the responders' likelihoods.
+  payoff: Fraction,
+}
+
+// Returns what happens if the leader announces these odds, which needn't be the best ones.
+pub fn assess(game: Game, odds: Odds) -> Outcome {
+  require odds.shares.size == game.options.size
+  claim result.odds == odds and result.is_right(game)
+
+  replies = game.responders.map(responder => reply.predict(responder, odds))
+  var sum = Integer.from_int(0), likelihoods = Integer.from_int(0)
+  for kind, responder in game.responders {
+    invariant sum.value() == weighed_payoff(game, odds, replies, kind)
+    invariant likelihoods.value() == game.responders[..kind].sum(each => each.likelihood)
+
+    response = responder.responses[replies[kind].response]
+    sum = sum.add(odds.weigh(response.leader_payoffs).mul_int(responder.likelihood))
+    likelihoods = likelihoods.add_int(responder.likelihood)
+  }
+
+  Outcome { odds, replies, payoff: fraction.reduced(sum, likelihoods.mul(odds.total)) }
+}
+
+// Whether each reply is right for the odds, and the payoff is exactly what those replies bring.
+pub spec fn Outcome.is_right(self, game: Game) -> Bool {
+  @odds.shares.size == game.options.size
+    and @replies.size == game.responders.size
+    and (every kind, responder in game.responders { @replies[kind].is_right(responder, @odds) })
+    and @payoff.is_ratio(
+      weighed_payoff(game, @odds, @replies, @replies.size),
+      game.responders.sum(responder => responder.likelihood) * @odds.total.value(),
+    )
+}
+
+// What the first `count` responders bring the leader, each weighed by its likelihood.
+spec fn weighed_payoff(game: Game, odds: Odds, replies: [Reply], count: Int) -> Int {
+  if not 0 < count <= min(game.responders.size, replies.size) { return 0 }
+  last = game.responders[count - 1]
+  weighed_payoff(game, odds, replies, count - 1)
+    + last.likelihood * reply.for_leader(last, odds, replies[count - 1].response)
+}

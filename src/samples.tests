@@ -1,5 +1,6 @@
 // Games that several modules' tests use.
 
+import random
 import ./game { Game, Responder, Response }
 
 // Each pair is a response's payoffs for the leader, and then its payoffs for the responder.
@@ -25,4 +26,21 @@ pub fn two_suppliers(timid: Int, bold: Int) -> Game {
     responder(timid, [([-4, 0], [0, 0]), ([-4, -20], [-3, 1])]),
     responder(bold, [([-4, 0], [0, 0]), ([-4, -20], [-1, 3])]),
   ])
+}
+
+// A game that's small enough for the model. Narrow payoffs make many ties, and opposed ones make
+// the best odds a mix.
+pub fn small_game(seed: u32) -> Game {
+  var rng = random.new(seed)
+  option_count = rng.between(1, 4)
+  spread = [1, 2, 5, 50][rng.below(4)]
+  opposition = rng.below(3)
+  game_of(List.filled_by(rng.between(1, 4), kind => {
+    payoffs = List.filled_by(rng.between(1, 4), _ => {
+      own = List.filled_by(option_count, _ => rng.between(-spread, spread))
+      (own.map(payoff => rng.between(-spread, spread) - opposition * payoff), own)
+    })
+
+    responder(rng.between(if kind == 0 { 1 } else { 0 }, 5), payoffs)
+  }))
 }

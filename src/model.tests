@@ -1,0 +1,36 @@
+// A slow, plain answer to a game, written from the spec, for the tests to compare with. It has no
+// linear programs and no pruning, and is only for small numbers.
+
+import ./corners { dot }
+import ./fraction { Fraction }
+import ./game { Game }
+
+// Replies only change where a responder is indifferent between two responses, and there a tie goes
+// the leader's way. So the best odds are at a corner of those planes.
+pub fn best_payoff(game: Game) -> Fraction {
+  var planes = List<List<Int>>()
+  for responder in game.responders {
+    for at, a in responder.responses {
+      for b in responder.responses[..at] {
+        planes.push(
+          List.filled_by(game.options.size, i => a.responder_payoffs[i] - b.responder_payoffs[i])
+        )
+      }
+    }
+  }
+
+  var payoffs = corners.corners(game.options.size, planes).map(shares => payoff(game, shares))
+  payoffs.sort_with((a, b) => a.compare(b) > 0)
+  payoffs[0]
+}
+
+pub fn payoff(game: Game, shares: [Int]) -> Fraction {
+  sum = game.responders.sum(responder => {
+    replies = responder.responses.map(
+      response => (dot(response.responder_payoffs, shares), dot(response.leader_payoffs, shares))
+    )
+    responder.likelihood * (replies.max() else panic("a responder has a response")).1
+  })
+
+  Fraction(sum, shares.sum() * game.responders.sum(responder => responder.likelihood))
+}

@@ -1,0 +1,13 @@
+import ./model
+import ./outcome
+import ./samples
+
+test "the likelihoods decide whether the bold supplier is worth deterring" {
+  expect best_odds(samples.two_suppliers(timid: 1, bold: 1)).odds.chances()[0] == Fraction(3, 4)
+  expect best_odds(samples.two_suppliers(timid: 9, bold: 1)).odds.chances()[0] == Fraction(1, 4)
+}
+
+test "no odds beat the ones that it finds" (seed: u32) {
+  game = samples.small_game(seed)
+  expect outcome.assess(game, best_odds(game).odds).payoff == model.best_payoff(game)
+}

@@ -1,20 +1,42 @@
 // Finds the best random policy to commit to in public, when others will see the odds and respond in
-// their own interest.
+// their own interest. In game theory, that's the strong Stackelberg equilibrium of a Bayesian game.
+//
+// Describe the game with `Game.new`, and pass it to `solve`. All arithmetic is exact.
 
 pub module
 
 import ./src/fraction
-import ./src/game
-import ./src/odds
+import ./src/game as games
+import ./src/odds as chances
 import ./src/outcome
+import ./src/policy
 import ./src/reply
 
-pub type Fraction = fraction.Fraction
-pub type Game = game.Game
-pub type InvalidGame = game.InvalidGame
-pub type Responder = game.Responder
-pub type Response = game.Response
-pub type Odds = odds.Odds
-pub type InvalidOdds = odds.InvalidOdds
+pub type Game = games.Game
+pub type InvalidGame = games.InvalidGame
+pub type Responder = games.Responder
+pub type Response = games.Response
+
+pub type Policy = policy.Policy
 pub type Outcome = outcome.Outcome
 pub type Reply = reply.Reply
+pub type Odds = chances.Odds
+pub type InvalidOdds = chances.InvalidOdds
+pub type Fraction = fraction.Fraction
+
+// Returns the odds that bring the leader the most, each responder's reply to them, and what each
+// fixed choice would bring. The time can grow exponentially with the number of responders.
+pub fn solve(game: Game) -> Policy {
+  claim result.game == game
+
+  policy.solve(game)
+}
+
+// Returns what happens if the leader announces odds of its own, such as today's, or the best ones
+// rounded. They need a share for each of the game's options.
+pub fn assess(game: Game, odds: Odds) -> Outcome {
+  require odds.shares.size == game.options.size
+  claim result.odds == odds and result.is_right(game)
+
+  outcome.assess(game, odds)
+}

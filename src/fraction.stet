@@ -75,6 +75,23 @@ pub fn Fraction.sub(self, other: Fraction) -> Fraction {
 // Returns the nearest F64, or none if the fraction is too large for one.
 pub fn Fraction.to_float(self) -> F64? { @numerator.divide_to_float(@denominator) }
 
+// Returns the position of the highest fraction, or of the first if several are equal.
+pub fn find_highest(fractions: [Fraction]) -> Size {
+  require fractions.size > 0
+  claim result < fractions.size
+  claim every each in fractions { each.is_at_most(fractions[result]) }
+
+  var highest = 0
+  for at, candidate in fractions {
+    invariant 0 <= highest < fractions.size
+    invariant every each in fractions[..at] { each.is_at_most(fractions[highest]) }
+
+    if candidate.compare(fractions[highest]) > 0 { highest = at }
+  }
+
+  highest
+}
+
 // Whether this fraction equals top / bottom, where bottom is positive.
 pub spec fn Fraction.is_ratio(self, top: Int, bottom: Int) -> Bool {
   @numerator.value() * bottom == top * @denominator.value()

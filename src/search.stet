@@ -10,7 +10,7 @@ import big { Integer }
 import ./fraction { Fraction }
 import ./game { Game, Responder }
 import ./odds { Odds }
-import ./reply
+import ./outcome
 import ./simplex { Linear, Optimum }
 
 pub data Found { odds: Odds, programs_solved: Int }
@@ -94,10 +94,9 @@ fn Search.solve(edit self, take responses: List<Size?>) -> Branch? {
 fn Search.explore(edit self, branch: Branch) -> List<Branch> {
   if not @would_improve(branch.bound.value) { return [] }
   odds = branch.bound.odds
-  earned = List.filled_by(@kinds.size, at => {
-    response = reply.predict(@game.responders[at], odds).response
-    weigh(odds, @kinds[at].choices[response].payoffs)
-  })
+  replies = outcome.assess(@game, odds).replies
+  earned =
+    List.filled_by(@kinds.size, at => weigh(odds, @kinds[at].choices[replies[at].response].payoffs))
 
   var sum = Integer.from_int(0)
   for each in earned { sum = sum.add(each) }

@@ -1,0 +1,77 @@
+import ./src/corners { dot }
+import ./src/model
+import ./src/samples { game_of, responder }
+
+// This is the example in Conitzer and Sandholm's "Computing the Optimal Strategy to Commit to".
+test "committing to a mix beats committing to either option" {
+  best = solve(game_of([responder(1, [([2, 1], [1, 0]), ([4, 3], [0, 1])])]))
+  expect best.odds.chances() == [Fraction(1, 2), Fraction(1, 2)]
+  expect best.replies == [Reply { response: 1, tied_with: [0] }]
+  expect best.payoff == Fraction(7, 2)
+  expect best.fixed_payoffs == [Fraction(2), Fraction(3)] and best.best_fixed == 1
+  expect best.gain() == Fraction(1, 2) and best.gain_over(0) == Fraction(3, 2)
+}
+
+test "a mix that's no better gives way to the first best single option" {
+  // The first response holds at the odds 1/2, 0, 1/2, which bring 5, just as the second option
+  // does.
+  best =
+    solve(game_of([responder(1, [([10, 5, 0, 5], [-1, 0, 1, 0]), ([0, 0, 0, 0], [0, 0, 0, 0])])]))
+  expect best.odds.chances() == [Fraction(0), Fraction(1), Fraction(0), Fraction(0)]
+  expect best.best_fixed == 1 and best.gain() == Fraction(0)
+}
+
+test "a game with one option and one response has an answer" {
+  best = solve(game_of([responder(3, [([-7], [2])])]))
+  expect best.odds.chances() == [Fraction(1)] and best.payoff == Fraction(-7)
+  expect best.replies == [Reply { response: 0, tied_with: [] }]
+}
+
+test "a response that's a best reply at a single point is found" {
+  narrow = responder(1, [([0, 0], [2, -1]), ([9, 9], [0, 0]), ([0, 0], [-2, 1])])
+  best = solve(game_of([narrow]))
+  expect best.odds.chances() == [Fraction(1, 3), Fraction(2, 3)] and best.gain() == Fraction(9)
+  expect best.replies == [Reply { response: 1, tied_with: [0, 2] }]
+}
+
+test "the largest payoffs and likelihoods stay exact" {
+  (low, high) = (Int.min_value(), Int.max_value())
+  extreme = responder(high, [([high, low], [low, high]), ([low, high], [high, low + 1])])
+  best = solve(game_of([extreme, extreme]))
+  expect "{best.odds.chances()[0]}" == "18446744073709551614/36893488147419103229"
+  expect "{best.payoff}" == "-9223372036854775807/36893488147419103229"
+}
+
+test "the policy keeps every rule" (seed: u32) {
+  game = samples.small_game(seed)
+  best = solve(game)
+  var sum = Fraction(0)
+  for chance in best.odds.chances() {
+    expect chance.compare(Fraction(0)) >= 0
+    sum = sum.add(chance)
+  }
+
+  expect sum == Fraction(1)
+
+  shares = best.odds.shares.map(share => share.to_int() else panic("the game is small"))
+  for kind, each in game.responders {
+    predicted = best.replies[kind]
+    chosen = each.responses[predicted.response]
+    for at, other in each.responses {
+      margin = dot(chosen.responder_payoffs, shares) - dot(other.responder_payoffs, shares)
+      expect margin >= 0
+      expect predicted.tied_with.has(at) == (margin == 0 and at != predicted.response)
+      expect margin > 0 or dot(chosen.leader_payoffs, shares) >= dot(other.leader_payoffs, shares)
+    }
+  }
+
+  expect best.payoff == model.payoff(game, shares) and best.payoff == model.best_payoff(game)
+  expect assess(game, best.odds).payoff == best.payoff
+  for option in 0..game.options.size {
+    fixed = model.payoff(game, List.filled_by(game.options.size, at => Int(at == option)))
+    expect fixed.add(best.gain_over(option)) == best.payoff
+    expect best.gain().compare(best.gain_over(option)) <= 0
+  }
+
+  expect best.gain().compare(Fraction(0)) >= 0
+}

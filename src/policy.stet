@@ -1,0 +1,72 @@
+// The best odds to announce, set beside what each fixed choice would bring.
+
+import ./fraction { Fraction }
+import ./game { Game }
+import ./odds { Odds }
+import ./outcome { Outcome, assess }
+import ./reply { Reply }
+import ./search
+
+pub type Policy {
+  pub readonly game: Game,
+  pub readonly odds: Odds,
+  // One for each of the game's responders, in the same order.
+  pub readonly replies: List<Reply>,
+  // What the leader can expect, over its own odds and the responders' likelihoods.
+  pub readonly payoff: Fraction,
+  // What committing to each single option would bring, in the order of the game's options.
+  pub readonly fixed_payoffs: List<Fraction>,
+  // The position of the first option with the highest of those.
+  pub readonly best_fixed: Size,
+  // How many linear programs the search took.
+  pub readonly programs_solved: Int,
+}
+  // The replies are best replies, with ties settled and flagged, and the payoff is what they bring.
+  claim Outcome { odds: @odds, replies: @replies, payoff: @payoff }.is_right(@game)
+  // No single option brings more.
+  claim @best_fixed < @fixed_payoffs.size == @game.options.size
+  claim every fixed in @fixed_payoffs { fixed.is_at_most(@fixed_payoffs[@best_fixed]) }
+  claim every fixed in @fixed_payoffs { fixed.is_at_most(@payoff) }
+
+// Returns the best policy. It's a single option unless some mix is strictly better.
+pub fn solve(game: Game) -> Policy {
+  claim result.game == game
+  claim every option, payoff in result.fixed_payoffs { payoff == commit_to(game, option).payoff }
+
+  fixed_payoffs = List.filled_by(game.options.size, option => commit_to(game, option).payoff)
+  best_fixed = fraction.find_highest(fixed_payoffs)
+  found = search.best_odds(game)
+  mixed = assess(game, found.odds)
+  is_gain = mixed.payoff.compare(fixed_payoffs[best_fixed]) > 0
+  Outcome { odds, replies, payoff } = if is_gain { mixed } else { commit_to(game, best_fixed) }
+  Policy {
+    game,
+    odds,
+    replies,
+    payoff,
+    fixed_payoffs,
+    best_fixed,
+    programs_solved: found.programs_solved,
+  }
+}
+
+fn commit_to(game: Game, option: Size) -> Outcome {
+  assess(game, Odds.certain(option, game.options.size))
+}
+
+// Returns how much more the policy brings than the best fixed choice.
+pub fn Policy.gain(self) -> Fraction {
+  claim result.is_difference(@payoff, @fixed_payoffs[@best_fixed])
+  claim result.numerator.value() >= 0
+
+  @gain_over(@best_fixed)
+}
+
+// Returns how much more the policy brings than always taking this option.
+pub fn Policy.gain_over(self, option: Size) -> Fraction {
+  require option < @fixed_payoffs.size
+  claim result.is_difference(@payoff, @fixed_payoffs[option])
+  claim result.numerator.value() >= 0
+
+  @payoff.sub(@fixed_payoffs[option])
+}

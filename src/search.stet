@@ -11,7 +11,7 @@ import ./fraction { Fraction }
 import ./game { Game, Responder }
 import ./odds { Odds }
 import ./outcome
-import ./simplex { Linear, Optimum }
+import ./simplex { Linear, Optimum, Term }
 
 pub data Found { odds: Odds, programs_solved: Int }
 
@@ -29,29 +29,29 @@ pub fn best_odds(game: Game) -> Found {
 }
 
 // A responder, in the terms of a linear program. Its payoffs are multiplied by its likelihood.
-type Kind { choices: List<Choice>, ceiling: Linear }
+type Kind { choices: List<Choice>, ceiling: Term }
 
 // What a response brings the leader, and the constraints under which it's a best reply.
-type Choice { payoffs: Linear, constraints: List<Linear> }
+type Choice { payoffs: Term, constraints: List<Linear> }
 
 fn Kind.new(responder: Responder) -> Kind {
   choices = responder.responses.map(response => Choice {
-    payoffs: response.leader_payoffs.map(
-      payoff => Integer.from_int(payoff).mul_int(responder.likelihood)
-    ),
+    payoffs: [
+      response.leader_payoffs.map(payoff => Integer.from_int(payoff).mul_int(responder.likelihood)),
+    ],
     constraints: responder.responses.filter_map(
       rival => advantage(response.responder_payoffs, rival.responder_payoffs)
     ),
   })
 
-  var ceiling = copy choices[0].payoffs
+  var ceiling = copy choices[0].payoffs[0]
   for choice in choices {
-    for option, payoff in choice.payoffs {
+    for option, payoff in choice.payoffs[0] {
       if payoff.compare(ceiling[option]) > 0 { ceiling[option] = payoff }
     }
   }
 
-  Kind { choices, ceiling }
+  Kind { choices, ceiling: [ceiling] }
 }
 
 // Returns how much better one response is than its rival, or none if it's never worse.
@@ -74,19 +74,19 @@ type Search {
 
 // Returns the branch that fixes these responses, or none if it can't beat the best odds so far.
 fn Search.solve(edit self, take responses: List<Size?>) -> Branch? {
-  var objective = List.filled(@game.options.size, Integer.from_int(0))
+  var terms = List<read Term>()
   var constraints = List<Linear>()
   for at, kind in @kinds {
     if responses[at] is some(response) {
-      add_to(edit objective, kind.choices[response].payoffs)
+      terms.push(kind.choices[response].payoffs)
       constraints.extend(kind.choices[response].constraints)
     } else {
-      add_to(edit objective, kind.ceiling)
+      terms.push(kind.ceiling)
     }
   }
 
   @programs_solved += 1
-  Branch { responses, bound: try simplex.maximize(objective, constraints, @best?.value) }
+  Branch { responses, bound: try simplex.maximize(terms, constraints, @best?.value) }
 }
 
 // Tries a branch's own odds, and returns the branches under it that may still hold better ones,
@@ -133,16 +133,16 @@ fn Search.most_overrated(self, branch: Branch, earned: [Integer]) -> Size? {
   found
 }
 
-fn add_to(edit sum: Linear, function: Linear) {
-  for option, edit value in sum { value = value.add(function[option]) }
-}
+// Returns a term's value at some odds, times their total.
+fn weigh(odds: Odds, term: Term) -> Integer {
+  values = term.map(piece => {
+    var sum = Integer.from_int(0)
+    for option, share in odds.shares {
+      if not share.is_zero() { sum = sum.add(share.mul(piece[option])) }
+    }
 
-// Returns a function's value at some odds, times their total.
-fn weigh(odds: Odds, function: Linear) -> Integer {
-  var sum = Integer.from_int(0)
-  for option, share in odds.shares {
-    if not share.is_zero() { sum = sum.add(share.mul(function[option])) }
-  }
+    sum
+  })
 
-  sum
+  values[simplex.find_lowest(values)]
 }

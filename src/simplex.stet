@@ -4,6 +4,10 @@
 // each pivot mends one broken constraint, at as little cost as it can. So the objective only falls,
 // and the work can stop as soon as it's too low to matter. All numbers are kept as whole multiples
 // of one denominator, which each pivot divides out exactly, as in Bareiss's elimination.
+//
+// The objective is a sum of terms, each the lowest of several linear pieces. Any choice of one
+// piece from each term adds up to a *cap*, which the objective can't exceed. There are too many
+// caps to list, so each is only added once the objective is found to be above it.
 
 import big { Integer }
 import ./fraction { Fraction, exact_quotient }
@@ -12,22 +16,28 @@ import ./odds { Odds }
 // A linear function of the odds, given by its value for each option.
 pub type Linear = List<Integer>
 
+// One part of an objective. Its value at some odds is the lowest of its pieces' values there.
+pub type Term = List<Linear>
+
 pub data Optimum { odds: Odds, value: Fraction }
 
-// Finds the odds with the highest objective, among those for which no constraint is negative.
-// Returns none if there are no such odds, or if their objective isn't above `floor`.
-pub fn maximize(objective: Linear, constraints: [Linear], floor: Fraction? = none) -> Optimum? {
-  require objective.size > 0
-  require every constraint in constraints { constraint.size == objective.size }
-
-  var tableau = Tableau(objective), is_stalled = false
+// Finds the odds with the highest sum of terms, among those for which no constraint is negative.
+// Returns none if there are no such odds, or if their sum isn't above `floor`. There has to be a
+// term, each term needs a piece, and all the linear functions have to be of one size.
+pub fn maximize(terms: [read Term], constraints: [Linear], floor: Fraction? = none) -> Optimum? {
+  var tableau = Tableau(sum_of_pieces(terms, _ => 0)), is_stalled = false
   while tableau.is_above(floor) {
-    breaks = tableau.breaks(constraints)
-    if breaks.is_empty() { return tableau.optimum() }
-
     // Mending the worst break is quicker, but could go round in circles while the objective stays
     // level. Taking the first one, by Bland's rule, can't.
-    broken = breaks[if is_stalled { 0 } else { find_worst(breaks) }].variable
+    breaks = tableau.breaks(constraints)
+    broken = if breaks.is_empty() {
+      tableau.add_broken_cap(terms) else return tableau.optimum()
+    } else if is_stalled {
+      breaks[0].variable
+    } else {
+      breaks[find_lowest(breaks.map(each => each.value))].variable
+    }
+
     row = tableau.row_of(broken, constraints)
     column = try tableau.cheapest_column(row)
     is_stalled = tableau.objective.slopes[column].is_zero()
@@ -37,20 +47,52 @@ pub fn maximize(objective: Linear, constraints: [Linear], floor: Fraction? = non
   none
 }
 
-// Something that mustn't be negative: an option's chance, or a constraint's value.
-type Variable = option(Size) | constraint(Size)
+// Adds up one piece of each term, whose position `pick` gives.
+fn sum_of_pieces(terms: [read Term], pick: fn(Term) -> Size) -> Linear {
+  var sum = List.filled(terms[0][0].size, Integer.from_int(0))
+  for term in terms {
+    piece = term[pick(term)]
+    for option, edit value in sum { value = value.add(piece[option]) }
+  }
+
+  sum
+}
+
+// Returns the position of the lowest number, or of the first if several are equal.
+pub fn find_lowest(numbers: [Integer]) -> Size {
+  require numbers.size > 0
+
+  var lowest = 0
+  for at, number in numbers {
+    if number.compare(numbers[lowest]) < 0 { lowest = at }
+  }
+
+  lowest
+}
+
+// Something that mustn't be negative: an option's chance, a constraint's value, or how far a cap is
+// above the objective.
+type Variable = option(Size) | constraint(Size) | cap(Size)
 
 // Bland's rule needs one fixed order of all the variables.
 fn Variable.rank(self) -> (Int, Int) {
   match self {
     :option(at) => (0, at)
     :constraint(at) => (1, at)
+    :cap(at) => (2, at)
   }
 }
 
 // A quantity's value at the current odds, and how it changes as each column's variable rises from
 // zero. Both are multiplied by the tableau's denominator.
 type Row { value: Integer, slopes: List<Integer> }
+
+fn Row.sub(self, other: Row) -> Row {
+  Row {
+    value: @value.sub(other.value),
+    slopes: List.filled_by(@slopes.size, column => @slopes[column].sub(other.slopes[column])),
+  }
+}
 
 // Only the options in use have rows. A constraint's row is worked out from theirs when it's needed,
 // so a pivot costs the same however many constraints there are.
@@ -63,25 +105,26 @@ type Tableau {
   objective: Row,
   // This is always positive.
   denominator: Integer,
+  caps: List<Linear>,
 }
 
-fn Tableau.new(objective: Linear) -> Tableau {
-  var best = 0
-  for option, value in objective {
-    if value.compare(objective[best]) > 0 { best = option }
-  }
-
-  var columns = List<Variable>(), slopes = List<Integer>()
-  for option, value in objective {
+// Starts with the objective at the highest point of its first cap.
+fn Tableau.new(cap: Linear) -> Tableau {
+  best = find_lowest(cap.map(value => value.neg()))
+  one = Integer.from_int(1)
+  var columns: List<Variable> = [:cap(0)]
+  var objective = Row { value: cap[best], slopes: [one.neg()] }
+  var chance = Row { value: one, slopes: [Integer.from_int(0)] }
+  for option, value in cap {
     if option == best { continue }
     columns.push(:option(option))
-    slopes.push(value.sub(objective[best]))
+    objective.slopes.push(value.sub(cap[best]))
+    chance.slopes.push(one.neg())
   }
 
-  one = Integer.from_int(1)
-  var options = List<Row?>.filled(objective.size, none)
-  options[best] = Row { value: one, slopes: List.filled(columns.size, one.neg()) }
-  Tableau { columns, options, objective: Row { value: objective[best], slopes }, denominator: one }
+  var options = List<Row?>.filled(cap.size, none)
+  options[best] = chance
+  Tableau { columns, options, objective, denominator: one, caps: [cap] }
 }
 
 fn Tableau.is_above(self, floor: Fraction?) -> Bool {
@@ -105,17 +148,23 @@ fn Tableau.breaks(self, constraints: [Linear]) -> List<Break> {
     if value.sign() < 0 { breaks.push(Break { variable: :constraint(at), value }) }
   }
 
+  for at, cap in @caps {
+    value = @room_under(cap)
+    if value.sign() < 0 { breaks.push(Break { variable: :cap(at), value }) }
+  }
+
   breaks
 }
 
-fn find_worst(breaks: [Break]) -> Size {
-  var lowest = 0
-  for at, each in breaks {
-    if each.value.compare(breaks[lowest].value) < 0 { lowest = at }
-  }
-
-  lowest
+// Adds the cap that's lowest at the current odds, if the objective is above it.
+fn Tableau.add_broken_cap(edit self, terms: [read Term]) -> Variable? {
+  cap = sum_of_pieces(terms, term => find_lowest(term.map(piece => @value_of(piece))))
+  if @room_under(cap).sign() >= 0 { return none }
+  @caps.push(cap)
+  :cap(@caps.size - 1)
 }
+
+fn Tableau.room_under(self, cap: Linear) -> Integer { @value_of(cap).sub(@objective.value) }
 
 fn Tableau.value_of(self, function: Linear) -> Integer {
   var value = Integer.from_int(0)
@@ -130,13 +179,14 @@ fn Tableau.row_of(self, variable: Variable, constraints: [Linear]) -> Row {
   match variable {
     :option(at) => @options[at] else panic("a column is zero, so it's never broken")
     :constraint(at) => @express(constraints[at])
+    :cap(at) => @express(@caps[at]).sub(@objective)
   }
 }
 
 fn Tableau.express(self, function: Linear) -> Row {
   var slopes = @columns.map(column => match column {
     :option(option) => function[option].mul(@denominator)
-    :constraint(_) => Integer.from_int(0)
+    :constraint(_) | :cap(_) => Integer.from_int(0)
   })
 
   for option, row in @options {

@@ -3,27 +3,38 @@ import ./corners
 
 fn linear(values: [Int]) -> Linear { values.map(value => Integer.from_int(value)) }
 
+fn maximize_sum(
+  terms: [List<List<Int>>],
+  constraints: [Linear],
+  floor: Fraction? = none,
+) -> Optimum? {
+  owned = terms.map(term => term.map(piece => linear(piece)))
+  var borrowed = List<read Term>()
+  for term in owned { borrowed.push(term) }
+  maximize(borrowed, constraints, floor)
+}
+
 test "with no constraints, the best option is certain" {
-  expect maximize(linear([3, 7, 5]), []) is some(best)
+  expect maximize_sum([[[3, 7, 5]]], []) is some(best)
     and best.value == Fraction(7)
     and best.odds.chances() == [Fraction(0), Fraction(1), Fraction(0)]
 }
 
 test "constraints force a mix" {
   // The second option has at least half the chance of the first, and the third of the second.
-  expect maximize(linear([7, 0, 0]), [linear([-1, 2, 0]), linear([0, -1, 2])]) is some(best)
+  expect maximize_sum([[[7, 0, 0]]], [linear([-1, 2, 0]), linear([0, -1, 2])]) is some(best)
     and best.value == Fraction(4)
     and best.odds.chances() == [Fraction(4, 7), Fraction(2, 7), Fraction(1, 7)]
 }
 
 test "constraints that can't all be met give none" {
-  expect maximize(linear([1, 1]), [linear([1, -2]), linear([-2, 1])]) is none
-  expect maximize(linear([1]), [linear([-1])]) is none
+  expect maximize_sum([[[1, 1]]], [linear([1, -2]), linear([-2, 1])]) is none
+  expect maximize_sum([[[1]]], [linear([-1])]) is none
 }
 
 test "an optimum has to be above the floor" {
-  expect maximize(linear([1, 0]), [linear([-1, 2])], Fraction(665, 1000)) is not none
-  expect maximize(linear([1, 0]), [linear([-1, 2])], Fraction(2, 3)) is none
+  expect maximize_sum([[[1, 0]]], [linear([-1, 2])], Fraction(665, 1000)) is not none
+  expect maximize_sum([[[1, 0]]], [linear([-1, 2])], Fraction(2, 3)) is none
 }
 
 // Small numbers make many ties, where a simplex method is likeliest to go wrong.
@@ -38,7 +49,7 @@ test "it finds the best corner that meets the constraints" (seed: u32) {
     .filter(shares => planes.all(plane => corners.dot(plane, shares) >= 0))
     .map(shares => Fraction(corners.dot(objective, shares), shares.sum()))
 
-  best = maximize(linear(objective), planes.map(plane => linear(plane))) else {
+  best = maximize_sum([[objective]], planes.map(plane => linear(plane))) else {
     expect values.is_empty()
     return
   }
@@ -46,4 +57,45 @@ test "it finds the best corner that meets the constraints" (seed: u32) {
   expect values.has(best.value) and values.all(value => value.compare(best.value) <= 0)
   expect planes.all(plane => best.odds.weigh(plane).sign() >= 0)
   expect fraction.reduced(best.odds.weigh(objective), best.odds.total) == best.value
+}
+
+test "a term with several pieces peaks where they cross" {
+  expect maximize_sum([[[6, 0], [0, 3]], [[1, 1]]], []) is some(best)
+    and best.value == Fraction(3)
+    and best.odds.chances() == [Fraction(1, 3), Fraction(2, 3)]
+}
+
+test "it finds the best corner for a sum of terms" (seed: u32) {
+  var rng = random.new(seed)
+  size = rng.between(1, 4)
+  spread = rng.between(1, 9)
+  terms =
+    List.filled_by(rng.between(1, 3), _ => random_rows(edit rng, rng.between(1, 3), size, spread))
+  constraints = random_rows(edit rng, rng.below(3), size, spread)
+  var planes = copy constraints
+  for term in terms {
+    for at, a in term {
+      for b in term[..at] {
+        planes.push(List.filled_by(size, option => a[option] - b[option]))
+      }
+    }
+  }
+
+  values = corners.corners(size, planes)
+    .filter(shares => constraints.all(plane => corners.dot(plane, shares) >= 0))
+    .map(shares => {
+      sum = terms.sum(term => term.map(piece => corners.dot(piece, shares)).sorted()[0])
+      Fraction(sum, shares.sum())
+    })
+
+  best = maximize_sum(terms, constraints.map(plane => linear(plane))) else {
+    expect values.is_empty()
+    return
+  }
+
+  expect values.has(best.value) and values.all(value => value.compare(best.value) <= 0)
+}
+
+fn random_rows(edit rng: random.Rng, count: Size, size: Size, spread: Int) -> List<List<Int>> {
+  List.filled_by(count, _ => List.filled_by(size, _ => rng.between(-spread, spread)))
 }

@@ -2,7 +2,7 @@
 //
 // Once each responder's response is fixed, the best odds are a linear program's: keep those
 // responses best replies, and make the leader's payoff as high as possible. A branch fixes only
-// some of them, and counts each of the others at its *ceiling*, a linear function that's never
+// some of them, and counts each of the others at its *ceiling*, a function of the odds that's never
 // below what that responder's real reply brings the leader. So a branch's program bounds all the
 // combinations under it, and the branch is dropped if that's no better than odds already found.
 
@@ -12,6 +12,7 @@ import ./game { Game, Responder }
 import ./odds { Odds }
 import ./outcome
 import ./simplex { Linear, Optimum, Term }
+import ./terms
 
 pub data Found { odds: Odds, programs_solved: Int }
 
@@ -28,30 +29,21 @@ pub fn best_odds(game: Game) -> Found {
   Found { odds: best.odds, programs_solved: search.programs_solved }
 }
 
-// A responder, in the terms of a linear program. Its payoffs are multiplied by its likelihood.
+// A responder, in the terms of a linear program.
 type Kind { choices: List<Choice>, ceiling: Term }
 
 // What a response brings the leader, and the constraints under which it's a best reply.
-type Choice { payoffs: Term, constraints: List<Linear> }
+type Choice { earnings: Term, constraints: List<Linear> }
 
 fn Kind.new(responder: Responder) -> Kind {
   choices = responder.responses.map(response => Choice {
-    payoffs: [
-      response.leader_payoffs.map(payoff => Integer.from_int(payoff).mul_int(responder.likelihood)),
-    ],
+    earnings: terms.earnings(responder, response),
     constraints: responder.responses.filter_map(
       rival => advantage(response.responder_payoffs, rival.responder_payoffs)
     ),
   })
 
-  var ceiling = copy choices[0].payoffs[0]
-  for choice in choices {
-    for option, payoff in choice.payoffs[0] {
-      if payoff.compare(ceiling[option]) > 0 { ceiling[option] = payoff }
-    }
-  }
-
-  Kind { choices, ceiling: [ceiling] }
+  Kind { choices, ceiling: terms.ceiling(responder) }
 }
 
 // Returns how much better one response is than its rival, or none if it's never worse.
@@ -74,19 +66,19 @@ type Search {
 
 // Returns the branch that fixes these responses, or none if it can't beat the best odds so far.
 fn Search.solve(edit self, take responses: List<Size?>) -> Branch? {
-  var terms = List<read Term>()
+  var objective = List<read Term>()
   var constraints = List<Linear>()
   for at, kind in @kinds {
     if responses[at] is some(response) {
-      terms.push(kind.choices[response].payoffs)
+      objective.push(kind.choices[response].earnings)
       constraints.extend(kind.choices[response].constraints)
     } else {
-      terms.push(kind.ceiling)
+      objective.push(kind.ceiling)
     }
   }
 
   @programs_solved += 1
-  Branch { responses, bound: try simplex.maximize(terms, constraints, @best?.value) }
+  Branch { responses, bound: try simplex.maximize(objective, constraints, @best?.value) }
 }
 
 // Tries a branch's own odds, and returns the branches under it that may still hold better ones,
@@ -95,8 +87,10 @@ fn Search.explore(edit self, branch: Branch) -> List<Branch> {
   if not @would_improve(branch.bound.value) { return [] }
   odds = branch.bound.odds
   replies = outcome.assess(@game, odds).replies
-  earned =
-    List.filled_by(@kinds.size, at => weigh(odds, @kinds[at].choices[replies[at].response].payoffs))
+  earned = List.filled_by(
+    @kinds.size,
+    at => terms.weigh(@kinds[at].choices[replies[at].response].earnings, odds),
+  )
 
   var sum = Integer.from_int(0)
   for each in earned { sum = sum.add(each) }
@@ -126,23 +120,9 @@ fn Search.most_overrated(self, branch: Branch, earned: [Integer]) -> Size? {
   var found: Size? = none, widest = Integer.from_int(0)
   for at, kind in @kinds {
     if branch.responses[at] is not none { continue }
-    gap = weigh(branch.bound.odds, kind.ceiling).sub(earned[at])
+    gap = terms.weigh(kind.ceiling, branch.bound.odds).sub(earned[at])
     if gap.compare(widest) > 0 { (found, widest) = (at, gap) }
   }
 
   found
-}
-
-// Returns a term's value at some odds, times their total.
-fn weigh(odds: Odds, term: Term) -> Integer {
-  values = term.map(piece => {
-    var sum = Integer.from_int(0)
-    for option, share in odds.shares {
-      if not share.is_zero() { sum = sum.add(share.mul(piece[option])) }
-    }
-
-    sum
-  })
-
-  values[simplex.find_lowest(values)]
 }

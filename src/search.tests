@@ -1,3 +1,4 @@
+import random
 import ./model
 import ./outcome
 import ./samples
@@ -10,4 +11,14 @@ test "the likelihoods decide whether the bold supplier is worth deterring" {
 test "no odds beat the ones that it finds" (seed: u32) {
   game = samples.small_game(seed)
   expect outcome.assess(game, best_odds(game).odds).payoff == model.best_payoff(game)
+}
+
+test "a zero-sum game takes one program, though it has a million combinations" {
+  var rng = random.new(1)
+  game = samples.game_of(List.filled_by(10, _ => {
+    own = List.filled_by(4, _ => List.filled_by(5, _ => rng.between(-99, 99)))
+    samples.responder(rng.between(1, 9), own.map(row => (row.map(payoff => -payoff), row)))
+  }))
+
+  expect best_odds(game).programs_solved == 1
 }

@@ -11,6 +11,7 @@
 
 import big { Integer }
 import ./fraction { Fraction, exact_quotient }
+import ./integers { find_highest, find_lowest }
 import ./odds { Odds }
 
 // A linear function of the odds, given by its value for each option.
@@ -58,18 +59,6 @@ fn sum_of_pieces(terms: [read Term], pick: fn(Term) -> Size) -> Linear {
   sum
 }
 
-// Returns the position of the lowest number, or of the first if several are equal.
-pub fn find_lowest(numbers: [Integer]) -> Size {
-  require numbers.size > 0
-
-  var lowest = 0
-  for at, number in numbers {
-    if number.compare(numbers[lowest]) < 0 { lowest = at }
-  }
-
-  lowest
-}
-
 // Something that mustn't be negative: an option's chance, a constraint's value, or how far a cap is
 // above the objective.
 type Variable = option(Size) | constraint(Size) | cap(Size)
@@ -110,7 +99,7 @@ type Tableau {
 
 // Starts with the objective at the highest point of its first cap.
 fn Tableau.new(cap: Linear) -> Tableau {
-  best = find_lowest(cap.map(value => value.neg()))
+  best = find_highest(cap)
   one = Integer.from_int(1)
   var columns: List<Variable> = [:cap(0)]
   var objective = Row { value: cap[best], slopes: [one.neg()] }

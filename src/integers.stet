@@ -1,0 +1,20 @@
+// Helpers for lists of big integers.
+
+import big { Integer }
+
+// Returns the position of the lowest number, or of the first if several are equal.
+pub fn find_lowest(numbers: [Integer]) -> Size { find_extreme(numbers, -1) }
+
+// Returns the position of the highest number, or of the first if several are equal.
+pub fn find_highest(numbers: [Integer]) -> Size { find_extreme(numbers, 1) }
+
+fn find_extreme(numbers: [Integer], direction: Int) -> Size {
+  require numbers.size > 0
+
+  var extreme = 0
+  for at, number in numbers {
+    if number.compare(numbers[extreme]) == direction { extreme = at }
+  }
+
+  extreme
+}

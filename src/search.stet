@@ -8,7 +8,7 @@
 
 import big { Integer }
 import ./fraction { Fraction }
-import ./game { Game, Responder }
+import ./game { Game, Responder, Response }
 import ./odds { Odds }
 import ./outcome
 import ./simplex { Linear, Optimum, Term }
@@ -18,8 +18,13 @@ pub data Found { odds: Odds, programs_solved: Int }
 
 // Returns odds that no others beat.
 pub fn best_odds(game: Game) -> Found {
-  var search = Search { game, kinds: game.responders.map(responder => Kind(responder)) }
-  root = search.solve(List.filled(game.responders.size, none))
+  narrowed = narrow(game)
+  var search = Search {
+    game: narrowed,
+    kinds: narrowed.responders.map(responder => Kind(responder)),
+  }
+
+  root = search.solve(List.filled(search.kinds.size, none))
     else panic("a program with no constraints and no floor has an optimum")
 
   var pending: List<Branch> = [root]
@@ -27,6 +32,42 @@ pub fn best_odds(game: Game) -> Found {
 
   best = search.best else panic("the root's odds were tried")
   Found { odds: best.odds, programs_solved: search.programs_solved }
+}
+
+// Leaves out the responders and responses that can't affect the leader's payoff. They would loosen
+// the ceilings, and each repeat of a response would have its whole branch searched again.
+fn narrow(game: Game) -> Game {
+  responders = game.responders
+    .filter(responder => responder.likelihood > 0)
+    .map(responder => Responder { ..responder, responses: contenders(responder.responses) })
+  Game(game.options, responders) catch _ { panic("a responder and its best response are kept") }
+}
+
+fn contenders(responses: [Response]) -> List<Response> {
+  var kept = List<Response>()
+  for response in responses {
+    if kept.any(rival => displaces(rival, response)) { continue }
+    kept.retain(rival => not displaces(response, rival))
+    kept.push(response)
+  }
+
+  kept
+}
+
+// Whether, under every option, `a` is better than `b` for the responder, or whether, under every
+// option, it's at least as good for both sides.
+fn displaces(a: Response, b: Response) -> Bool {
+  all_pairs(a.responder_payoffs, b.responder_payoffs, (x, y) => x > y)
+    or (all_pairs(a.responder_payoffs, b.responder_payoffs, (x, y) => x >= y)
+      and all_pairs(a.leader_payoffs, b.leader_payoffs, (x, y) => x >= y))
+}
+
+fn all_pairs(a: [Int], b: [Int], holds: fn(Int, Int) -> Bool) -> Bool {
+  for option, payoff in a {
+    if not holds(payoff, b[option]) { return false }
+  }
+
+  true
 }
 
 // A responder, in the terms of a linear program.

@@ -22,3 +22,19 @@ test "a zero-sum game takes one program, though it has a million combinations" {
 
   expect best_odds(game).programs_solved == 1
 }
+
+test "repeated responses, and ones that no responder would make, cost no more programs" {
+  game = samples.two_suppliers(timid: 9, bold: 1)
+  confess = Response { name: "confess", leader_payoffs: [99, 99], responder_payoffs: [-1, -1] }
+  padded = samples.game_of(game.responders.map(responder => Responder {
+    ..responder,
+    responses: [confess] + responder.responses + responder.responses,
+  }))
+
+  expect best_odds(padded) == best_odds(game)
+}
+
+test "a response that can only tie is kept if the leader prefers it" {
+  game = samples.game_of([samples.responder(1, [([1, 0], [1, 0]), ([0, 5], [0, 0])])])
+  expect best_odds(game).odds.chances() == [Fraction(0), Fraction(1)]
+}

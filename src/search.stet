@@ -70,21 +70,21 @@ fn all_pairs(a: [Int], b: [Int], holds: fn(Int, Int) -> Bool) -> Bool {
   true
 }
 
-// A responder, in the terms of a linear program.
-type Kind { choices: List<Choice>, ceiling: Term }
-
-// What a response brings the leader, and the constraints under which it's a best reply.
-type Choice { earnings: Term, constraints: List<Linear> }
+// A responder's terms: one for each response, and one for while its response is open.
+type Kind { earnings: List<Term>, ceiling: Term }
 
 fn Kind.new(responder: Responder) -> Kind {
-  choices = responder.responses.map(response => Choice {
-    earnings: terms.earnings(responder, response),
-    constraints: responder.responses.filter_map(
-      rival => advantage(response.responder_payoffs, rival.responder_payoffs)
-    ),
-  })
+  Kind {
+    earnings: responder.responses.map(response => terms.earnings(responder, response)),
+    ceiling: terms.ceiling(responder),
+  }
+}
 
-  Kind { choices, ceiling: terms.ceiling(responder) }
+// Returns the constraints under which a response is a best reply. They're made afresh for each
+// program, since keeping them all would take memory in the square of the number of responses.
+fn best_reply_constraints(responder: Responder, response: Size) -> List<Linear> {
+  payoffs = responder.responses[response].responder_payoffs
+  responder.responses.filter_map(rival => advantage(payoffs, rival.responder_payoffs))
 }
 
 // Returns how much better one response is than its rival, or none if it's never worse.
@@ -111,8 +111,8 @@ fn Search.solve(edit self, take responses: List<Size?>) -> Branch? {
   var constraints = List<Linear>()
   for at, kind in @kinds {
     if responses[at] is some(response) {
-      objective.push(kind.choices[response].earnings)
-      constraints.extend(kind.choices[response].constraints)
+      objective.push(kind.earnings[response])
+      constraints.append(best_reply_constraints(@game.responders[at], response))
     } else {
       objective.push(kind.ceiling)
     }
@@ -128,10 +128,8 @@ fn Search.explore(edit self, branch: Branch) -> List<Branch> {
   if not @would_improve(branch.bound.value) { return [] }
   odds = branch.bound.odds
   replies = outcome.assess(@game, odds).replies
-  earned = List.filled_by(
-    @kinds.size,
-    at => terms.weigh(@kinds[at].choices[replies[at].response].earnings, odds),
-  )
+  earned =
+    List.filled_by(@kinds.size, at => terms.weigh(@kinds[at].earnings[replies[at].response], odds))
 
   var sum = Integer.from_int(0)
   for each in earned { sum = sum.add(each) }
@@ -140,7 +138,7 @@ fn Search.explore(edit self, branch: Branch) -> List<Branch> {
 
   split = @most_overrated(branch, earned) else return []
   var children = List<Branch>()
-  for response in 0..@kinds[split].choices.size {
+  for response in 0..@kinds[split].earnings.size {
     var responses = copy branch.responses
     responses[split] = response
     if @solve(responses) is some(child) { children.push(child) }

@@ -11,7 +11,7 @@ Fraction is Equal
 // Prints as "2/3", or as "2" if it's whole.
 Fraction is Shown {
   fn text(self) -> Text {
-    if @denominator == Integer.from_int(1) { "{@numerator}" } else { "{@numerator}/{@denominator}" }
+    if @is_whole() { "{@numerator}" } else { "{@numerator}/{@denominator}" }
   }
 }
 
@@ -71,6 +71,8 @@ pub fn Fraction.sub(self, other: Fraction) -> Fraction {
     @denominator.mul(other.denominator),
   )
 }
+
+pub fn Fraction.is_whole(self) -> Bool { @denominator == Integer.from_int(1) }
 
 // Returns the nearest F64, or none if the fraction is too large for one.
 pub fn Fraction.to_float(self) -> F64? { @numerator.divide_to_float(@denominator) }

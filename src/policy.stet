@@ -5,6 +5,7 @@ import ./game { Game }
 import ./odds { Odds }
 import ./outcome { Outcome, assess }
 import ./reply { Reply }
+import ./report
 import ./search
 
 pub type Policy {
@@ -27,6 +28,11 @@ pub type Policy {
   claim @best_fixed < @fixed_payoffs.size == @game.options.size
   claim every fixed in @fixed_payoffs { fixed.is_at_most(@fixed_payoffs[@best_fixed]) }
   claim every fixed in @fixed_payoffs { fixed.is_at_most(@payoff) }
+
+// Prints as a report of several lines.
+Policy is Shown {
+  fn text(self) -> Text { report.text(self) }
+}
 
 // Returns the best policy. It's a single option unless some mix is strictly better.
 pub fn solve(game: Game) -> Policy {

@@ -1,0 +1,47 @@
+// A policy as text, for a person to read.
+
+import unicode
+import ./fraction { Fraction }
+import ./game { Responder }
+import ./policy { Policy }
+import ./reply { Reply }
+
+pub fn text(policy: Policy) -> Text {
+  options = policy.game.options
+  responders = policy.game.responders
+  chances = policy.odds.chances()
+  odds: List<List<Text>> =
+    List.filled_by(options.size, at => [options[at], exact_and_rounded(chances[at])])
+  replies = List.filled_by(responders.size, at => reply_row(responders[at], policy.replies[at]))
+  best_fixed = policy.fixed_payoffs[policy.best_fixed]
+  payoffs: List<List<Text>> = [
+    ["these odds", exact_and_rounded(policy.payoff)],
+    ["always {options[policy.best_fixed]}", exact_and_rounded(best_fixed)],
+    ["gain", exact_and_rounded(policy.gain())],
+  ]
+
+  [
+    section("Odds to announce", odds),
+    section("Predicted responses", replies),
+    section("Expected payoff, against the best fixed choice", payoffs),
+  ].join("\n\n")
+}
+
+fn reply_row(responder: Responder, reply: Reply) -> List<Text> {
+  var row: List<Text> = [responder.name, responder.responses[reply.response].name]
+  if reply.is_tied() {
+    row.push("tied with {reply.tied_with.map(other => responder.responses[other].name).join(", ")}")
+  }
+
+  row
+}
+
+fn exact_and_rounded(number: Fraction) -> Text {
+  if number.is_whole() { return "{number}" }
+  rounded = number.to_float() else panic("odds and payoffs are within the range of an F64")
+  "{number} (about {rounded.to_fixed(3)})"
+}
+
+fn section(title: Str, rows: [List<Text>]) -> Text {
+  "{title}:\n" + unicode.format_table(rows, []).lines().map(line => "  {line}").join("\n")
+}

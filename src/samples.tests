@@ -28,15 +28,25 @@ pub fn two_suppliers(timid: Int, bold: Int) -> Game {
   ])
 }
 
-// A game that's small enough for the model. Narrow payoffs make many ties, and opposed ones make
-// the best odds a mix.
+// A game that's small enough for the model.
 pub fn small_game(seed: u32) -> Game {
   var rng = random.new(seed)
   option_count = rng.between(1, 4)
+  responder_count = rng.between(1, 4)
+  random_game(edit rng, option_count, responder_count, max_responses: 4)
+}
+
+// Narrow payoffs make many ties, and opposed ones make the best odds a mix.
+pub fn random_game(
+  edit rng: random.Rng,
+  option_count: Size,
+  responder_count: Size,
+  max_responses: Size,
+) -> Game {
   spread = [1, 2, 5, 50][rng.below(4)]
   opposition = rng.below(3)
-  game_of(List.filled_by(rng.between(1, 4), kind => {
-    payoffs = List.filled_by(rng.between(1, 4), _ => {
+  game_of(List.filled_by(responder_count, kind => {
+    payoffs = List.filled_by(rng.between(1, max_responses), _ => {
       own = List.filled_by(option_count, _ => rng.between(-spread, spread))
       (own.map(payoff => rng.between(-spread, spread) - opposition * payoff), own)
     })

@@ -38,3 +38,40 @@ test "a response that can only tie is kept if the leader prefers it" {
   game = samples.game_of([samples.responder(1, [([1, 0], [1, 0]), ([0, 5], [0, 0])])])
   expect best_odds(game).odds.chances() == [Fraction(0), Fraction(1)]
 }
+
+test "no odds beat the ones that it finds among many responders" (seed: u32) {
+  var rng = random.new(seed)
+  game = samples.random_game(edit rng, option_count: 3, responder_count: 12, max_responses: 3)
+  expect outcome.assess(game, best_odds(game).odds).payoff == model.best_payoff(game)
+}
+
+// The model can't take large numbers, so it answers for the game before it's rescaled.
+test "huge units, and a bonus that a responder gets whatever it does, change no odds" (seed: u32) {
+  game = samples.small_game(seed)
+  unit = (1 << 55) + 1
+  rescaled = samples.game_of(game.responders.map(responder => {
+    payoffs = responder.responses.map(
+      response => (
+        response.leader_payoffs.map(payoff => payoff * unit),
+        List.filled_by(
+          game.options.size,
+          option => response.responder_payoffs[option] * (unit + 2) + option,
+        ),
+      )
+    )
+
+    samples.responder(responder.likelihood * unit, payoffs)
+  }))
+
+  expect outcome.assess(game, best_odds(rescaled).odds).payoff == model.best_payoff(game)
+}
+
+test "pruning gets through 244 million combinations in under a thousand programs" {
+  var rng = random.new(1)
+  game = samples.game_of(List.filled_by(12, _ => {
+    own = List.filled_by(5, _ => List.filled_by(6, _ => rng.between(-99, 99)))
+    samples.responder(rng.between(1, 9), own.map(row => (row.map(_ => rng.between(-99, 99)), row)))
+  }))
+
+  expect best_odds(game).programs_solved < 1000
+}

@@ -26,6 +26,9 @@ pub type Policy {
   claim Outcome { odds: @odds, replies: @replies, payoff: @payoff }.is_right(@game)
   // No single option brings more.
   claim @best_fixed < @fixed_payoffs.size == @game.options.size
+  claim every option, fixed in @fixed_payoffs {
+    fixed == assess(@game, Odds.certain(option, @game.options.size)).payoff
+  }
   claim every fixed in @fixed_payoffs { fixed.is_at_most(@fixed_payoffs[@best_fixed]) }
   claim every fixed in @fixed_payoffs { fixed.is_at_most(@payoff) }
 
@@ -37,7 +40,6 @@ Policy is Shown {
 // Returns the best policy. It's a single option unless some mix is strictly better.
 pub fn solve(game: Game) -> Policy {
   claim result.game == game
-  claim every option, payoff in result.fixed_payoffs { payoff == commit_to(game, option).payoff }
 
   fixed_payoffs = List.filled_by(game.options.size, option => commit_to(game, option).payoff)
   best_fixed = fraction.find_highest(fixed_payoffs)

@@ -19,3 +19,15 @@
 5. The payoff and the gain that I'm told are exactly what those odds and responses bring me.
 6. No other odds would bring me more.
 7. A game that makes no sense is refused with the reason, and every other game gets an answer.
+
+## Other rules
+- If a tie between best replies is a tie for the leader too, the first one listed is predicted, and
+  the tie is still flagged.
+- If no mix is strictly better than the best single option, that option is announced. Among equally
+  good single options, it's the first.
+- If several mixes are equally good, one is returned, and always the same one for the same game. It
+  isn't chosen for having fewer ties.
+- A responder with a likelihood of zero gets a prediction, and has no effect on the odds.
+- Names are only labels for the report and for refusals. They may be empty or repeated.
+- `Odds(…)` refuses a negative share, or shares that are all zero. Giving `assess` odds for the wrong
+  number of options, or `gain_over` an option that isn't there, is the caller's bug, and panics.

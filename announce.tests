@@ -74,4 +74,5 @@ test "the policy keeps every rule" (seed: u32) {
   }
 
   expect best.gain().compare(Fraction(0)) >= 0
+  expect (best.gain() == Fraction(0)) == (best.odds.chances()[best.best_fixed] == Fraction(1))
 }

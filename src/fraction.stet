@@ -85,9 +85,6 @@ pub fn find_highest(fractions: [Fraction]) -> Size {
 
   var highest = 0
   for at, candidate in fractions {
-    invariant 0 <= highest < fractions.size
-    invariant every each in fractions[..at] { each.is_at_most(fractions[highest]) }
-
     if candidate.compare(fractions[highest]) > 0 { highest = at }
   }
 

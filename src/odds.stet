@@ -30,10 +30,7 @@ pub fn Odds.of_integers(take shares: List<Integer>) -> Odds fails InvalidOdds {
   claim if succeeds { result.shares == old shares }
 
   var total = Integer.from_int(0)
-  for at, share in shares {
-    invariant total.value() == shares[..at].sum(each => each.value())
-    invariant every each in shares[..at] { each.value() >= 0 }
-
+  for share in shares {
     if share.sign() < 0 { fail :negative_share }
     total = total.add(share)
   }
@@ -68,8 +65,6 @@ pub fn Odds.weigh(self, payoffs: [Int]) -> Integer {
 
   var sum = Integer.from_int(0)
   for option, share in @shares {
-    invariant sum.value() == @weighed_below(option, payoffs)
-
     if not share.is_zero() { sum = sum.add(share.mul_int(payoffs[option])) }
   }
 

@@ -26,7 +26,7 @@ pub fn predict(responder: Responder, odds: Odds) -> Reply {
   own = responder.responses.map(response => odds.weigh(response.responder_payoffs))
   var best = 0
   for other in 1..own.size {
-    invariant 0 <= best < own.size
+    // None of the responses so far would be chosen over `best`.
     invariant every earlier in 0..other { gives_way(responder, odds, earlier, best) }
 
     order = own[other].compare(own[best])

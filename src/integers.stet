@@ -1,6 +1,14 @@
 // Helpers for lists of big integers.
 
-import big { Integer }
+import big { Integer, Nat }
+
+// The same as `number.sign()`, which doesn't claim how it's related to the number's value.
+pub fn sign(number: Integer) -> Int {
+  claim result == number.value().sign()
+
+  proof number.magnitude.equals_by_value(Nat { limbs: [] })
+  number.sign()
+}
 
 // Returns the position of the lowest number, or of the first if several are equal.
 pub fn find_lowest(numbers: [Integer]) -> Size { find_extreme(numbers, -1) }

@@ -2,6 +2,7 @@
 
 import big { Integer }
 import ./fraction { Fraction }
+import ./integers
 
 // Each option's chance is its share of the total, so the chances always add up to one.
 pub type Odds { pub readonly shares: List<Integer>, pub readonly total: Integer }
@@ -22,16 +23,22 @@ InvalidOdds is Shown {
 
 // Makes odds from a share for each option, so [1, 0, 3] gives 1/4, 0 and 3/4.
 pub fn Odds.new(shares: [Int]) -> Odds fails InvalidOdds {
+  claim (fails :negative_share) == any share in shares { share < 0 }
+  claim (fails :no_positive_share) == every share in shares { share == 0 }
+  claim if succeeds { result.shares.map(share => share.value()) == shares }
+
   Odds.of_integers(shares.map(share => Integer.from_int(share)))
 }
 
 // The same as `new`, for shares of any size.
 pub fn Odds.of_integers(take shares: List<Integer>) -> Odds fails InvalidOdds {
+  claim (fails :negative_share) == any share in old shares { share.value() < 0 }
+  claim (fails :no_positive_share) == every share in old shares { share.value() == 0 }
   claim if succeeds { result.shares == old shares }
 
   var total = Integer.from_int(0)
   for share in shares {
-    if share.sign() < 0 { fail :negative_share }
+    if integers.sign(share) < 0 { fail :negative_share }
     total = total.add(share)
   }
 

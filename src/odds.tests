@@ -5,6 +5,7 @@ test "chances are the shares of the total" {
 
 test "shares that give no odds are refused" {
   expect Odds([3, -1]) fails :negative_share
+  expect Odds([1, -1]) fails :negative_share
   expect Odds([0, 0]) fails :no_positive_share
   expect Odds([]) fails :no_positive_share
 }

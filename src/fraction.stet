@@ -82,6 +82,7 @@ pub fn find_highest(fractions: [Fraction]) -> Size {
   require fractions.size > 0
   claim result < fractions.size
   claim every each in fractions { each.is_at_most(fractions[result]) }
+  claim every earlier in fractions[..result] { not fractions[result].is_at_most(earlier) }
 
   var highest = 0
   for at, candidate in fractions {

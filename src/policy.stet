@@ -31,6 +31,13 @@ pub type Policy {
   }
   claim every fixed in @fixed_payoffs { fixed.is_at_most(@fixed_payoffs[@best_fixed]) }
   claim every fixed in @fixed_payoffs { fixed.is_at_most(@payoff) }
+  // The best fixed choice is the first of its equals, and it's announced unless a mix brings more.
+  claim every earlier in @fixed_payoffs[..@best_fixed] {
+    not @fixed_payoffs[@best_fixed].is_at_most(earlier)
+  }
+  claim if @payoff.is_at_most(@fixed_payoffs[@best_fixed]) {
+    @odds.shares[@best_fixed].value() == @odds.total.value()
+  }
 
 // Prints as a report of several lines.
 Policy is Shown {

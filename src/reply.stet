@@ -6,7 +6,8 @@ import ./odds { Odds }
 // Responses are given by their positions in the responder's list.
 pub data Reply {
   response: Size,
-  // The other responses that are exactly as good for the responder. None is better for the leader.
+  // The other responses that are exactly as good for the responder, each once and in the order
+  // that they're listed. None is better for the leader.
   tied_with: List<Size>,
 }
 
@@ -28,6 +29,7 @@ pub fn predict(responder: Responder, odds: Odds) -> Reply {
   for other in 1..own.size {
     // None of the responses so far would be chosen over `best`.
     invariant every earlier in 0..other { gives_way(responder, odds, earlier, best) }
+    invariant every earlier in 0..best { not gives_way(responder, odds, best, earlier) }
 
     order = own[other].compare(own[best])
     if order > 0 or (order == 0 and is_better_for_leader(responder, odds, other, best)) {
@@ -48,12 +50,15 @@ fn is_better_for_leader(responder: Responder, odds: Odds, response: Size, other:
   payoff.compare(odds.weigh(responder.responses[other].leader_payoffs)) > 0
 }
 
-// Whether this is a best reply, with ties settled in the leader's favor, and all of them flagged.
+// Whether this is a best reply, with ties settled in the leader's favor and then by the order of
+// the responses, and with each of them flagged once.
 pub spec fn Reply.is_right(self, responder: Responder, odds: Odds) -> Bool {
   count = responder.responses.size
   @response < count
     and (every other in 0..count { gives_way(responder, odds, other, @response) })
+    and (every earlier in 0..@response { not gives_way(responder, odds, @response, earlier) })
     and (every other in @tied_with { other < count })
+    and (every at in 1..@tied_with.size { @tied_with[at - 1] < @tied_with[at] })
     and every other in 0..count {
       @tied_with.has(other)
         == (other != @response

@@ -40,6 +40,8 @@ pub fn Game.new(take options: List<Text>, take responders: List<Responder>) -> G
     result.options == old options and result.responders == old responders
   }
 
+  claim if fails reason { reason.is_true_of(old options.size, old responders) }
+
   if options.is_empty() { fail :no_options }
   for responder in responders { responder.check(options.size) }
   if not responders.any(responder => responder.likelihood > 0) { fail :no_likely_responder }
@@ -48,6 +50,7 @@ pub fn Game.new(take options: List<Text>, take responders: List<Responder>) -> G
 
 fn Responder.check(self, option_count: Size) fails InvalidGame {
   claim succeeds == @fits(option_count)
+  claim if fails reason { reason.is_fault_of(self, option_count) }
 
   if @likelihood < 0 { fail :negative_likelihood(@name) }
   if @responses.is_empty() { fail :no_responses(@name) }
@@ -69,5 +72,32 @@ pub spec fn is_playable(option_count: Int, responders: [Responder]) -> Bool {
 pub spec fn Responder.fits(self, option_count: Int) -> Bool {
   @likelihood >= 0 and @responses.size > 0 and every response in @responses {
     response.leader_payoffs.size == option_count and response.responder_payoffs.size == option_count
+  }
+}
+
+// Whether a game really has this fault, in a responder and a response with the names that it gives.
+pub spec fn InvalidGame.is_true_of(self, option_count: Int, responders: [Responder]) -> Bool {
+  match self {
+    :no_options => option_count == 0
+    :no_likely_responder => every responder in responders { responder.likelihood == 0 }
+    :negative_likelihood(_)
+      | :no_responses(_)
+      | :wrong_payoff_count(_, _) => any responder in responders {
+        @is_fault_of(responder, option_count)
+      }
+  }
+}
+
+spec fn InvalidGame.is_fault_of(self, responder: Responder, option_count: Int) -> Bool {
+  match self {
+    :no_options | :no_likely_responder => false
+    :negative_likelihood(name) => name == responder.name and responder.likelihood < 0
+    :no_responses(name) => name == responder.name and responder.responses.size == 0
+    :wrong_payoff_count(name, response_name) => name == responder.name
+      and any response in responder.responses {
+        response.name == response_name
+          and (response.leader_payoffs.size != option_count
+            or response.responder_payoffs.size != option_count)
+      }
   }
 }

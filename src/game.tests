@@ -35,7 +35,10 @@ test "a response needs both payoffs for each option" {
 test "a refusal says where the fault is" {
   expect "{InvalidGame.negative_likelihood("importer")}"
     == `responder "importer" has a negative likelihood`
+  expect "{InvalidGame.no_responses("importer")}" == `responder "importer" has no responses`
   expect "{InvalidGame.wrong_payoff_count("importer", "cheat")}".starts_with(
     `response "cheat" of responder "importer" needs one`
   )
+  expect "{InvalidGame.no_options}" == "the leader has no options"
+  expect "{InvalidGame.no_likely_responder}" == "no responder has a likelihood above zero"
 }

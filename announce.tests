@@ -76,3 +76,17 @@ test "the policy keeps every rule" (seed: u32) {
   expect best.gain().compare(Fraction(0)) >= 0
   expect (best.gain() == Fraction(0)) == (best.odds.chances()[best.best_fixed] == Fraction(1))
 }
+
+// The first response's linear program is the first one in simplex.tests that can cycle.
+test "a game that could make the simplex method cycle gets an answer" {
+  game = game_of([
+    responder(1, [
+      ([1, 1, 1, 1, 0], [0, 0, 0, 0, 0]),
+      ([-1, -1, -1, -1, -1], [26, 6, 4, 6, -21]),
+      ([-2, -2, -2, -2, -2], [26, -24, -17, 2, 17]),
+      ([-3, -3, -3, -3, -3], [26, 14, 12, 17, -10]),
+    ]),
+  ])
+
+  expect solve(game).payoff == model.best_payoff(game)
+}

@@ -45,7 +45,29 @@ test "it finds the best corner that meets the constraints" (seed: u32) {
   objective = List.filled_by(size, _ => rng.between(-spread, spread))
   planes =
     List.filled_by(rng.below(6), _ => List.filled_by(size, _ => rng.between(-spread, spread)))
-  values = corners.corners(size, planes)
+  expect_best_corner(objective, planes)
+}
+
+// Each of these was found by a search for a program on which one slip in Bland's rule makes the
+// pivots go round in a circle. All the options but the last are equally good, so the objective
+// stays level. A slip shows as this test running out of time.
+test "it doesn't cycle" {
+  planes: List<List<Int>> = each(
+    // This one cycles if it always mends the worst break,
+    [[-26, -6, -4, -6, 21], [-26, 24, 17, -2, -17], [-26, -14, -12, -17, 10]],
+    // this if it mends the last break when it's stalled,
+    [[-9, 9, 5, 5, 3], [-9, -7, -4, -3, 9], [5, 4, 9, 4, -6]],
+    // and these if, of the cheapest columns, it takes the highest in rank, or goes by position.
+    [[-1, -3, 9, 0], [-7, 9, -1, 2], [0, -1, -2, 1]],
+    [[4, -6, -3, 2], [-2, 5, -8, 4], [-4, -2, 3, -1]],
+    [[-6, 8, -3, 7], [4, -2, -3, 7], [-3, -8, 0, 4]],
+  )
+
+  expect_best_corner(List.filled(planes[0].size - 1, 1) + [0], planes)
+}
+
+fn expect_best_corner(objective: List<Int>, planes: [List<Int>]) {
+  values = corners.corners(objective.size, planes)
     .filter(shares => planes.all(plane => corners.dot(plane, shares) >= 0))
     .map(shares => Fraction(corners.dot(objective, shares), shares.sum()))
 

@@ -11,10 +11,20 @@ pub fn sign(number: Integer) -> Int {
 }
 
 // Returns the position of the lowest number, or of the first if several are equal.
-pub fn find_lowest(numbers: [Integer]) -> Size { find_extreme(numbers, -1) }
+pub fn find_lowest(numbers: [Integer]) -> Size {
+  claim result < numbers.size
+  claim every number in numbers { numbers[result].value() <= number.value() }
+
+  find_extreme(numbers, -1)
+}
 
 // Returns the position of the highest number, or of the first if several are equal.
-pub fn find_highest(numbers: [Integer]) -> Size { find_extreme(numbers, 1) }
+pub fn find_highest(numbers: [Integer]) -> Size {
+  claim result < numbers.size
+  claim every number in numbers { number.value() <= numbers[result].value() }
+
+  find_extreme(numbers, 1)
+}
 
 fn find_extreme(numbers: [Integer], direction: Int) -> Size {
   require numbers.size > 0

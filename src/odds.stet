@@ -3,6 +3,7 @@
 import big { Integer }
 import ./fraction { Fraction }
 import ./integers
+import ./vectors { dot, dot_below, values }
 
 // Each option's chance is its share of the total, so the chances always add up to one.
 pub type Odds { pub readonly shares: List<Integer>, pub readonly total: Integer }
@@ -72,15 +73,12 @@ pub fn Odds.weigh(self, payoffs: [Int]) -> Integer {
 
   var sum = Integer.from_int(0)
   for option, share in @shares {
+    invariant sum.value() == dot_below(option, payoffs, values(@shares))
+
     if not share.is_zero() { sum = sum.add(share.mul_int(payoffs[option])) }
   }
 
   sum
 }
 
-pub spec fn Odds.weighed(self, payoffs: [Int]) -> Int { @weighed_below(@shares.size, payoffs) }
-
-spec fn Odds.weighed_below(self, end: Int, payoffs: [Int]) -> Int {
-  if not 0 < end <= min(@shares.size, payoffs.size) { return 0 }
-  @weighed_below(end - 1, payoffs) + @shares[end - 1].value() * payoffs[end - 1]
-}
+pub spec fn Odds.weighed(self, payoffs: [Int]) -> Int { dot(payoffs, values(@shares)) }

@@ -54,8 +54,7 @@ fn is_better_for_leader(responder: Responder, odds: Odds, response: Size, other:
 // the responses, and with each of them flagged once.
 pub spec fn Reply.is_right(self, responder: Responder, odds: Odds) -> Bool {
   count = responder.responses.size
-  @response < count
-    and (every other in 0..count { gives_way(responder, odds, other, @response) })
+  is_favored(responder, odds, @response)
     and (every earlier in 0..@response { not gives_way(responder, odds, @response, earlier) })
     and (every other in @tied_with { other < count })
     and (every at in 1..@tied_with.size { @tied_with[at - 1] < @tied_with[at] })
@@ -66,8 +65,14 @@ pub spec fn Reply.is_right(self, responder: Responder, odds: Odds) -> Bool {
     }
 }
 
+// Whether a response is a best reply, and no other best reply is better for the leader.
+pub spec fn is_favored(responder: Responder, odds: Odds, response: Int) -> Bool {
+  0 <= response < responder.responses.size
+    and every other in 0..responder.responses.size { gives_way(responder, odds, other, response) }
+}
+
 // Whether `other` is worse than `chosen` for the responder, or equal and no better for the leader.
-spec fn gives_way(responder: Responder, odds: Odds, other: Int, chosen: Int) -> Bool {
+pub spec fn gives_way(responder: Responder, odds: Odds, other: Int, chosen: Int) -> Bool {
   margin = for_responder(responder, odds, chosen) - for_responder(responder, odds, other)
   margin > 0
     or (margin == 0 and for_leader(responder, odds, other) <= for_leader(responder, odds, chosen))

@@ -74,6 +74,8 @@ fn all_pairs(a: [Int], b: [Int], holds: fn(Int, Int) -> Bool) -> Bool {
 type Kind { earnings: List<Term>, ceiling: Term }
 
 fn Kind.new(responder: Responder) -> Kind {
+  proved require responder.fits(terms.option_count(responder))
+
   Kind {
     earnings: responder.responses.map(response => terms.earnings(responder, response)),
     ceiling: terms.ceiling(responder),

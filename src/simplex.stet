@@ -13,12 +13,28 @@ import big { Integer }
 import ./fraction { Fraction, exact_quotient }
 import ./integers { find_highest, find_lowest }
 import ./odds { Odds }
+import ./vectors { values }
 
 // A linear function of the odds, given by its value for each option.
 pub type Linear = List<Integer>
 
 // One part of an objective. Its value at some odds is the lowest of its pieces' values there.
 pub type Term = List<Linear>
+
+// Whether a term has a piece, and each piece has a value for each of that many options.
+pub spec fn is_term(term: [Linear], option_count: Int) -> Bool {
+  term.size > 0 and every piece in term { piece.size == option_count }
+}
+
+// A term's value at some odds, times their total.
+pub spec fn term_value(term: [Linear], odds: Odds) -> Int {
+  claim every piece in term { result <= odds.weighed(values(piece)) }
+  claim term.size == 0 or any piece in term { result == odds.weighed(values(piece)) }
+
+  if term.size == 0 { return 0 }
+  last = odds.weighed(values(term[term.size - 1]))
+  if term.size == 1 { last } else { min(term_value(term[..term.size - 1], odds), last) }
+}
 
 pub data Optimum { odds: Odds, value: Fraction }
 

@@ -101,10 +101,26 @@ pub spec fn Fraction.is_at_most(self, other: Fraction) -> Bool {
   @numerator.value() * other.denominator.value() <= other.numerator.value() * @denominator.value()
 }
 
+// Whether this fraction is at least top / bottom, where bottom is positive.
+pub spec fn Fraction.is_at_least(self, top: Int, bottom: Int) -> Bool {
+  top * @denominator.value() <= @numerator.value() * bottom
+}
+
 // Whether this fraction equals a - b.
 pub spec fn Fraction.is_difference(self, a: Fraction, b: Fraction) -> Bool {
   @is_ratio(
     a.numerator.value() * b.denominator.value() - b.numerator.value() * a.denominator.value(),
     a.denominator.value() * b.denominator.value(),
   )
+}
+
+// If a/b <= c/d <= e/f, then a/b <= e/f.
+pub proof fn ratios_are_ordered(a: Int, b: Int, c: Int, d: Int, e: Int, f: Int) {
+  require b > 0, d > 0, f > 0
+  require a * d <= c * b, c * f <= e * d
+  claim a * f <= e * b
+
+  mul_monotonic(a * d, c * b, f)
+  mul_monotonic(c * f, e * d, b)
+  prove d * (a * f) <= d * (e * b)
 }

@@ -75,6 +75,7 @@ type Kind { earnings: List<Term>, ceiling: Term }
 
 fn Kind.new(responder: Responder) -> Kind {
   proved require responder.fits(terms.option_count(responder))
+  claim result.is_for(responder)
 
   Kind {
     earnings: responder.responses.map(response => terms.earnings(responder, response)),
@@ -82,9 +83,20 @@ fn Kind.new(responder: Responder) -> Kind {
   }
 }
 
+spec fn Kind.is_for(self, responder: Responder) -> Bool {
+  terms.is_ceiling(@ceiling, responder)
+    and @earnings.size == responder.responses.size
+    and every at, response in responder.responses {
+      terms.is_earnings(@earnings[at], responder, response)
+    }
+}
+
 // Returns the constraints under which a response is a best reply. They're made afresh for each
 // program, since keeping them all would take memory in the square of the number of responses.
 fn best_reply_constraints(responder: Responder, response: Size) -> List<Linear> {
+  proved require responder.fits(terms.option_count(responder))
+  claim every constraint in result { constraint.size == terms.option_count(responder) }
+
   payoffs = responder.responses[response].responder_payoffs
   responder.responses.filter_map(rival => advantage(payoffs, rival.responder_payoffs))
 }
@@ -106,12 +118,18 @@ type Search {
   best: Optimum? = none,
   programs_solved: Int = 0,
 }
+  claim @kinds.size == @game.responders.size
+  claim every at, kind in @kinds { kind.is_for(@game.responders[at]) }
 
 // Returns the branch that fixes these responses, or none if it can't beat the best odds so far.
 fn Search.solve(edit self, take responses: List<Size?>) -> Branch? {
   var objective = List<read Term>()
   var constraints = List<Linear>()
   for at, kind in @kinds {
+    invariant objective.size == at
+    invariant every term in objective { simplex.is_term(term, @game.options.size) }
+    invariant every constraint in constraints { constraint.size == @game.options.size }
+
     if responses[at] is some(response) {
       objective.push(kind.earnings[response])
       constraints.append(best_reply_constraints(@game.responders[at], response))

@@ -9,11 +9,13 @@
 // piece from each term adds up to a *cap*, which the objective can't exceed. There are too many
 // caps to list, so each is only added once the objective is found to be above it.
 
+part proofs/tableau, proofs/simplex
+
 import big { Integer }
 import ./fraction { Fraction, exact_quotient }
-import ./integers { find_highest, find_lowest }
+import ./integers { find_highest, find_lowest, sign }
 import ./odds { Odds }
-import ./vectors { values }
+import ./vectors { dot, dot_below, values }
 
 // A linear function of the odds, given by its value for each option.
 pub type Linear = List<Integer>
@@ -36,19 +38,72 @@ pub spec fn term_value(term: [Linear], odds: Odds) -> Int {
   if term.size == 1 { last } else { min(term_value(term[..term.size - 1], odds), last) }
 }
 
+// The sum of the terms' values at some odds, times their total.
+pub spec fn objective_value(terms: [read Term], odds: Odds) -> Int {
+  terms.sum(term => term_value(term, odds))
+}
+
+// Whether there's a term, each term has a piece, and all the linear functions are of one size.
+pub spec fn is_program(terms: [read Term], constraints: [Linear]) -> Bool {
+  terms.size > 0
+    and (every term in terms { is_term(term, width(terms)) })
+    and every constraint in constraints { constraint.size == width(terms) }
+}
+
+// How many options a program has.
+pub spec fn width(terms: [read Term]) -> Int {
+  if terms.size > 0 and terms[0].size > 0 { terms[0][0].size } else { 0 }
+}
+
+// Whether no constraint is negative at these odds.
+pub spec fn meets(odds: Odds, constraints: [Linear]) -> Bool {
+  every constraint in constraints { odds.weighed(values(constraint)) >= 0 }
+}
+
+// Whether no odds that meet the constraints take the objective above `limit`. If that's none, it's
+// whether no odds meet them at all.
+pub spec fn is_limit(limit: Fraction?, terms: [read Term], constraints: [Linear]) -> Bool {
+  every odds: Odds {
+    if odds.shares.size == width(terms) and meets(odds, constraints) {
+      limit is some(most) and most.is_at_least(objective_value(terms, odds), odds.total.value())
+    }
+  }
+}
+
 pub data Optimum { odds: Odds, value: Fraction }
 
 // Finds the odds with the highest sum of terms, among those for which no constraint is negative.
-// Returns none if there are no such odds, or if their sum isn't above `floor`. There has to be a
-// term, each term needs a piece, and all the linear functions have to be of one size.
+// Returns none if there are no such odds, or if their sum isn't above `floor`.
 pub fn maximize(terms: [read Term], constraints: [Linear], floor: Fraction? = none) -> Optimum? {
-  var tableau = Tableau(sum_of_pieces(terms, _ => 0)), is_stalled = false
+  proved require is_program(terms, constraints)
+  claim if result is none { is_limit(floor, terms, constraints) }
+  claim if result is some(best) {
+    best.odds.shares.size == width(terms)
+      and meets(best.odds, constraints)
+      and best.value.is_ratio(objective_value(terms, best.odds), best.odds.total.value())
+      and is_limit(best.value, terms, constraints)
+  }
+
+  picks = List<Size>.filled(terms.size, 0)
+  cap = sum_of_pieces(terms, picks)
+  proof any_pieces_make_a_cap(cap, terms, picks)
+  var tableau = Tableau(cap), is_stalled = false
+  proof start_is_sound(tableau, find_highest(cap), terms, constraints)
   while tableau.is_above(floor) {
+    invariant tableau.is_sound(terms, constraints)
+
     // Mending the worst break is quicker, but could go round in circles while the objective stays
     // level. Taking the first one, by Bland's rule, can't.
     breaks = tableau.breaks(constraints)
     broken = if breaks.is_empty() {
-      tableau.add_broken_cap(terms) else return tableau.optimum()
+      spec before = tableau
+      added = tableau.add_broken_cap(terms)
+      proof new_cap_keeps_it_sound(tableau, before, terms, constraints)
+      added else {
+        best = tableau.optimum()
+        proof unbroken_is_optimal(tableau, best, terms, constraints)
+        return best
+      }
     } else if is_stalled {
       breaks[0].variable
     } else {
@@ -56,20 +111,44 @@ pub fn maximize(terms: [read Term], constraints: [Linear], floor: Fraction? = no
     }
 
     row = tableau.row_of(broken, constraints)
-    column = try tableau.cheapest_column(row)
+    column = tableau.cheapest_column(row) else {
+      proof unmendable_is_infeasible(tableau, broken, row, terms, constraints)
+      return none
+    }
+
     is_stalled = tableau.objective.slopes[column].is_zero()
+    spec before = tableau
     tableau.pivot(broken, row, column)
+    proof pivot_keeps_it_sound(tableau, before, broken, row, column, terms, constraints)
   }
 
+  proof if floor is some(limit) { objective_is_a_limit(tableau, limit, terms, constraints) }
   none
 }
 
-// Adds up one piece of each term, whose position `pick` gives.
-fn sum_of_pieces(terms: [read Term], pick: fn(Term) -> Size) -> Linear {
+// Adds up one piece of each term, whose position `picks` gives.
+fn sum_of_pieces(terms: [read Term], picks: [Size]) -> Linear {
+  proved require is_program(terms, []) and picks.size == terms.size
+  claim is_sum_of_pieces(result, terms, picks, terms.size)
+
   var sum = List.filled(terms[0][0].size, Integer.from_int(0))
-  for term in terms {
-    piece = term[pick(term)]
-    for option, edit value in sum { value = value.add(piece[option]) }
+  proof no_pieces_add_up_to_zero(sum, terms, picks)
+  for at, term in terms {
+    invariant is_sum_of_pieces(sum, terms, picks, at)
+
+    piece = term[picks[at]]
+    spec before = sum
+    for option, edit value in sum {
+      invariant sum.size == before.size
+      invariant every other, each in sum {
+        each.value()
+          == before[other].value() + if other < option { piece[other].value() } else { 0 }
+      }
+
+      value = value.add(piece[option])
+    }
+
+    proof one_more_piece(sum, before, terms, picks, at)
   }
 
   sum
@@ -93,6 +172,10 @@ fn Variable.rank(self) -> (Int, Int) {
 type Row { value: Integer, slopes: List<Integer> }
 
 fn Row.sub(self, other: Row) -> Row {
+  proved require @slopes.size == other.slopes.size
+  claim result.slopes.size == @slopes.size
+  claim every at, number in result.numbers() { number == @numbers()[at] - other.numbers()[at] }
+
   Row {
     value: @value.sub(other.value),
     slopes: List.filled_by(@slopes.size, column => @slopes[column].sub(other.slopes[column])),
@@ -106,21 +189,57 @@ type Tableau {
   columns: List<Variable>,
   // The row of each option that isn't a column, and none for the others.
   options: List<Row?>,
-  // None of its slopes is positive.
   objective: Row,
-  // This is always positive.
   denominator: Integer,
   caps: List<Linear>,
 }
+  claim @denominator.value() > 0
+  claim @columns.size == @options.size == @objective.slopes.size
+  claim every row in @options {
+    if row is some(used) { used.slopes.size == @columns.size }
+  }
+  claim every cap in @caps { cap.size == @options.size }
+  claim every column in @columns {
+    match column {
+      :option(option) => option < @options.size and @options[option] is none
+      :constraint(_) => true
+      :cap(cap) => cap < @caps.size
+    }
+  }
+  claim every at, column in @columns {
+    if column is :option(_) {
+      every earlier in 0..at { @columns[earlier] != column }
+    }
+  }
+  // Raising a column's variable never raises the objective.
+  claim every slope in @objective.slopes { slope.value() <= 0 }
 
 // Starts with the objective at the highest point of its first cap.
 fn Tableau.new(cap: Linear) -> Tableau {
+  claim result.caps == [cap] and result.options.size == cap.size
+  claim result.is_start(find_highest(cap))
+
   best = find_highest(cap)
   one = Integer.from_int(1)
   var columns: List<Variable> = [:cap(0)]
   var objective = Row { value: cap[best], slopes: [one.neg()] }
   var chance = Row { value: one, slopes: [Integer.from_int(0)] }
   for option, value in cap {
+    invariant columns.size
+      == objective.slopes.size
+      == chance.slopes.size
+      == option + Int(option <= best)
+    invariant objective.value == cap[best] and chance.value == one
+    invariant columns[0] is :cap(0)
+      and objective.slopes[0].value() == -1
+      and chance.slopes[0].value() == 0
+    invariant every at in 1..columns.size {
+      columns[at] is :option(held)
+        and held == starting_option(at, best)
+        and objective.slopes[at].value() == cap[held].value() - cap[best].value()
+        and chance.slopes[at].value() == -1
+    }
+
     if option == best { continue }
     columns.push(:option(option))
     objective.slopes.push(value.sub(cap[best]))
@@ -133,6 +252,10 @@ fn Tableau.new(cap: Linear) -> Tableau {
 }
 
 fn Tableau.is_above(self, floor: Fraction?) -> Bool {
+  claim result
+    == not (floor is some(limit)
+      and limit.is_at_least(@objective.value.value(), @denominator.value()))
+
   limit = floor else return true
   @objective.value.mul(limit.denominator).compare(limit.numerator.mul(@denominator)) > 0
 }
@@ -141,21 +264,27 @@ type Break { variable: Variable, value: Integer }
 
 // Returns the variables that are negative at the current odds, in order of rank.
 fn Tableau.breaks(self, constraints: [Linear]) -> List<Break> {
+  proved require @fits(constraints)
+  claim every each in result { @is_broken(each.variable, constraints) }
+  claim if result.size == 0 {
+    every constraint in constraints { dot(values(constraint), @shares()) >= 0 }
+  }
+
   var breaks = List<Break>()
   for option, row in @options {
-    if row is some(used) and used.value.sign() < 0 {
+    if row is some(used) and sign(used.value) < 0 {
       breaks.push(Break { variable: :option(option), value: used.value })
     }
   }
 
   for at, constraint in constraints {
     value = @value_of(constraint)
-    if value.sign() < 0 { breaks.push(Break { variable: :constraint(at), value }) }
+    if sign(value) < 0 { breaks.push(Break { variable: :constraint(at), value }) }
   }
 
   for at, cap in @caps {
     value = @room_under(cap)
-    if value.sign() < 0 { breaks.push(Break { variable: :cap(at), value }) }
+    if sign(value) < 0 { breaks.push(Break { variable: :cap(at), value }) }
   }
 
   breaks
@@ -163,17 +292,42 @@ fn Tableau.breaks(self, constraints: [Linear]) -> List<Break> {
 
 // Adds the cap that's lowest at the current odds, if the objective is above it.
 fn Tableau.add_broken_cap(edit self, terms: [read Term]) -> Variable? {
-  cap = sum_of_pieces(terms, term => find_lowest(term.map(piece => @value_of(piece))))
-  if @room_under(cap).sign() >= 0 { return none }
+  proved require is_program(terms, []) and width(terms) == @options.size
+  claim @has_the_rows_of(old self)
+  claim if result is some(added) {
+    is_cap(@caps[@caps.size - 1], terms)
+      and @caps == old @caps + [@caps[@caps.size - 1]]
+      and added is :cap(_)
+      and @is_broken(added, [])
+  }
+
+  claim if result is none { @caps == old @caps and @reaches_its_objective(terms) }
+
+  picks = terms.map(term => @lowest_piece(term))
+  cap = sum_of_pieces(terms, picks)
+  proof lowest_cap_is_the_objective(self, cap, terms, picks)
+  if sign(@room_under(cap)) >= 0 { return none }
   @caps.push(cap)
   :cap(@caps.size - 1)
+}
+
+fn Tableau.lowest_piece(self, term: Term) -> Size {
+  claim if is_term(term, @options.size) { @is_lowest(term, result) }
+
+  find_lowest(term.map(piece => @value_of(piece)))
 }
 
 fn Tableau.room_under(self, cap: Linear) -> Integer { @value_of(cap).sub(@objective.value) }
 
 fn Tableau.value_of(self, function: Linear) -> Integer {
+  claim if function.size == @options.size { result.value() == dot(values(function), @shares()) }
+
   var value = Integer.from_int(0)
   for option, row in @options {
+    invariant if function.size == @options.size {
+      value.value() == dot_below(option, values(function), @shares())
+    }
+
     if row is some(used) { value = value.add(function[option].mul(used.value)) }
   }
 
@@ -181,6 +335,9 @@ fn Tableau.value_of(self, function: Linear) -> Integer {
 }
 
 fn Tableau.row_of(self, variable: Variable, constraints: [Linear]) -> Row {
+  proved require @fits(constraints)
+  claim @is_row_of(result, variable, constraints)
+
   match variable {
     :option(at) => @options[at] else panic("a column is zero, so it's never broken")
     :constraint(at) => @express(constraints[at])
@@ -189,14 +346,28 @@ fn Tableau.row_of(self, variable: Variable, constraints: [Linear]) -> Row {
 }
 
 fn Tableau.express(self, function: Linear) -> Row {
+  proved require function.size == @options.size
+  claim @is_combination(result, values(function))
+
   var slopes = @columns.map(column => match column {
     :option(option) => function[option].mul(@denominator)
     :constraint(_) | :cap(_) => Integer.from_int(0)
   })
 
   for option, row in @options {
+    invariant slopes.size == @columns.size
+    invariant every at, slope in slopes {
+      slope.value() == @partial_slope(values(function), at, option)
+    }
+
     used = row else continue
     for column, slope in used.slopes {
+      invariant slopes.size == @columns.size
+      invariant every at, each in slopes {
+        each.value()
+          == @partial_slope(values(function), at, if at < column { option + 1 } else { option })
+      }
+
       slopes[column] = slopes[column].add(function[option].mul(slope))
     }
   }
@@ -207,9 +378,20 @@ fn Tableau.express(self, function: Linear) -> Row {
 // Returns the column that raises the row at the least cost to the objective, or none if nothing
 // raises it, in which case the constraints can't all be met.
 fn Tableau.cheapest_column(self, row: Row) -> Size? {
+  proved require row.slopes.size == @columns.size
+  claim if result is some(column) { @is_cheapest(row, column, row.slopes.size) }
+  claim if result is none {
+    every slope in row.slopes { slope.value() <= 0 }
+  }
+
   var cheapest: Size? = none
   for column, slope in row.slopes {
-    if slope.sign() <= 0 { continue }
+    invariant if cheapest is some(other) { @is_cheapest(row, other, column) }
+    invariant if cheapest is none {
+      every earlier in row.slopes[..column] { earlier.value() <= 0 }
+    }
+
+    if sign(slope) <= 0 { continue }
     if cheapest is some(other) {
       costs = @objective.slopes
       order = costs[column].mul(row.slopes[other]).compare(costs[other].mul(slope))
@@ -225,6 +407,10 @@ fn Tableau.cheapest_column(self, row: Row) -> Size? {
 // Frees a column's variable, and raises it until `variable`, whose row is given, reaches zero and
 // takes its place.
 fn Tableau.pivot(edit self, variable: Variable, row: Row, column: Size) {
+  spec before = old self
+  proved require before.can_pivot(variable, row, column)
+  claim @is_pivot_of(before, variable, row, column)
+
   if variable is :option(option) { @options[option] = none }
   if @columns[column] is :option(option) {
     var slopes = List.filled(@columns.size, Integer.from_int(0))
@@ -232,7 +418,14 @@ fn Tableau.pivot(edit self, variable: Variable, row: Row, column: Size) {
     @options[option] = Row { value: Integer.from_int(0), slopes }
   }
 
-  for edit each in @options {
+  spec ready = @options
+  for option, edit each in @options {
+    invariant @options.size == ready.size
+    invariant every later in option..ready.size { @options[later] == ready[later] }
+    invariant every done in 0..option {
+      is_row_substituted(@options[done], ready[done], row, column, @denominator)
+    }
+
     if edit each is some(used) { used.substitute(row, column, @denominator) }
   }
 
@@ -243,10 +436,31 @@ fn Tableau.pivot(edit self, variable: Variable, row: Row, column: Size) {
 
 // Rewrites this row in terms of the pivot row's variable, in place of the column's.
 fn Row.substitute(edit self, pivot_row: Row, column: Size, denominator: Integer) {
+  proved require column < @slopes.size == pivot_row.slopes.size
+  claim is_substitution(
+    @numbers(),
+    (old self).numbers(),
+    pivot_row.numbers(),
+    column,
+    denominator.value(),
+  )
+
   pivot = pivot_row.slopes[column]
   factor = @slopes[column]
   @value = eliminate(@value, pivot, factor, pivot_row.value, denominator)
+  spec before = old @slopes
   for at, edit slope in @slopes {
+    invariant @slopes.size == before.size
+    invariant every other, each in @slopes {
+      if other >= at or other == column {
+        each.value() == before[other].value()
+      } else {
+        each.value() * denominator.value()
+          == before[other].value() * pivot.value()
+            - factor.value() * pivot_row.slopes[other].value()
+      }
+    }
+
     if at != column {
       slope = eliminate(slope, pivot, factor, pivot_row.slopes[at], denominator)
     }
@@ -255,12 +469,17 @@ fn Row.substitute(edit self, pivot_row: Row, column: Size, denominator: Integer)
 
 // Returns (a * b - c * d) / divisor, which is known to be whole.
 fn eliminate(a: Integer, b: Integer, c: Integer, d: Integer, divisor: Integer) -> Integer {
+  claim result.value() * divisor.value() == a.value() * b.value() - c.value() * d.value()
+
   exact_quotient(a.mul(b).sub(c.mul(d)), divisor)
 }
 
 fn Tableau.optimum(self) -> Optimum {
+  claim values(result.odds.shares) == @shares()
+  claim result.value.is_ratio(@objective.value.value(), @denominator.value())
+
   shares = @options.map(row => row?.value else Integer.from_int(0))
   odds = Odds.of_integers(shares) catch _ { panic("with nothing broken, the chances are odds") }
-  if @denominator.sign() <= 0 { panic("each pivot is positive") }
+  if sign(@denominator) <= 0 { panic("each pivot is positive") }
   Optimum { odds, value: fraction.reduced(@objective.value, @denominator) }
 }

@@ -41,3 +41,67 @@ pub proof fn dot_equals(p: Int, a: [Int], q: Int, b: [Int], r: Int, c: [Int], we
       == q * dot_below(end, b, weights) + r * dot_below(end, c, weights)
   }
 }
+
+// The same, for plain sums.
+pub proof fn sum_equals(p: Int, a: [Int], q: Int, b: [Int], r: Int, c: [Int]) {
+  require a.size == b.size == c.size
+  require every at in 0..a.size { p * a[at] == q * b[at] + r * c[at] }
+  claim p * a.sum() == q * b.sum() + r * c.sum()
+
+  prove every end in 0..=a.size {
+    p * a[..end].sum() == q * b[..end].sum() + r * c[..end].sum()
+  }
+}
+
+pub proof fn dot_of_one_item(a: [Int], b: [Int], only: Int) {
+  require 0 <= only < a.size == b.size
+  require every at, item in a { at == only or item == 0 }
+  claim dot(a, b) == a[only] * b[only]
+
+  prove every end in 0..=a.size {
+    dot_below(end, a, b) == if only < end { a[only] * b[only] } else { 0 }
+  }
+}
+
+// Adding up a matrix's rows by some weights, and then taking a dot product, is the same as adding
+// up each row's dot product by those weights.
+pub proof fn dot_of_combination(
+  combined: [Int],
+  weights: [Int],
+  rows: [[Int]],
+  columns: [[Int]],
+  b: [Int],
+  dots: [Int],
+) {
+  require combined.size == columns.size == b.size, weights.size == rows.size == dots.size
+  require every row in rows { row.size == columns.size }
+  require every column in columns { column.size == rows.size }
+  require every i, row in rows {
+    every j, column in columns { row[j] == column[i] }
+  }
+
+  require every j, column in columns { combined[j] == dot(weights, column) }
+  require every i, row in rows { dots[i] == dot(row, b) }
+  claim dot(combined, b) == dot(weights, dots)
+
+  prove every end in 0..=rows.size {
+    dot(columns.map(column => dot_below(end, weights, column)), b) == dot_below(end, weights, dots)
+  } by {
+    now = columns.map(column => dot_below(end, weights, column))
+    if end == 0 {
+      dot_equals(1, now, 0, b, 0, b, b)
+    } else {
+      before = columns.map(column => dot_below(end - 1, weights, column))
+      dot_equals(1, now, 1, before, weights[end - 1], rows[end - 1], b)
+    }
+  }
+
+  prove combined == columns.map(column => dot_below(rows.size, weights, column))
+}
+
+pub proof fn dot_commutes(a: [Int], b: [Int]) {
+  require a.size == b.size
+  claim dot(a, b) == dot(b, a)
+
+  prove every end in 0..=a.size { dot_below(end, a, b) == dot_below(end, b, a) }
+}

@@ -2,7 +2,7 @@
 
 import big { Integer }
 import ./fraction { Fraction }
-import ./game { Game }
+import ./game { Game, Responder }
 import ./odds { Odds }
 import ./reply { Reply }
 
@@ -50,4 +50,9 @@ spec fn weighed_payoff(game: Game, odds: Odds, replies: [Reply], count: Int) -> 
   last = game.responders[count - 1]
   weighed_payoff(game, odds, replies, count - 1)
     + last.likelihood * reply.for_leader(last, odds, replies[count - 1].response)
+}
+
+// What some odds bring the leader, times their total and the sum of the likelihoods.
+pub spec fn worth(responders: [Responder], odds: Odds) -> Int {
+  responders.sum(responder => responder.likelihood * reply.from_reply(responder, odds))
 }

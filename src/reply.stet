@@ -87,3 +87,24 @@ pub spec fn for_responder(responder: Responder, odds: Odds, response: Int) -> In
 pub spec fn for_leader(responder: Responder, odds: Odds, response: Int) -> Int {
   if responder.responses.get(response) is some(it) { odds.weighed(it.leader_payoffs) } else { 0 }
 }
+
+// What the responder's reply is expected to bring the leader, times the odds' total.
+pub spec fn from_reply(responder: Responder, odds: Odds) -> Int {
+  opaque
+
+  claim every response in 0..responder.responses.size {
+    if is_favored(responder, odds, response) { result == for_leader(responder, odds, response) }
+  }
+
+  for_leader(responder, odds, favored_among(responder, odds, responder.responses.size))
+}
+
+// The reply that the responder would make if it only had its first `count` responses.
+pub spec fn favored_among(responder: Responder, odds: Odds, count: Int) -> Int {
+  claim count <= 0 or 0 <= result < count
+  claim every other in 0..count { gives_way(responder, odds, other, result) }
+
+  if count <= 1 { return 0 }
+  best = favored_among(responder, odds, count - 1)
+  if gives_way(responder, odds, count - 1, best) { best } else { count - 1 }
+}

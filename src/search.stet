@@ -6,13 +6,17 @@
 // below what that responder's real reply brings the leader. So a branch's program bounds all the
 // combinations under it, and the branch is dropped if that's no better than odds already found.
 
+part proofs/narrow
+
 import big { Integer }
 import ./fraction { Fraction }
 import ./game { Game, Responder, Response }
 import ./odds { Odds }
-import ./outcome
+import ./outcome { worth }
+import ./reply { favored_among, for_leader, for_responder, from_reply, gives_way, is_favored }
 import ./simplex { Linear, Optimum, Term }
 import ./terms
+import ./vectors { values }
 
 pub data Found { odds: Odds, programs_solved: Int }
 
@@ -37,18 +41,34 @@ pub fn best_odds(game: Game) -> Found {
 // Leaves out the responders and responses that can't affect the leader's payoff. They would loosen
 // the ceilings, and each repeat of a response would have its whole branch searched again.
 fn narrow(game: Game) -> Game {
-  responders = game.responders
-    .filter(responder => responder.likelihood > 0)
-    .map(responder => Responder { ..responder, responses: contenders(responder.responses) })
+  claim result.options == game.options
+  claim every odds: Odds {
+    if odds.shares.size == game.options.size {
+      worth(result.responders, odds) == worth(game.responders, odds)
+    }
+  }
+
+  likely = game.responders.filter(responder => responder.likelihood > 0)
+  responders =
+    likely.map(responder => Responder { ..responder, responses: contenders(responder.responses) })
+  proof narrowing_keeps_worth(game, likely, responders)
   Game(game.options, responders) catch _ { panic("a responder and its best response are kept") }
 }
 
 fn contenders(responses: [Response]) -> List<Response> {
+  proved require are_of_one_size(responses)
+  claim stand_in_for(result, responses)
+
   var kept = List<Response>()
-  for response in responses {
+  for at, response in responses {
+    invariant stand_in_for(kept, responses[..at])
+
     if kept.any(rival => displaces(rival, response)) { continue }
+    spec before = kept
     kept.retain(rival => not displaces(response, rival))
+    prove kept == before.filter(rival => not outranks(response, rival))
     kept.push(response)
+    proof newcomer_stands_in(kept, before, responses, at)
   }
 
   kept
@@ -57,6 +77,9 @@ fn contenders(responses: [Response]) -> List<Response> {
 // Whether, under every option, `a` is better than `b` for the responder, or whether, under every
 // option, it's at least as good for both sides.
 fn displaces(a: Response, b: Response) -> Bool {
+  proved require are_of_one_size([a, b])
+  claim result == outranks(a, b)
+
   all_pairs(a.responder_payoffs, b.responder_payoffs, (x, y) => x > y)
     or (all_pairs(a.responder_payoffs, b.responder_payoffs, (x, y) => x >= y)
       and all_pairs(a.leader_payoffs, b.leader_payoffs, (x, y) => x >= y))

@@ -56,3 +56,13 @@ spec fn weighed_payoff(game: Game, odds: Odds, replies: [Reply], count: Int) -> 
 pub spec fn worth(responders: [Responder], odds: Odds) -> Int {
   responders.sum(responder => responder.likelihood * reply.from_reply(responder, odds))
 }
+
+// Whether no other odds bring the leader more than these.
+pub spec fn is_unbeaten(odds: Odds, game: Game) -> Bool {
+  odds.shares.size == game.options.size and every other: Odds {
+    if other.shares.size == game.options.size {
+      worth(game.responders, other) * odds.total.value()
+        <= worth(game.responders, odds) * other.total.value()
+    }
+  }
+}

@@ -6,15 +6,16 @@
 // below what that responder's real reply brings the leader. So a branch's program bounds all the
 // combinations under it, and the branch is dropped if that's no better than odds already found.
 
-part proofs/narrow
+part proofs/narrow, proofs/search
 
 import big { Integer }
 import ./fraction { Fraction }
 import ./game { Game, Responder, Response }
+import ./integers { sign }
 import ./odds { Odds }
 import ./outcome { worth }
 import ./reply { favored_among, for_leader, for_responder, from_reply, gives_way, is_favored }
-import ./simplex { Linear, Optimum, Term }
+import ./simplex { Linear, Optimum, Term, is_limit, meets, objective_value, term_value }
 import ./terms
 import ./vectors { values }
 
@@ -22,6 +23,8 @@ pub data Found { odds: Odds, programs_solved: Int }
 
 // Returns odds that no others beat.
 pub fn best_odds(game: Game) -> Found {
+  claim outcome.is_unbeaten(result.odds, game)
+
   narrowed = narrow(game)
   var search = Search {
     game: narrowed,
@@ -32,9 +35,17 @@ pub fn best_odds(game: Game) -> Found {
     else panic("a program with no constraints and no floor has an optimum")
 
   var pending: List<Branch> = [root]
-  while pending.pop() is some(branch) { pending.append(search.explore(branch)) }
+  while pending.pop() is some(branch) {
+    invariant every each in pending { each.is_bounded(narrowed, search.kinds) }
+    invariant every odds: Odds {
+      is_accounted_for(odds, narrowed, search.best?.value, pending)
+    }
+
+    pending.append(search.explore(branch))
+  }
 
   best = search.best else panic("the root's odds were tried")
+  proof best_is_unbeaten(best, narrowed, game)
   Found { odds: best.odds, programs_solved: search.programs_solved }
 }
 
@@ -119,16 +130,26 @@ spec fn Kind.is_for(self, responder: Responder) -> Bool {
 fn best_reply_constraints(responder: Responder, response: Size) -> List<Linear> {
   proved require responder.fits(terms.option_count(responder))
   claim every constraint in result { constraint.size == terms.option_count(responder) }
+  claim keep_best_reply(result, responder, response)
 
   payoffs = responder.responses[response].responder_payoffs
-  responder.responses.filter_map(rival => advantage(payoffs, rival.responder_payoffs))
+  constraints = responder.responses.filter_map(rival => advantage(payoffs, rival.responder_payoffs))
+  proof advantages_keep_best_reply(constraints, responder, response)
+  constraints
 }
 
 // Returns how much better one response is than its rival, or none if it's never worse.
 fn advantage(payoffs: [Int], rival: [Int]) -> Linear? {
+  proved require payoffs.size == rival.size
+  claim if result is some(margins) {
+    is_difference(margins, payoffs, rival)
+  } else {
+    is_above_by(payoffs, rival, 0)
+  }
+
   margins =
     List.filled_by(payoffs.size, option => Integer.from_int(payoffs[option]).sub_int(rival[option]))
-  if margins.any(margin => margin.sign() < 0) { margins } else { none }
+  if margins.any(margin => sign(margin) < 0) { margins } else { none }
 }
 
 // The response that's fixed for each responder, if any is, and the optimum of the branch's program.
@@ -143,55 +164,107 @@ type Search {
 }
   claim @kinds.size == @game.responders.size
   claim every at, kind in @kinds { kind.is_for(@game.responders[at]) }
+  claim if @best is some(best) { is_earned(best, @game) }
 
 // Returns the branch that fixes these responses, or none if it can't beat the best odds so far.
 fn Search.solve(edit self, take responses: List<Size?>) -> Branch? {
+  proved require responses.size == @kinds.size
+  claim @best == old @best
+  claim if result is some(branch) {
+    branch.responses == old responses and branch.is_bounded(@game, @kinds)
+  }
+
+  claim if result is none { stays_within(@best?.value, old responses, @game) }
+
   var objective = List<read Term>()
   var constraints = List<Linear>()
   for at, kind in @kinds {
     invariant objective.size == at
     invariant every term in objective { simplex.is_term(term, @game.options.size) }
     invariant every constraint in constraints { constraint.size == @game.options.size }
+    invariant every done, term in objective { is_term_for(term, @kinds[done], responses[done]) }
+    invariant keep_best_replies(constraints, responses[..at], @game)
 
+    spec before = constraints
     if responses[at] is some(response) {
       objective.push(kind.earnings[response])
-      constraints.append(best_reply_constraints(@game.responders[at], response))
+      added = best_reply_constraints(@game.responders[at], response)
+      proof one_more_responder(before, added, responses, at, @game)
+      constraints.append(added)
     } else {
       objective.push(kind.ceiling)
     }
   }
 
   @programs_solved += 1
-  Branch { responses, bound: try simplex.maximize(objective, constraints, @best?.value) }
+  bound = simplex.maximize(objective, constraints, @best?.value) else {
+    proof program_limits_branch(@best?.value, objective, constraints, responses, @game, @kinds)
+    return none
+  }
+
+  proof optimum_bounds_branch(bound, objective, constraints, responses, @game, @kinds)
+  Branch { responses, bound }
 }
 
 // Tries a branch's own odds, and returns the branches under it that may still hold better ones,
 // with the most promising last.
 fn Search.explore(edit self, branch: Branch) -> List<Branch> {
-  if not @would_improve(branch.bound.value) { return [] }
+  proved require branch.is_bounded(@game, @kinds)
+  claim every child in result { child.is_bounded(@game, @kinds) }
+  claim is_no_lower(@best?.value, (old self).best?.value)
+  claim every odds: Odds {
+    if allows(branch.responses, odds, @game) { is_accounted_for(odds, @game, @best?.value, result) }
+  }
+
+  if not @would_improve(branch.bound.value) {
+    proof higher_limit_holds(@best?.value, branch.bound.value, branch.responses, @game)
+    return []
+  }
+
   odds = branch.bound.odds
   replies = outcome.assess(@game, odds).replies
   earned =
     List.filled_by(@kinds.size, at => terms.weigh(@kinds[at].earnings[replies[at].response], odds))
+  prove are_earned(earned, odds, @game)
 
   var sum = Integer.from_int(0)
-  for each in earned { sum = sum.add(each) }
+  for at, each in earned {
+    invariant sum.value() == terms.precision * worth(@game.responders[..at], odds)
+
+    sum = sum.add(each)
+  }
+
   value = fraction.reduced(sum, odds.total)
+  spec reached = value
   if @would_improve(value) { @best = Optimum { odds, value } }
 
-  split = @most_overrated(branch, earned) else return []
+  split = @most_overrated(branch, earned) else {
+    proof reached_bound_is_within_best(@best?.value, reached, branch, earned, @game, @kinds)
+    return []
+  }
+
+  spec best_so_far = @best
   var children = List<Branch>()
   for response in 0..@kinds[split].earnings.size {
+    invariant every child in children { child.is_bounded(@game, @kinds) }
+    invariant @best == best_so_far
+    invariant every earlier in 0..response {
+      is_settled_or_kept(branch.responses, split, earlier, @game, @best?.value, children)
+    }
+
     var responses = copy branch.responses
     responses[split] = response
     if @solve(responses) is some(child) { children.push(child) }
   }
 
+  proof children_cover_branch(branch.responses, split, @game, @best?.value, children)
   children.sort_with((a, b) => a.bound.value.compare(b.bound.value) < 0)
   children
 }
 
 fn Search.would_improve(self, value: Fraction) -> Bool {
+  claim result == not (@best is some(best) and value.is_at_most(best.value))
+
   best = @best else return true
   value.compare(best.value) > 0
 }
@@ -199,8 +272,19 @@ fn Search.would_improve(self, value: Fraction) -> Bool {
 // Returns the open responder whose ceiling is furthest above what it really brings at the branch's
 // odds. If there's none, those odds reach the bound, and nothing under the branch can beat them.
 fn Search.most_overrated(self, branch: Branch, earned: [Integer]) -> Size? {
+  proved require branch.is_bounded(@game, @kinds) and earned.size == @kinds.size
+  claim if result is some(at) { at < @kinds.size and branch.responses[at] is none }
+  claim if result is none {
+    every at, kind in @kinds { not is_overrated(kind, branch, at, earned) }
+  }
+
   var found: Size? = none, widest = Integer.from_int(0)
   for at, kind in @kinds {
+    invariant if found is none {
+      widest.value() == 0
+        and every earlier in 0..at { not is_overrated(@kinds[earlier], branch, earlier, earned) }
+    }
+
     if branch.responses[at] is not none { continue }
     gap = terms.weigh(kind.ceiling, branch.bound.odds).sub(earned[at])
     if gap.compare(widest) > 0 { (found, widest) = (at, gap) }

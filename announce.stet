@@ -28,6 +28,11 @@ pub type Fraction = fraction.Fraction
 // fixed choice would bring. The time can grow exponentially with the number of responders.
 pub fn solve(game: Game) -> Policy {
   claim result.game == game
+  claim every odds: Odds {
+    if odds.shares.size == game.options.size and assess(game, odds) returns other {
+      other.payoff.is_at_most(result.payoff)
+    }
+  }
 
   policy.solve(game)
 }

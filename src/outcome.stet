@@ -66,3 +66,46 @@ pub spec fn is_unbeaten(odds: Odds, game: Game) -> Bool {
     }
   }
 }
+
+pub proof fn unbeaten_odds_bring_most(best: Outcome, game: Game) {
+  require best.is_right(game), is_unbeaten(best.odds, game)
+  claim every other: Outcome {
+    if other.is_right(game) { other.payoff.is_at_most(best.payoff) }
+  } by {
+    payoff_is_worth(best, game)
+    payoff_is_worth(other, game)
+    likelihoods = game.responders.sum(responder => responder.likelihood)
+    prove likelihoods > 0
+    (top, bottom) = (worth(game.responders, other.odds), likelihoods * other.odds.total.value())
+    (best_top, best_bottom) =
+      (worth(game.responders, best.odds), likelihoods * best.odds.total.value())
+    mul_monotonic(top * best.odds.total.value(), best_top * other.odds.total.value(), likelihoods)
+    fraction.ratios_are_ordered(
+      top,
+      bottom,
+      best_top,
+      best_bottom,
+      best.payoff.numerator.value(),
+      best.payoff.denominator.value(),
+    )
+    fraction.ratios_are_ordered(
+      other.payoff.numerator.value(),
+      other.payoff.denominator.value(),
+      top,
+      bottom,
+      best.payoff.numerator.value(),
+      best.payoff.denominator.value(),
+    )
+  }
+}
+
+proof fn payoff_is_worth(outcome: Outcome, game: Game) {
+  require outcome.is_right(game)
+  claim weighed_payoff(game, outcome.odds, outcome.replies, outcome.replies.size)
+    == worth(game.responders, outcome.odds)
+
+  prove every end in 0..=game.responders.size {
+    weighed_payoff(game, outcome.odds, outcome.replies, end)
+      == worth(game.responders[..end], outcome.odds)
+  }
+}

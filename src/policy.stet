@@ -24,6 +24,10 @@ pub type Policy {
 }
   // The replies are best replies, with ties settled and flagged, and the payoff is what they bring.
   claim Outcome { odds: @odds, replies: @replies, payoff: @payoff }.is_right(@game)
+  // No other odds bring more.
+  claim every other: Outcome {
+    if other.is_right(@game) { other.payoff.is_at_most(@payoff) }
+  }
   // No single option brings more.
   claim @best_fixed < @fixed_payoffs.size == @game.options.size
   claim every option, fixed in @fixed_payoffs {
@@ -52,6 +56,7 @@ pub fn solve(game: Game) -> Policy {
   best_fixed = fraction.find_highest(fixed_payoffs)
   found = search.best_odds(game)
   mixed = assess(game, found.odds)
+  proof outcome.unbeaten_odds_bring_most(mixed, game)
   is_gain = mixed.payoff.compare(fixed_payoffs[best_fixed]) > 0
   Outcome { odds, replies, payoff } = if is_gain { mixed } else { commit_to(game, best_fixed) }
   Policy {

@@ -5,6 +5,10 @@
 
 pub module
 
+// Every index, `require` and `never` in the package has to be proved. So it can only panic where it
+// says `panic`.
+must only panic explicitly
+
 import ./src/fraction
 import ./src/game as games
 import ./src/odds as chances

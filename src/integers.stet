@@ -12,6 +12,7 @@ pub fn sign(number: Integer) -> Int {
 
 // Returns the position of the lowest number, or of the first if several are equal.
 pub fn find_lowest(numbers: [Integer]) -> Size {
+  require numbers.size > 0
   claim result < numbers.size
   claim every number in numbers { numbers[result].value() <= number.value() }
 
@@ -20,6 +21,7 @@ pub fn find_lowest(numbers: [Integer]) -> Size {
 
 // Returns the position of the highest number, or of the first if several are equal.
 pub fn find_highest(numbers: [Integer]) -> Size {
+  require numbers.size > 0
   claim result < numbers.size
   claim every number in numbers { number.value() <= numbers[result].value() }
 

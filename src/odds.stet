@@ -1,6 +1,6 @@
 // Odds over the leader's options.
 
-import big { Integer }
+import big { Integer, Nat }
 import ./fraction { Fraction }
 import ./integers
 import ./vectors { dot, dot_below, values }
@@ -82,3 +82,15 @@ pub fn Odds.weigh(self, payoffs: [Int]) -> Integer {
 }
 
 pub spec fn Odds.weighed(self, payoffs: [Int]) -> Int { dot(payoffs, values(@shares)) }
+
+// Some odds over that many options, for a proof that there are any.
+pub spec fn Odds.example(option_count: Int) -> Odds {
+  opaque
+
+  require 0 < option_count <= 1 << 48
+  claim result.shares.size == option_count
+
+  zero = Integer { negative: false, magnitude: Nat { limbs: [] } }
+  one = Integer { negative: false, magnitude: Nat { limbs: [1] } }
+  Odds { shares: [one] + range_list(1, option_count).map(_ => zero), total: one }
+}

@@ -71,6 +71,8 @@ pub fn solve(game: Game) -> Policy {
 }
 
 fn commit_to(game: Game, option: Size) -> Outcome {
+  require option < game.options.size
+
   assess(game, Odds.certain(option, game.options.size))
 }
 

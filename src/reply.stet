@@ -46,6 +46,9 @@ pub fn predict(responder: Responder, odds: Odds) -> Reply {
 }
 
 fn is_better_for_leader(responder: Responder, odds: Odds, response: Size, other: Size) -> Bool {
+  proved require responder.fits(odds.shares.size)
+  proved require response < responder.responses.size and other < responder.responses.size
+
   payoff = odds.weigh(responder.responses[response].leader_payoffs)
   payoff.compare(odds.weigh(responder.responses[other].leader_payoffs)) > 0
 }

@@ -28,6 +28,9 @@ pub fn text(policy: Policy) -> Text {
 }
 
 fn reply_row(responder: Responder, reply: Reply) -> List<Text> {
+  proved require reply.response < responder.responses.size
+  proved require every other in reply.tied_with { other < responder.responses.size }
+
   var row: List<Text> = [responder.name, responder.responses[reply.response].name]
   if reply.is_tied() {
     row.push("tied with {reply.tied_with.map(other => responder.responses[other].name).join(", ")}")

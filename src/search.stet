@@ -31,9 +31,13 @@ pub fn best_odds(game: Game) -> Found {
     kinds: narrowed.responders.map(responder => Kind(responder)),
   }
 
-  root = search.solve(List.filled(search.kinds.size, none))
-    else panic("a program with no constraints and no floor has an optimum")
+  // A program with no constraints and no floor has an optimum.
+  open = List<Size?>.filled(search.kinds.size, none)
+  prove allows(open, Odds.example(game.options.size), narrowed)
+  prove not stays_within(none, open, narrowed)
+  root = search.solve(open) else never
 
+  spec some_odds = root.bound.odds
   var pending: List<Branch> = [root]
   while pending.pop() is some(branch) {
     invariant every each in pending { each.is_bounded(narrowed, search.kinds) }
@@ -44,7 +48,9 @@ pub fn best_odds(game: Game) -> Found {
     pending.append(search.explore(branch))
   }
 
-  best = search.best else panic("the root's odds were tried")
+  // The root's odds were tried, so there's a best.
+  prove is_accounted_for(some_odds, narrowed, search.best?.value, pending)
+  best = search.best else never
   proof best_is_unbeaten(best, narrowed, game)
   Found { odds: best.odds, programs_solved: search.programs_solved }
 }
@@ -63,7 +69,11 @@ fn narrow(game: Game) -> Game {
   responders =
     likely.map(responder => Responder { ..responder, responses: contenders(responder.responses) })
   proof narrowing_keeps_worth(game, likely, responders)
-  Game(game.options, responders) catch _ { panic("a responder and its best response are kept") }
+
+  // A likely responder is kept, and so is a response of each.
+  prove every responder in responders { responder.fits(game.options.size) }
+  prove responders.size > 0 and responders[0].likelihood > 0
+  Game(game.options, responders) catch _ { never }
 }
 
 fn contenders(responses: [Response]) -> List<Response> {
@@ -88,7 +98,8 @@ fn contenders(responses: [Response]) -> List<Response> {
 // Whether, under every option, `a` is better than `b` for the responder, or whether, under every
 // option, it's at least as good for both sides.
 fn displaces(a: Response, b: Response) -> Bool {
-  proved require are_of_one_size([a, b])
+  proved require a.leader_payoffs.size == b.leader_payoffs.size
+  proved require a.responder_payoffs.size == b.responder_payoffs.size
   claim result == outranks(a, b)
 
   all_pairs(a.responder_payoffs, b.responder_payoffs, (x, y) => x > y)
@@ -97,6 +108,8 @@ fn displaces(a: Response, b: Response) -> Bool {
 }
 
 fn all_pairs(a: [Int], b: [Int], holds: fn(Int, Int) -> Bool) -> Bool {
+  proved require a.size == b.size
+
   for option, payoff in a {
     if not holds(payoff, b[option]) { return false }
   }
@@ -129,6 +142,7 @@ spec fn Kind.is_for(self, responder: Responder) -> Bool {
 // program, since keeping them all would take memory in the square of the number of responses.
 fn best_reply_constraints(responder: Responder, response: Size) -> List<Linear> {
   proved require responder.fits(terms.option_count(responder))
+    and response < responder.responses.size
   claim every constraint in result { constraint.size == terms.option_count(responder) }
   claim keep_best_reply(result, responder, response)
 
@@ -168,7 +182,7 @@ type Search {
 
 // Returns the branch that fixes these responses, or none if it can't beat the best odds so far.
 fn Search.solve(edit self, take responses: List<Size?>) -> Branch? {
-  proved require responses.size == @kinds.size
+  proved require are_in_range(responses, @game)
   claim @best == old @best
   claim if result is some(branch) {
     branch.responses == old responses and branch.is_bounded(@game, @kinds)

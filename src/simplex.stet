@@ -43,9 +43,10 @@ pub spec fn objective_value(terms: [read Term], odds: Odds) -> Int {
   terms.sum(term => term_value(term, odds))
 }
 
-// Whether there's a term, each term has a piece, and all the linear functions are of one size.
+// Whether there's an option and a term, each term has a piece, and all the linear functions are of
+// one size.
 pub spec fn is_program(terms: [read Term], constraints: [Linear]) -> Bool {
-  terms.size > 0
+  width(terms) > 0
     and (every term in terms { is_term(term, width(terms)) })
     and every constraint in constraints { constraint.size == width(terms) }
 }
@@ -129,6 +130,7 @@ pub fn maximize(terms: [read Term], constraints: [Linear], floor: Fraction? = no
 // Adds up one piece of each term, whose position `picks` gives.
 fn sum_of_pieces(terms: [read Term], picks: [Size]) -> Linear {
   proved require is_program(terms, []) and picks.size == terms.size
+  proved require every at, pick in picks { pick < terms[at].size }
   claim is_sum_of_pieces(result, terms, picks, terms.size)
 
   var sum = List.filled(terms[0][0].size, Integer.from_int(0))
@@ -216,6 +218,7 @@ type Tableau {
 
 // Starts with the objective at the highest point of its first cap.
 fn Tableau.new(cap: Linear) -> Tableau {
+  proved require cap.size > 0
   claim result.caps == [cap] and result.options.size == cap.size
   claim result.is_start(find_highest(cap))
 
@@ -267,7 +270,8 @@ fn Tableau.breaks(self, constraints: [Linear]) -> List<Break> {
   proved require @fits(constraints)
   claim every each in result { @is_broken(each.variable, constraints) }
   claim if result.size == 0 {
-    every constraint in constraints { dot(values(constraint), @shares()) >= 0 }
+    (every share in @shares() { share >= 0 })
+      and every constraint in constraints { dot(values(constraint), @shares()) >= 0 }
   }
 
   var breaks = List<Break>()
@@ -312,21 +316,25 @@ fn Tableau.add_broken_cap(edit self, terms: [read Term]) -> Variable? {
 }
 
 fn Tableau.lowest_piece(self, term: Term) -> Size {
-  claim if is_term(term, @options.size) { @is_lowest(term, result) }
+  proved require is_term(term, @options.size)
+  claim @is_lowest(term, result)
 
   find_lowest(term.map(piece => @value_of(piece)))
 }
 
-fn Tableau.room_under(self, cap: Linear) -> Integer { @value_of(cap).sub(@objective.value) }
+fn Tableau.room_under(self, cap: Linear) -> Integer {
+  proved require cap.size == @options.size
+
+  @value_of(cap).sub(@objective.value)
+}
 
 fn Tableau.value_of(self, function: Linear) -> Integer {
-  claim if function.size == @options.size { result.value() == dot(values(function), @shares()) }
+  proved require function.size == @options.size
+  claim result.value() == dot(values(function), @shares())
 
   var value = Integer.from_int(0)
   for option, row in @options {
-    invariant if function.size == @options.size {
-      value.value() == dot_below(option, values(function), @shares())
-    }
+    invariant value.value() == dot_below(option, values(function), @shares())
 
     if row is some(used) { value = value.add(function[option].mul(used.value)) }
   }
@@ -335,11 +343,11 @@ fn Tableau.value_of(self, function: Linear) -> Integer {
 }
 
 fn Tableau.row_of(self, variable: Variable, constraints: [Linear]) -> Row {
-  proved require @fits(constraints)
+  proved require @fits(constraints) and @is_broken(variable, constraints)
   claim @is_row_of(result, variable, constraints)
 
   match variable {
-    :option(at) => @options[at] else panic("a column is zero, so it's never broken")
+    :option(at) => @options[at] else never  // A column is zero, so it isn't broken.
     :constraint(at) => @express(constraints[at])
     :cap(at) => @express(@caps[at]).sub(@objective)
   }
@@ -475,11 +483,11 @@ fn eliminate(a: Integer, b: Integer, c: Integer, d: Integer, divisor: Integer) -
 }
 
 fn Tableau.optimum(self) -> Optimum {
+  proved require @adds_up() and every share in @shares() { share >= 0 }
   claim values(result.odds.shares) == @shares()
   claim result.value.is_ratio(@objective.value.value(), @denominator.value())
 
   shares = @options.map(row => row?.value else Integer.from_int(0))
-  odds = Odds.of_integers(shares) catch _ { panic("with nothing broken, the chances are odds") }
-  if sign(@denominator) <= 0 { panic("each pivot is positive") }
+  odds = Odds.of_integers(shares) catch _ { never }
   Optimum { odds, value: fraction.reduced(@objective.value, @denominator) }
 }

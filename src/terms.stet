@@ -50,8 +50,7 @@ pub fn ceiling(responder: Responder) -> Term {
 
     piece = List.filled_by(joint.size, option => {
       left = joint[option].sub(leader_stake.mul_int(fallback.responder_payoffs[option]))
-      left.mul(weight(responder)).div_rounded(own_stake, :ceiling)
-        else panic("the stake isn't zero")
+      left.mul(weight(responder)).div_rounded(own_stake, :ceiling) else never
     })
 
     proof fallback_gives_a_ceiling(
@@ -95,6 +94,7 @@ fn highest_joint_payoffs(
 
 // Returns how much the choice of response can matter to one side, added up over the options.
 fn stake(payoffs: [List<Int>]) -> Integer {
+  proved require payoffs.size > 0 and every each in payoffs { each.size == payoffs[0].size }
   claim result.value() >= 0
 
   var sum = Integer.from_int(0)
@@ -108,20 +108,20 @@ fn stake(payoffs: [List<Int>]) -> Integer {
 
 // Returns a term's value at some odds, times their total.
 pub fn weigh(term: Term, odds: Odds) -> Integer {
-  claim if is_term(term, odds.shares.size) { result.value() == term_value(term, odds) }
+  proved require is_term(term, odds.shares.size)
+  claim result.value() == term_value(term, odds)
 
   weighed = term.map(piece => weigh_piece(piece, odds))
   weighed[integers.find_lowest(weighed)]
 }
 
 fn weigh_piece(piece: Linear, odds: Odds) -> Integer {
-  claim if piece.size == odds.shares.size { result.value() == odds.weighed(values(piece)) }
+  proved require piece.size == odds.shares.size
+  claim result.value() == odds.weighed(values(piece))
 
   var sum = Integer.from_int(0)
   for option, share in odds.shares {
-    invariant if piece.size == odds.shares.size {
-      sum.value() == dot_below(option, values(piece), values(odds.shares))
-    }
+    invariant sum.value() == dot_below(option, values(piece), values(odds.shares))
 
     if not share.is_zero() { sum = sum.add(share.mul(piece[option])) }
   }

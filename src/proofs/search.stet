@@ -7,6 +7,12 @@
 
 part of search
 
+spec fn are_in_range(responses: [Size?], game: Game) -> Bool {
+  responses.size == game.responders.size and every at, fixed in responses {
+    if fixed is some(response) { response < game.responders[at].responses.size }
+  }
+}
+
 spec fn allows(responses: [Size?], odds: Odds, game: Game) -> Bool {
   odds.shares.size == game.options.size
     and responses.size == game.responders.size
@@ -57,7 +63,8 @@ spec fn are_earned(earned: [Integer], odds: Odds, game: Game) -> Bool {
 // Whether the bound holds for all the odds that the branch allows, and its own odds would reach it
 // if each open responder brought its ceiling.
 spec fn Branch.is_bounded(self, game: Game, kinds: [Kind]) -> Bool {
-  @responses.size == game.responders.size == kinds.size
+  are_in_range(@responses, game)
+    and kinds.size == game.responders.size
     and @bound.odds.shares.size == game.options.size
     and stays_within(@bound.value, @responses, game)
     and @bound.value.numerator.value() * @bound.odds.total.value()

@@ -9,7 +9,7 @@
 // piece from each term adds up to a *cap*, which the objective can't exceed. There are too many
 // caps to list, so each is only added once the objective is found to be above it.
 
-part proofs/tableau, proofs/simplex
+part proofs/tableau, proofs/simplex, proofs/corner
 
 import big { Integer }
 import ./fraction { Fraction, exact_quotient }

@@ -1,6 +1,6 @@
 // Why the simplex method's answer is the optimum.
 //
-// Each row is an equation, which holds at *any* odds, and not only the current ones: the row's
+// Each row is an equation, which holds at *any* point, and not only the current one: the row's
 // quantity, times the denominator, is its value plus each slope times that column's variable. A
 // pivot only rearranges those equations. At odds that meet the constraints no variable is negative,
 // so a row with no positive slope can't be above its value. The objective's row is always like
@@ -8,16 +8,23 @@
 
 part of simplex
 
+// A value for each unknown: the options' shares and the objective, both times the shares' sum. They
+// needn't be odds, since a share may be negative.
+spec data Point { shares: List<Int>, goal: Int }
+
+spec fn point_of(odds: Odds, terms: [read Term]) -> Point {
+  Point { shares: values(odds.shares), goal: objective_value(terms, odds) }
+}
+
 // What `maximize` keeps true of its tableau.
 spec fn Tableau.is_sound(self, terms: [read Term], constraints: [Linear]) -> Bool {
   is_program(terms, constraints)
     and @options.size == width(terms)
     and @adds_up()
+    and @is_at_corner(constraints)
     and (every cap in @caps { is_cap(cap, terms) })
-    and every odds: Odds {
-      if odds.shares.size == @options.size {
-        @holds_at(odds, objective_value(terms, odds), constraints)
-      }
+    and every point: Point {
+      if point.shares.size == @options.size { @holds_at(point, constraints) }
     }
 }
 
@@ -35,39 +42,37 @@ spec fn is_cap(cap: [Integer], terms: [read Term]) -> Bool {
   }
 }
 
-// Whether each row's equation holds at some odds, where the objective has the value `goal`.
-spec fn Tableau.holds_at(self, odds: Odds, goal: Int, constraints: [Linear]) -> Bool {
+// Whether each row's equation holds at a point.
+spec fn Tableau.holds_at(self, point: Point, constraints: [Linear]) -> Bool {
   opaque
-  levels = @levels(odds, goal, constraints)
-  odds.shares.size == @options.size
-    and dot(@objective.numbers(), levels) == @denominator.value() * goal
-    and every option, share in odds.shares {
-      dot(@across(option), levels) == @denominator.value() * share.value()
+  levels = @levels(point, constraints)
+  point.shares.size == @options.size
+    and dot(@objective.numbers(), levels) == @denominator.value() * point.goal
+    and every option, share in point.shares {
+      dot(@across(option), levels) == @denominator.value() * share
     }
 }
 
-// What a row's numbers are multiplied by: each column's variable, and then the odds' total.
-spec fn Tableau.levels(self, odds: Odds, goal: Int, constraints: [Linear]) -> [Int] {
+// What a row's numbers are multiplied by: each column's variable, and then the shares' sum.
+spec fn Tableau.levels(self, point: Point, constraints: [Linear]) -> [Int] {
   opaque
 
-  claim result.size == @columns.size + 1 and result[@columns.size] == odds.total.value()
-  claim every at, column in @columns { result[at] == level(column, odds, goal, constraints, @caps) }
+  claim result.size == @columns.size + 1 and result[@columns.size] == point.shares.sum()
+  claim every at, column in @columns { result[at] == level(column, point, constraints, @caps) }
 
-  @columns.map(column => level(column, odds, goal, constraints, @caps)) + [odds.total.value()]
+  @columns.map(column => level(column, point, constraints, @caps)) + [point.shares.sum()]
 }
 
-// A variable's value at some odds, times their total.
-spec fn level(
-  variable: Variable,
-  odds: Odds,
-  goal: Int,
-  constraints: [Linear],
-  caps: [Linear],
-) -> Int {
+// A variable's value at a point, times the shares' sum.
+spec fn level(variable: Variable, point: Point, constraints: [Linear], caps: [Linear]) -> Int {
   match variable {
-    :option(at) => if at < odds.shares.size { odds.shares[at].value() } else { 0 }
-    :constraint(at) => if at < constraints.size { odds.weighed(values(constraints[at])) } else { 0 }
-    :cap(at) => if at < caps.size { odds.weighed(values(caps[at])) - goal } else { 0 }
+    :option(at) => if at < point.shares.size { point.shares[at] } else { 0 }
+    :constraint(at) => if at < constraints.size {
+      dot(values(constraints[at]), point.shares)
+    } else {
+      0
+    }
+    :cap(at) => if at < caps.size { dot(values(caps[at]), point.shares) - point.goal } else { 0 }
   }
 }
 
@@ -186,12 +191,11 @@ proof fn start_is_sound(tableau: Tableau, best: Int, terms: [read Term], constra
   claim tableau.is_sound(terms, constraints)
 
   start_adds_up(tableau, best)
-  prove every odds: Odds {
-    if odds.shares.size == tableau.options.size {
-      tableau.holds_at(odds, objective_value(terms, odds), constraints)
-    }
+  start_is_at_corner(tableau, best, constraints)
+  prove every point: Point {
+    if point.shares.size == tableau.options.size { tableau.holds_at(point, constraints) }
   } by {
-    start_holds(tableau, best, odds, objective_value(terms, odds), constraints)
+    start_holds(tableau, best, point, constraints)
   }
 }
 
@@ -212,15 +216,15 @@ proof fn start_adds_up(tableau: Tableau, best: Int) {
   }
 }
 
-proof fn start_holds(tableau: Tableau, best: Int, odds: Odds, goal: Int, constraints: [Linear]) {
-  require tableau.is_start(best), odds.shares.size == tableau.options.size
-  claim tableau.holds_at(odds, goal, constraints)
+proof fn start_holds(tableau: Tableau, best: Int, point: Point, constraints: [Linear]) {
+  require tableau.is_start(best), point.shares.size == tableau.options.size
+  claim tableau.holds_at(point, constraints)
 
   size = tableau.columns.size
-  levels = tableau.levels(odds, goal, constraints)
-  shares = values(odds.shares)
+  levels = tableau.levels(point, constraints)
+  shares = point.shares
   cap = values(tableau.caps[0])
-  prove levels[0] == dot(cap, shares) - goal and levels[size] == shares.sum()
+  prove levels[0] == dot(cap, shares) - point.goal and levels[size] == shares.sum()
   prove every at in 1..size { levels[at] == shares[starting_option(at, best)] }
   prove every option in 0..size {
     if option != best { dot(tableau.across(option), levels) == shares[option] }
@@ -242,7 +246,7 @@ proof fn start_holds(tableau: Tableau, best: Int, odds: Odds, goal: Int, constra
   costs = tableau.objective.numbers()
   prove every at in 1..size { costs[at] == cap[starting_option(at, best)] - cap[best] }
   starting_costs_add_up(costs, levels, cap, shares, best, size)
-  prove dot(tableau.objective.numbers(), levels) == goal
+  prove dot(tableau.objective.numbers(), levels) == point.goal
 }
 
 // Each option but the best costs its shortfall from the best, times its share.
@@ -288,16 +292,14 @@ proof fn new_cap_keeps_it_sound(
   require every at in before.caps.size..after.caps.size { is_cap(after.caps[at], terms) }
   claim after.is_sound(terms, constraints)
 
+  new_cap_keeps_it_at_corner(after, before, constraints)
   prove every at in 0..=after.columns.size { after.down(at) == before.down(at) }
   prove every option in 0..after.options.size { after.across(option) == before.across(option) }
-  prove every odds: Odds {
-    if odds.shares.size == after.options.size {
-      after.holds_at(odds, objective_value(terms, odds), constraints)
-    }
+  prove every point: Point {
+    if point.shares.size == after.options.size { after.holds_at(point, constraints) }
   } by {
-    goal = objective_value(terms, odds)
-    prove after.levels(odds, goal, constraints) == before.levels(odds, goal, constraints)
-    prove before.holds_at(odds, goal, constraints)
+    prove after.levels(point, constraints) == before.levels(point, constraints)
+    prove before.holds_at(point, constraints)
   }
 }
 
@@ -306,27 +308,26 @@ proof fn row_holds(
   tableau: Tableau,
   variable: Variable,
   row: Row,
-  odds: Odds,
-  goal: Int,
+  point: Point,
   constraints: [Linear],
 ) {
   require tableau.fits(constraints),
     tableau.is_row_of(row, variable, constraints),
-    tableau.holds_at(odds, goal, constraints)
+    tableau.holds_at(point, constraints)
 
-  levels = tableau.levels(odds, goal, constraints)
+  levels = tableau.levels(point, constraints)
   claim dot(row.numbers(), levels)
-    == tableau.denominator.value() * level(variable, odds, goal, constraints, tableau.caps)
+    == tableau.denominator.value() * level(variable, point, constraints, tableau.caps)
 
   if variable is :option(at) { prove row.numbers() == tableau.across(at) }
   if variable is :constraint(at) {
-    combination_holds(tableau, row.numbers(), values(constraints[at]), odds, goal, constraints)
+    combination_holds(tableau, row.numbers(), values(constraints[at]), point, constraints)
   }
 
   if variable is :cap(at) {
     cap = values(tableau.caps[at])
     combined = range_list(0, levels.size).map(column => dot(cap, tableau.down(column)))
-    combination_holds(tableau, combined, cap, odds, goal, constraints)
+    combination_holds(tableau, combined, cap, point, constraints)
     vectors.dot_equals(1, row.numbers(), 1, combined, -1, tableau.objective.numbers(), levels)
   }
 }
@@ -335,18 +336,17 @@ proof fn combination_holds(
   tableau: Tableau,
   combined: [Int],
   function: [Int],
-  odds: Odds,
-  goal: Int,
+  point: Point,
   constraints: [Linear],
 ) {
-  require tableau.holds_at(odds, goal, constraints)
+  require tableau.holds_at(point, constraints)
   require function.size == tableau.options.size, combined.size == tableau.columns.size + 1
   require every at, number in combined { number == dot(function, tableau.down(at)) }
 
-  levels = tableau.levels(odds, goal, constraints)
-  claim dot(combined, levels) == tableau.denominator.value() * odds.weighed(function)
+  levels = tableau.levels(point, constraints)
+  claim dot(combined, levels) == tableau.denominator.value() * dot(function, point.shares)
 
-  shares = values(odds.shares)
+  shares = point.shares
   rows = range_list(0, function.size).map(option => tableau.across(option))
   columns = range_list(0, combined.size).map(at => tableau.down(at))
   dots = shares.map(share => tableau.denominator.value() * share)
@@ -370,21 +370,11 @@ proof fn pivot_keeps_it_sound(
   claim after.is_sound(terms, constraints)
 
   pivot_adds_up(after, before, variable, row, column)
-  prove every odds: Odds {
-    if odds.shares.size == after.options.size {
-      after.holds_at(odds, objective_value(terms, odds), constraints)
-    }
+  pivot_keeps_it_at_corner(after, before, variable, row, column, constraints)
+  prove every point: Point {
+    if point.shares.size == after.options.size { after.holds_at(point, constraints) }
   } by {
-    pivot_holds(
-      after,
-      before,
-      variable,
-      row,
-      column,
-      odds,
-      objective_value(terms, odds),
-      constraints,
-    )
+    pivot_holds(after, before, variable, row, column, point, constraints)
   }
 }
 
@@ -423,21 +413,20 @@ proof fn pivot_holds(
   variable: Variable,
   row: Row,
   column: Int,
-  odds: Odds,
-  goal: Int,
+  point: Point,
   constraints: [Linear],
 ) {
   require before.fits(constraints),
     before.is_row_of(row, variable, constraints),
-    before.holds_at(odds, goal, constraints)
+    before.holds_at(point, constraints)
   require after.is_pivot_of(before, variable, row, column)
-  claim after.holds_at(odds, goal, constraints)
+  claim after.holds_at(point, constraints)
 
   divisor = before.denominator.value()
-  levels = before.levels(odds, goal, constraints)
-  entering = level(variable, odds, goal, constraints, before.caps)
-  row_holds(before, variable, row, odds, goal, constraints)
-  prove after.levels(odds, goal, constraints) == levels.with_item_at(column, entering)
+  levels = before.levels(point, constraints)
+  entering = level(variable, point, constraints, before.caps)
+  row_holds(before, variable, row, point, constraints)
+  prove after.levels(point, constraints) == levels.with_item_at(column, entering)
   substitution_holds(
     after.objective.numbers(),
     before.objective.numbers(),
@@ -446,11 +435,11 @@ proof fn pivot_holds(
     divisor,
     levels,
     entering,
-    goal,
+    point.goal,
   )
-  prove every option, share in odds.shares {
+  prove every option, share in point.shares {
     dot(after.across(option), levels.with_item_at(column, entering))
-      == after.denominator.value() * share.value()
+      == after.denominator.value() * share
   } by {
     substitution_holds(
       after.across(option),
@@ -460,7 +449,7 @@ proof fn pivot_holds(
       divisor,
       levels,
       entering,
-      share.value(),
+      share,
     )
   }
 }
@@ -507,7 +496,7 @@ proof fn row_is_at_most_its_value(
   require odds.shares.size == width(terms), meets(odds, constraints)
   require row.slopes.size == tableau.columns.size, every slope in row.slopes { slope.value() <= 0 }
 
-  levels = tableau.levels(odds, objective_value(terms, odds), constraints)
+  levels = tableau.levels(point_of(odds, terms), constraints)
   claim dot(row.numbers(), levels) <= row.value.value() * odds.total.value()
 
   prove every at in 0..row.slopes.size { levels[at] >= 0 and row.numbers()[at] <= 0 }
@@ -529,7 +518,7 @@ proof fn objective_is_a_limit(
       limit.is_at_least(objective_value(terms, odds), odds.total.value())
     }
   } by {
-    prove tableau.holds_at(odds, objective_value(terms, odds), constraints)
+    prove tableau.holds_at(point_of(odds, terms), constraints)
     row_is_at_most_its_value(tableau, tableau.objective, odds, terms, constraints)
     fraction.ratios_are_ordered(
       objective_value(terms, odds),
@@ -561,13 +550,10 @@ proof fn unmendable_is_infeasible(
     if odds.shares.size == width(terms) { not meets(odds, constraints) }
   } by {
     if meets(odds, constraints) {
-      goal = objective_value(terms, odds)
-      row_holds(tableau, broken, row, odds, goal, constraints)
+      point = point_of(odds, terms)
+      row_holds(tableau, broken, row, point, constraints)
       row_is_at_most_its_value(tableau, row, odds, terms, constraints)
-      mul_nonnegative(
-        tableau.denominator.value(),
-        level(broken, odds, goal, constraints, tableau.caps),
-      )
+      mul_nonnegative(tableau.denominator.value(), level(broken, point, constraints, tableau.caps))
     }
   }
 }
@@ -586,7 +572,7 @@ proof fn unbroken_is_optimal(
 
   goal = objective_value(terms, best.odds)
   prove best.odds.total.value() == tableau.shares().sum() == tableau.denominator.value()
-  prove tableau.holds_at(best.odds, goal, constraints)
+  prove tableau.holds_at(point_of(best.odds, terms), constraints)
   row_is_at_most_its_value(tableau, tableau.objective, best.odds, terms, constraints)
   prove goal == tableau.objective.value.value()
   objective_is_a_limit(tableau, best.value, terms, constraints)

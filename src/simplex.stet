@@ -9,7 +9,7 @@
 // piece from each term adds up to a *cap*, which the objective can't exceed. There are too many
 // caps to list, so each is only added once the objective is found to be above it.
 
-part proofs/tableau, proofs/simplex, proofs/corner
+part proofs/tableau, proofs/simplex, proofs/corner, proofs/bland
 
 import big { Integer }
 import ./fraction { Fraction, exact_quotient }
@@ -117,10 +117,14 @@ pub fn maximize(terms: [read Term], constraints: [Linear], floor: Fraction? = no
       return none
     }
 
+    spec used_bland = is_stalled and not breaks.is_empty()
     is_stalled = tableau.objective.slopes[column].is_zero()
     spec before = tableau
     tableau.pivot(broken, row, column)
     proof pivot_keeps_it_sound(tableau, before, broken, row, column, terms, constraints)
+    proof if used_bland and is_stalled {
+      bland_counts_down(tableau, before, broken, row, column, terms, constraints)
+    }
   }
 
   proof if floor is some(limit) { objective_is_a_limit(tableau, limit, terms, constraints) }
@@ -269,6 +273,11 @@ type Break { variable: Variable, value: Integer }
 fn Tableau.breaks(self, constraints: [Linear]) -> List<Break> {
   proved require @fits(constraints)
   claim every each in result { @is_broken(each.variable, constraints) }
+  claim if result.size > 0 { @is_first_break(result[0].variable, constraints) }
+  claim if result.size == 0 {
+    every variable: Variable { not @is_broken(variable, constraints) }
+  }
+
   claim if result.size == 0 {
     (every share in @shares() { share >= 0 })
       and every constraint in constraints { dot(values(constraint), @shares()) >= 0 }
@@ -276,17 +285,23 @@ fn Tableau.breaks(self, constraints: [Linear]) -> List<Break> {
 
   var breaks = List<Break>()
   for option, row in @options {
+    invariant @misses_no_first_break(breaks, :option(option), constraints)
+
     if row is some(used) and sign(used.value) < 0 {
       breaks.push(Break { variable: :option(option), value: used.value })
     }
   }
 
   for at, constraint in constraints {
+    invariant @misses_no_first_break(breaks, :constraint(at), constraints)
+
     value = @value_of(constraint)
     if sign(value) < 0 { breaks.push(Break { variable: :constraint(at), value }) }
   }
 
   for at, cap in @caps {
+    invariant @misses_no_first_break(breaks, :cap(at), constraints)
+
     value = @room_under(cap)
     if sign(value) < 0 { breaks.push(Break { variable: :cap(at), value }) }
   }
@@ -324,6 +339,7 @@ fn Tableau.lowest_piece(self, term: Term) -> Size {
 
 fn Tableau.room_under(self, cap: Linear) -> Integer {
   proved require cap.size == @options.size
+  claim result.value() == dot(values(cap), @shares()) - @objective.value.value()
 
   @value_of(cap).sub(@objective.value)
 }
@@ -387,14 +403,20 @@ fn Tableau.express(self, function: Linear) -> Row {
 // raises it, in which case the constraints can't all be met.
 fn Tableau.cheapest_column(self, row: Row) -> Size? {
   proved require row.slopes.size == @columns.size
-  claim if result is some(column) { @is_cheapest(row, column, row.slopes.size) }
+  claim if result is some(column) {
+    @is_cheapest(row, column, row.slopes.size) and @is_first_free(row, column, row.slopes.size)
+  }
+
   claim if result is none {
     every slope in row.slopes { slope.value() <= 0 }
   }
 
   var cheapest: Size? = none
   for column, slope in row.slopes {
-    invariant if cheapest is some(other) { @is_cheapest(row, other, column) }
+    invariant if cheapest is some(other) {
+      @is_cheapest(row, other, column) and @is_first_free(row, other, column)
+    }
+
     invariant if cheapest is none {
       every earlier in row.slopes[..column] { earlier.value() <= 0 }
     }

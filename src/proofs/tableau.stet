@@ -77,6 +77,27 @@ spec fn Tableau.is_broken(self, variable: Variable, constraints: [Linear]) -> Bo
   }
 }
 
+spec fn Tableau.is_first_break(self, variable: Variable, constraints: [Linear]) -> Bool {
+  @is_broken(variable, constraints) and @is_whole_below(variable, constraints)
+}
+
+// Whether no variable of lower rank is broken.
+spec fn Tableau.is_whole_below(self, variable: Variable, constraints: [Linear]) -> Bool {
+  every other: Variable {
+    if other.rank() < variable.rank() { not @is_broken(other, constraints) }
+  }
+}
+
+// What `breaks` keeps true, when `next` is the variable that it's about to look at.
+spec fn Tableau.misses_no_first_break(
+  self,
+  breaks: [Break],
+  next: Variable,
+  constraints: [Linear],
+) -> Bool {
+  @is_whole_below(if breaks.size > 0 { breaks[0].variable } else { next }, constraints)
+}
+
 // Whether a row is the sum of the options' rows, each times the function's value for that option.
 spec fn Tableau.is_combination(self, row: Row, function: [Int]) -> Bool {
   row.slopes.size == @columns.size
@@ -107,6 +128,15 @@ spec fn Tableau.is_cheapest(self, row: Row, column: Int, end: Int) -> Bool {
           <= costs[column].value() * row.slopes[other].value()
       }
     }
+}
+
+// Whether no column before `end` that raises the row for free has a lower rank than this one.
+spec fn Tableau.is_first_free(self, row: Row, column: Int, end: Int) -> Bool {
+  0 <= column < end <= row.slopes.size == @columns.size and every other in 0..end {
+    if row.slopes[other].value() > 0 and @objective.slopes[other].value() == 0 {
+      not @columns[other].rank() < @columns[column].rank()
+    }
+  }
 }
 
 spec fn Tableau.can_pivot(self, variable: Variable, row: Row, column: Int) -> Bool {

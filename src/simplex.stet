@@ -9,7 +9,7 @@
 // piece from each term adds up to a *cap*, which the objective can't exceed. There are too many
 // caps to list, so each is only added once the objective is found to be above it.
 
-part proofs/tableau, proofs/simplex, proofs/corner, proofs/bland
+part proofs/tableau, proofs/simplex, proofs/corner, proofs/bland, proofs/ending
 
 import big { Integer }
 import ./fraction { Fraction, exact_quotient }
@@ -77,6 +77,7 @@ pub data Optimum { odds: Odds, value: Fraction }
 // Returns none if there are no such odds, or if their sum isn't above `floor`.
 pub fn maximize(terms: [read Term], constraints: [Linear], floor: Fraction? = none) -> Optimum? {
   proved require is_program(terms, constraints)
+  claim terminates
   claim if result is none { is_limit(floor, terms, constraints) }
   claim if result is some(best) {
     best.odds.shares.size == width(terms)
@@ -91,6 +92,12 @@ pub fn maximize(terms: [read Term], constraints: [Linear], floor: Fraction? = no
   var tableau = Tableau(cap), is_stalled = false
   proof start_is_sound(tableau, find_highest(cap), terms, constraints)
   while tableau.is_above(floor) {
+    decreases (
+      caps_to_come(tableau.caps, terms),
+      tableau.choices_to_come(constraints),
+      Int(not is_stalled),
+      tableau.unsettled(constraints),
+    )
     invariant tableau.is_sound(terms, constraints)
 
     // Mending the worst break is quicker, but could go round in circles while the objective stays
@@ -122,6 +129,7 @@ pub fn maximize(terms: [read Term], constraints: [Linear], floor: Fraction? = no
     spec before = tableau
     tableau.pivot(broken, row, column)
     proof pivot_keeps_it_sound(tableau, before, broken, row, column, terms, constraints)
+    proof pivot_counts_down(tableau, before, broken, row, column, terms, constraints)
     proof if used_bland and is_stalled {
       bland_counts_down(tableau, before, broken, row, column, terms, constraints)
     }
@@ -136,11 +144,14 @@ fn sum_of_pieces(terms: [read Term], picks: [Size]) -> Linear {
   proved require is_program(terms, []) and picks.size == terms.size
   proved require every at, pick in picks { pick < terms[at].size }
   claim is_sum_of_pieces(result, terms, picks, terms.size)
+  claim all_caps(terms, terms.size).has(values(result))
 
   var sum = List.filled(terms[0][0].size, Integer.from_int(0))
   proof no_pieces_add_up_to_zero(sum, terms, picks)
+  prove values(sum) == all_caps(terms, 0)[0]
   for at, term in terms {
     invariant is_sum_of_pieces(sum, terms, picks, at)
+    invariant all_caps(terms, at).has(values(sum))
 
     piece = term[picks[at]]
     spec before = sum
@@ -155,6 +166,7 @@ fn sum_of_pieces(terms: [read Term], picks: [Size]) -> Linear {
     }
 
     proof one_more_piece(sum, before, terms, picks, at)
+    proof sum_is_among_caps(sum, before, terms, at, picks[at])
   }
 
   sum
@@ -312,7 +324,9 @@ fn Tableau.breaks(self, constraints: [Linear]) -> List<Break> {
 // Adds the cap that's lowest at the current odds, if the objective is above it.
 fn Tableau.add_broken_cap(edit self, terms: [read Term]) -> Variable? {
   proved require is_program(terms, []) and width(terms) == @options.size
+  proved require every variable: Variable { not @is_broken(variable, []) }
   claim @has_the_rows_of(old self)
+  claim if result is not none { caps_to_come(@caps, terms) < caps_to_come(old @caps, terms) }
   claim if result is some(added) {
     is_cap(@caps[@caps.size - 1], terms)
       and @caps == old @caps + [@caps[@caps.size - 1]]
@@ -326,6 +340,8 @@ fn Tableau.add_broken_cap(edit self, terms: [read Term]) -> Variable? {
   cap = sum_of_pieces(terms, picks)
   proof lowest_cap_is_the_objective(self, cap, terms, picks)
   if sign(@room_under(cap)) >= 0 { return none }
+  prove every at in 0..@caps.size { not @is_broken(:cap(at), []) }
+  proof new_cap_counts_down(@caps, cap, terms)
   @caps.push(cap)
   :cap(@caps.size - 1)
 }

@@ -20,6 +20,15 @@ spec fn Tableau.has_variable(self, variable: Variable, constraints: [Linear]) ->
   }
 }
 
+// Where a variable is among them all.
+spec fn Tableau.position(self, variable: Variable, constraints: [Linear]) -> Int {
+  match variable {
+    :option(at) => at
+    :constraint(at) => @options.size + at
+    :cap(at) => @options.size + constraints.size + at
+  }
+}
+
 // All the variables, in order of rank.
 spec fn variables(options: Size, constraints: Size, caps: Size) -> [Variable] {
   opaque
@@ -172,12 +181,7 @@ proof fn settling_counts_down(
   claim after.unsettled(constraints) < before.unsettled(constraints)
 
   all = variables(before.options.size, constraints.size, before.caps.size)
-  at = match settled {
-    :option(option) => option
-    :constraint(constraint) => before.options.size + constraint
-    :cap(cap) => before.options.size + constraints.size + cap
-  }
-
+  at = before.position(settled, constraints)
   prove all[at] == settled
   prove every higher in at + 1..all.size { settled.rank() < all[higher].rank() }
   highest_change_decides(

@@ -31,6 +31,7 @@ pub type Fraction = fraction.Fraction
 // Returns the odds that bring the leader the most, each responder's reply to them, and what each
 // fixed choice would bring. The time can grow exponentially with the number of responders.
 pub fn solve(game: Game) -> Policy {
+  claim terminates
   claim result.game == game
   claim every odds: Odds {
     if odds.shares.size == game.options.size and assess(game, odds) returns other {
@@ -45,6 +46,7 @@ pub fn solve(game: Game) -> Policy {
 // rounded. They need a share for each of the game's options.
 pub fn assess(game: Game, odds: Odds) -> Outcome {
   require odds.shares.size == game.options.size
+  claim terminates
   claim result.odds == odds and result.is_right(game)
 
   outcome.assess(game, odds)

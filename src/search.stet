@@ -6,7 +6,7 @@
 // below what that responder's real reply brings the leader. So a branch's program bounds all the
 // combinations under it, and the branch is dropped if that's no better than odds already found.
 
-part proofs/narrow, proofs/search
+part proofs/narrow, proofs/search, proofs/search_ends
 
 import big { Integer }
 import ./fraction { Fraction }
@@ -23,6 +23,7 @@ pub data Found { odds: Odds, programs_solved: Int }
 
 // Returns odds that no others beat.
 pub fn best_odds(game: Game) -> Found {
+  claim terminates
   claim outcome.is_unbeaten(result.odds, game)
 
   narrowed = narrow(game)
@@ -40,6 +41,7 @@ pub fn best_odds(game: Game) -> Found {
   spec some_odds = root.bound.odds
   var pending: List<Branch> = [root]
   while pending.pop() is some(branch) {
+    decreases total_size(pending, search.kinds)
     invariant every each in pending { each.is_bounded(narrowed, search.kinds) }
     invariant every odds: Odds {
       is_accounted_for(odds, narrowed, search.best?.value, pending)
@@ -84,7 +86,7 @@ fn contenders(responses: [Response]) -> List<Response> {
   for at, response in responses {
     invariant stand_in_for(kept, responses[..at])
 
-    if kept.any(rival => displaces(rival, response)) { continue }
+    if is_displaced(response, kept) { continue }
     spec before = kept
     kept.retain(rival => not displaces(response, rival))
     prove kept == before.filter(rival => not outranks(response, rival))
@@ -93,6 +95,19 @@ fn contenders(responses: [Response]) -> List<Response> {
   }
 
   kept
+}
+
+fn is_displaced(response: Response, rivals: [Response]) -> Bool {
+  proved require every rival in rivals { are_of_one_size([rival, response]) }
+  claim if result {
+    any rival in rivals { outranks(rival, response) }
+  }
+
+  for rival in rivals {
+    if displaces(rival, response) { return true }
+  }
+
+  false
 }
 
 // Whether, under every option, `a` is better than `b` for the responder, or whether, under every
@@ -225,6 +240,7 @@ fn Search.solve(edit self, take responses: List<Size?>) -> Branch? {
 fn Search.explore(edit self, branch: Branch) -> List<Branch> {
   proved require branch.is_bounded(@game, @kinds)
   claim every child in result { child.is_bounded(@game, @kinds) }
+  claim total_size(result, @kinds) < branch.size(@kinds)
   claim is_no_lower(@best?.value, (old self).best?.value)
   claim every odds: Odds {
     if allows(branch.responses, odds, @game) { is_accounted_for(odds, @game, @best?.value, result) }
@@ -258,9 +274,12 @@ fn Search.explore(edit self, branch: Branch) -> List<Branch> {
   }
 
   spec best_so_far = @best
+  spec factor = @kinds[split].earnings.size + 1
   var children = List<Branch>()
   for response in 0..@kinds[split].earnings.size {
     invariant every child in children { child.is_bounded(@game, @kinds) }
+    invariant children.size <= response
+    invariant every child in children { child.size(@kinds) * factor == branch.size(@kinds) }
     invariant @best == best_so_far
     invariant every earlier in 0..response {
       is_settled_or_kept(branch.responses, split, earlier, @game, @best?.value, children)
@@ -268,11 +287,13 @@ fn Search.explore(edit self, branch: Branch) -> List<Branch> {
 
     var responses = copy branch.responses
     responses[split] = response
+    proof fixing_one_divides_the_ways(branch.responses, split, response, @kinds)
     if @solve(responses) is some(child) { children.push(child) }
   }
 
   proof children_cover_branch(branch.responses, split, @game, @best?.value, children)
   children.sort_with((a, b) => a.bound.value.compare(b.bound.value) < 0)
+  proof children_are_smaller(children, branch, factor, @kinds)
   children
 }
 

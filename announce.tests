@@ -1,3 +1,4 @@
+import random
 import ./src/corners { dot }
 import ./src/model
 import ./src/samples { game_of, responder }
@@ -75,6 +76,18 @@ test "the policy keeps every rule" (seed: u32) {
 
   expect best.gain().compare(Fraction(0)) >= 0
   expect (best.gain() == Fraction(0)) == (best.odds.chances()[best.best_fixed] == Fraction(1))
+}
+
+test "a responder with no likelihood changes no odds, even among equally good ones" (seed: u32) {
+  game = samples.small_game(seed)
+  var rng = random.new(seed)
+  absent = samples.random_game(edit rng, game.options.size, 1, max_responses: 4).responders[0]
+  var responders = copy game.responders
+  responders.insert(rng.between(0, responders.size), Responder { ..absent, likelihood: 0 })
+
+  best = solve(game_of(responders))
+  expect best.odds.chances() == solve(game).odds.chances()
+  expect best.replies.size == game.responders.size + 1
 }
 
 // The first response's linear program is the first one in simplex.tests that can cycle.

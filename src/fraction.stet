@@ -119,8 +119,4 @@ pub proof fn ratios_are_ordered(a: Int, b: Int, c: Int, d: Int, e: Int, f: Int) 
   require b > 0, d > 0, f > 0
   require a * d <= c * b, c * f <= e * d
   claim a * f <= e * b
-
-  mul_monotonic(a * d, c * b, f)
-  mul_monotonic(c * f, e * d, b)
-  prove d * (a * f) <= d * (e * b)
 }

@@ -73,8 +73,6 @@ pub fn Odds.weigh(self, payoffs: [Int]) -> Integer {
 
   var sum = Integer.from_int(0)
   for option, share in @shares {
-    invariant sum.value() == dot_below(option, payoffs, values(@shares))
-
     if not share.is_zero() { sum = sum.add(share.mul_int(payoffs[option])) }
   }
 

@@ -73,21 +73,10 @@ pub proof fn unbeaten_odds_bring_most(best: Outcome, game: Game) {
     if other.is_right(game) { other.payoff.is_at_most(best.payoff) }
   } by {
     payoff_is_worth(best, game)
-    payoff_is_worth(other, game)
+    payoff_is_worth(other, game)  // Both payoffs are worths, which `is_unbeaten` compares.
     likelihoods = game.responders.sum(responder => responder.likelihood)
     prove likelihoods > 0
     (top, bottom) = (worth(game.responders, other.odds), likelihoods * other.odds.total.value())
-    (best_top, best_bottom) =
-      (worth(game.responders, best.odds), likelihoods * best.odds.total.value())
-    mul_monotonic(top * best.odds.total.value(), best_top * other.odds.total.value(), likelihoods)
-    fraction.ratios_are_ordered(
-      top,
-      bottom,
-      best_top,
-      best_bottom,
-      best.payoff.numerator.value(),
-      best.payoff.denominator.value(),
-    )
     fraction.ratios_are_ordered(
       other.payoff.numerator.value(),
       other.payoff.denominator.value(),

@@ -74,7 +74,6 @@ fn narrow(game: Game) -> Game {
 
   // A likely responder is kept, and so is a response of each.
   prove every responder in responders { responder.fits(game.options.size) }
-  prove responders.size > 0 and responders[0].likelihood > 0
   Game(game.options, responders) catch _ { never }
 }
 
@@ -84,12 +83,12 @@ fn contenders(responses: [Response]) -> List<Response> {
 
   var kept = List<Response>()
   for at, response in responses {
+    // Each response so far is outranked by one that's kept, which may be itself.
     invariant stand_in_for(kept, responses[..at])
 
     if is_displaced(response, kept) { continue }
     spec before = kept
     kept.retain(rival => not displaces(response, rival))
-    prove kept == before.filter(rival => not outranks(response, rival))
     kept.push(response)
     proof newcomer_stands_in(kept, before, responses, at)
   }
@@ -211,14 +210,11 @@ fn Search.solve(edit self, take responses: List<Size?>) -> Branch? {
     invariant objective.size == at
     invariant every term in objective { simplex.is_term(term, @game.options.size) }
     invariant every constraint in constraints { constraint.size == @game.options.size }
-    invariant every done, term in objective { is_term_for(term, @kinds[done], responses[done]) }
     invariant keep_best_replies(constraints, responses[..at], @game)
 
-    spec before = constraints
     if responses[at] is some(response) {
       objective.push(kind.earnings[response])
       added = best_reply_constraints(@game.responders[at], response)
-      proof one_more_responder(before, added, responses, at, @game)
       constraints.append(added)
     } else {
       objective.push(kind.ceiling)

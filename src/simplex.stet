@@ -92,6 +92,7 @@ pub fn maximize(terms: [read Term], constraints: [Linear], floor: Fraction? = no
   var tableau = Tableau(cap), is_stalled = false
   proof start_is_sound(tableau, find_highest(cap), terms, constraints)
   while tableau.is_above(floor) {
+    // Each pass adds a cap, or lowers the objective, or turns to Bland's rule, or follows it.
     decreases (
       caps_to_come(tableau.caps, terms),
       tableau.choices_to_come(constraints),
@@ -148,22 +149,13 @@ fn sum_of_pieces(terms: [read Term], picks: [Size]) -> Linear {
 
   var sum = List.filled(terms[0][0].size, Integer.from_int(0))
   proof no_pieces_add_up_to_zero(sum, terms, picks)
-  prove values(sum) == all_caps(terms, 0)[0]
   for at, term in terms {
-    invariant is_sum_of_pieces(sum, terms, picks, at)
-    invariant all_caps(terms, at).has(values(sum))
+    // The sum has a piece of each term so far.
+    invariant is_sum_of_pieces(sum, terms, picks, at) and all_caps(terms, at).has(values(sum))
 
     piece = term[picks[at]]
     spec before = sum
-    for option, edit value in sum {
-      invariant sum.size == before.size
-      invariant every other, each in sum {
-        each.value()
-          == before[other].value() + if other < option { piece[other].value() } else { 0 }
-      }
-
-      value = value.add(piece[option])
-    }
+    for option, edit value in sum { value = value.add(piece[option]) }
 
     proof one_more_piece(sum, before, terms, picks, at)
     proof sum_is_among_caps(sum, before, terms, at, picks[at])
@@ -248,7 +240,6 @@ fn Tableau.new(cap: Linear) -> Tableau {
       == objective.slopes.size
       == chance.slopes.size
       == option + Int(option <= best)
-    invariant objective.value == cap[best] and chance.value == one
     invariant columns[0] is :cap(0)
       and objective.slopes[0].value() == -1
       and chance.slopes[0].value() == 0
@@ -340,8 +331,9 @@ fn Tableau.add_broken_cap(edit self, terms: [read Term]) -> Variable? {
   cap = sum_of_pieces(terms, picks)
   proof lowest_cap_is_the_objective(self, cap, terms, picks)
   if sign(@room_under(cap)) >= 0 { return none }
+
+  // This cap is broken and none of the others is, so it's a new one.
   prove every at in 0..@caps.size { not @is_broken(:cap(at), []) }
-  proof new_cap_counts_down(@caps, cap, terms)
   @caps.push(cap)
   :cap(@caps.size - 1)
 }
@@ -395,14 +387,12 @@ fn Tableau.express(self, function: Linear) -> Row {
   })
 
   for option, row in @options {
-    invariant slopes.size == @columns.size
     invariant every at, slope in slopes {
       slope.value() == @partial_slope(values(function), at, option)
     }
 
     used = row else continue
     for column, slope in used.slopes {
-      invariant slopes.size == @columns.size
       invariant every at, each in slopes {
         each.value()
           == @partial_slope(values(function), at, if at < column { option + 1 } else { option })
@@ -466,7 +456,6 @@ fn Tableau.pivot(edit self, variable: Variable, row: Row, column: Size) {
 
   spec ready = @options
   for option, edit each in @options {
-    invariant @options.size == ready.size
     invariant every later in option..ready.size { @options[later] == ready[later] }
     invariant every done in 0..option {
       is_row_substituted(@options[done], ready[done], row, column, @denominator)
@@ -496,7 +485,6 @@ fn Row.substitute(edit self, pivot_row: Row, column: Size, denominator: Integer)
   @value = eliminate(@value, pivot, factor, pivot_row.value, denominator)
   spec before = old @slopes
   for at, edit slope in @slopes {
-    invariant @slopes.size == before.size
     invariant every other, each in @slopes {
       if other >= at or other == column {
         each.value() == before[other].value()

@@ -121,8 +121,6 @@ fn weigh_piece(piece: Linear, odds: Odds) -> Integer {
 
   var sum = Integer.from_int(0)
   for option, share in odds.shares {
-    invariant sum.value() == dot_below(option, values(piece), values(odds.shares))
-
     if not share.is_zero() { sum = sum.add(share.mul(piece[option])) }
   }
 

@@ -47,20 +47,12 @@ pub proof fn sum_equals(p: Int, a: [Int], q: Int, b: [Int], r: Int, c: [Int]) {
   require a.size == b.size == c.size
   require every at in 0..a.size { p * a[at] == q * b[at] + r * c[at] }
   claim p * a.sum() == q * b.sum() + r * c.sum()
-
-  prove every end in 0..=a.size {
-    p * a[..end].sum() == q * b[..end].sum() + r * c[..end].sum()
-  }
 }
 
 pub proof fn dot_of_one_item(a: [Int], b: [Int], only: Int) {
   require 0 <= only < a.size == b.size
   require every at, item in a { at == only or item == 0 }
   claim dot(a, b) == a[only] * b[only]
-
-  prove every end in 0..=a.size {
-    dot_below(end, a, b) == if only < end { a[only] * b[only] } else { 0 }
-  }
 }
 
 // Adding up a matrix's rows by some weights, and then taking a dot product, is the same as adding
@@ -102,6 +94,4 @@ pub proof fn dot_of_combination(
 pub proof fn dot_commutes(a: [Int], b: [Int]) {
   require a.size == b.size
   claim dot(a, b) == dot(b, a)
-
-  prove every end in 0..=a.size { dot_below(end, a, b) == dot_below(end, b, a) }
 }

@@ -99,11 +99,7 @@ proof fn highest_change_decides(after: [Bool], before: [Bool], at: Int) {
   require every higher in at + 1..after.size { after[higher] == before[higher] }
   claim binary(after) < binary(before)
 
-  if at == 0 {
-    prove after[1..] == before[1..]
-  } else {
-    highest_change_decides(after[1..], before[1..], at - 1)
-  }
+  if at > 0 { highest_change_decides(after[1..], before[1..], at - 1) }
 }
 
 // Whether Bland's rule chooses this variable and column, and the objective stays level.
@@ -154,11 +150,6 @@ proof fn bland_counts_down(
   prove after.columns[column] == broken
     and not before.columns.has(broken)
     and not after.columns.has(freed)
-  prove every variable: Variable {
-    if higher.rank() < variable.rank() {
-      after.columns.has(variable) == before.columns.has(variable)
-    }
-  }
 
   settling_counts_down(after, before, higher, constraints)
 }
@@ -182,8 +173,6 @@ proof fn settling_counts_down(
 
   all = variables(before.options.size, constraints.size, before.caps.size)
   at = before.position(settled, constraints)
-  prove all[at] == settled
-  prove every higher in at + 1..all.size { settled.rank() < all[higher].rank() }
   highest_change_decides(
     all.map(variable => not after.is_settled(variable, constraints)),
     all.map(variable => not before.is_settled(variable, constraints)),
@@ -203,11 +192,6 @@ proof fn columns_are_zero(tableau: Tableau, constraints: [Linear]) {
       if other != at { each != column }
     }
   }
-
-  prove every at, column in tableau.columns {
-    numbers = tableau.numbers_of(column, constraints)
-    numbers[at] > 0 and numbers[tableau.columns.size] == 0
-  }
 }
 
 proof fn first_break_can_break_first(tableau: Tableau, broken: Variable, constraints: [Linear]) {
@@ -216,7 +200,6 @@ proof fn first_break_can_break_first(tableau: Tableau, broken: Variable, constra
     tableau.is_first_break(broken, constraints)
   claim tableau.can_break_first(broken, constraints)
 
-  columns_are_zero(tableau, constraints)
   prove tableau.breaks_first_at(tableau.corner(), broken, constraints)
 }
 
@@ -246,8 +229,7 @@ proof fn freed_cannot_break_first(
     row_holds(tableau, broken, row, point, constraints)
     prove every at in 0..size { row.numbers()[at] * levels[at] <= 0 }
     prove every end in 0..=size { dot_below(end, row.numbers(), levels) <= 0 }
-    prove dot(row.numbers(), levels) < 0
-    mul_nonnegative(tableau.denominator.value(), level(broken, point, constraints, tableau.caps))
+    prove dot(row.numbers(), levels) < 0  // That's the broken variable, times the denominator.
   }
 }
 

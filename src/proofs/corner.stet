@@ -55,14 +55,6 @@ proof fn start_is_at_corner(tableau: Tableau, best: Int, constraints: [Linear]) 
   }
 }
 
-proof fn new_cap_keeps_it_at_corner(after: Tableau, before: Tableau, constraints: [Linear]) {
-  require before.is_at_corner(constraints), after.has_the_rows_of(before)
-  require before.caps.is_prefix_of(after.caps)
-  claim after.is_at_corner(constraints)
-
-  prove every at in 0..=after.columns.size { after.down(at) == before.down(at) }
-}
-
 proof fn pivot_keeps_it_at_corner(
   after: Tableau,
   before: Tableau,
@@ -123,11 +115,7 @@ proof fn pivot_substitutes(
   claim is_substitution(now, was, row.numbers(), column, divisor)
 
   pivot = row.numbers()[column]
-  prove after.down(column) == before.down(column) by {
-    prove every option in 0..after.options.size {
-      after.across(option)[column] == before.across(option)[column]
-    }
-  }
+  prove after.down(column) == before.down(column)
 
   prove every at in 0..now.size {
     if at != column {
@@ -214,6 +202,4 @@ proof fn dot_of_blend(function: [Int], p: Int, a: Point, q: Int, b: Point, r: In
 
   vectors.dot_equals(p, a.shares, q, b.shares, -r, c.shares, function)
   vectors.dot_commutes(function, a.shares)
-  vectors.dot_commutes(function, b.shares)
-  vectors.dot_commutes(function, c.shares)
 }

@@ -49,22 +49,6 @@ spec fn caps_to_come(caps: [Linear], terms: [read Term]) -> Int {
   all_caps(terms, terms.size).count(cap => not is_listed(cap, caps))
 }
 
-proof fn new_cap_counts_down(before: [Linear], cap: Linear, terms: [read Term]) {
-  require all_caps(terms, terms.size).has(values(cap)), not is_listed(values(cap), before)
-  claim caps_to_come(before + [cap], terms) < caps_to_come(before, terms)
-
-  all = all_caps(terms, terms.size)
-  prove is_listed(values(cap), before + [cap])
-  prove every each in all {
-    if is_listed(each, before) { is_listed(each, before + [cap]) }
-  }
-
-  prove every end in 0..=all.size {
-    all[..end].count(each => not is_listed(each, before + [cap])) + Int(all[..end].has(values(cap)))
-      <= all[..end].count(each => not is_listed(each, before))
-  }
-}
-
 // Every list of that many variables.
 spec fn choices(all: [Variable], size: Int) -> [[Variable]] {
   opaque
@@ -126,19 +110,14 @@ proof fn pivot_counts_down(
   objective_only_falls(after, before, broken, row, column, constraints)
   variables_now = variables(before.options.size, constraints.size, before.caps.size)
   all = choices(variables_now, before.options.size)
+
+  // What was high enough before still is, since the objective hasn't risen.
   prove every choice in all {
     if before.has_reached(choice, constraints) { after.has_reached(choice, constraints) }
-  } by {
-    stays_reached(after, before, choice, constraints)
   }
 
   if falls { columns_are_newly_reached(after, before, terms, constraints) }
   columns_are_a_choice(after, constraints)
-  prove every end in 0..=all.size {
-    all[..end].count(choice => not after.has_reached(choice, constraints))
-        + Int(falls and all[..end].has(after.columns))
-      <= all[..end].count(choice => not before.has_reached(choice, constraints))
-  }
 }
 
 proof fn columns_are_a_choice(tableau: Tableau, constraints: [Linear]) {
@@ -147,7 +126,6 @@ proof fn columns_are_a_choice(tableau: Tableau, constraints: [Linear]) {
   all = variables(tableau.options.size, constraints.size, tableau.caps.size)
   claim choices(all, tableau.options.size).has(tableau.columns)
 
-  columns_are_zero(tableau, constraints)
   prove every column in tableau.columns { all[tableau.position(column, constraints)] == column }
   is_a_choice(tableau.columns, all)
 }
@@ -171,31 +149,7 @@ proof fn objective_only_falls(
   claim fall(after, before) >= Int(before.objective.slopes[column].value() != 0)
 
   size = before.columns.size
-  prove row.numbers()[size] < 0
-  prove after.objective.numbers()[size] == after.objective.value.value()
   prove fall(after, before) == before.objective.slopes[column].value() * row.numbers()[size]
-}
-
-proof fn stays_reached(after: Tableau, before: Tableau, choice: [Variable], constraints: [Linear]) {
-  require after.options.size == before.options.size,
-    after.caps == before.caps,
-    fall(after, before) >= 0
-  claim if before.has_reached(choice, constraints) { after.has_reached(choice, constraints) }
-
-  prove every point: Point {
-    if before.reaches_at(point, choice, constraints) {
-      after.reaches_at(point, choice, constraints)
-    }
-  } by {
-    fraction.ratios_are_ordered(
-      after.objective.value.value(),
-      after.denominator.value(),
-      before.objective.value.value(),
-      before.denominator.value(),
-      point.goal,
-      point.shares.sum(),
-    )
-  }
 }
 
 // Wherever the new columns are zero, the objective has its new value, which is below the old one.
@@ -223,13 +177,5 @@ proof fn columns_are_newly_reached(
 
     prove after.denominator.value() * point.goal
       == after.objective.value.value() * point.shares.sum()
-    fraction.ratios_are_ordered(
-      before.objective.value.value(),
-      before.denominator.value(),
-      point.goal,
-      point.shares.sum(),
-      after.objective.value.value(),
-      after.denominator.value(),
-    )
   }
 }

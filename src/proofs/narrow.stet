@@ -36,15 +36,6 @@ proof fn newcomer_stands_in(kept: [Response], before: [Response], responses: [Re
   require kept == before.filter(rival => not outranks(newcomer, rival)) + [newcomer]
 
   claim stand_in_for(kept, responses[..at + 1])
-
-  prove outranks(newcomer, newcomer)
-  prove every response in responses[..at] {
-    any each in kept { outranks(each, response) }
-  } by {
-    if before.first_where(rival => outranks(rival, response)) is some(rival) {
-      prove if outranks(newcomer, rival) { outranks(newcomer, response) }
-    }
-  }
 }
 
 // At any odds, the responder likes `a` better, or both sides like it at least as much.
@@ -58,7 +49,10 @@ proof fn outranking_holds_at(odds: Odds, a: Response, b: Response) {
   if is_above_by(a.responder_payoffs, b.responder_payoffs, 1) {
     margin_is_weighed(odds, a.responder_payoffs, b.responder_payoffs, 1)
   } else {
+    // It's no worse for the responder.
     margin_is_weighed(odds, a.responder_payoffs, b.responder_payoffs, 0)
+
+    // Nor is it for the leader.
     margin_is_weighed(odds, a.leader_payoffs, b.leader_payoffs, 0)
   }
 }
@@ -71,10 +65,6 @@ proof fn margin_is_weighed(odds: Odds, a: [Int], b: [Int], margin: Int) {
   prove every end in 0..=a.size {
     vectors.dot_below(end, a, shares)
       >= vectors.dot_below(end, b, shares) + margin * shares[..end].sum()
-  } by {
-    if end > 0 {
-      mul_monotonic(b[end - 1] + margin, a[end - 1], shares[end - 1])
-    }
   }
 }
 
@@ -83,7 +73,6 @@ proof fn narrowing_keeps_reply(odds: Odds, narrowed: Responder, whole: Responder
   claim from_reply(narrowed, odds) == from_reply(whole, odds)
 
   best = favored_among(whole, odds, whole.responses.size)
-  prove is_favored(whole, odds, best)
   if narrowed.responses.find_where(each => outranks(each, whole.responses[best])) is some(kept) {
     outranking_holds_at(odds, narrowed.responses[kept], whole.responses[best])
     prove every other, response in narrowed.responses {
@@ -92,7 +81,6 @@ proof fn narrowing_keeps_reply(odds: Odds, narrowed: Responder, whole: Responder
       if whole.responses.find(response) is some(at) { prove gives_way(whole, odds, at, best) }
     }
 
-    prove is_favored(narrowed, odds, kept)
     if whole.responses.find(narrowed.responses[kept]) is some(at) {
       prove gives_way(whole, odds, at, best)
     }
@@ -116,10 +104,6 @@ proof fn narrowing_keeps_worth(game: Game, likely: [Responder], narrowed: [Respo
       from_reply(narrowed[at], odds) == from_reply(whole, odds)
     } by {
       narrowing_keeps_reply(odds, narrowed[at], whole)
-    }
-
-    prove every end in 0..=likely.size {
-      worth(narrowed[..end], odds) == worth(likely[..end], odds)
     }
 
     prove worth(likely, odds) == worth(game.responders, odds)

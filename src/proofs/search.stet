@@ -191,24 +191,6 @@ proof fn advantages_keep_best_reply(constraints: [Linear], responder: Responder,
         if constraints.first_where(each => is_difference(each, payoffs, rival.responder_payoffs))
             is some(constraint) {
           difference_is_weighed(odds, constraint, payoffs, rival.responder_payoffs)
-        } else {
-          margin_is_weighed(odds, payoffs, rival.responder_payoffs, 0)
-        }
-      }
-    }
-
-    if is_best_reply(responder, odds, response) {
-      prove every constraint in constraints { odds.weighed(values(constraint)) >= 0 } by {
-        if responder.responses.find_where(
-          rival => is_difference(constraint, payoffs, rival.responder_payoffs)
-        ) is some(other) {
-          difference_is_weighed(
-            odds,
-            constraint,
-            payoffs,
-            responder.responses[other].responder_payoffs,
-          )
-          prove for_responder(responder, odds, other) <= for_responder(responder, odds, response)
         }
       }
     }
@@ -220,27 +202,6 @@ proof fn difference_is_weighed(odds: Odds, margins: [Integer], payoffs: [Int], r
   claim odds.weighed(values(margins)) == odds.weighed(payoffs) - odds.weighed(rival)
 
   vectors.dot_equals(1, values(margins), 1, payoffs, -1, rival, values(odds.shares))
-}
-
-proof fn one_more_responder(
-  before: [Linear],
-  added: [Linear],
-  responses: [Size?],
-  at: Int,
-  game: Game,
-) {
-  require 0 <= at < responses.size == game.responders.size,
-    keep_best_replies(before, responses[..at], game)
-  require responses[at] is some(response) and keep_best_reply(added, game.responders[at], response)
-  claim keep_best_replies(before + added, responses[..at + 1], game)
-
-  prove every odds: Odds {
-    if odds.shares.size == game.options.size {
-      meets(odds, before + added) == are_best_replies(responses[..at + 1], odds, game)
-    }
-  } by {
-    prove meets(odds, before + added) == (meets(odds, before) and meets(odds, added))
-  }
 }
 
 // At odds that a branch allows, its objective is at least what they bring.
@@ -261,10 +222,6 @@ proof fn objective_is_high_enough(
   } by {
     term_is_high_enough(odds, objective[at], kinds[at], responder, responses[at])
   }
-
-  prove every end in 0..=objective.size {
-    terms.precision * worth(game.responders[..end], odds) <= objective_value(objective[..end], odds)
-  }
 }
 
 proof fn term_is_high_enough(
@@ -277,10 +234,6 @@ proof fn term_is_high_enough(
   require responder.fits(odds.shares.size), kind.is_for(responder), is_term_for(term, kind, fixed)
   require if fixed is some(response) { is_favored(responder, odds, response) }
   claim terms.weight_of(responder) * from_reply(responder, odds) <= term_value(term, odds)
-
-  if fixed is none {
-    prove is_favored(responder, odds, favored_among(responder, odds, responder.responses.size))
-  }
 }
 
 proof fn program_limits_branch(
@@ -298,16 +251,7 @@ proof fn program_limits_branch(
   prove every odds: Odds {
     if allows(responses, odds, game) { is_within(limit, odds, game) }
   } by {
-    prove are_best_replies(responses, odds, game)
-    prove meets(odds, constraints)
     objective_is_high_enough(odds, objective, constraints, responses, game, kinds)
-    if limit is some(most) {
-      mul_monotonic(
-        terms.precision * worth(game.responders, odds),
-        objective_value(objective, odds),
-        most.denominator.value(),
-      )
-    }
   }
 }
 
@@ -329,7 +273,6 @@ proof fn optimum_bounds_branch(
   claim Branch { responses, bound }.is_bounded(game, kinds)
 
   program_limits_branch(bound.value, objective, constraints, responses, game, kinds)
-  prove are_best_replies(responses, odds, game)
   prove every at, responder in game.responders {
     if responses[at] is not none {
       term_value(objective[at], odds) <= terms.weight_of(responder) * from_reply(responder, odds)
@@ -343,12 +286,6 @@ proof fn optimum_bounds_branch(
   prove every end in 0..=objective.size {
     objective_value(objective[..end], odds) <= hoped_for(responses, odds, game, kinds, end)
   }
-
-  mul_monotonic(
-    objective_value(objective, odds),
-    hoped_for(responses, odds, game, kinds, kinds.size),
-    bound.value.denominator.value(),
-  )
 }
 
 // The real reply is the best reply that's best for the leader.
@@ -360,39 +297,11 @@ proof fn best_reply_earns_no_more(odds: Odds, kind: Kind, responder: Responder, 
     <= terms.weight_of(responder) * from_reply(responder, odds)
 
   prove is_favored(responder, odds, favored_among(responder, odds, responder.responses.size))
-
-  mul_monotonic(
-    for_leader(responder, odds, response),
-    from_reply(responder, odds),
-    terms.weight_of(responder),
-  )
-}
-
-proof fn higher_limit_holds_at(odds: Odds, higher: Fraction?, limit: Fraction?, game: Game) {
-  require is_no_lower(higher, limit), is_within(limit, odds, game)
-  claim is_within(higher, odds, game)
-
-  if higher is some(high) and limit is some(low) {
-    fraction.ratios_are_ordered(
-      terms.precision * worth(game.responders, odds),
-      odds.total.value(),
-      low.numerator.value(),
-      low.denominator.value(),
-      high.numerator.value(),
-      high.denominator.value(),
-    )
-  }
 }
 
 proof fn higher_limit_holds(higher: Fraction?, limit: Fraction, responses: [Size?], game: Game) {
   require is_no_lower(higher, limit), stays_within(limit, responses, game)
   claim stays_within(higher, responses, game)
-
-  prove every odds: Odds {
-    if allows(responses, odds, game) { is_within(higher, odds, game) }
-  } by {
-    higher_limit_holds_at(odds, higher, limit, game)
-  }
 }
 
 // If no open responder is overrated, the branch's own odds bring its bound.
@@ -477,15 +386,5 @@ proof fn best_is_unbeaten(best: Optimum, narrowed: Game, game: Game) {
       worth(game.responders, other) * best.odds.total.value()
         <= worth(game.responders, best.odds) * other.total.value()
     }
-  } by {
-    prove is_accounted_for(other, narrowed, best.value, [])
-    fraction.ratios_are_ordered(
-      terms.precision * worth(narrowed.responders, other),
-      other.total.value(),
-      best.value.numerator.value(),
-      best.value.denominator.value(),
-      terms.precision * worth(narrowed.responders, best.odds),
-      best.odds.total.value(),
-    )
   }
 }

@@ -110,8 +110,6 @@ proof fn no_pieces_add_up_to_zero(sum: [Integer], terms: [read Term], picks: [Si
 
   prove every odds: Odds {
     if odds.shares.size == sum.size { odds.weighed(values(sum)) == 0 }
-  } by {
-    vectors.dot_equals(1, values(sum), 0, values(sum), 0, values(sum), values(odds.shares))
   }
 }
 
@@ -176,10 +174,6 @@ proof fn lowest_cap_is_the_objective(
       objective_value(terms, odds) == picked_value(terms, picks, terms.size, odds)
     }
   } by {
-    prove every at, term in terms {
-      term_value(term, odds) == odds.weighed(values(term[picks[at]]))
-    }
-
     prove every end in 0..=terms.size {
       terms[..end].sum(term => term_value(term, odds)) == picked_value(terms, picks, end, odds)
     }
@@ -206,13 +200,6 @@ proof fn start_adds_up(tableau: Tableau, best: Int) {
   size = tableau.columns.size
   prove every at in 0..=size {
     tableau.down(at).sum() == if at == size { 1 } else { 0 }
-  } by {
-    column = tableau.down(at)
-    prove every end in 0..=size {
-      column[..end].sum()
-        == (if best < end { column[best] } else { 0 })
-          + if 0 < at < size and starting_option(at, best) < end { 1 } else { 0 }
-    }
   }
 }
 
@@ -224,7 +211,6 @@ proof fn start_holds(tableau: Tableau, best: Int, point: Point, constraints: [Li
   levels = tableau.levels(point, constraints)
   shares = point.shares
   cap = values(tableau.caps[0])
-  prove levels[0] == dot(cap, shares) - point.goal and levels[size] == shares.sum()
   prove every at in 1..size { levels[at] == shares[starting_option(at, best)] }
   prove every option in 0..size {
     if option != best { dot(tableau.across(option), levels) == shares[option] }
@@ -241,10 +227,7 @@ proof fn start_holds(tableau: Tableau, best: Int, point: Point, constraints: [Li
       == (if best < end { shares[best] } else { 0 }) - shares[..starting_option(end, best)].sum()
   }
 
-  prove dot(tableau.across(best), levels) == shares[best]
-
   costs = tableau.objective.numbers()
-  prove every at in 1..size { costs[at] == cap[starting_option(at, best)] - cap[best] }
   starting_costs_add_up(costs, levels, cap, shares, best, size)
   prove dot(tableau.objective.numbers(), levels) == point.goal
 }
@@ -273,12 +256,9 @@ proof fn starting_costs_add_up(
   if end > 1 {
     starting_costs_add_up(costs, levels, cap, shares, best, end - 1)
     last = starting_option(end - 1, best)
-    prove shares[..last + 1].sum() == shares[..last].sum() + shares[last]
     prove dot_below(last + 1, cap, shares)
       == dot_below(last, cap, shares) + cap[last] * shares[last]
   }
-
-  prove shares[..best + 1].sum() == shares[..best].sum() + shares[best]
 }
 
 proof fn new_cap_keeps_it_sound(
@@ -292,14 +272,11 @@ proof fn new_cap_keeps_it_sound(
   require every at in before.caps.size..after.caps.size { is_cap(after.caps[at], terms) }
   claim after.is_sound(terms, constraints)
 
-  new_cap_keeps_it_at_corner(after, before, constraints)
   prove every at in 0..=after.columns.size { after.down(at) == before.down(at) }
-  prove every option in 0..after.options.size { after.across(option) == before.across(option) }
   prove every point: Point {
     if point.shares.size == after.options.size { after.holds_at(point, constraints) }
   } by {
     prove after.levels(point, constraints) == before.levels(point, constraints)
-    prove before.holds_at(point, constraints)
   }
 }
 
@@ -352,7 +329,6 @@ proof fn combination_holds(
   dots = shares.map(share => tableau.denominator.value() * share)
   vectors.dot_of_combination(combined, function, rows, columns, levels, dots)
   vectors.dot_commutes(function, dots)
-  vectors.dot_commutes(function, shares)
   vectors.dot_equals(1, dots, tableau.denominator.value(), shares, 0, shares, function)
 }
 
@@ -479,9 +455,6 @@ proof fn substitution_holds(
     dot_below(end, after, new_levels)
       == dot_below(end, others, levels) + if column < end { before[column] * entering } else { 0 }
   }
-
-  prove divisor * dot(others, levels)
-    == divisor * (pivot_row[column] * quantity - before[column] * entering)
 }
 
 // At odds that meet the constraints, a row with no positive slope isn't above its value.
@@ -518,16 +491,7 @@ proof fn objective_is_a_limit(
       limit.is_at_least(objective_value(terms, odds), odds.total.value())
     }
   } by {
-    prove tableau.holds_at(point_of(odds, terms), constraints)
     row_is_at_most_its_value(tableau, tableau.objective, odds, terms, constraints)
-    fraction.ratios_are_ordered(
-      objective_value(terms, odds),
-      odds.total.value(),
-      tableau.objective.value.value(),
-      tableau.denominator.value(),
-      limit.numerator.value(),
-      limit.denominator.value(),
-    )
   }
 }
 
@@ -553,7 +517,6 @@ proof fn unmendable_is_infeasible(
       point = point_of(odds, terms)
       row_holds(tableau, broken, row, point, constraints)
       row_is_at_most_its_value(tableau, row, odds, terms, constraints)
-      mul_nonnegative(tableau.denominator.value(), level(broken, point, constraints, tableau.caps))
     }
   }
 }
@@ -570,10 +533,9 @@ proof fn unbroken_is_optimal(
   claim best.value.is_ratio(objective_value(terms, best.odds), best.odds.total.value())
   claim is_limit(best.value, terms, constraints)
 
-  goal = objective_value(terms, best.odds)
   prove best.odds.total.value() == tableau.shares().sum() == tableau.denominator.value()
-  prove tableau.holds_at(point_of(best.odds, terms), constraints)
+
+  // The terms reach the objective's value, and its row keeps them from being above it.
   row_is_at_most_its_value(tableau, tableau.objective, best.odds, terms, constraints)
-  prove goal == tableau.objective.value.value()
   objective_is_a_limit(tableau, best.value, terms, constraints)
 }

@@ -22,7 +22,7 @@
 
 ## Other rules
 - If a tie between best replies is a tie for the leader too, the first one listed is predicted, and
-  the tie is still flagged.
+  the tie is still flagged. The other best replies are named once each, in the order they're listed.
 - If no mix is strictly better than the best single option, that option is announced. Among equally
   good single options, it's the first.
 - If several mixes are equally good, one is returned, and always the same one for the same game. It

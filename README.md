@@ -86,21 +86,37 @@ is set. These times are for random games, on one core:
 
 ## What's proved, and what's tested
 
-Proved, for every policy that's returned:
+Proved, for every policy that's returned, whatever the size of the game:
 - The odds are exact fractions, none is negative, and they add up to one.
-- Every predicted response is a best reply to those odds, and among the best replies, none is better
-  for the leader. The ties that are flagged are exactly the responder's other best replies.
+- Every predicted response is a best reply to those odds. Among the best replies, none is better for
+  the leader, and it's the first of those that are as good. `tied_with` names exactly the
+  responder's other best replies, each once.
 - The payoff is exactly what those odds and responses bring, and likewise each fixed choice's.
+- **No other odds would bring more,** when each responder replies to them in that same way.
 - The payoff is at least that of every single option, and each gain is exactly the difference.
+  `best_fixed` is the first of the best single options, and it's announced unless a mix brings more.
 
-The first three are also proved of `assess`. It's proved too that a game is refused just when it has
-one of the faults listed above.
+The first three are also proved of `assess`. These are proved too:
+- `solve` and `assess` always end. That says nothing about how long they take.
+- A game is refused just when it has one of the faults listed above. The reason is a fault that it
+  has, and gives the name of a responder, and of a response, with that fault.
+- `Odds(…)` keeps the shares that it's given. It refuses them just when one is negative or all are
+  zero, and says which of the two it is.
+- No index in this package is out of range, and the search always has odds to return.
 
-Checked on every call: that putting a fraction in lowest terms divides both its parts exactly.
+Checked on every call, with a panic if it fails:
+- That each division in the linear programs, and in putting a fraction in lowest terms, is exact. So
+  a slip there can't give a wrong answer, but it's only tested that this panic never happens. That's
+  what keeps "every game that isn't refused gets an answer" from being proved outright.
+- That each number in a printed report is small enough for a float.
 
 Only tested:
-- That no other odds are better. Generated games are compared with a plain model, which tries every
-  corner where a reply can change, and the linear programs with another.
-- That `solve` always ends, without a panic.
-- That fractions are in lowest terms, the choice among equally good answers, and the wording of the
-  report and of refusals.
+- That fractions are in lowest terms.
+- That a responder with a likelihood of zero doesn't change which of several best mixes is returned.
+- That the search prunes well, and the wording of the report and of refusals.
+
+The proofs rest on the claims of the `big` package and of std, and suppose that memory and the stack
+don't run out, and that `programs_solved` fits an Int. As a check on what the claims say, tests also
+compare whole games with plain models that share nothing with the search: generated small ones, and
+seven with 10 to 40 options and responses (`stet test --scripts`). Others give the simplex method
+programs on which it would cycle without its rule against that.

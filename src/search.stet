@@ -89,6 +89,9 @@ fn contenders(responses: [Response]) -> List<Response> {
     if is_displaced(response, kept) { continue }
     spec before = kept
     kept.retain(rival => not displaces(response, rival))
+
+    // The newcomer only drops the rivals that it outranks.
+    prove kept == before.filter(rival => not outranks(response, rival))
     kept.push(response)
     proof newcomer_stands_in(kept, before, responses, at)
   }
@@ -97,7 +100,11 @@ fn contenders(responses: [Response]) -> List<Response> {
 }
 
 fn is_displaced(response: Response, rivals: [Response]) -> Bool {
-  proved require every rival in rivals { are_of_one_size([rival, response]) }
+  proved require every rival in rivals {
+    rival.leader_payoffs.size == response.leader_payoffs.size
+      and rival.responder_payoffs.size == response.responder_payoffs.size
+  }
+
   claim if result {
     any rival in rivals { outranks(rival, response) }
   }

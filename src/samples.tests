@@ -54,3 +54,29 @@ pub fn random_game(
     responder(rng.between(if kind == 0 { 1 } else { 0 }, 5), payoffs)
   }))
 }
+
+// A supplier complies, or cheats on one kind of shipment, which has a harm and a saving. Each of
+// the leader's options lists the kinds that it checks, where cheating is stopped and fined.
+pub fn supplier(checks: [List<Int>], harms: [Int], savings: [Int], fine: Int) -> Responder {
+  nothing = List.filled(checks.size, 0)
+  cheats = List.filled_by(
+    harms.size,
+    bad => (
+      checks.map(checked => if checked.has(bad) { 0 } else { -harms[bad] }),
+      checks.map(checked => if checked.has(bad) { -fine } else { savings[bad] }),
+    ),
+  )
+
+  responder(1, [(nothing, nothing)] + cheats)
+}
+
+// Every way to check `count` of the kinds of shipment.
+pub fn checks(kinds: Int, count: Int) -> List<List<Int>> {
+  if count == 0 { return [[]] }
+  var all = List<List<Int>>()
+  for last in count - 1..kinds {
+    for others in checks(last, count - 1) { all.push(others + [last]) }
+  }
+
+  all
+}

@@ -87,3 +87,31 @@ test "ten suppliers and five equal shipments don't have each combination of ties
   expect found.odds.chances() == List.filled(5, Fraction(1, 5))
   expect found.programs_solved < 10_000
 }
+
+// Responders that differ only in size always make the same reply. So however many there are, and
+// whatever ties they share, only one combination for each response can really happen.
+test "combinations that can't be the real replies aren't searched" (seed: u32) {
+  (options, responders, responses) = (3, 20, 3)
+  var rng = random.new(seed)
+  payoffs = List.filled_by(responses, _ => {
+    own = List.filled_by(options, _ => rng.between(-9, 9))
+    (own.map(payoff => rng.between(-9, 9) - payoff), own)
+  })
+
+  game = samples.game_of(List.filled_by(responders, _ => {
+    size = rng.between(1, 9)
+    scaled = payoffs.map(((leaders, own)) => (times(size, leaders), times(size, own)))
+    samples.responder(rng.between(1, 9), scaled)
+  }))
+
+  // A real combination is split once for each responder. Each branch that this makes takes a
+  // program, and at most two more for each tie.
+  branches = (1 + responses * responders) * responses
+  found = best_odds(game)
+  expect found.programs_solved <= branches * (1 + 2 * responders * (responses - 1))
+
+  alone = samples.game_of([samples.responder(1, payoffs)])
+  expect outcome.assess(alone, found.odds).payoff == model.best_payoff(alone)
+}
+
+fn times(factor: Int, payoffs: [Int]) -> List<Int> { payoffs.map(payoff => factor * payoff) }

@@ -57,8 +57,7 @@ fn is_better_for_leader(responder: Responder, odds: Odds, response: Size, other:
 // the responses, and with each of them flagged once.
 pub spec fn Reply.is_right(self, responder: Responder, odds: Odds) -> Bool {
   count = responder.responses.size
-  is_favored(responder, odds, @response)
-    and (every earlier in 0..@response { not gives_way(responder, odds, @response, earlier) })
+  is_predicted(responder, odds, @response)
     and (every other in @tied_with { other < count })
     and (every at in 1..@tied_with.size { @tied_with[at - 1] < @tied_with[at] })
     and every other in 0..count {
@@ -66,6 +65,12 @@ pub spec fn Reply.is_right(self, responder: Responder, odds: Odds) -> Bool {
         == (other != @response
           and for_responder(responder, odds, other) == for_responder(responder, odds, @response))
     }
+}
+
+// Whether a response is favored, and none that's listed before it is.
+pub spec fn is_predicted(responder: Responder, odds: Odds, response: Int) -> Bool {
+  is_favored(responder, odds, response)
+    and every earlier in 0..response { not gives_way(responder, odds, response, earlier) }
 }
 
 // Whether a response is a best reply, and no other best reply is better for the leader.
@@ -106,6 +111,7 @@ pub spec fn from_reply(responder: Responder, odds: Odds) -> Int {
 pub spec fn favored_among(responder: Responder, odds: Odds, count: Int) -> Int {
   claim count <= 0 or 0 <= result < count
   claim every other in 0..count { gives_way(responder, odds, other, result) }
+  claim every earlier in 0..result { not gives_way(responder, odds, result, earlier) }
 
   if count <= 1 { return 0 }
   best = favored_among(responder, odds, count - 1)

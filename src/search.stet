@@ -5,6 +5,7 @@
 // some of them, and counts each of the others at its *ceiling*, a function of the odds that's never
 // below what that responder's real reply brings the leader. So a branch's program bounds all the
 // combinations under it, and the branch is dropped if that's no better than odds already found.
+// It's also dropped if its responses can't all win their ties, and so are never predicted together.
 
 part proofs/narrow, proofs/search, proofs/search_ends
 
@@ -14,9 +15,12 @@ import ./game { Game, Responder, Response }
 import ./integers { sign }
 import ./odds { Odds }
 import ./outcome { worth }
-import ./reply { favored_among, for_leader, for_responder, from_reply, gives_way, is_favored }
+import ./reply {
+  Reply, favored_among, for_leader, for_responder, from_reply, gives_way, is_favored, is_predicted,
+}
 import ./simplex { Linear, Optimum, Term, is_limit, meets, objective_value, term_value }
 import ./terms
+import ./ties { Tie }
 import ./vectors { values }
 
 pub data Found { odds: Odds, programs_solved: Int }
@@ -159,6 +163,25 @@ spec fn Kind.is_for(self, responder: Responder) -> Bool {
     }
 }
 
+// Returns the constraints under which each response that's fixed is a best reply.
+fn constraints_for(responses: [Size?], game: Game) -> List<Linear> {
+  proved require are_in_range(responses, game)
+  claim every constraint in result { constraint.size == game.options.size }
+  claim keep_best_replies(result, responses, game)
+
+  var constraints = List<Linear>()
+  for at, fixed in responses {
+    invariant every constraint in constraints { constraint.size == game.options.size }
+    invariant keep_best_replies(constraints, responses[..at], game)
+
+    response = fixed else continue
+    added = best_reply_constraints(game.responders[at], response)
+    constraints.append(added)
+  }
+
+  constraints
+}
+
 // Returns the constraints under which a response is a best reply. They're made afresh for each
 // program, since keeping them all would take memory in the square of the number of responses.
 fn best_reply_constraints(responder: Responder, response: Size) -> List<Linear> {
@@ -182,9 +205,56 @@ fn advantage(payoffs: [Int], rival: [Int]) -> Linear? {
     is_above_by(payoffs, rival, 0)
   }
 
-  margins =
-    List.filled_by(payoffs.size, option => Integer.from_int(payoffs[option]).sub_int(rival[option]))
+  margins = difference(payoffs, rival)
   if margins.any(margin => sign(margin) < 0) { margins } else { none }
+}
+
+fn difference(payoffs: [Int], rival: [Int]) -> Linear {
+  proved require payoffs.size == rival.size
+  claim is_difference(result, payoffs, rival)
+
+  List.filled_by(payoffs.size, option => Integer.from_int(payoffs[option]).sub_int(rival[option]))
+}
+
+// Returns the ties that the fixed responses are in at these odds.
+fn ties_in(responses: [Size?], odds: Odds, game: Game) -> List<Tie> {
+  proved require are_in_range(responses, game) and odds.shares.size == game.options.size
+  claim every tie in result { is_won_in(tie, responses, game) }
+
+  var found = List<Tie>()
+  for at, fixed in responses {
+    invariant every tie in found { is_won_in(tie, responses, game) }
+
+    response = fixed else continue
+    added = ties_of(game.responders[at], response, odds)
+    found.append(added)
+  }
+
+  found
+}
+
+fn ties_of(responder: Responder, response: Size, odds: Odds) -> List<Tie> {
+  proved require responder.fits(odds.shares.size) and response < responder.responses.size
+  claim every tie in result { is_won_with(tie, responder, response) }
+
+  own = responder.responses[response]
+  payoff = odds.weigh(own.responder_payoffs)
+  var found = List<Tie>()
+  for at, rival in responder.responses {
+    invariant every tie in found { is_won_with(tie, responder, response) }
+
+    if at == response or odds.weigh(rival.responder_payoffs) != payoff { continue }
+    tie = Tie {
+      for_responder: difference(own.responder_payoffs, rival.responder_payoffs),
+      for_leader: difference(own.leader_payoffs, rival.leader_payoffs),
+      is_rival_first: at < response,
+    }
+
+    proof prediction_wins_its_tie(tie, responder, response, at)
+    found.push(tie)
+  }
+
+  found
 }
 
 // The response that's fixed for each responder, if any is, and the optimum of the branch's program.
@@ -212,22 +282,18 @@ fn Search.solve(edit self, take responses: List<Size?>) -> Branch? {
   claim if result is none { stays_within(@best?.value, old responses, @game) }
 
   var objective = List<read Term>()
-  var constraints = List<Linear>()
   for at, kind in @kinds {
     invariant objective.size == at
     invariant every term in objective { simplex.is_term(term, @game.options.size) }
-    invariant every constraint in constraints { constraint.size == @game.options.size }
-    invariant keep_best_replies(constraints, responses[..at], @game)
 
     if responses[at] is some(response) {
       objective.push(kind.earnings[response])
-      added = best_reply_constraints(@game.responders[at], response)
-      constraints.append(added)
     } else {
       objective.push(kind.ceiling)
     }
   }
 
+  constraints = constraints_for(responses, @game)
   @programs_solved += 1
   bound = simplex.maximize(objective, constraints, @best?.value) else {
     proof program_limits_branch(@best?.value, objective, constraints, responses, @game, @kinds)
@@ -276,6 +342,8 @@ fn Search.explore(edit self, branch: Branch) -> List<Branch> {
     return []
   }
 
+  if @is_ruled_out(branch, replies) { return [] }
+
   spec best_so_far = @best
   spec factor = @kinds[split].earnings.size + 1
   var children = List<Branch>()
@@ -298,6 +366,33 @@ fn Search.explore(edit self, branch: Branch) -> List<Branch> {
   children.sort_with((a, b) => a.bound.value.compare(b.bound.value) < 0)
   proof children_are_smaller(children, branch, factor, @kinds)
   children
+}
+
+// Returns true if it can show that no odds have all of a branch's responses predicted. `replies`
+// are the ones at the branch's own odds.
+fn Search.is_ruled_out(edit self, branch: Branch, replies: [Reply]) -> Bool {
+  proved require branch.is_bounded(@game, @kinds) and replies.size == @kinds.size
+  claim @best == old @best
+  claim if result {
+    every odds: Odds { not allows(branch.responses, odds, @game) }
+  }
+
+  // Most branches win their ties at their own odds, which settles it without a program.
+  if are_predicted(branch.responses, replies) { return false }
+
+  tied = ties_in(branch.responses, branch.bound.odds, @game)
+  constraints = constraints_for(branch.responses, @game)
+  ties.cannot_all_be_won(tied, constraints, @game.options.size, edit @programs_solved)
+}
+
+fn are_predicted(responses: [Size?], replies: [Reply]) -> Bool {
+  proved require responses.size == replies.size
+
+  for at, fixed in responses {
+    if fixed is some(response) and response != replies[at].response { return false }
+  }
+
+  true
 }
 
 fn Search.would_improve(self, value: Fraction) -> Bool {

@@ -17,7 +17,7 @@ spec fn allows(responses: [Size?], odds: Odds, game: Game) -> Bool {
   odds.shares.size == game.options.size
     and responses.size == game.responders.size
     and every at, fixed in responses {
-      if fixed is some(response) { is_favored(game.responders[at], odds, response) }
+      if fixed is some(response) { is_predicted(game.responders[at], odds, response) }
     }
 }
 
@@ -156,7 +156,7 @@ spec fn is_settled_or_kept(
   children: [Branch],
 ) -> Bool {
   0 <= split < responses.size == game.responders.size and every odds: Odds {
-    if allows(responses, odds, game) and is_favored(game.responders[split], odds, response) {
+    if allows(responses, odds, game) and is_predicted(game.responders[split], odds, response) {
       is_accounted_for(odds, game, best, children)
     }
   }
@@ -202,6 +202,47 @@ proof fn difference_is_weighed(odds: Odds, margins: [Integer], payoffs: [Int], r
   claim odds.weighed(values(margins)) == odds.weighed(payoffs) - odds.weighed(rival)
 
   vectors.dot_equals(1, values(margins), 1, payoffs, -1, rival, values(odds.shares))
+}
+
+// Whether a tie is won at any odds at which the response is predicted.
+spec fn is_won_with(tie: Tie, responder: Responder, response: Int) -> Bool {
+  tie.fits(terms.option_count(responder)) and every odds: Odds {
+    if odds.shares.size == terms.option_count(responder)
+        and is_predicted(responder, odds, response) {
+      tie.is_won(odds)
+    }
+  }
+}
+
+// Whether a tie is won at any odds that the branch allows.
+spec fn is_won_in(tie: Tie, responses: [Size?], game: Game) -> Bool {
+  tie.fits(game.options.size) and every odds: Odds {
+    if allows(responses, odds, game) { tie.is_won(odds) }
+  }
+}
+
+proof fn prediction_wins_its_tie(tie: Tie, responder: Responder, response: Int, other: Int) {
+  require terms.option_count(responder) > 0, responder.fits(terms.option_count(responder))
+  require 0 <= response < responder.responses.size, 0 <= other < responder.responses.size
+
+  (own, rival) = (responder.responses[response], responder.responses[other])
+
+  require is_difference(tie.for_responder, own.responder_payoffs, rival.responder_payoffs)
+  require is_difference(tie.for_leader, own.leader_payoffs, rival.leader_payoffs)
+  require tie.is_rival_first == (other < response)
+
+  claim is_won_with(tie, responder, response)
+
+  prove every odds: Odds {
+    if odds.shares.size == terms.option_count(responder)
+        and is_predicted(responder, odds, response) {
+      tie.is_won(odds)
+    }
+  } by {
+    difference_is_weighed(odds, tie.for_responder, own.responder_payoffs, rival.responder_payoffs)
+    difference_is_weighed(odds, tie.for_leader, own.leader_payoffs, rival.leader_payoffs)
+    prove gives_way(responder, odds, other, response)
+  }
 }
 
 // At odds that a branch allows, its objective is at least what they bring.
@@ -365,7 +406,7 @@ proof fn children_cover_branch(
     if allows(responses, odds, game) { is_accounted_for(odds, game, best, children) }
   } by {
     reply = favored_among(responder, odds, responder.responses.size)
-    prove is_favored(responder, odds, reply)
+    prove is_predicted(responder, odds, reply)
       and is_settled_or_kept(responses, split, reply, game, best, children)
   }
 }

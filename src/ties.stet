@@ -1,0 +1,91 @@
+// Whether some responses can all win the ties that they're in.
+//
+// A linear program can only ask that a response is a best reply, and not that it's the one that a
+// tie is settled for. So where responders share a tie, a program allows every combination of the
+// tied responses, though few of them are ever predicted. This tells the search which to leave out.
+
+import ./fraction { Fraction }
+import ./odds { Odds }
+import ./simplex { Linear, Term, meets }
+import ./vectors { values }
+
+// How much better a response is than its rival, for the responder and for the leader.
+pub data Tie { for_responder: Linear, for_leader: Linear, is_rival_first: Bool }
+
+// Whether the response would be predicted over its rival.
+pub spec fn Tie.is_won(self, odds: Odds) -> Bool {
+  own = odds.weighed(values(@for_responder))
+  leaders = odds.weighed(values(@for_leader))
+  own > 0 or (own == 0 and (leaders > 0 or (leaders == 0 and not @is_rival_first)))
+}
+
+// Whether it's won, though the responder likes both equally.
+spec fn Tie.is_won_on_level(self, odds: Odds) -> Bool {
+  @is_won(odds) and odds.weighed(values(@for_responder)) == 0
+}
+
+pub spec fn Tie.fits(self, option_count: Int) -> Bool {
+  option_count > 0 and @for_responder.size == @for_leader.size == option_count
+}
+
+// Returns true if it can show that no odds meet the constraints and win all the ties.
+pub fn cannot_all_be_won(
+  ties: [Tie],
+  constraints: [Linear],
+  option_count: Size,
+  edit programs_solved: Int,
+) -> Bool {
+  proved require every tie in ties { tie.fits(option_count) }
+  proved require every constraint in constraints { constraint.size == option_count }
+  claim if result {
+    every odds: Odds { not wins_all(odds, ties, constraints, option_count) }
+  }
+
+  // Where the constraints leave no way to break a tie, it's settled by the leader's payoff.
+  var lasting = List<Tie>(), settled = copy constraints
+  for tie in ties {
+    invariant every each in lasting { each.fits(option_count) }
+    invariant every constraint in settled { constraint.size == option_count }
+    invariant every odds: Odds {
+      if wins_all(odds, ties, constraints, option_count) {
+        meets(odds, settled) and every each in lasting { each.is_won_on_level(odds) }
+      }
+    }
+
+    programs_solved += 1
+    if can_exceed(Fraction(0), tie.for_responder, constraints) { continue }
+    lasting.push(tie)
+    settled.push(tie.for_leader)
+  }
+
+  // The leader has to gain something from a response that's listed after its rival.
+  for tie in lasting {
+    programs_solved += 1
+    floor: Fraction? = if tie.is_rival_first { Fraction(0) } else { none }
+    if not can_exceed(floor, tie.for_leader, settled) { return true }
+  }
+
+  false
+}
+
+pub spec fn wins_all(odds: Odds, ties: [Tie], constraints: [Linear], option_count: Int) -> Bool {
+  odds.shares.size == option_count
+    and meets(odds, constraints)
+    and every tie in ties { tie.is_won(odds) }
+}
+
+// Whether any odds meet the constraints, and take the function above the floor, if there is one.
+fn can_exceed(floor: Fraction?, function: Linear, constraints: [Linear]) -> Bool {
+  proved require function.size > 0
+  proved require every constraint in constraints { constraint.size == function.size }
+  claim result or every odds: Odds {
+    if odds.shares.size == function.size and meets(odds, constraints) {
+      floor is some(most) and most.is_at_least(odds.weighed(values(function)), odds.total.value())
+    }
+  }
+
+  term: Term = [function]
+  var objective = List<read Term>()
+  objective.push(term)
+  simplex.maximize(objective, constraints, floor) is not none
+}

@@ -1,0 +1,30 @@
+import big { Integer }
+
+fn linear(values: [Int]) -> Linear { values.map(value => Integer.from_int(value)) }
+
+fn tie(own: [Int], leaders: [Int], is_rival_first: Bool) -> Tie {
+  Tie { for_responder: linear(own), for_leader: linear(leaders), is_rival_first }
+}
+
+// Each response is a best reply, as in a branch's program.
+fn are_ruled_out(ties: [Tie]) -> Bool {
+  var programs_solved = 0
+  cannot_all_be_won(ties, ties.map(each => each.for_responder), 3, edit programs_solved)
+}
+
+test "a tie that other odds would break can be won" {
+  expect not are_ruled_out([tie([1, -1, 0], [-1, -1, -1], is_rival_first: true)])
+}
+
+test "a lasting tie goes to the response that's better for the leader" {
+  held = tie([1, -1, 0], [1, 1, 1], is_rival_first: false)
+  expect are_ruled_out([held, tie([-1, 1, 0], [-1, -1, -1], is_rival_first: false)])
+  expect not are_ruled_out([held, tie([-1, 1, 0], [-1, -1, 1], is_rival_first: true)])
+}
+
+test "a tie for both sides goes to the first response" {
+  // The leader's payoffs only let both be won where it's indifferent too.
+  held = tie([1, -1, 0], [1, 1, -1], is_rival_first: false)
+  expect are_ruled_out([held, tie([-1, 1, 0], [-1, -1, 1], is_rival_first: true)])
+  expect not are_ruled_out([held, tie([-1, 1, 0], [-1, -1, 1], is_rival_first: false)])
+}

@@ -103,3 +103,17 @@ test "a game that could make the simplex method cycle gets an answer" {
 
   expect solve(game).payoff == model.best_payoff(game)
 }
+
+// Many of the 715 options are equally good against each response.
+test "an office that checks four of thirteen kinds of shipment gets its answer in good time" {
+  set_time_limit(60s)
+  var rng = random.new(1)
+  checks = samples.checks(kinds: 13, count: 4)
+  harms = List.filled_by(13, _ => rng.between(20, 99))
+  game = game_of(List.filled_by(2, _ => {
+    savings = List.filled_by(13, _ => rng.between(10, 60))
+    samples.supplier(checks, harms, savings, fine: rng.between(20, 60))
+  }))
+
+  expect "{solve(game).payoff}" == "-54309776771250/2357948735687"
+}

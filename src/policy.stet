@@ -66,7 +66,7 @@ pub fn solve(game: Game) -> Policy {
     payoff,
     fixed_payoffs,
     best_fixed,
-    programs_solved: found.programs_solved,
+    programs_solved: found.work.programs,
   }
 }
 

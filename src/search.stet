@@ -18,12 +18,12 @@ import ./outcome { worth }
 import ./reply {
   Reply, favored_among, for_leader, for_responder, from_reply, gives_way, is_favored, is_predicted,
 }
-import ./simplex { Linear, Optimum, Term, is_limit, meets, objective_value, term_value }
+import ./simplex { Linear, Optimum, Term, Work, is_limit, meets, objective_value, term_value }
 import ./terms
 import ./ties { Tie }
 import ./vectors { values }
 
-pub data Found { odds: Odds, programs_solved: Int }
+pub data Found { odds: Odds, work: Work }
 
 // Returns odds that no others beat.
 pub fn best_odds(game: Game) -> Found {
@@ -58,7 +58,7 @@ pub fn best_odds(game: Game) -> Found {
   prove is_accounted_for(some_odds, narrowed, search.best?.value, pending)
   best = search.best else never
   proof best_is_unbeaten(best, narrowed, game)
-  Found { odds: best.odds, programs_solved: search.programs_solved }
+  Found { odds: best.odds, work: search.work }
 }
 
 // Leaves out the responders and responses that can't affect the leader's payoff. They would loosen
@@ -265,7 +265,7 @@ type Search {
   kinds: List<Kind>,
   // The best odds so far, and what they bring the leader, on the same scale as a program's value.
   best: Optimum? = none,
-  programs_solved: Int = 0,
+  work: Work = Work {},
 }
   claim @kinds.size == @game.responders.size
   claim every at, kind in @kinds { kind.is_for(@game.responders[at]) }
@@ -294,8 +294,7 @@ fn Search.solve(edit self, take responses: List<Size?>) -> Branch? {
   }
 
   constraints = constraints_for(responses, @game)
-  @programs_solved += 1
-  bound = simplex.maximize(objective, constraints, @best?.value) else {
+  bound = simplex.maximize(objective, constraints, @best?.value, edit @work) else {
     proof program_limits_branch(@best?.value, objective, constraints, responses, @game, @kinds)
     return none
   }
@@ -382,7 +381,7 @@ fn Search.is_ruled_out(edit self, branch: Branch, replies: [Reply]) -> Bool {
 
   tied = ties_in(branch.responses, branch.bound.odds, @game)
   constraints = constraints_for(branch.responses, @game)
-  ties.cannot_all_be_won(tied, constraints, @game.options.size, edit @programs_solved)
+  ties.cannot_all_be_won(tied, constraints, @game.options.size, edit @work)
 }
 
 fn are_predicted(responses: [Size?], replies: [Reply]) -> Bool {

@@ -20,7 +20,7 @@ test "a zero-sum game takes one program, though it has a million combinations" {
     samples.responder(rng.between(1, 9), own.map(row => (row.map(payoff => -payoff), row)))
   }))
 
-  expect best_odds(game).programs_solved == 1
+  expect best_odds(game).work.programs == 1
 }
 
 test "repeated responses, and ones that no responder would make, cost no more programs" {
@@ -73,7 +73,7 @@ test "pruning gets through 244 million combinations in under a thousand programs
     samples.responder(rng.between(1, 9), own.map(row => (row.map(_ => rng.between(-99, 99)), row)))
   }))
 
-  expect best_odds(game).programs_solved < 1000
+  expect best_odds(game).work.programs < 1000
 }
 
 // No odds deter these suppliers, and at even odds each one is torn between all five shipments.
@@ -85,7 +85,7 @@ test "ten suppliers and five equal shipments don't have each combination of ties
 
   found = best_odds(game)
   expect found.odds.chances() == List.filled(5, Fraction(1, 5))
-  expect found.programs_solved < 10_000
+  expect found.work.programs < 10_000
 }
 
 // Responders that differ only in size always make the same reply. So however many there are, and
@@ -108,7 +108,7 @@ test "combinations that can't be the real replies aren't searched" (seed: u32) {
   // program, and at most two more for each tie.
   branches = (1 + responses * responders) * responses
   found = best_odds(game)
-  expect found.programs_solved <= branches * (1 + 2 * responders * (responses - 1))
+  expect found.work.programs <= branches * (1 + 2 * responders * (responses - 1))
 
   alone = samples.game_of([samples.responder(1, payoffs)])
   expect outcome.assess(alone, found.odds).payoff == model.best_payoff(alone)

@@ -73,9 +73,17 @@ pub spec fn is_limit(limit: Fraction?, terms: [read Term], constraints: [Linear]
 
 pub data Optimum { odds: Odds, value: Fraction }
 
+// How much has been done so far.
+pub data Work { programs: Int = 0, pivots: Int = 0 }
+
 // Finds the odds with the highest sum of terms, among those for which no constraint is negative.
 // Returns none if there are no such odds, or if their sum isn't above `floor`.
-pub fn maximize(terms: [read Term], constraints: [Linear], floor: Fraction? = none) -> Optimum? {
+pub fn maximize(
+  terms: [read Term],
+  constraints: [Linear],
+  floor: Fraction?,
+  edit work: Work,
+) -> Optimum? {
   proved require is_program(terms, constraints)
   claim terminates
   claim if result is none { is_limit(floor, terms, constraints) }
@@ -86,6 +94,7 @@ pub fn maximize(terms: [read Term], constraints: [Linear], floor: Fraction? = no
       and is_limit(best.value, terms, constraints)
   }
 
+  work.programs += 1
   picks = List<Size>.filled(terms.size, 0)
   cap = sum_of_pieces(terms, picks)
   proof any_pieces_make_a_cap(cap, terms, picks)
@@ -129,6 +138,7 @@ pub fn maximize(terms: [read Term], constraints: [Linear], floor: Fraction? = no
     is_stalled = tableau.objective.slopes[column].is_zero()
     spec before = tableau
     tableau.pivot(broken, row, column)
+    work.pivots += 1
     proof pivot_keeps_it_sound(tableau, before, broken, row, column, terms, constraints)
     proof pivot_counts_down(tableau, before, broken, row, column, terms, constraints)
     proof if used_bland and is_stalled {

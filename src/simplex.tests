@@ -11,7 +11,8 @@ fn maximize_sum(
   owned = terms.map(term => term.map(piece => linear(piece)))
   var borrowed = List<read Term>()
   for term in owned { borrowed.push(term) }
-  maximize(borrowed, constraints, floor)
+  var work = Work {}
+  maximize(borrowed, constraints, floor, edit work)
 }
 
 test "with no constraints, the best option is certain" {
@@ -120,4 +121,22 @@ test "it finds the best corner for a sum of terms" (seed: u32) {
 
 fn random_rows(edit rng: random.Rng, count: Size, size: Size, spread: Int) -> List<List<Int>> {
   List.filled_by(count, _ => List.filled_by(size, _ => rng.between(-spread, spread)))
+}
+
+// The objective has only one or two values, so most pivots leave it level. Against each constraint,
+// too, many options are equally good.
+test "equally good options don't multiply the pivots" (seed: u32) {
+  (options, rows) = (200, 12)
+  var rng = random.new(seed)
+  levels = rng.between(1, 2)
+  objective: Term = [linear(List.filled_by(options, _ => rng.below(levels)))]
+  constraints = List.filled_by(rows, _ => {
+    (loss, gain) = (rng.between(10, 60), rng.between(20, 120))
+    linear(List.filled_by(options, _ => if rng.below(4) == 0 { gain } else { -loss }))
+  })
+
+  var terms = List<read Term>(), work = Work {}
+  terms.push(objective)
+  _ = maximize(terms, constraints, none, edit work)
+  expect work.pivots <= 7 * rows
 }

@@ -6,7 +6,7 @@
 
 import ./fraction { Fraction }
 import ./odds { Odds }
-import ./simplex { Linear, Term, meets }
+import ./simplex { Linear, Term, Work, meets }
 import ./vectors { values }
 
 // How much better a response is than its rival, for the responder and for the leader.
@@ -33,7 +33,7 @@ pub fn cannot_all_be_won(
   ties: [Tie],
   constraints: [Linear],
   option_count: Size,
-  edit programs_solved: Int,
+  edit work: Work,
 ) -> Bool {
   proved require every tie in ties { tie.fits(option_count) }
   proved require every constraint in constraints { constraint.size == option_count }
@@ -52,17 +52,15 @@ pub fn cannot_all_be_won(
       }
     }
 
-    programs_solved += 1
-    if can_exceed(Fraction(0), tie.for_responder, constraints) { continue }
+    if can_exceed(Fraction(0), tie.for_responder, constraints, edit work) { continue }
     lasting.push(tie)
     settled.push(tie.for_leader)
   }
 
   // The leader has to gain something from a response that's listed after its rival.
   for tie in lasting {
-    programs_solved += 1
     floor: Fraction? = if tie.is_rival_first { Fraction(0) } else { none }
-    if not can_exceed(floor, tie.for_leader, settled) { return true }
+    if not can_exceed(floor, tie.for_leader, settled, edit work) { return true }
   }
 
   false
@@ -75,7 +73,7 @@ pub spec fn wins_all(odds: Odds, ties: [Tie], constraints: [Linear], option_coun
 }
 
 // Whether any odds meet the constraints, and take the function above the floor, if there is one.
-fn can_exceed(floor: Fraction?, function: Linear, constraints: [Linear]) -> Bool {
+fn can_exceed(floor: Fraction?, function: Linear, constraints: [Linear], edit work: Work) -> Bool {
   proved require function.size > 0
   proved require every constraint in constraints { constraint.size == function.size }
   claim result or every odds: Odds {
@@ -87,5 +85,5 @@ fn can_exceed(floor: Fraction?, function: Linear, constraints: [Linear]) -> Bool
   term: Term = [function]
   var objective = List<read Term>()
   objective.push(term)
-  simplex.maximize(objective, constraints, floor) is not none
+  simplex.maximize(objective, constraints, floor, edit work) is not none
 }

@@ -8,8 +8,8 @@ fn tie(own: [Int], leaders: [Int], is_rival_first: Bool) -> Tie {
 
 // Each response is a best reply, as in a branch's program.
 fn are_ruled_out(ties: [Tie]) -> Bool {
-  var programs_solved = 0
-  cannot_all_be_won(ties, ties.map(each => each.for_responder), 3, edit programs_solved)
+  var work = Work {}
+  cannot_all_be_won(ties, ties.map(each => each.for_responder), 3, edit work)
 }
 
 test "a tie that other odds would break can be won" {

@@ -78,11 +78,15 @@ pub data Work { programs: Int = 0, pivots: Int = 0 }
 
 // Finds the odds with the highest sum of terms, among those for which no constraint is negative.
 // Returns none if there are no such odds, or if their sum isn't above `floor`.
+//
+// `patience` is how many pivots in a row may leave the objective level, for each option and each
+// constraint, before it turns to Bland's rule. That's slow, so it's a last resort.
 pub fn maximize(
   terms: [read Term],
   constraints: [Linear],
   floor: Fraction?,
   edit work: Work,
+  patience: u8 = 20,
 ) -> Optimum? {
   proved require is_program(terms, constraints)
   claim terminates
@@ -98,20 +102,23 @@ pub fn maximize(
   picks = List<Size>.filled(terms.size, 0)
   cap = sum_of_pieces(terms, picks)
   proof any_pieces_make_a_cap(cap, terms, picks)
-  var tableau = Tableau(cap), is_stalled = false
+  level_limit = Int(patience) * (cap.size + constraints.size)
+  var tableau = Tableau(cap), tie_costs = uneven_costs(cap.size), level_pivots = 0
   proof start_is_sound(tableau, find_highest(cap), terms, constraints)
   while tableau.is_above(floor) {
-    // Each pass adds a cap, or lowers the objective, or turns to Bland's rule, or follows it.
+    // Each pass adds a cap, or lowers the objective, or nears Bland's rule, or follows it.
     decreases (
       caps_to_come(tableau.caps, terms),
       tableau.choices_to_come(constraints),
-      Int(not is_stalled),
+      level_limit - level_pivots,
       tableau.unsettled(constraints),
     )
     invariant tableau.is_sound(terms, constraints)
+    invariant 0 <= level_pivots <= level_limit and tie_costs.slopes.size == tableau.columns.size
 
     // Mending the worst break is quicker, but could go round in circles while the objective stays
     // level. Taking the first one, by Bland's rule, can't.
+    is_stalled = level_pivots == level_limit
     breaks = tableau.breaks(constraints)
     broken = if breaks.is_empty() {
       spec before = tableau
@@ -129,25 +136,39 @@ pub fn maximize(
     }
 
     row = tableau.row_of(broken, constraints)
-    column = tableau.cheapest_column(row) else {
+    column = tableau.cheapest_column(row, tie_costs, by_rank: is_stalled) else {
       proof unmendable_is_infeasible(tableau, broken, row, terms, constraints)
       return none
     }
 
-    spec used_bland = is_stalled and not breaks.is_empty()
-    is_stalled = tableau.objective.slopes[column].is_zero()
+    is_level = tableau.objective.slopes[column].is_zero()
+    level_pivots = if is_level { min(level_pivots + 1, level_limit) } else { 0 }
+    tie_costs.substitute(row, column, tableau.denominator)
     spec before = tableau
     tableau.pivot(broken, row, column)
     work.pivots += 1
     proof pivot_keeps_it_sound(tableau, before, broken, row, column, terms, constraints)
     proof pivot_counts_down(tableau, before, broken, row, column, terms, constraints)
-    proof if used_bland and is_stalled {
+    proof if is_stalled and is_level and not breaks.is_empty() {
       bland_counts_down(tableau, before, broken, row, column, terms, constraints)
     }
   }
 
   proof if floor is some(limit) { objective_is_a_limit(tableau, limit, terms, constraints) }
   none
+}
+
+// A second objective, which only chooses among columns that are equally cheap for the real one.
+// Without it, nothing would lead the pivots anywhere while the real one stays level. Any negative
+// slopes will do, but ones with a pattern tend to tie as well, so these are scrambled by cubing.
+fn uneven_costs(columns: Size) -> Row {
+  claim result.slopes.size == columns
+
+  prime = 1013
+  Row {
+    value: Integer.from_int(0),
+    slopes: List.filled_by(columns, at => Integer.from_int(-1 - (at % prime).pow(3) % prime)),
+  }
 }
 
 // Adds up one piece of each term, whose position `picks` gives.
@@ -416,11 +437,13 @@ fn Tableau.express(self, function: Linear) -> Row {
 }
 
 // Returns the column that raises the row at the least cost to the objective, or none if nothing
-// raises it, in which case the constraints can't all be met.
-fn Tableau.cheapest_column(self, row: Row) -> Size? {
-  proved require row.slopes.size == @columns.size
+// raises it, in which case the constraints can't all be met. Equally cheap columns are compared by
+// `tie_costs`, or for Bland's rule, by rank.
+fn Tableau.cheapest_column(self, row: Row, tie_costs: Row, by_rank: Bool) -> Size? {
+  proved require row.slopes.size == tie_costs.slopes.size == @columns.size
   claim if result is some(column) {
-    @is_cheapest(row, column, row.slopes.size) and @is_first_free(row, column, row.slopes.size)
+    @is_cheapest(row, column, row.slopes.size)
+      and (not by_rank or @is_first_free(row, column, row.slopes.size))
   }
 
   claim if result is none {
@@ -430,7 +453,7 @@ fn Tableau.cheapest_column(self, row: Row) -> Size? {
   var cheapest: Size? = none
   for column, slope in row.slopes {
     invariant if cheapest is some(other) {
-      @is_cheapest(row, other, column) and @is_first_free(row, other, column)
+      @is_cheapest(row, other, column) and (not by_rank or @is_first_free(row, other, column))
     }
 
     invariant if cheapest is none {
@@ -439,15 +462,30 @@ fn Tableau.cheapest_column(self, row: Row) -> Size? {
 
     if sign(slope) <= 0 { continue }
     if cheapest is some(other) {
-      costs = @objective.slopes
-      order = costs[column].mul(row.slopes[other]).compare(costs[other].mul(slope))
-      if order < 0 or (order == 0 and @columns[other].rank() < @columns[column].rank()) { continue }
+      if is_dearer(column, other, @objective, row) { continue }
+      if not is_dearer(other, column, @objective, row) {
+        loses_tie = if by_rank {
+          @columns[other].rank() < @columns[column].rank()
+        } else {
+          is_dearer(column, other, tie_costs, row)
+        }
+
+        if loses_tie { continue }
+      }
     }
 
     cheapest = column
   }
 
   cheapest
+}
+
+// Whether raising the row by this column lowers `costs` more than raising it by the other.
+fn is_dearer(column: Size, other: Size, costs: Row, row: Row) -> Bool {
+  proved require max(column, other) < costs.slopes.size == row.slopes.size
+
+  cost = costs.slopes[column].mul(row.slopes[other])
+  cost.compare(costs.slopes[other].mul(row.slopes[column])) < 0
 }
 
 // Frees a column's variable, and raises it until `variable`, whose row is given, reaches zero and

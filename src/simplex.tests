@@ -7,12 +7,13 @@ fn maximize_sum(
   terms: [List<List<Int>>],
   constraints: [Linear],
   floor: Fraction? = none,
+  patience: u8 = 20,
 ) -> Optimum? {
   owned = terms.map(term => term.map(piece => linear(piece)))
   var borrowed = List<read Term>()
   for term in owned { borrowed.push(term) }
   var work = Work {}
-  maximize(borrowed, constraints, floor, edit work)
+  maximize(borrowed, constraints, floor, edit work, patience)
 }
 
 test "with no constraints, the best option is certain" {
@@ -72,7 +73,9 @@ fn expect_best_corner(objective: List<Int>, planes: [List<Int>]) {
     .filter(shares => planes.all(plane => corners.dot(plane, shares) >= 0))
     .map(shares => Fraction(corners.dot(objective, shares), shares.sum()))
 
-  best = maximize_sum([[objective]], planes.map(plane => linear(plane))) else {
+  // With no patience, it follows Bland's rule throughout.
+  patience = each(u8(0), 20)
+  best = maximize_sum([[objective]], planes.map(plane => linear(plane)), none, patience) else {
     expect values.is_empty()
     return
   }

@@ -2,7 +2,8 @@
 //
 // There are only so many caps, and none is added twice. There are only so many choices of columns
 // too. Each fixes a value of the objective, which only falls, so a pivot that lowers it reaches a
-// choice that was out of reach before. A pivot that leaves it level is followed by Bland's rule.
+// choice that was out of reach before. After enough pivots that leave it level, Bland's rule
+// takes over.
 
 part of simplex
 

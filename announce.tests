@@ -117,3 +117,10 @@ test "an office that checks four of thirteen kinds of shipment gets its answer i
 
   expect "{solve(game).payoff}" == "-54309776771250/2357948735687"
 }
+
+test "a game with 50,000 options gets its answer in good time" {
+  rising = List.filled_by(50_000, option => option)
+  falling = rising.reversed()
+  best = solve(game_of([responder(1, [(rising, rising), (falling, falling)])]))
+  expect best.payoff == Fraction(49_999) and best.best_fixed == 0
+}

@@ -124,3 +124,25 @@ test "a game with 50,000 options gets its answer in good time" {
   best = solve(game_of([responder(1, [(rising, rising), (falling, falling)])]))
   expect best.payoff == Fraction(49_999) and best.best_fixed == 0
 }
+
+// One program settles these games, so what's timed is everything around the search. Work that grows
+// with the square of either count shows as this test running out of time.
+test "every call keeps up with many options, or many responders" {
+  (options, responders) = each((40_000, 2), (2, 40_000))
+  var rng = random.new(1)
+  game = game_of(List.filled_by(responders, _ => {
+    leaders = List.filled_by(options, _ => rng.between(-99, 99))
+    own = List.filled_by(2, _ => List.filled_by(options, _ => rng.between(-99, 99)))
+    responder(rng.between(1, 9), own.map(payoffs => (leaders, payoffs)))
+  }))
+
+  best = solve(game)
+  expect best.programs_solved == 1 and assess(game, best.odds).payoff == best.payoff
+  expect "{best}".lines().size > options + responders
+
+  likelihoods = game.responders.sum(kind => kind.likelihood)
+  for option in 0..options {
+    sum = game.responders.sum(kind => kind.likelihood * kind.responses[0].leader_payoffs[option])
+    expect Fraction(sum, likelihoods).add(best.gain_over(option)) == best.payoff
+  }
+}

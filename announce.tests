@@ -70,6 +70,7 @@ test "the policy keeps every rule" (seed: u32) {
   expect assess(game, best.odds).payoff == best.payoff
   for option in 0..game.options.size {
     fixed = model.payoff(game, List.filled_by(game.options.size, at => Int(at == option)))
+    expect best.fixed_payoffs[option] == fixed
     expect fixed.add(best.gain_over(option)) == best.payoff
     expect best.gain().compare(best.gain_over(option)) <= 0
   }

@@ -101,6 +101,10 @@ pub spec fn Fraction.is_at_most(self, other: Fraction) -> Bool {
   @numerator.value() * other.denominator.value() <= other.numerator.value() * @denominator.value()
 }
 
+pub spec fn Fraction.is_equal_to(self, other: Fraction) -> Bool {
+  @is_ratio(other.numerator.value(), other.denominator.value())
+}
+
 // Whether this fraction is at least top / bottom, where bottom is positive.
 pub spec fn Fraction.is_at_least(self, top: Int, bottom: Int) -> Bool {
   top * @denominator.value() <= @numerator.value() * bottom
@@ -119,4 +123,18 @@ pub proof fn ratios_are_ordered(a: Int, b: Int, c: Int, d: Int, e: Int, f: Int) 
   require b > 0, d > 0, f > 0
   require a * d <= c * b, c * f <= e * d
   claim a * f <= e * b
+}
+
+pub proof fn scaled_ratio_is_equal(
+  scaled: Fraction,
+  plain: Fraction,
+  top: Int,
+  bottom: Int,
+  scale: Int,
+) {
+  require bottom > 0, scale > 0
+  require scaled.is_ratio(top * scale, bottom * scale), plain.is_ratio(top, bottom)
+  claim scaled.is_equal_to(plain)
+
+  prove scaled.is_ratio(top, bottom)
 }

@@ -50,8 +50,7 @@ pub fn Odds.of_integers(take shares: List<Integer>) -> Odds fails InvalidOdds {
 // The odds of always taking one option.
 pub fn Odds.certain(option: Size, option_count: Size) -> Odds {
   require option < option_count
-  claim result.shares.size == option_count
-  claim result.shares[option].value() == result.total.value()
+  claim result.shares.size == option_count and result.is_certain(option)
 
   var shares = List.filled(option_count, Integer.from_int(0))
   shares[option] = Integer.from_int(1)
@@ -80,6 +79,21 @@ pub fn Odds.weigh(self, payoffs: [Int]) -> Integer {
 }
 
 pub spec fn Odds.weighed(self, payoffs: [Int]) -> Int { dot(payoffs, values(@shares)) }
+
+// Whether this option has the only share.
+pub spec fn Odds.is_certain(self, option: Int) -> Bool {
+  0 <= option < @shares.size and every at, share in @shares {
+    share.value() == if at == option { @total.value() } else { 0 }
+  }
+}
+
+pub proof fn certain_odds_weigh_one_payoff(odds: Odds, option: Int, payoffs: [Int]) {
+  require odds.is_certain(option), payoffs.size == odds.shares.size
+  claim odds.weighed(payoffs) == payoffs[option] * odds.total.value()
+
+  vectors.dot_commutes(payoffs, values(odds.shares))
+  vectors.dot_of_one_item(values(odds.shares), payoffs, option)
+}
 
 // Some odds over that many options, for a proof that there are any.
 pub spec fn Odds.example(option_count: Int) -> Odds {

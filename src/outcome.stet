@@ -33,6 +33,54 @@ pub fn assess(game: Game, odds: Odds) -> Outcome {
   Outcome { odds, replies, payoff: fraction.reduced(sum, likelihoods.mul(odds.total)) }
 }
 
+// Returns what always taking one option brings. That's the payoff that `assess` would give, but
+// without weighing all the other options.
+pub fn fixed_payoff(game: Game, option: Size) -> Fraction {
+  proved require option < game.options.size
+  claim is_fixed_payoff(result, game, option)
+
+  var sum = Integer.from_int(0), likelihoods = Integer.from_int(0)
+  for kind, responder in game.responders {
+    invariant likelihoods.value() == game.responders[..kind].sum(each => each.likelihood)
+    invariant every odds: Odds {
+      if odds.shares.size == game.options.size and odds.is_certain(option) {
+        worth(game.responders[..kind], odds) == sum.value() * odds.total.value()
+      }
+    }
+
+    payoff = reply.leader_payoff_under(responder, option, game.options.size)
+    sum = sum.add(Integer.from_int(payoff).mul_int(responder.likelihood))
+    likelihoods = likelihoods.add_int(responder.likelihood)
+  }
+
+  fixed = fraction.reduced(sum, likelihoods)
+  prove every outcome: Outcome {
+    if outcome.is_right(game) and outcome.odds.is_certain(option) {
+      outcome.payoff.is_equal_to(fixed)
+    }
+  } by {
+    payoff_is_worth(outcome, game)
+    fraction.scaled_ratio_is_equal(
+      outcome.payoff,
+      fixed,
+      sum.value(),
+      likelihoods.value(),
+      outcome.odds.total.value(),
+    )
+  }
+
+  fixed
+}
+
+// Whether this is the payoff of any odds that make the option certain.
+pub spec fn is_fixed_payoff(fixed: Fraction, game: Game, option: Int) -> Bool {
+  every outcome: Outcome {
+    if outcome.is_right(game) and outcome.odds.is_certain(option) {
+      outcome.payoff.is_equal_to(fixed)
+    }
+  }
+}
+
 // Whether each reply is right for the odds, and the payoff is exactly what those replies bring.
 pub spec fn Outcome.is_right(self, game: Game) -> Bool {
   @odds.shares.size == game.options.size

@@ -30,9 +30,7 @@ pub type Policy {
   }
   // No single option brings more.
   claim @best_fixed < @fixed_payoffs.size == @game.options.size
-  claim every option, fixed in @fixed_payoffs {
-    fixed == assess(@game, Odds.certain(option, @game.options.size)).payoff
-  }
+  claim every option, fixed in @fixed_payoffs { outcome.is_fixed_payoff(fixed, @game, option) }
   claim every fixed in @fixed_payoffs { fixed.is_at_most(@fixed_payoffs[@best_fixed]) }
   claim every fixed in @fixed_payoffs { fixed.is_at_most(@payoff) }
   // The best fixed choice is the first of its equals, and it's announced unless a mix brings more.
@@ -52,13 +50,18 @@ Policy is Shown {
 pub fn solve(game: Game) -> Policy {
   claim result.game == game
 
-  fixed_payoffs = List.filled_by(game.options.size, option => commit_to(game, option).payoff)
+  fixed_payoffs = List.filled_by(game.options.size, option => outcome.fixed_payoff(game, option))
   best_fixed = fraction.find_highest(fixed_payoffs)
   found = search.best_odds(game)
   mixed = assess(game, found.odds)
   proof outcome.unbeaten_odds_bring_most(mixed, game)
   is_gain = mixed.payoff.compare(fixed_payoffs[best_fixed]) > 0
-  Outcome { odds, replies, payoff } = if is_gain { mixed } else { commit_to(game, best_fixed) }
+  Outcome { odds, replies, payoff } = if is_gain {
+    mixed
+  } else {
+    assess(game, Odds.certain(best_fixed, game.options.size))
+  }
+
   Policy {
     game,
     odds,
@@ -68,12 +71,6 @@ pub fn solve(game: Game) -> Policy {
     best_fixed,
     programs_solved: found.work.programs,
   }
-}
-
-fn commit_to(game: Game, option: Size) -> Outcome {
-  require option < game.options.size
-
-  assess(game, Odds.certain(option, game.options.size))
 }
 
 // Returns how much more the policy brings than the best fixed choice.

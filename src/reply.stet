@@ -1,7 +1,7 @@
 // How one responder replies to announced odds.
 
 import ./game { Responder }
-import ./odds { Odds }
+import ./odds { Odds, certain_odds_weigh_one_payoff }
 
 // Responses are given by their positions in the responder's list.
 pub data Reply {
@@ -51,6 +51,37 @@ fn is_better_for_leader(responder: Responder, odds: Odds, response: Size, other:
 
   payoff = odds.weigh(responder.responses[response].leader_payoffs)
   payoff.compare(odds.weigh(responder.responses[other].leader_payoffs)) > 0
+}
+
+// Returns what the responder's reply brings the leader, if the leader always takes this option.
+pub fn leader_payoff_under(responder: Responder, option: Size, option_count: Size) -> Int {
+  proved require responder.fits(option_count) and option < option_count
+  claim every odds: Odds {
+    if odds.shares.size == option_count and odds.is_certain(option) {
+      from_reply(responder, odds) == result * odds.total.value()
+    }
+  }
+
+  responses = responder.responses
+  best = responses.find_max_by(
+    each => (each.responder_payoffs[option], each.leader_payoffs[option])
+  ) else never
+  prove every odds: Odds {
+    if odds.shares.size == option_count and odds.is_certain(option) {
+      is_favored(responder, odds, best)
+        and for_leader(responder, odds, best)
+          == responses[best].leader_payoffs[option] * odds.total.value()
+    }
+  } by {
+    certain_odds_weigh_one_payoff(odds, option, responses[best].responder_payoffs)
+    certain_odds_weigh_one_payoff(odds, option, responses[best].leader_payoffs)
+    prove every other, response in responses { gives_way(responder, odds, other, best) } by {
+      certain_odds_weigh_one_payoff(odds, option, response.responder_payoffs)
+      certain_odds_weigh_one_payoff(odds, option, response.leader_payoffs)
+    }
+  }
+
+  responses[best].leader_payoffs[option]
 }
 
 // Whether this is a best reply, with ties settled in the leader's favor and then by the order of

@@ -41,8 +41,15 @@ fn reply_row(responder: Responder, reply: Reply) -> List<Text> {
 
 fn exact_and_rounded(number: Fraction) -> Text {
   if number.is_whole() { return "{number}" }
-  rounded = number.to_float() else panic("odds and payoffs are within the range of an F64")
-  "{number} (about {rounded.to_fixed(3)})"
+  "{number} (about {to_three_places(number)})"
+}
+
+// A float would get the digits of a large payoff wrong.
+fn to_three_places(number: Fraction) -> Text {
+  thousandths = number.numerator.mul_int(1000).div_rounded(number.denominator, :half_up) else never
+  sign = if thousandths.negative { "-" } else { "" }
+  digits = thousandths.magnitude.decimal().pad_start(4, '0')
+  "{sign}{digits.first_bytes(digits.size - 3)}.{digits.last_bytes(3)}"
 }
 
 fn section(title: Str, rows: [List<Text>]) -> Text {

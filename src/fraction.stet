@@ -135,6 +135,4 @@ pub proof fn scaled_ratio_is_equal(
   require bottom > 0, scale > 0
   require scaled.is_ratio(top * scale, bottom * scale), plain.is_ratio(top, bottom)
   claim scaled.is_equal_to(plain)
-
-  prove scaled.is_ratio(top, bottom)
 }

@@ -91,7 +91,6 @@ pub proof fn certain_odds_weigh_one_payoff(odds: Odds, option: Int, payoffs: [In
   require odds.is_certain(option), payoffs.size == odds.shares.size
   claim odds.weighed(payoffs) == payoffs[option] * odds.total.value()
 
-  vectors.dot_commutes(payoffs, values(odds.shares))
   vectors.dot_of_one_item(values(odds.shares), payoffs, option)
 }
 

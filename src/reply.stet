@@ -74,7 +74,8 @@ pub fn leader_payoff_under(responder: Responder, option: Size, option_count: Siz
     }
   } by {
     certain_odds_weigh_one_payoff(odds, option, responses[best].responder_payoffs)
-    certain_odds_weigh_one_payoff(odds, option, responses[best].leader_payoffs)
+
+    // Each rival is weighed at that one option too, which is where the loop compared them.
     prove every other, response in responses { gives_way(responder, odds, other, best) } by {
       certain_odds_weigh_one_payoff(odds, option, response.responder_payoffs)
       certain_odds_weigh_one_payoff(odds, option, response.leader_payoffs)

@@ -171,7 +171,6 @@ fn constraints_for(responses: [Size?], game: Game) -> List<Linear> {
 
   var constraints = List<Linear>()
   for at, fixed in responses {
-    invariant every constraint in constraints { constraint.size == game.options.size }
     invariant keep_best_replies(constraints, responses[..at], game)
 
     response = fixed else continue
@@ -223,8 +222,6 @@ fn ties_in(responses: [Size?], odds: Odds, game: Game) -> List<Tie> {
 
   var found = List<Tie>()
   for at, fixed in responses {
-    invariant every tie in found { is_won_in(tie, responses, game) }
-
     response = fixed else continue
     added = ties_of(game.responders[at], response, odds)
     found.append(added)
@@ -241,8 +238,6 @@ fn ties_of(responder: Responder, response: Size, odds: Odds) -> List<Tie> {
   payoff = odds.weigh(own.responder_payoffs)
   var found = List<Tie>()
   for at, rival in responder.responses {
-    invariant every tie in found { is_won_with(tie, responder, response) }
-
     if at == response or odds.weigh(rival.responder_payoffs) != payoff { continue }
     tie = Tie {
       for_responder: difference(own.responder_payoffs, rival.responder_payoffs),

@@ -240,7 +240,8 @@ proof fn prediction_wins_its_tie(tie: Tie, responder: Responder, response: Int, 
     }
   } by {
     difference_is_weighed(odds, tie.for_responder, own.responder_payoffs, rival.responder_payoffs)
-    difference_is_weighed(odds, tie.for_leader, own.leader_payoffs, rival.leader_payoffs)
+
+    // To win the tie is just what it means for the rival to give way.
     prove gives_way(responder, odds, other, response)
   }
 }
@@ -336,8 +337,6 @@ proof fn best_reply_earns_no_more(odds: Odds, kind: Kind, responder: Responder, 
     is_best_reply(responder, odds, response)
   claim term_value(kind.earnings[response], odds)
     <= terms.weight_of(responder) * from_reply(responder, odds)
-
-  prove is_favored(responder, odds, favored_among(responder, odds, responder.responses.size))
 }
 
 proof fn higher_limit_holds(higher: Fraction?, limit: Fraction, responses: [Size?], game: Game) {

@@ -229,7 +229,6 @@ proof fn start_holds(tableau: Tableau, best: Int, point: Point, constraints: [Li
 
   costs = tableau.objective.numbers()
   starting_costs_add_up(costs, levels, cap, shares, best, size)
-  prove dot(tableau.objective.numbers(), levels) == point.goal
 }
 
 // Each option but the best costs its shortfall from the best, times its share.
@@ -532,8 +531,6 @@ proof fn unbroken_is_optimal(
   require best.value.is_ratio(tableau.objective.value.value(), tableau.denominator.value())
   claim best.value.is_ratio(objective_value(terms, best.odds), best.odds.total.value())
   claim is_limit(best.value, terms, constraints)
-
-  prove best.odds.total.value() == tableau.shares().sum() == tableau.denominator.value()
 
   // The terms reach the objective's value, and its row keeps them from being above it.
   row_is_at_most_its_value(tableau, tableau.objective, best.odds, terms, constraints)

@@ -9,6 +9,9 @@
 - **What is "the gain over any fixed choice"?** It's read both ways: the result gives the gain over
   the best single option, and over each one. Responders see a fixed choice and reply to it just as
   they do to odds, with ties going the leader's way.
+- **Should a search that takes too long give up?** The spec asks for the best odds, so `solve` runs
+  until it has them, and there's no way to stop it or to get the best so far. README.md has games of
+  ten responders that take over half a minute.
 
 ## Rules that must always hold
 1. The announced odds are exact fractions, none is negative, and they add up to one.
@@ -28,6 +31,8 @@
 - If several mixes are equally good, one is returned, and always the same one for the same game. It
   isn't chosen for having fewer ties.
 - A responder with a likelihood of zero gets a prediction, and has no effect on the odds.
+- Beside each fraction, the report gives the nearest thousandth, with halves rounded away from zero.
+  So a chance below 1/2000 reads "about 0.000", though it isn't zero.
 - Names are only labels for the report and for refusals. They may be empty or repeated.
 - `Odds(…)` refuses a negative share, or shares that are all zero. Giving `assess` odds for the wrong
   number of options, or `gain_over` an option that isn't there, is the caller's bug, and panics.

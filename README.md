@@ -72,8 +72,8 @@ own, with a share for each option, so you can see what a safety margin costs.
 
 It branches on one responder's response at a time, and solves an exact linear program for each
 branch. Responders that are still open count at an upper bound, so most branches are dropped early.
-The problem is NP-hard, and the time can grow exponentially with the number of responders. No limit
-is set. These times are for random games, on one core:
+So is a branch whose responses can't all win their ties. The problem is NP-hard, and the time can
+grow exponentially with the number of responders. No limit is set. These times are for random games, on one core:
 
 | Options | Responders | Responses each | Time |
 |-:|-:|-:|-:|
@@ -82,7 +82,19 @@ is set. These times are for random games, on one core:
 | 20 | 5 | 21 | about 0.5 s |
 | 10 | 8 | 11 | about 1 s |
 | 5 | 20 | 6 | 1 to 2 s |
-| 10 | 12 | 11 | 5 to 15 s |
+| 10 | 12 | 11 | 3 to 15 s |
+
+A real game can take far longer than a random one of its size, above all if many outcomes are equal
+for the leader. In these, an office checks some kinds of shipment each day, and each supplier
+complies or cheats on one kind, as in the demo:
+
+| Kinds | Checked each day | Suppliers | Harm of each kind | Time |
+|-:|-:|-:|-|-:|
+| 10 | 1 | 10 | different | under 0.5 s |
+| 10 | 1 | 8 | equal | about 6 s |
+| 10 | 1 | 10 | equal | over 30 s |
+| 10 | 1 | 20 | different | 10 to 20 s |
+| 15 | 4, which makes 1,365 options | 2 | different | 4 to 8 s |
 
 ## What's proved, and what's tested
 
@@ -108,15 +120,16 @@ Checked on every call, with a panic if it fails:
 - That each division in the linear programs, and in putting a fraction in lowest terms, is exact. So
   a slip there can't give a wrong answer, but it's only tested that this panic never happens. That's
   what keeps "every game that isn't refused gets an answer" from being proved outright.
-- That each number in a printed report is small enough for a float.
 
 Only tested:
 - That fractions are in lowest terms.
 - That a responder with a likelihood of zero doesn't change which of several best mixes is returned.
-- That the search prunes well, and the wording of the report and of refusals.
+- That the search prunes well, and that many options don't make a call stall.
+- Everything in the printed report: its wording, its rounding, and which number is beside which
+  name. So are the wording of refusals and `Fraction.to_float`.
 
 The proofs rest on the claims of the `big` package and of std, and suppose that memory and the stack
-don't run out, and that `programs_solved` fits an Int. As a check on what the claims say, tests also
-compare whole games with plain models that share nothing with the search: generated small ones, and
-seven with 10 to 40 options and responses (`stet test --scripts`). Others give the simplex method
-programs on which it would cycle without its rule against that.
+don't run out, and that the counts of linear programs and of their steps fit an Int. As a check on
+what the claims say, tests also compare whole games with plain models that share nothing with the
+search: generated small ones, and seven with 10 to 40 options and responses (`stet test --scripts`).
+Others give the simplex method programs on which it would cycle without its rule against that.

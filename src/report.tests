@@ -11,6 +11,11 @@ test "a small loss isn't rounded to minus zero" {
   expect exact_and_rounded(Fraction(-1, 10_000)) == "-1/10000 (about 0.000)"
 }
 
+test "half a thousandth is rounded away from zero" {
+  expect exact_and_rounded(Fraction(1, 2000)) == "1/2000 (about 0.001)"
+  expect exact_and_rounded(Fraction(-1, 2000)) == "-1/2000 (about -0.001)"
+}
+
 type Positive = Int where it > 0
 
 test "a rounded number is within half a thousandth of the exact one" (

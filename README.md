@@ -110,6 +110,7 @@ Proved, for every policy that's returned, whatever the size of the game:
 
 The first three are also proved of `assess`. These are proved too:
 - `solve` and `assess` always end. That says nothing about how long they take.
+- Every fraction is in lowest terms, so two are `==` just when their values are equal.
 - A game is refused just when it has one of the faults listed above. The reason is a fault that it
   has, and gives the name of a responder, and of a response, with that fault.
 - `Odds(…)` keeps the shares that it's given. It refuses them just when one is negative or all are
@@ -122,7 +123,6 @@ Checked on every call, with a panic if it fails:
   what keeps "every game that isn't refused gets an answer" from being proved outright.
 
 Only tested:
-- That fractions are in lowest terms.
 - That a responder with a likelihood of zero doesn't change which of several best mixes is returned.
 - That the search prunes well, and that many options don't make a call stall.
 - Everything in the printed report: its wording, its rounding, and which number is beside which

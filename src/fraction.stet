@@ -1,10 +1,12 @@
 // Exact fractions of any size, in which all odds and payoffs are reported.
 
 import big { Integer }
+import ./divisors { gcd }
 
 // A fraction in lowest terms, so `==` compares values.
 pub type Fraction { pub readonly numerator: Integer, pub readonly denominator: Integer }
   claim @denominator.value() > 0
+  claim is_in_lowest_terms(@numerator.value(), @denominator.value())
 
 Fraction is Equal
 
@@ -27,11 +29,10 @@ pub fn reduced(numerator: Integer, denominator: Integer) -> Fraction {
   proved require denominator.value() > 0
   claim result.is_ratio(numerator.value(), denominator.value())
 
-  common = numerator.magnitude.gcd(denominator.magnitude).to_integer()
-  Fraction {
-    numerator: exact_quotient(numerator, common),
-    denominator: exact_quotient(denominator, common),
-  }
+  common = divisors.greatest_common(numerator, denominator)
+  (top, bottom) = (exact_quotient(numerator, common), exact_quotient(denominator, common))
+  proof quotients_are_in_lowest_terms(top.value(), bottom.value(), common.value())
+  Fraction { numerator: top, denominator: bottom }
 }
 
 // Divides a number by one of its factors.
@@ -92,6 +93,8 @@ pub fn find_highest(fractions: [Fraction]) -> Size {
   highest
 }
 
+spec fn is_in_lowest_terms(top: Int, bottom: Int) -> Bool { gcd(top.abs(), bottom) == 1 }
+
 // Whether this fraction equals top / bottom, where bottom is positive.
 pub spec fn Fraction.is_ratio(self, top: Int, bottom: Int) -> Bool {
   @numerator.value() * bottom == top * @denominator.value()
@@ -135,4 +138,22 @@ pub proof fn scaled_ratio_is_equal(
   require bottom > 0, scale > 0
   require scaled.is_ratio(top * scale, bottom * scale), plain.is_ratio(top, bottom)
   claim scaled.is_equal_to(plain)
+}
+
+proof fn quotients_are_in_lowest_terms(top: Int, bottom: Int, common: Int) {
+  require bottom > 0, common > 0, gcd((top * common).abs(), bottom * common) == common
+  claim is_in_lowest_terms(top, bottom)
+
+  divisors.gcd_scales(top.abs(), bottom, common)
+}
+
+// A value has only one form in lowest terms.
+pub proof fn equals_by_value(a: Fraction, b: Fraction) {
+  claim (a == b) == a.is_equal_to(b)
+
+  // Put over one denominator, each fraction's terms have the other's denominator as their gcd.
+  divisors.gcd_scales(a.numerator.value().abs(), a.denominator.value(), b.denominator.value())
+  divisors.gcd_scales(b.numerator.value().abs(), b.denominator.value(), a.denominator.value())
+  a.numerator.equals_by_value(b.numerator)
+  a.denominator.equals_by_value(b.denominator)
 }

@@ -103,7 +103,8 @@ Proved, for every policy that's returned, whatever the size of the game:
 - Every predicted response is a best reply to those odds. Among the best replies, none is better for
   the leader, and it's the first of those that are as good. `tied_with` names exactly the
   responder's other best replies, each once.
-- The payoff is exactly what those odds and responses bring, and likewise each fixed choice's.
+- The payoff is exactly what those odds and responses bring, and likewise each fixed choice's. Each
+  of `fixed_payoffs` is `==` to the payoff that `assess` gives for always taking that option.
 - **No other odds would bring more,** when each responder replies to them in that same way.
 - The payoff is at least that of every single option, and each gain is exactly the difference.
   `best_fixed` is the first of the best single options, and it's announced unless a mix brings more.

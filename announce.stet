@@ -39,6 +39,16 @@ pub fn solve(game: Game) -> Policy {
     }
   }
 
+  claim every option, fixed in result.fixed_payoffs {
+    every odds: Odds {
+      if odds.shares.size == game.options.size
+          and odds.is_certain(option)
+          and assess(game, odds) returns always {
+        always.payoff == fixed
+      }
+    }
+  }
+
   policy.solve(game)
 }
 

@@ -29,13 +29,16 @@ fn supplier(name: Str, likelihood: Int, savings: [Int], fine: Int) -> Responder 
   Responder { name, likelihood, responses: [comply] + cheats }
 }
 
-fn main() {
-  game = Game(shipments.map(shipment => "check {shipment}"), [
+fn office() -> Game {
+  Game(shipments.map(shipment => "check {shipment}"), [
     supplier("household name", likelihood: 50, savings: [10, 20, 30], fine: 120),
     supplier("wholesaler", likelihood: 35, savings: [20, 30, 30], fine: 60),
     supplier("fly-by-night", likelihood: 15, savings: [30, 20, 40], fine: 20),
   ])
+}
 
+fn main() {
+  game = office()
   Console.print("{announce.solve(game)}")
 
   evenly = announce.assess(game, Odds([1, 1, 1]))

@@ -1,3 +1,4 @@
+import announce { Fraction }
 import system { FakeLog, FakeStdout }
 
 test "the report gives the odds, each response with its ties, and the gain" {
@@ -23,4 +24,12 @@ test "the report gives the odds, each response with its ties, and the gain" {
     Checking each kind equally often would bring -9.
 
     """
+}
+
+test "each fixed payoff is == to the one that assess gives for always taking that option" {
+  fixed = announce.solve(office()).fixed_payoffs
+  expect fixed == [Fraction(-159, 2), Fraction(-90), Fraction(-54)]
+  expect fixed[0] == announce.assess(office(), Odds([1, 0, 0])).payoff
+  expect fixed[1] == announce.assess(office(), Odds([0, 1, 0])).payoff
+  expect fixed[2] == announce.assess(office(), Odds([0, 0, 1])).payoff
 }

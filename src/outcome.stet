@@ -55,9 +55,7 @@ pub fn fixed_payoff(game: Game, option: Size) -> Fraction {
 
   fixed = fraction.reduced(sum, likelihoods)
   prove every outcome: Outcome {
-    if outcome.is_right(game) and outcome.odds.is_certain(option) {
-      outcome.payoff.is_equal_to(fixed)
-    }
+    if outcome.is_right(game) and outcome.odds.is_certain(option) { outcome.payoff == fixed }
   } by {
     payoff_is_worth(outcome, game)
     fraction.scaled_ratio_is_equal(
@@ -67,17 +65,16 @@ pub fn fixed_payoff(game: Game, option: Size) -> Fraction {
       likelihoods.value(),
       outcome.odds.total.value(),
     )
+    fraction.equals_by_value(outcome.payoff, fixed)
   }
 
   fixed
 }
 
-// Whether this is the payoff of any odds that make the option certain.
+// Whether this is `==` to the payoff of any odds that make the option certain.
 pub spec fn is_fixed_payoff(fixed: Fraction, game: Game, option: Int) -> Bool {
   every outcome: Outcome {
-    if outcome.is_right(game) and outcome.odds.is_certain(option) {
-      outcome.payoff.is_equal_to(fixed)
-    }
+    if outcome.is_right(game) and outcome.odds.is_certain(option) { outcome.payoff == fixed }
   }
 }
 

@@ -13,6 +13,23 @@ test "committing to a mix beats committing to either option" {
   expect best.gain() == Fraction(1, 2) and best.gain_over(0) == Fraction(3, 2)
 }
 
+fn readme_example() -> Game {
+  comply = Response { name: "comply", leader_payoffs: [-4, 0], responder_payoffs: [0, 0] }
+  cheat = Response { name: "cheat", leader_payoffs: [-4, -20], responder_payoffs: [-3, 1] }
+  supplier = Responder { name: "supplier", likelihood: 1, responses: [comply, cheat] }
+  Game(["inspect", "wave through"], [supplier])
+}
+
+test "the best odds equal published ones with the same chances" {
+  odds = solve(readme_example()).odds
+  expect odds == Odds([1, 3]) and odds == Odds([25, 75])
+}
+
+test "the best odds of 1/4 and 3/4 have shares of 1 and 3" {
+  odds = solve(readme_example()).odds
+  expect "{odds.shares} of {odds.total}" == "[1, 3] of 4"
+}
+
 test "a mix that's no better gives way to the first best single option" {
   // The first response holds at the odds 1/2, 0, 1/2, which bring 5, just as the second option
   // does.

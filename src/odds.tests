@@ -3,6 +3,13 @@ test "chances are the shares of the total" {
   expect Odds.certain(1, 3).chances() == [Fraction(0), Fraction(1), Fraction(0)]
 }
 
+test "odds keep their shares, and are compared by their chances" {
+  odds = Odds([25, 75])
+  expect odds.shares == [Integer.from_int(25), Integer.from_int(75)]
+  expect odds == Odds([2, 6]) and Odds([2, 6]) == Odds([1, 3])
+  expect odds != Odds([26, 74]) and odds != Odds([3, 1]) and odds != Odds([1, 3, 0])
+}
+
 test "shares that give no odds are refused" {
   expect Odds([3, -1]) fails :negative_share
   expect Odds([1, -1]) fails :negative_share

@@ -72,6 +72,10 @@ test "the policy keeps every rule" (seed: u32) {
   expect sum == Fraction(1)
 
   shares = best.odds.shares.map(share => share.to_int() else panic("the game is small"))
+  var common = 0
+  for share in shares { common = common.gcd(share) }
+  expect common == 1
+
   for kind, each in game.responders {
     predicted = best.replies[kind]
     chosen = each.responses[predicted.response]

@@ -87,6 +87,24 @@ pub spec fn Odds.is_certain(self, option: Int) -> Bool {
   }
 }
 
+// Whether both have the same number of options, and the same chance for each.
+pub spec fn Odds.has_chances_of(self, other: Odds) -> Bool {
+  @shares.size == other.shares.size and every option, share in @shares {
+    share.value() * other.total.value() == other.shares[option].value() * @total.value()
+  }
+}
+
+pub spec fn Odds.has_no_common_factor(self) -> Bool {
+  every factor: Int {
+    if factor > 1 {
+      any share in @shares { share.value() % factor != 0 }
+    }
+  }
+}
+
+// Odds with the same chances are equal, and no others are.
+pub proof fn equals_by_chances(a: Odds, b: Odds) { claim (a == b) == a.has_chances_of(b) }
+
 pub proof fn certain_odds_weigh_one_payoff(odds: Odds, option: Int, payoffs: [Int]) {
   require odds.is_certain(option), payoffs.size == odds.shares.size
   claim odds.weighed(payoffs) == payoffs[option] * odds.total.value()

@@ -10,6 +10,18 @@ test "odds keep their shares, and are compared by their chances" {
   expect odds != Odds([26, 74]) and odds != Odds([3, 1]) and odds != Odds([1, 3, 0])
 }
 
+type Few = Int where 0 <= it <= 2
+
+// Few shares and small ones, so that some pairs have the same chances by accident.
+test "odds are equal just when their chances are" (a: List<Few>, b: List<Few>, scale: u32) {
+  odds = Odds([1] + a.map(share => Int(share)))
+  other = Odds([each(1, 2)] + b.map(share => Int(share)))
+  expect (odds == other) == (odds.chances() == other.chances())
+
+  scaled = Odds.of_integers(odds.shares.map(share => share.mul_int(Int(scale) + 1).shl(64)))
+  expect scaled == odds and odds == scaled and (scaled == other) == (odds == other)
+}
+
 test "shares that give no odds are refused" {
   expect Odds([3, -1]) fails :negative_share
   expect Odds([1, -1]) fails :negative_share

@@ -24,6 +24,7 @@ pub type Policy {
 }
   // The replies are best replies, with ties settled and flagged, and the payoff is what they bring.
   claim Outcome { odds: @odds, replies: @replies, payoff: @payoff }.is_right(@game)
+  claim @odds.has_no_common_factor()
   // No other odds bring more.
   claim every other: Outcome {
     if other.is_right(@game) { other.payoff.is_at_most(@payoff) }

@@ -15,6 +15,7 @@ None.
 7. A game that makes no sense is refused with the reason, and every other game gets an answer.
 8. A limited search never solves more linear programs than I allowed, and no odds bring more than
    the bound that it gives me.
+9. Odds with the same chances are equal, and no others are.
 
 ## Other rules
 The owner has settled these three readings of the spec:
@@ -42,5 +43,7 @@ And these hold too:
 - Beside each fraction, the report gives the nearest thousandth, with halves rounded away from zero.
   So a chance below 1/2000 reads "about 0.000", though it isn't zero. The owner accepts that.
 - Names are only labels for the report and for refusals. They may be empty or repeated.
+- The shares that a search returns have no common factor. `Odds(…)` and `assess` keep the shares
+  that they're given.
 - `Odds(…)` refuses a negative share, or shares that are all zero. Giving `assess` odds for the wrong
   number of options, or `gain_over` an option that isn't there, is the caller's bug, and panics.

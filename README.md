@@ -54,6 +54,7 @@ Expected payoff, against the best fixed choice:
 | Of a `Policy` | What it is |
 |-|-|
 | `odds.chances()` | A `Fraction` for each option |
+| `odds.shares`, `odds.total` | The same as whole numbers, with no common factor |
 | `replies[responder].response` | The position of that responder's predicted response |
 | `replies[responder].is_tied()`, `.tied_with` | Whether others are just as good for it, and which |
 | `payoff` | What the leader can expect |
@@ -61,7 +62,8 @@ Expected payoff, against the best fixed choice:
 | `gain()`, `gain_over(option)` | The gain over the best single option, or over any one |
 
 A `Fraction` prints as `3/4`, and has `numerator`, `denominator`, `add`, `sub`, `compare` and
-`to_float`.
+`to_float`. Two `Odds` are `==` if their chances are, so `Odds([25, 75]) == Odds([1, 3])`. They can't
+be a Map's keys or go in a Set, but their `chances()` can.
 
 **Mind the ties.** The best odds often leave a responder exactly indifferent, as above, and the
 prediction then counts on its settling the tie your way. Rounding the odds the wrong way can change
@@ -114,13 +116,15 @@ The first three are also proved of `assess`. These are proved too:
 - Every fraction is in lowest terms, so two are `==` just when their values are equal.
 - A game is refused just when it has one of the faults listed above. The reason is a fault that it
   has, and gives the name of a responder, and of a response, with that fault.
+- Two odds are `==` just when they have the same number of options and the same chance for each. A
+  policy's shares have no common factor.
 - `Odds(…)` keeps the shares that it's given. It refuses them just when one is negative or all are
   zero, and says which of the two it is.
 - No index in this package is out of range, and the search always has odds to return.
 
 Checked on every call, with a panic if it fails:
-- That each division in the linear programs, and in putting a fraction in lowest terms, is exact. So
-  a slip there can't give a wrong answer, but it's only tested that this panic never happens. That's
+- That each division in the linear programs, and in putting a fraction or odds in lowest terms, is
+  exact. So a slip there can't give a wrong answer, but it's only tested that this panic never happens. That's
   what keeps "every game that isn't refused gets an answer" from being proved outright.
 
 Only tested:

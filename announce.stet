@@ -57,7 +57,7 @@ pub fn solve(game: Game) -> Policy {
 pub fn assess(game: Game, odds: Odds) -> Outcome {
   require odds.shares.size == game.options.size
   claim terminates
-  claim result.odds == odds and result.is_right(game)
+  claim identical(result.odds, odds) and result.is_right(game)
 
   outcome.assess(game, odds)
 }

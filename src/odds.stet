@@ -1,14 +1,35 @@
 // Odds over the leader's options.
 
 import big { Integer, Nat }
+import ./divisors
 import ./fraction { Fraction }
 import ./integers
 import ./vectors { dot, dot_below, values }
 
 // Each option's chance is its share of the total, so the chances always add up to one.
-pub type Odds { pub readonly shares: List<Integer>, pub readonly total: Integer }
+pub type Odds {
+  pub readonly shares: List<Integer>,
+  pub readonly total: Integer,
+  // Only a record with a private field may have its own `equals`.
+  compared_by_chances: () = (),
+}
   claim every share in @shares { share.value() >= 0 }
   claim @total.value() > 0 and @total.value() == @shares.sum(share => share.value())
+
+// Odds are equal if their chances are, whatever shares they were made from. So to say that the
+// shares are the same too, a claim needs `identical`.
+Odds is Equal {
+  fn equals(self, other: Odds) -> Bool {
+    claim result == @has_chances_of(other)
+
+    if @shares.size != other.shares.size { return false }
+    for option, share in @shares {
+      if share.mul(other.total).compare(other.shares[option].mul(@total)) != 0 { return false }
+    }
+
+    true
+  }
+}
 
 // Why some shares were refused as odds.
 pub type InvalidOdds = negative_share | no_positive_share
@@ -51,10 +72,34 @@ pub fn Odds.of_integers(take shares: List<Integer>) -> Odds fails InvalidOdds {
 pub fn Odds.certain(option: Size, option_count: Size) -> Odds {
   require option < option_count
   claim result.shares.size == option_count and result.is_certain(option)
+  claim result.has_no_common_factor()
 
   var shares = List.filled(option_count, Integer.from_int(0))
   shares[option] = Integer.from_int(1)
   Odds { shares, total: Integer.from_int(1) }
+}
+
+// Returns the same odds, with the smallest shares that give them.
+pub fn in_lowest_terms(odds: Odds) -> Odds {
+  claim result.has_chances_of(odds) and result.has_no_common_factor()
+
+  common = divisors.greatest_of_all(odds.shares)
+  shares = odds.shares.map(share => fraction.exact_quotient(share, common))
+  total = fraction.exact_quotient(odds.total, common)
+  proof divisors.quotients_have_no_common_factor(
+    values(shares),
+    values(odds.shares),
+    common.value(),
+  )
+  proof vectors.sum_equals(
+    1,
+    values(odds.shares),
+    common.value(),
+    values(shares),
+    0,
+    values(shares),
+  )
+  Odds { shares, total }
 }
 
 // Returns each option's chance, in the order of the game's options.
@@ -104,6 +149,16 @@ pub spec fn Odds.has_no_common_factor(self) -> Bool {
 
 // Odds with the same chances are equal, and no others are.
 pub proof fn equals_by_chances(a: Odds, b: Odds) { claim (a == b) == a.has_chances_of(b) }
+
+pub proof fn equal_odds_weigh_alike(a: Odds, b: Odds, payoffs: [Int]) {
+  require a.has_chances_of(b), payoffs.size == a.shares.size
+  claim a.weighed(payoffs) * b.total.value() == b.weighed(payoffs) * a.total.value()
+
+  (ours, theirs) = (values(a.shares), values(b.shares))
+  vectors.dot_equals(b.total.value(), ours, a.total.value(), theirs, 0, theirs, payoffs)
+  vectors.dot_commutes(ours, payoffs)
+  vectors.dot_commutes(theirs, payoffs)
+}
 
 pub proof fn certain_odds_weigh_one_payoff(odds: Odds, option: Int, payoffs: [Int]) {
   require odds.is_certain(option), payoffs.size == odds.shares.size

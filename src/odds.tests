@@ -22,6 +22,11 @@ test "odds are equal just when their chances are" (a: List<Few>, b: List<Few>, s
   expect scaled == odds and odds == scaled and (scaled == other) == (odds == other)
 }
 
+test "lowest terms divide out what all the shares have in common, and nothing else" {
+  expect "{in_lowest_terms(Odds([0, 12, 20, 30])).shares}" == "[0, 6, 10, 15]"
+  expect "{in_lowest_terms(Odds([0, 7])).shares}" == "[0, 1]"
+}
+
 test "shares that give no odds are refused" {
   expect Odds([3, -1]) fails :negative_share
   expect Odds([1, -1]) fails :negative_share

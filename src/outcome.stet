@@ -17,7 +17,7 @@ pub data Outcome {
 // Returns what happens if the leader announces these odds, which needn't be the best ones.
 pub fn assess(game: Game, odds: Odds) -> Outcome {
   require odds.shares.size == game.options.size
-  claim result.odds == odds and result.is_right(game)
+  claim identical(result.odds, odds) and result.is_right(game)
 
   replies = game.responders.map(responder => reply.predict(responder, odds))
   var sum = Integer.from_int(0), likelihoods = Integer.from_int(0)
@@ -130,6 +130,20 @@ pub proof fn unbeaten_odds_bring_most(best: Outcome, game: Game) {
       best.payoff.numerator.value(),
       best.payoff.denominator.value(),
     )
+  }
+}
+
+pub proof fn equal_odds_are_worth_the_same(a: Odds, b: Odds, game: Game) {
+  require a.has_chances_of(b), a.shares.size == game.options.size
+  claim worth(game.responders, a) * b.total.value() == worth(game.responders, b) * a.total.value()
+
+  prove every end in 0..=game.responders.size {
+    worth(game.responders[..end], a) * b.total.value()
+      == worth(game.responders[..end], b) * a.total.value()
+  } by {
+    if end > 0 {
+      reply.equal_odds_get_one_reply(game.responders[end - 1], a, b)
+    }
   }
 }
 

@@ -1,7 +1,7 @@
 // How one responder replies to announced odds.
 
 import ./game { Responder }
-import ./odds { Odds, certain_odds_weigh_one_payoff }
+import ./odds { Odds, certain_odds_weigh_one_payoff, equal_odds_weigh_alike }
 
 // Responses are given by their positions in the responder's list.
 pub data Reply {
@@ -148,4 +148,21 @@ pub spec fn favored_among(responder: Responder, odds: Odds, count: Int) -> Int {
   if count <= 1 { return 0 }
   best = favored_among(responder, odds, count - 1)
   if gives_way(responder, odds, count - 1, best) { best } else { count - 1 }
+}
+
+// A response that's favored at some odds is favored at any with the same chances.
+pub proof fn equal_odds_get_one_reply(responder: Responder, a: Odds, b: Odds) {
+  require a.has_chances_of(b), responder.fits(a.shares.size)
+  claim from_reply(responder, a) * b.total.value() == from_reply(responder, b) * a.total.value()
+
+  best = favored_among(responder, a, responder.responses.size)
+  equal_odds_weigh_alike(a, b, responder.responses[best].responder_payoffs)
+  equal_odds_weigh_alike(a, b, responder.responses[best].leader_payoffs)
+  prove every other, response in responder.responses { gives_way(responder, b, other, best) } by {
+    equal_odds_weigh_alike(a, b, response.responder_payoffs)
+    equal_odds_weigh_alike(a, b, response.leader_payoffs)
+    prove gives_way(responder, a, other, best)
+  }
+
+  prove is_favored(responder, a, best) and is_favored(responder, b, best)
 }

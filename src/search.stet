@@ -13,7 +13,7 @@ import big { Integer }
 import ./fraction { Fraction }
 import ./game { Game, Responder, Response }
 import ./integers { sign }
-import ./odds { Odds }
+import ./odds { Odds, in_lowest_terms }
 import ./outcome { worth }
 import ./reply {
   Reply, favored_among, for_leader, for_responder, from_reply, gives_way, is_favored, is_predicted,
@@ -28,7 +28,7 @@ pub data Found { odds: Odds, work: Work }
 // Returns odds that no others beat.
 pub fn best_odds(game: Game) -> Found {
   claim terminates
-  claim outcome.is_unbeaten(result.odds, game)
+  claim outcome.is_unbeaten(result.odds, game) and result.odds.has_no_common_factor()
 
   narrowed = narrow(game)
   var search = Search {
@@ -57,8 +57,10 @@ pub fn best_odds(game: Game) -> Found {
   // The root's odds were tried, so there's a best.
   prove is_accounted_for(some_odds, narrowed, search.best?.value, pending)
   best = search.best else never
-  proof best_is_unbeaten(best, narrowed, game)
-  Found { odds: best.odds, work: search.work }
+  odds = in_lowest_terms(best.odds)
+  proof outcome.equal_odds_are_worth_the_same(odds, best.odds, narrowed)
+  proof best_is_unbeaten(Optimum { odds, value: best.value }, narrowed, game)
+  Found { odds, work: search.work }
 }
 
 // Leaves out the responders and responses that can't affect the leader's payoff. They would loosen
@@ -269,7 +271,7 @@ type Search {
 // Returns the branch that fixes these responses, or none if it can't beat the best odds so far.
 fn Search.solve(edit self, take responses: List<Size?>) -> Branch? {
   proved require are_in_range(responses, @game)
-  claim @best == old @best
+  claim identical(@best, old @best)
   claim if result is some(branch) {
     branch.responses == old responses and branch.is_bounded(@game, @kinds)
   }
@@ -345,7 +347,7 @@ fn Search.explore(edit self, branch: Branch) -> List<Branch> {
     invariant every child in children { child.is_bounded(@game, @kinds) }
     invariant children.size <= response
     invariant every child in children { child.size(@kinds) * factor == branch.size(@kinds) }
-    invariant @best == best_so_far
+    invariant identical(@best, best_so_far)
     invariant every earlier in 0..response {
       is_settled_or_kept(branch.responses, split, earlier, @game, @best?.value, children)
     }
@@ -366,7 +368,7 @@ fn Search.explore(edit self, branch: Branch) -> List<Branch> {
 // are the ones at the branch's own odds.
 fn Search.is_ruled_out(edit self, branch: Branch, replies: [Reply]) -> Bool {
   proved require branch.is_bounded(@game, @kinds) and replies.size == @kinds.size
-  claim @best == old @best
+  claim identical(@best, old @best)
   claim if result {
     every odds: Odds { not allows(branch.responses, odds, @game) }
   }

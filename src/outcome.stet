@@ -102,35 +102,55 @@ pub spec fn worth(responders: [Responder], odds: Odds) -> Int {
   responders.sum(responder => responder.likelihood * reply.from_reply(responder, odds))
 }
 
-// Whether no other odds bring the leader more than these.
-pub spec fn is_unbeaten(odds: Odds, game: Game) -> Bool {
-  odds.shares.size == game.options.size and every other: Odds {
-    if other.shares.size == game.options.size {
-      worth(game.responders, other) * odds.total.value()
-        <= worth(game.responders, odds) * other.total.value()
+// Whether this is exactly what the odds bring the leader.
+pub spec fn is_payoff_of(payoff: Fraction, odds: Odds, game: Game) -> Bool {
+  payoff.is_ratio(
+    worth(game.responders, odds),
+    game.responders.sum(responder => responder.likelihood) * odds.total.value(),
+  )
+}
+
+// Whether no odds bring the leader more than this.
+pub spec fn is_bound(bound: Fraction, game: Game) -> Bool {
+  every odds: Odds {
+    if odds.shares.size == game.options.size {
+      bound.is_at_least(
+        worth(game.responders, odds),
+        game.responders.sum(responder => responder.likelihood) * odds.total.value(),
+      )
     }
   }
 }
 
-pub proof fn unbeaten_odds_bring_most(best: Outcome, game: Game) {
-  require best.is_right(game), is_unbeaten(best.odds, game)
+pub proof fn no_outcome_beats_bound(bound: Fraction, game: Game) {
+  require is_bound(bound, game)
   claim every other: Outcome {
-    if other.is_right(game) { other.payoff.is_at_most(best.payoff) }
+    if other.is_right(game) { other.payoff.is_at_most(bound) }
   } by {
-    payoff_is_worth(best, game)
-    payoff_is_worth(other, game)  // Both payoffs are worths, which `is_unbeaten` compares.
+    payoff_is_worth(other, game)
     likelihoods = game.responders.sum(responder => responder.likelihood)
     prove likelihoods > 0
-    (top, bottom) = (worth(game.responders, other.odds), likelihoods * other.odds.total.value())
     fraction.ratios_are_ordered(
       other.payoff.numerator.value(),
       other.payoff.denominator.value(),
-      top,
-      bottom,
-      best.payoff.numerator.value(),
-      best.payoff.denominator.value(),
+      worth(game.responders, other.odds),
+      likelihoods * other.odds.total.value(),
+      bound.numerator.value(),
+      bound.denominator.value(),
     )
   }
+}
+
+pub proof fn odds_have_one_payoff(payoff: Fraction, outcome: Outcome, game: Game) {
+  require outcome.is_right(game), is_payoff_of(payoff, outcome.odds, game)
+  claim payoff == outcome.payoff
+
+  payoff_is_worth(outcome, game)
+  likelihoods = game.responders.sum(responder => responder.likelihood)
+  prove likelihoods > 0
+  (top, bottom) = (worth(game.responders, outcome.odds), likelihoods * outcome.odds.total.value())
+  fraction.scaled_ratio_is_equal(payoff, outcome.payoff, top, bottom, 1)
+  fraction.equals_by_value(payoff, outcome.payoff)
 }
 
 pub proof fn equal_odds_are_worth_the_same(a: Odds, b: Odds, game: Game) {

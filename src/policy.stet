@@ -55,7 +55,8 @@ pub fn solve(game: Game) -> Policy {
   best_fixed = fraction.find_highest(fixed_payoffs)
   found = search.best_odds(game)
   mixed = assess(game, found.odds)
-  proof outcome.unbeaten_odds_bring_most(mixed, game)
+  proof outcome.no_outcome_beats_bound(found.bound, game)
+  proof outcome.odds_have_one_payoff(found.bound, mixed, game)
   is_gain = mixed.payoff.compare(fixed_payoffs[best_fixed]) > 0
   Outcome { odds, replies, payoff } = if is_gain {
     mixed

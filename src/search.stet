@@ -6,6 +6,10 @@
 // below what that responder's real reply brings the leader. So a branch's program bounds all the
 // combinations under it, and the branch is dropped if that's no better than odds already found.
 // It's also dropped if its responses can't all win their ties, and so are never predicted together.
+//
+// A limit doesn't change the order of the steps. The search stops when it needs a program that it
+// may not solve, and the branches that are still pending bound all the odds that it hasn't ruled
+// out.
 
 part proofs/narrow, proofs/search, proofs/search_ends
 
@@ -23,17 +27,24 @@ import ./terms
 import ./ties { Tie }
 import ./vectors { values }
 
-pub data Found { odds: Odds, work: Work }
+// `bound` is a payoff that no odds beat.
+pub data Found { odds: Odds, bound: Fraction, work: Work }
 
-// Returns odds that no others beat.
-pub fn best_odds(game: Game) -> Found {
+// Returns the best odds that it finds in at most `limit` programs. They reach the bound, unless it
+// took that many.
+pub fn best_odds(game: Game, limit: Int? = none) -> Found {
+  proved require if limit is some(most) { most >= 1 }
   claim terminates
-  claim outcome.is_unbeaten(result.odds, game) and result.odds.has_no_common_factor()
+  claim result.odds.shares.size == game.options.size and result.odds.has_no_common_factor()
+  claim result.work.limit == limit
+  claim outcome.is_bound(result.bound, game)
+  claim result.work.is_spent() or outcome.is_payoff_of(result.bound, result.odds, game)
 
   narrowed = narrow(game)
   var search = Search {
     game: narrowed,
     kinds: narrowed.responders.map(responder => Kind(responder)),
+    work: Work(limit),
   }
 
   // A program with no constraints and no floor has an optimum.
@@ -46,12 +57,18 @@ pub fn best_odds(game: Game) -> Found {
   var pending: List<Branch> = [root]
   while pending.pop() is some(branch) {
     decreases total_size(pending, search.kinds)
+    invariant search.work.limit == limit
     invariant every each in pending { each.is_bounded(narrowed, search.kinds) }
     invariant every odds: Odds {
       is_accounted_for(odds, narrowed, search.best?.value, pending)
     }
 
-    pending.append(search.explore(branch))
+    if search.explore(branch) is some(children) {
+      pending.append(children)
+    } else {
+      pending.push(branch)
+      break
+    }
   }
 
   // The root's odds were tried, so there's a best.
@@ -59,8 +76,33 @@ pub fn best_odds(game: Game) -> Found {
   best = search.best else never
   odds = in_lowest_terms(best.odds)
   proof outcome.equal_odds_are_worth_the_same(odds, best.odds, narrowed)
-  proof best_is_unbeaten(Optimum { odds, value: best.value }, narrowed, game)
-  Found { odds, work: search.work }
+  candidates = [best.value].list() + pending.map(branch => branch.bound.value)
+  highest = candidates[fraction.find_highest(candidates)]
+  bound = as_payoff(highest, game)
+  proof highest_is_a_limit(highest, best.value, pending, narrowed)
+  prove every other: Odds {
+    if other.shares.size == game.options.size {
+      bound.is_at_least(
+        worth(game.responders, other),
+        game.responders.sum(each => each.likelihood) * other.total.value(),
+      )
+    }
+  } by {
+    prove is_within(highest, other, narrowed)
+    value_compares_as_payoff(highest, bound, other, game)
+  }
+
+  proof value_compares_as_payoff(highest, bound, odds, game)
+  Found { odds, bound, work: search.work }
+}
+
+// A program's value is a payoff times the precision and the sum of the likelihoods.
+fn as_payoff(value: Fraction, game: Game) -> Fraction {
+  claim is_value_of(value, result, game)
+
+  var likelihoods = Integer.from_int(0)
+  for responder in game.responders { likelihoods = likelihoods.add_int(responder.likelihood) }
+  fraction.reduced(value.numerator, value.denominator.mul_int(terms.precision).mul(likelihoods))
 }
 
 // Leaves out the responders and responses that can't affect the leader's payoff. They would loosen
@@ -262,7 +304,7 @@ type Search {
   kinds: List<Kind>,
   // The best odds so far, and what they bring the leader, on the same scale as a program's value.
   best: Optimum? = none,
-  work: Work = Work {},
+  work: Work,
 }
   claim @kinds.size == @game.responders.size
   claim every at, kind in @kinds { kind.is_for(@game.responders[at]) }
@@ -270,8 +312,8 @@ type Search {
 
 // Returns the branch that fixes these responses, or none if it can't beat the best odds so far.
 fn Search.solve(edit self, take responses: List<Size?>) -> Branch? {
-  proved require are_in_range(responses, @game)
-  claim identical(@best, old @best)
+  proved require are_in_range(responses, @game) and not @work.is_spent()
+  claim identical(@best, old @best) and @work.limit == old @work.limit
   claim if result is some(branch) {
     branch.responses == old responses and branch.is_bounded(@game, @kinds)
   }
@@ -301,14 +343,23 @@ fn Search.solve(edit self, take responses: List<Size?>) -> Branch? {
 }
 
 // Tries a branch's own odds, and returns the branches under it that may still hold better ones,
-// with the most promising last.
-fn Search.explore(edit self, branch: Branch) -> List<Branch> {
+// with the most promising last. Returns none if that would take more programs than the limit
+// leaves.
+fn Search.explore(edit self, branch: Branch) -> List<Branch>? {
   proved require branch.is_bounded(@game, @kinds)
-  claim every child in result { child.is_bounded(@game, @kinds) }
-  claim total_size(result, @kinds) < branch.size(@kinds)
-  claim is_no_lower(@best?.value, (old self).best?.value)
-  claim every odds: Odds {
-    if allows(branch.responses, odds, @game) { is_accounted_for(odds, @game, @best?.value, result) }
+  claim @work.limit == old @work.limit and (result is not none or @work.is_spent())
+  claim @best is not none and is_no_lower(@best?.value, (old self).best?.value)
+  claim if result is some(children) {
+    (every child in children { child.is_bounded(@game, @kinds) })
+      and total_size(children, @kinds) < branch.size(@kinds)
+  }
+
+  claim if result is some(children) {
+    every odds: Odds {
+      if allows(branch.responses, odds, @game) {
+        is_accounted_for(odds, @game, @best?.value, children)
+      }
+    }
   }
 
   if not @would_improve(branch.bound.value) {
@@ -347,11 +398,12 @@ fn Search.explore(edit self, branch: Branch) -> List<Branch> {
     invariant every child in children { child.is_bounded(@game, @kinds) }
     invariant children.size <= response
     invariant every child in children { child.size(@kinds) * factor == branch.size(@kinds) }
-    invariant identical(@best, best_so_far)
+    invariant identical(@best, best_so_far) and @work.limit == old @work.limit
     invariant every earlier in 0..response {
       is_settled_or_kept(branch.responses, split, earlier, @game, @best?.value, children)
     }
 
+    if @work.is_spent() { return none }
     var responses = copy branch.responses
     responses[split] = response
     proof fixing_one_divides_the_ways(branch.responses, split, response, @kinds)
@@ -368,7 +420,7 @@ fn Search.explore(edit self, branch: Branch) -> List<Branch> {
 // are the ones at the branch's own odds.
 fn Search.is_ruled_out(edit self, branch: Branch, replies: [Reply]) -> Bool {
   proved require branch.is_bounded(@game, @kinds) and replies.size == @kinds.size
-  claim identical(@best, old @best)
+  claim identical(@best, old @best) and @work.limit == old @work.limit
   claim if result {
     every odds: Odds { not allows(branch.responses, odds, @game) }
   }

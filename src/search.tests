@@ -13,6 +13,21 @@ test "no odds beat the ones that it finds" (seed: u32) {
   expect outcome.assess(game, best_odds(game).odds).payoff == model.best_payoff(game)
 }
 
+test "at any limit, the bound is at least the best payoff, and no higher than before" (seed: u32) {
+  game = samples.small_game(seed)
+  whole = best_odds(game)
+  best = model.best_payoff(game)
+  var before = best_odds(game, limit: 1).bound
+  for limit in 1..=whole.work.programs {
+    found = best_odds(game, limit)
+    expect found.work.programs == limit
+    expect found.bound.compare(best) >= 0 and found.bound.compare(before) <= 0
+    before = found.bound
+  }
+
+  expect before == best and whole.bound == best
+}
+
 test "a zero-sum game takes one program, though it has a million combinations" {
   var rng = random.new(1)
   game = samples.game_of(List.filled_by(10, _ => {

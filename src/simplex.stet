@@ -73,8 +73,22 @@ pub spec fn is_limit(limit: Fraction?, terms: [read Term], constraints: [Linear]
 
 pub data Optimum { odds: Odds, value: Fraction }
 
-// How much has been done so far.
-pub data Work { programs: Int = 0, pivots: Int = 0 }
+// How much has been done so far, and the most programs that may be solved, if there's a limit.
+pub type Work {
+  pub readonly programs: Int = 0,
+  pub readonly pivots: Int = 0,
+  pub readonly limit: Int?,
+}
+  claim if @limit is some(most) { @programs <= most }
+
+pub fn Work.new(limit: Int? = none) -> Work {
+  proved require if limit is some(most) { most >= 1 }
+  claim result.limit == limit and not result.is_spent()
+
+  Work { limit }
+}
+
+pub fn Work.is_spent(self) -> Bool { @limit == @programs }
 
 // Finds the odds with the highest sum of terms, among those for which no constraint is negative.
 // Returns none if there are no such odds, or if their sum isn't above `floor`.
@@ -88,8 +102,9 @@ pub fn maximize(
   edit work: Work,
   patience: u8 = 20,
 ) -> Optimum? {
-  proved require is_program(terms, constraints)
+  proved require is_program(terms, constraints) and not work.is_spent()
   claim terminates
+  claim work.programs == old work.programs + 1 and work.limit == old work.limit
   claim if result is none { is_limit(floor, terms, constraints) }
   claim if result is some(best) {
     best.odds.shares.size == width(terms)

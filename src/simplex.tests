@@ -12,7 +12,7 @@ fn maximize_sum(
   owned = terms.map(term => term.map(piece => linear(piece)))
   var borrowed = List<read Term>()
   for term in owned { borrowed.push(term) }
-  var work = Work {}
+  var work = Work()
   maximize(borrowed, constraints, floor, edit work, patience)
 }
 
@@ -138,7 +138,7 @@ test "equally good options don't multiply the pivots" (seed: u32) {
     linear(List.filled_by(options, _ => if rng.below(4) == 0 { gain } else { -loss }))
   })
 
-  var terms = List<read Term>(), work = Work {}
+  var terms = List<read Term>(), work = Work()
   terms.push(objective)
   _ = maximize(terms, constraints, none, edit work)
   expect work.pivots <= 7 * rows

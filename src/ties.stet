@@ -28,7 +28,8 @@ pub spec fn Tie.fits(self, option_count: Int) -> Bool {
   option_count > 0 and @for_responder.size == @for_leader.size == option_count
 }
 
-// Returns true if it can show that no odds meet the constraints and win all the ties.
+// Returns true if it can show, within the limit on its work, that no odds meet the constraints and
+// win all the ties.
 pub fn cannot_all_be_won(
   ties: [Tie],
   constraints: [Linear],
@@ -37,6 +38,7 @@ pub fn cannot_all_be_won(
 ) -> Bool {
   proved require every tie in ties { tie.fits(option_count) }
   proved require every constraint in constraints { constraint.size == option_count }
+  claim work.limit == old work.limit
   claim if result {
     every odds: Odds { not wins_all(odds, ties, constraints, option_count) }
   }
@@ -52,7 +54,7 @@ pub fn cannot_all_be_won(
       }
     }
 
-    if can_exceed(Fraction(0), tie.for_responder, constraints, edit work) { continue }
+    if may_exceed(Fraction(0), tie.for_responder, constraints, edit work) { continue }
     lasting.push(tie)
     settled.push(tie.for_leader)
   }
@@ -60,7 +62,7 @@ pub fn cannot_all_be_won(
   // The leader has to gain something from a response that's listed after its rival.
   for tie in lasting {
     floor: Fraction? = if tie.is_rival_first { Fraction(0) } else { none }
-    if not can_exceed(floor, tie.for_leader, settled, edit work) { return true }
+    if not may_exceed(floor, tie.for_leader, settled, edit work) { return true }
   }
 
   false
@@ -73,15 +75,18 @@ pub spec fn wins_all(odds: Odds, ties: [Tie], constraints: [Linear], option_coun
 }
 
 // Whether any odds meet the constraints, and take the function above the floor, if there is one.
-fn can_exceed(floor: Fraction?, function: Linear, constraints: [Linear], edit work: Work) -> Bool {
+// With no program left to find out, they may.
+fn may_exceed(floor: Fraction?, function: Linear, constraints: [Linear], edit work: Work) -> Bool {
   proved require function.size > 0
   proved require every constraint in constraints { constraint.size == function.size }
+  claim work.limit == old work.limit
   claim result or every odds: Odds {
     if odds.shares.size == function.size and meets(odds, constraints) {
       floor is some(most) and most.is_at_least(odds.weighed(values(function)), odds.total.value())
     }
   }
 
+  if work.is_spent() { return true }
   term: Term = [function]
   var objective = List<read Term>()
   objective.push(term)

@@ -3,7 +3,8 @@
 // A branch *allows* the odds at which each response that it fixes is the real reply. At those odds
 // its constraints are met and its terms are no lower than the real payoffs, so its program bounds
 // them. All along, any odds are either no better than the best so far, or allowed by a branch
-// that's still pending. So when none is pending, the best so far are the best.
+// that's still pending. So no odds beat the highest of the best so far and the pending branches'
+// bounds, and when none is pending, the best so far are the best.
 
 part of search
 
@@ -410,21 +411,43 @@ proof fn children_cover_branch(
   }
 }
 
-proof fn best_is_unbeaten(best: Optimum, narrowed: Game, game: Game) {
-  require is_earned(best, narrowed), narrowed.options == game.options
-  require every odds: Odds { is_accounted_for(odds, narrowed, best.value, []) }
-  require every odds: Odds {
-    if odds.shares.size == game.options.size {
-      worth(narrowed.responders, odds) == worth(game.responders, odds)
-    }
+proof fn highest_is_a_limit(highest: Fraction, best: Fraction, pending: [Branch], game: Game) {
+  require every odds: Odds { is_accounted_for(odds, game, best, pending) }
+  require best.is_at_most(highest)
+  require every branch in pending {
+    branch.bound.value.is_at_most(highest)
+      and stays_within(branch.bound.value, branch.responses, game)
   }
 
-  claim outcome.is_unbeaten(best.odds, game)
-
-  prove every other: Odds {
-    if other.shares.size == game.options.size {
-      worth(game.responders, other) * best.odds.total.value()
-        <= worth(game.responders, best.odds) * other.total.value()
+  claim every odds: Odds {
+    if odds.shares.size == game.options.size { is_within(highest, odds, game) }
+  } by {
+    prove is_accounted_for(odds, game, best, pending)
+    if pending.first_where(each => allows(each.responses, odds, game)) is some(branch) {
+      higher_limit_holds(highest, branch.bound.value, branch.responses, game)
     }
   }
+}
+
+// Whether a program's value stands for this payoff.
+spec fn is_value_of(value: Fraction, payoff: Fraction, game: Game) -> Bool {
+  payoff.is_ratio(
+    value.numerator.value(),
+    value.denominator.value() * terms.precision * game.responders.sum(each => each.likelihood),
+  )
+}
+
+// A value and its payoff are on the same side of what any odds bring.
+proof fn value_compares_as_payoff(value: Fraction, payoff: Fraction, odds: Odds, game: Game) {
+  require is_value_of(value, payoff, game)
+
+  (brought, total) = (worth(game.responders, odds), odds.total.value())
+  likelihoods = game.responders.sum(each => each.likelihood)
+
+  claim if is_within(value, odds, game) { payoff.is_at_least(brought, likelihoods * total) }
+  claim if value.is_ratio(terms.precision * brought, total) {
+    outcome.is_payoff_of(payoff, odds, game)
+  }
+
+  prove likelihoods > 0
 }

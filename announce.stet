@@ -32,7 +32,7 @@ pub type Fraction = fraction.Fraction
 // fixed choice would bring. The time can grow exponentially with the number of responders.
 pub fn solve(game: Game) -> Policy {
   claim terminates
-  claim result.game == game
+  claim result.game == game and result.is_known_best()
   claim every odds: Odds {
     if odds.shares.size == game.options.size and assess(game, odds) returns other {
       other.payoff.is_at_most(result.payoff)
@@ -49,7 +49,23 @@ pub fn solve(game: Game) -> Policy {
     }
   }
 
-  policy.solve(game)
+  policy.solve(game, limit: none)
+}
+
+// The same as `solve`, but it solves at most `limit` linear programs, and returns the best odds
+// that it has found by then. Unless `is_known_best()`, others may bring as much as `bound`.
+pub fn solve_within(game: Game, limit: Int) -> Policy {
+  require limit >= 1
+  claim terminates
+  claim result.game == game and result.programs_solved <= limit
+  claim result.is_known_best() or result.programs_solved == limit
+  claim every odds: Odds {
+    if odds.shares.size == game.options.size and assess(game, odds) returns other {
+      other.payoff.is_at_most(result.bound)
+    }
+  }
+
+  policy.solve(game, limit)
 }
 
 // Returns what happens if the leader announces odds of its own, such as today's, or the best ones

@@ -1,4 +1,6 @@
 import random
+import sim
+import tasks
 import ./src/corners { dot }
 import ./src/model
 import ./src/samples { game_of, responder }
@@ -63,6 +65,11 @@ test "the largest payoffs and likelihoods stay exact" {
 test "the policy keeps every rule" (seed: u32) {
   game = samples.small_game(seed)
   best = solve(game)
+  expect_the_rules_of_any_answer(game, best)
+  expect best.payoff == model.best_payoff(game) and best.is_known_best()
+}
+
+fn expect_the_rules_of_any_answer(game: Game, best: Policy) {
   var sum = Fraction(0)
   for chance in best.odds.chances() {
     expect chance.compare(Fraction(0)) >= 0
@@ -87,7 +94,7 @@ test "the policy keeps every rule" (seed: u32) {
     }
   }
 
-  expect best.payoff == model.payoff(game, shares) and best.payoff == model.best_payoff(game)
+  expect best.payoff == model.payoff(game, shares)
   expect assess(game, best.odds).payoff == best.payoff
   for option in 0..game.options.size {
     fixed = model.payoff(game, List.filled_by(game.options.size, at => Int(at == option)))
@@ -98,6 +105,75 @@ test "the policy keeps every rule" (seed: u32) {
 
   expect best.gain().compare(Fraction(0)) >= 0
   expect (best.gain() == Fraction(0)) == (best.odds.chances()[best.best_fixed] == Fraction(1))
+}
+
+test "at every limit, the answer keeps the rules, and is no worse than before" (seed: u32) {
+  var rng = random.new(seed)
+  game = each(
+    samples.small_game(seed),
+    samples.random_game(edit rng, option_count: 3, responder_count: 6, max_responses: 4),
+  )
+  whole = solve(game)
+  var before = whole.fixed_payoffs[whole.best_fixed]
+  for limit in 1..=whole.programs_solved {
+    found = solve_within(game, limit)
+    expect_the_rules_of_any_answer(game, found)
+    expect found.programs_solved <= limit
+    expect found.payoff.compare(before) >= 0 and found.bound.compare(whole.payoff) >= 0
+    expect found.is_known_best() == (found.bound == found.payoff)
+    expect "{found}".contains("stopped at its limit") == not found.is_known_best()
+    before = found.payoff
+  }
+
+  for limit in [whole.programs_solved, whole.programs_solved + 1, Int.max_value()] {
+    expect solve_within(game, limit) == whole
+  }
+}
+
+test "a limit that isn't reached changes nothing in the report" {
+  best = solve_within(readme_example(), limit: 100)
+  expect best.odds.chances() == [Fraction(1, 4), Fraction(3, 4)]
+  expect best.payoff == Fraction(-1) and best.bound == Fraction(-1) and best.is_known_best()
+  expect "{best}" == """
+    Odds to announce:
+      inspect       1/4 (about 0.250)
+      wave through  3/4 (about 0.750)
+
+    Predicted responses:
+      supplier  comply  tied with cheat
+
+    Expected payoff, against the best fixed choice:
+      these odds      -1
+      always inspect  -4
+      gain            3
+    """
+}
+
+test "a limit below 1 panics" {
+  sim.allow_panics(1)
+  (game, limit) = (readme_example(), each(0, -1, Int.min_value()))
+  expect tasks.isolated(() => solve_within(game, limit)) fails tasks.StopReport { .. }
+}
+
+// Without a limit, this takes 435,136 programs.
+test "ten suppliers and ten equally harmful shipments get good odds from 2,000 programs" {
+  set_time_limit(60s)
+  game = game_of(List.filled_by(10, at => {
+    s = at + 1
+    savings = List.filled_by(10, bad => 5 + (s * (bad + 1) + (bad + 1) * (bad + 1)) % 53)
+    samples.supplier(samples.checks(kinds: 10, count: 1), harms: [50; 10], savings, fine: 20 * s)
+  }))
+
+  found = solve_within(game, limit: 2000)
+  expect found.programs_solved <= 2000 and found.fixed_payoffs == List.filled(10, Fraction(-50))
+  expect assess(game, Odds([1; 10])).payoff == Fraction(-45)
+  expect found.payoff.compare(Fraction(-45)) > 0
+
+  assessed = assess(game, found.odds)
+  expect assessed.payoff == found.payoff and assessed.replies == found.replies
+  expect found.bound.compare(Fraction(-33_911_245_879_528, 783_983_132_259)) >= 0
+  expect not found.is_known_best() and "{found}".contains("The search stopped at its limit")
+  expect "{found}".contains("No odds can bring more than {found.bound} (about ")
 }
 
 test "a responder with no likelihood changes no odds, even among equally good ones" (seed: u32) {

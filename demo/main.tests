@@ -33,3 +33,44 @@ test "each fixed payoff is == to the one that assess gives for always taking tha
   expect fixed[1] == announce.assess(office(), Odds([0, 1, 0])).payoff
   expect fixed[2] == announce.assess(office(), Odds([0, 0, 1])).payoff
 }
+
+test "each higher limit brings as much or more, up to the answer without one" {
+  whole = announce.solve(office())
+  expect whole.odds.chances() == [Fraction(3, 11), Fraction(1, 3), Fraction(13, 33)]
+  expect whole.payoff == Fraction(-24, 11)
+    and whole.fixed_payoffs[whole.best_fixed] == Fraction(-54)
+
+  var before = Fraction(-54)
+  for limit in 1..=whole.programs_solved {
+    found = announce.solve_within(office(), limit)
+    expect found.programs_solved <= limit
+    expect found.payoff.compare(before) >= 0 and found.payoff.compare(whole.payoff) <= 0
+    expect found.bound.compare(whole.payoff) >= 0
+    before = found.payoff
+  }
+
+  last = announce.solve_within(office(), whole.programs_solved)
+  expect last == whole and last.is_known_best()
+}
+
+test "a report says if the search stopped at its limit, and gives the bound" {
+  expect "{announce.solve_within(office(), limit: 1)}" == """
+    Odds to announce:
+      check fruit  11657735429/42744934400 (about 0.273)
+      check fish   238933/716800 (about 0.333)
+      check toys   8419453691/21372467200 (about 0.394)
+
+    Predicted responses:
+      household name  comply
+      wholesaler      cheat on fish
+      fly-by-night    cheat on toys
+
+    Expected payoff, against the best fixed choice:
+      these odds         -474080431887/21372467200 (about -22.182)
+      always check toys  -54
+      gain               680032796913/21372467200 (about 31.818)
+
+    The search stopped at its limit, so other odds may bring more.
+    No odds can bring more than -140439821852363/136783790080000 (about -1.027).
+    """
+}

@@ -20,11 +20,20 @@ pub fn text(policy: Policy) -> Text {
     ["gain", exact_and_rounded(policy.gain())],
   ]
 
-  [
+  var sections: List<Text> = [
     section("Odds to announce", odds),
     section("Predicted responses", replies),
     section("Expected payoff, against the best fixed choice", payoffs),
-  ].join("\n\n")
+  ]
+
+  if not policy.is_known_best() {
+    sections.push(
+      "The search stopped at its limit, so other odds may bring more.\n"
+        + "No odds can bring more than {exact_and_rounded(policy.bound)}."
+    )
+  }
+
+  sections.join("\n\n")
 }
 
 fn reply_row(responder: Responder, reply: Reply) -> List<Text> {

@@ -73,27 +73,27 @@ pub fn best_odds(game: Game, limit: Int? = none) -> Found {
 
   // The root's odds were tried, so there's a best.
   prove is_accounted_for(some_odds, narrowed, search.best?.value, pending)
-  best = search.best else never
+  var best = search.best else never
+  spec explored = best.value
+  if search.fallback is some(other) and search.would_improve(other.value) { best = other }
+
   odds = in_lowest_terms(best.odds)
   proof outcome.equal_odds_are_worth_the_same(odds, best.odds, narrowed)
-  candidates = [best.value].list() + pending.map(branch => branch.bound.value)
-  highest = candidates[fraction.find_highest(candidates)]
+  highest = highest_value(best.value, pending)
   bound = as_payoff(highest, game)
-  proof highest_is_a_limit(highest, best.value, pending, narrowed)
-  prove every other: Odds {
-    if other.shares.size == game.options.size {
-      bound.is_at_least(
-        worth(game.responders, other),
-        game.responders.sum(each => each.likelihood) * other.total.value(),
-      )
-    }
-  } by {
-    prove is_within(highest, other, narrowed)
-    value_compares_as_payoff(highest, bound, other, game)
-  }
-
+  proof highest_is_a_limit(highest, best.value, explored, pending, narrowed)
+  proof limit_gives_a_bound(highest, bound, narrowed, game)
   proof value_compares_as_payoff(highest, bound, odds, game)
   Found { odds, bound, work: search.work }
+}
+
+fn highest_value(best: Fraction, pending: [Branch]) -> Fraction {
+  claim best.is_at_most(result)
+    and every branch in pending { branch.bound.value.is_at_most(result) }
+  claim if pending.size == 0 { result == best }
+
+  all = pending.map(branch => branch.bound.value) + [best]
+  all[fraction.find_highest(all)]
 }
 
 // A program's value is a payoff times the precision and the sum of the likelihoods.
@@ -101,7 +101,13 @@ fn as_payoff(value: Fraction, game: Game) -> Fraction {
   claim is_value_of(value, result, game)
 
   var likelihoods = Integer.from_int(0)
-  for responder in game.responders { likelihoods = likelihoods.add_int(responder.likelihood) }
+  for kind, responder in game.responders {
+    invariant likelihoods.value() == game.responders[..kind].sum(each => each.likelihood)
+
+    likelihoods = likelihoods.add_int(responder.likelihood)
+  }
+
+  prove likelihoods.value() > 0
   fraction.reduced(value.numerator, value.denominator.mul_int(terms.precision).mul(likelihoods))
 }
 
@@ -304,11 +310,15 @@ type Search {
   kinds: List<Kind>,
   // The best odds so far, and what they bring the leader, on the same scale as a program's value.
   best: Optimum? = none,
+  // The same, but counting branches that haven't been explored, in case a limit stops the search.
+  // It isn't used for pruning, since a limited search has to take the same steps as any other.
+  fallback: Optimum? = none,
   work: Work,
 }
   claim @kinds.size == @game.responders.size
   claim every at, kind in @kinds { kind.is_for(@game.responders[at]) }
   claim if @best is some(best) { is_earned(best, @game) }
+  claim if @fallback is some(fallback) { is_earned(fallback, @game) }
 
 // Returns the branch that fixes these responses, or none if it can't beat the best odds so far.
 fn Search.solve(edit self, take responses: List<Size?>) -> Branch? {
@@ -339,6 +349,7 @@ fn Search.solve(edit self, take responses: List<Size?>) -> Branch? {
   }
 
   proof optimum_bounds_branch(bound, objective, constraints, responses, @game, @kinds)
+  if @work.limit is not none { @offer_fallback(bound.odds) }
   Branch { responses, bound }
 }
 
@@ -368,19 +379,7 @@ fn Search.explore(edit self, branch: Branch) -> List<Branch>? {
   }
 
   odds = branch.bound.odds
-  replies = outcome.assess(@game, odds).replies
-  earned =
-    List.filled_by(@kinds.size, at => terms.weigh(@kinds[at].earnings[replies[at].response], odds))
-  prove are_earned(earned, odds, @game)
-
-  var sum = Integer.from_int(0)
-  for at, each in earned {
-    invariant sum.value() == terms.precision * worth(@game.responders[..at], odds)
-
-    sum = sum.add(each)
-  }
-
-  value = fraction.reduced(sum, odds.total)
+  Trial { replies, earned, value } = @try_odds(odds)
   spec reached = value
   if @would_improve(value) { @best = Optimum { odds, value } }
 
@@ -414,6 +413,38 @@ fn Search.explore(edit self, branch: Branch) -> List<Branch>? {
   children.sort_with((a, b) => a.bound.value.compare(b.bound.value) < 0)
   proof children_are_smaller(children, branch, factor, @kinds)
   children
+}
+
+// The real replies to some odds, what each of them brings the leader, and the value of them all.
+type Trial { replies: List<Reply>, earned: List<Integer>, value: Fraction }
+
+fn Search.try_odds(self, odds: Odds) -> Trial {
+  proved require odds.shares.size == @game.options.size
+  claim result.replies.size == @kinds.size and are_earned(result.earned, odds, @game)
+  claim is_earned(Optimum { odds, value: result.value }, @game)
+
+  replies = outcome.assess(@game, odds).replies
+  earned =
+    List.filled_by(@kinds.size, at => terms.weigh(@kinds[at].earnings[replies[at].response], odds))
+  prove are_earned(earned, odds, @game)
+
+  var sum = Integer.from_int(0)
+  for at, each in earned {
+    invariant sum.value() == terms.precision * worth(@game.responders[..at], odds)
+
+    sum = sum.add(each)
+  }
+
+  Trial { replies, earned, value: fraction.reduced(sum, odds.total) }
+}
+
+// Keeps these odds to fall back on, if they're the best that any branch has had.
+fn Search.offer_fallback(edit self, odds: Odds) {
+  proved require odds.shares.size == @game.options.size
+
+  value = @try_odds(odds).value
+  if @fallback is some(kept) and value.compare(kept.value) <= 0 { return }
+  @fallback = Optimum { odds, value }
 }
 
 // Returns true if it can show that no odds have all of a branch's responses predicted. `replies`

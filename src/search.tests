@@ -130,3 +130,20 @@ test "combinations that can't be the real replies aren't searched" (seed: u32) {
 }
 
 fn times(factor: Int, payoffs: [Int]) -> List<Int> { payoffs.map(payoff => factor * payoff) }
+
+// The first program counts the responder at its ceiling, and each of the next four fixes one of its
+// responses. The first of those gives the best odds, well before its branch can be explored.
+test "odds count as found as soon as their program is solved" {
+  game = samples.game_of([
+    samples.responder(1, [
+      ([9, 9], [0, 0]),
+      ([0, 0], [2, -1]),
+      ([0, 0], [-2, 1]),
+      ([10, 0], [-9, 2]),
+    ]),
+  ])
+
+  expect best_odds(game).work.programs == 5
+  expect best_odds(game, limit: 1).odds != Odds([1, 2])
+  expect best_odds(game, limit: each(2..=5)).odds == Odds([1, 2])
+}

@@ -411,9 +411,15 @@ proof fn children_cover_branch(
   }
 }
 
-proof fn highest_is_a_limit(highest: Fraction, best: Fraction, pending: [Branch], game: Game) {
-  require every odds: Odds { is_accounted_for(odds, game, best, pending) }
-  require best.is_at_most(highest)
+proof fn highest_is_a_limit(
+  highest: Fraction,
+  best: Fraction,
+  explored: Fraction,
+  pending: [Branch],
+  game: Game,
+) {
+  require every odds: Odds { is_accounted_for(odds, game, explored, pending) }
+  require explored.is_at_most(best), best.is_at_most(highest)
   require every branch in pending {
     branch.bound.value.is_at_most(highest)
       and stays_within(branch.bound.value, branch.responses, game)
@@ -422,7 +428,8 @@ proof fn highest_is_a_limit(highest: Fraction, best: Fraction, pending: [Branch]
   claim every odds: Odds {
     if odds.shares.size == game.options.size { is_within(highest, odds, game) }
   } by {
-    prove is_accounted_for(odds, game, best, pending)
+    prove is_accounted_for(odds, game, explored, pending)
+    prove explored.is_at_most(highest)
     if pending.first_where(each => allows(each.responses, odds, game)) is some(branch) {
       higher_limit_holds(highest, branch.bound.value, branch.responses, game)
     }
@@ -450,4 +457,25 @@ proof fn value_compares_as_payoff(value: Fraction, payoff: Fraction, odds: Odds,
   }
 
   prove likelihoods > 0
+}
+
+proof fn limit_gives_a_bound(limit: Fraction, bound: Fraction, narrowed: Game, game: Game) {
+  require is_value_of(limit, bound, game)
+  require every odds: Odds {
+    if odds.shares.size == game.options.size {
+      is_within(limit, odds, narrowed)
+        and worth(narrowed.responders, odds) == worth(game.responders, odds)
+    }
+  }
+
+  claim outcome.is_bound(bound, game)
+
+  likelihoods = game.responders.sum(each => each.likelihood)
+  prove every odds: Odds {
+    if odds.shares.size == game.options.size {
+      bound.is_at_least(worth(game.responders, odds), likelihoods * odds.total.value())
+    }
+  } by {
+    value_compares_as_payoff(limit, bound, odds, game)
+  }
 }

@@ -58,8 +58,10 @@ Expected payoff, against the best fixed choice:
 | `replies[responder].response` | The position of that responder's predicted response |
 | `replies[responder].is_tied()`, `.tied_with` | Whether others are just as good for it, and which |
 | `payoff` | What the leader can expect |
+| `bound`, `is_known_best()` | A payoff that no odds beat, and whether `payoff` reaches it, as it always does from `solve` |
 | `fixed_payoffs`, `best_fixed` | What each single option would bring, and which is best |
 | `gain()`, `gain_over(option)` | The gain over the best single option, or over any one |
+| `programs_solved` | How many linear programs the search took |
 
 A `Fraction` prints as `3/4`, and has `numerator`, `denominator`, `add`, `sub`, `compare` and
 `to_float`. Two `Odds` are `==` if their chances are, so `Odds([25, 75]) == Odds([1, 3])`. They can't
@@ -75,7 +77,8 @@ own, with a share for each option, so you can see what a safety margin costs.
 It branches on one responder's response at a time, and solves an exact linear program for each
 branch. Responders that are still open count at an upper bound, so most branches are dropped early.
 So is a branch whose responses can't all win their ties. The problem is NP-hard, and the time can
-grow exponentially with the number of responders. No limit is set. These times are for random games, on one core:
+grow exponentially with the number of responders. `solve` sets no limit. These times are for random
+games, on one core:
 
 | Options | Responders | Responses each | Time |
 |-:|-:|-:|-:|
@@ -98,21 +101,47 @@ complies or cheats on one kind, as in the demo:
 | 10 | 1 | 20 | different | 10 to 20 s |
 | 15 | 4, which makes 1,365 options | 2 | different | 4 to 8 s |
 
+**To limit the search,** give the most linear programs that it may solve:
+
+```stet
+policy = announce.solve_within(game, limit: 2000)
+if not policy.is_known_best() { Console.print("Other odds may bring up to {policy.bound}.") }
+```
+
+You get a whole `Policy` for the best odds found by then. If they aren't known to be the best, its
+report says that the search stopped at its limit, and gives the bound. A limit isn't a time, so the
+same game and limit always give the same answer. A limit below 1 panics.
+
+Here is a game like the third row's, in which every fixed choice brings -50. Its best odds come
+early, but the bound stays far above them for a long time:
+
+| Limit | Payoff | Bound | Time |
+|-:|-:|-:|-:|
+| 1 | -44.418 | -11.618 | under 0.01 s |
+| 2,000 | -43.255 | -15.724 | under 0.5 s |
+| 20,000 | -43.255 | -15.724 | about 3.5 s |
+| none, which takes 435,136 | -43.255 | -43.255 | about 90 s |
+
 ## What's proved, and what's tested
 
-Proved, for every policy that's returned, whatever the size of the game:
+Proved, for every policy that's returned, whatever the size of the game and however early it stops:
 - The odds are exact fractions, none is negative, and they add up to one.
 - Every predicted response is a best reply to those odds. Among the best replies, none is better for
   the leader, and it's the first of those that are as good. `tied_with` names exactly the
   responder's other best replies, each once.
 - The payoff is exactly what those odds and responses bring, and likewise each fixed choice's. Each
   of `fixed_payoffs` is `==` to the payoff that `assess` gives for always taking that option.
-- **No other odds would bring more,** when each responder replies to them in that same way.
+- **No odds would bring more than `bound`,** when each responder replies to them in that same way.
+  `is_known_best()` is true just when that's the payoff. **From `solve` it always is,** so no other
+  odds would bring more.
 - The payoff is at least that of every single option, and each gain is exactly the difference.
-  `best_fixed` is the first of the best single options, and it's announced unless a mix brings more.
+  `best_fixed` is the first of the best single options, and it's announced unless the payoff is
+  higher.
 
 The first three are also proved of `assess`. These are proved too:
-- `solve` and `assess` always end. That says nothing about how long they take.
+- From `solve_within`, `programs_solved` is at most the limit, and it's exactly the limit if the
+  odds aren't known to be the best.
+- `solve`, `solve_within` and `assess` always end. That says nothing about how long they take.
 - Every fraction is in lowest terms, so two are `==` just when their values are equal.
 - A game is refused just when it has one of the faults listed above. The reason is a fault that it
   has, and gives the name of a responder, and of a response, with that fault.
@@ -124,14 +153,20 @@ The first three are also proved of `assess`. These are proved too:
 
 Checked on every call, with a panic if it fails:
 - That each division in the linear programs, and in putting a fraction or odds in lowest terms, is
-  exact. So a slip there can't give a wrong answer, but it's only tested that this panic never happens. That's
-  what keeps "every game that isn't refused gets an answer" from being proved outright.
+  exact. So a slip there can't give a wrong answer, but it's only tested that this panic never
+  happens. That's what keeps "every game that isn't refused gets an answer" from being proved
+  outright.
 
 Only tested:
+- That a higher limit never brings a lower payoff, and that a limit of at least what `solve` takes
+  gives `solve`'s own answer.
+- That a limited search returns the best odds that it has found, with a bound as low as it has
+  shown, and that `programs_solved` leaves out no program.
 - That a responder with a likelihood of zero doesn't change which of several best mixes is returned.
 - That the search prunes well, and that many options don't make a call stall.
-- Everything in the printed report: its wording, its rounding, and which number is beside which
-  name. So are the wording of refusals and `Fraction.to_float`.
+- Everything in the printed report: its wording, its rounding, which number is beside which name,
+  and that it says when the search stopped at its limit. So are the wording of refusals and
+  `Fraction.to_float`.
 
 The proofs rest on the claims of the `big` package and of std, and suppose that memory and the stack
 don't run out, and that the counts of linear programs and of their steps fit an Int. As a check on

@@ -1,7 +1,8 @@
 // Finds the best random policy to commit to in public, when others will see the odds and respond in
 // their own interest. In game theory, that's the strong Stackelberg equilibrium of a Bayesian game.
 //
-// Describe the game with `Game.new`, and pass it to `solve`. All arithmetic is exact.
+// Describe the game with `Game.new`, and pass it to `solve`, or to `solve_within` to limit the
+// search. All arithmetic is exact.
 
 pub module
 

@@ -64,8 +64,8 @@ Expected payoff, against the best fixed choice:
 | `programs_solved` | How many linear programs the search took |
 
 A `Fraction` prints as `3/4`, and has `numerator`, `denominator`, `add`, `sub`, `compare` and
-`to_float`. Two `Odds` are `==` if their chances are, so `Odds([25, 75]) == Odds([1, 3])`. They can't
-be a Map's keys or go in a Set, but their `chances()` can.
+`to_float`. Two `Odds` are `==` if their chances are, so `Odds([25, 75]) == Odds([1, 3])`. They
+can't be a Map's keys or go in a Set, but their `chances()` can.
 
 **Mind the ties.** The best odds often leave a responder exactly indifferent, as above, and the
 prediction then counts on its settling the tie your way. Rounding the odds the wrong way can change

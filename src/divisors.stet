@@ -30,7 +30,6 @@ fn greatest_common_of_words(a: u64, b: u64) -> u64 {
   var kept = a, rest = b
   while rest > 0 {
     decreases rest
-    invariant gcd(kept, rest) == gcd(a, b)
 
     (kept, rest) = (rest, kept % rest)
   }
@@ -43,11 +42,7 @@ pub fn greatest_of_all(numbers: [Integer]) -> Integer {
   claim result.value() == gcd_of_all(values(numbers), numbers.size)
 
   var common = Integer.from_int(0)
-  for at, number in numbers {
-    invariant common.value() == gcd_of_all(values(numbers), at)
-
-    common = greatest_common(number, common)
-  }
+  for number in numbers { common = greatest_common(number, common) }
 
   common
 }
@@ -76,11 +71,7 @@ pub proof fn gcd_scales(a: Int, b: Int, scale: Int) {
   decreases b
   claim gcd(a * scale, b * scale) == gcd(a, b) * scale
 
-  if b > 0 {
-    prove a * scale == (a / b) * (b * scale) + (a % b) * scale
-    prove (a * scale) % (b * scale) == (a % b) * scale
-    gcd_scales(b, a % b, scale)
-  }
+  if b > 0 { gcd_scales(b, a % b, scale) }
 }
 
 proof fn gcd_of_all_scales(scaled: [Int], plain: [Int], scale: Int, end: Int) {

@@ -157,7 +157,6 @@ pub proof fn equal_odds_weigh_alike(a: Odds, b: Odds, payoffs: [Int]) {
   (ours, theirs) = (values(a.shares), values(b.shares))
   vectors.dot_equals(b.total.value(), ours, a.total.value(), theirs, 0, theirs, payoffs)
   vectors.dot_commutes(ours, payoffs)
-  vectors.dot_commutes(theirs, payoffs)
 }
 
 pub proof fn certain_odds_weigh_one_payoff(odds: Odds, option: Int, payoffs: [Int]) {

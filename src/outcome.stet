@@ -129,7 +129,6 @@ pub proof fn no_outcome_beats_bound(bound: Fraction, game: Game) {
   } by {
     payoff_is_worth(other, game)
     likelihoods = game.responders.sum(responder => responder.likelihood)
-    prove likelihoods > 0
     fraction.ratios_are_ordered(
       other.payoff.numerator.value(),
       other.payoff.denominator.value(),
@@ -147,7 +146,6 @@ pub proof fn odds_have_one_payoff(payoff: Fraction, outcome: Outcome, game: Game
 
   payoff_is_worth(outcome, game)
   likelihoods = game.responders.sum(responder => responder.likelihood)
-  prove likelihoods > 0
   (top, bottom) = (worth(game.responders, outcome.odds), likelihoods * outcome.odds.total.value())
   fraction.scaled_ratio_is_equal(payoff, outcome.payoff, top, bottom, 1)
   fraction.equals_by_value(payoff, outcome.payoff)

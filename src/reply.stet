@@ -73,11 +73,8 @@ pub fn leader_payoff_under(responder: Responder, option: Size, option_count: Siz
           == responses[best].leader_payoffs[option] * odds.total.value()
     }
   } by {
-    certain_odds_weigh_one_payoff(odds, option, responses[best].responder_payoffs)
-
-    // Each rival is weighed at that one option too, which is where the loop compared them.
+    // Each rival is weighed at that one option, which is where the loop compared them.
     prove every other, response in responses { gives_way(responder, odds, other, best) } by {
-      certain_odds_weigh_one_payoff(odds, option, response.responder_payoffs)
       certain_odds_weigh_one_payoff(odds, option, response.leader_payoffs)
     }
   }
@@ -163,6 +160,4 @@ pub proof fn equal_odds_get_one_reply(responder: Responder, a: Odds, b: Odds) {
     equal_odds_weigh_alike(a, b, response.leader_payoffs)
     prove gives_way(responder, a, other, best)
   }
-
-  prove is_favored(responder, a, best) and is_favored(responder, b, best)
 }

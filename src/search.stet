@@ -373,10 +373,7 @@ fn Search.explore(edit self, branch: Branch) -> List<Branch>? {
     }
   }
 
-  if not @would_improve(branch.bound.value) {
-    proof higher_limit_holds(@best?.value, branch.bound.value, branch.responses, @game)
-    return []
-  }
+  if not @would_improve(branch.bound.value) { return [] }
 
   odds = branch.bound.odds
   Trial { replies, earned, value } = @try_odds(odds)
@@ -390,14 +387,12 @@ fn Search.explore(edit self, branch: Branch) -> List<Branch>? {
 
   if @is_ruled_out(branch, replies) { return [] }
 
-  spec best_so_far = @best
   spec factor = @kinds[split].earnings.size + 1
   var children = List<Branch>()
   for response in 0..@kinds[split].earnings.size {
-    invariant every child in children { child.is_bounded(@game, @kinds) }
+    // There are fewer than `factor` children, and each counts for that share of the branch.
     invariant children.size <= response
-    invariant every child in children { child.size(@kinds) * factor == branch.size(@kinds) }
-    invariant identical(@best, best_so_far) and @work.limit == old @work.limit
+      and every child in children { child.size(@kinds) * factor == branch.size(@kinds) }
     invariant every earlier in 0..response {
       is_settled_or_kept(branch.responses, split, earlier, @game, @best?.value, children)
     }

@@ -428,8 +428,6 @@ proof fn highest_is_a_limit(
   claim every odds: Odds {
     if odds.shares.size == game.options.size { is_within(highest, odds, game) }
   } by {
-    prove is_accounted_for(odds, game, explored, pending)
-    prove explored.is_at_most(highest)
     if pending.first_where(each => allows(each.responses, odds, game)) is some(branch) {
       higher_limit_holds(highest, branch.bound.value, branch.responses, game)
     }

@@ -17,6 +17,15 @@ None.
    the bound that it gives me.
 9. Odds with the same chances are equal, and no others are.
 
+Rules 4 and 6, and the bound in rule 8, are about a policy. A plan has these in their place:
+
+10. A plan's counts are whole, none is negative, and they add up to my steps. Its predictions are
+    best replies to exactly those odds.
+11. The safe payoff is exactly the least that I can expect while every responder takes its predicted
+    response or a close one. That goes for odds of my own too.
+12. No single option has a higher safe payoff than the plan. Nor do any other counts, unless I'm
+    told that the search stopped at my limit, and then none beats the bound.
+
 ## Other rules
 The owner has settled these three readings of the spec:
 - Payoffs are whole numbers, any Int, in a unit that the user picks.
@@ -47,3 +56,19 @@ And these hold too:
   that they're given.
 - `Odds(…)` refuses a negative share, or shares that are all zero. Giving `assess` odds for the wrong
   number of options, or `gain_over` an option that isn't there, is the caller's bug, and panics.
+
+For plans and margins:
+- A margin is a whole number, in its responder's own unit. Another response is close if it trails
+  the predicted one, for the responder, by less than the margin. So one that trails by exactly the
+  margin isn't close, and with a margin of 0 none is, even a tied one. Margins change no prediction
+  and no tie.
+- Close responses are named in the order they're listed. Of those and the predicted one, the worst
+  for the leader is counted. Among equals it's the predicted one, and else the first listed.
+- The rules above for a limit, for single options, for equally good mixes and for a likelihood of
+  zero hold for a plan too, with the safe payoff in place of the payoff. Its gain is over the best
+  single option's safe payoff, with the same margins.
+- A plan's counts stay as they're published, such as 26 and 74. Its odds have the same chances, in
+  shares with no common factor.
+- Steps below 1, the wrong number of margins and a negative margin are refused, with the first of
+  those reasons that applies. Any other Ints are allowed. A responder with a likelihood of zero
+  needs a margin too.

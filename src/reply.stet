@@ -45,7 +45,7 @@ pub fn predict(responder: Responder, odds: Odds) -> Reply {
   Reply { response: best, tied_with }
 }
 
-fn is_better_for_leader(responder: Responder, odds: Odds, response: Size, other: Size) -> Bool {
+pub fn is_better_for_leader(responder: Responder, odds: Odds, response: Size, other: Size) -> Bool {
   proved require responder.fits(odds.shares.size)
   proved require response < responder.responses.size and other < responder.responses.size
 
@@ -62,6 +62,28 @@ pub fn leader_payoff_under(responder: Responder, option: Size, option_count: Siz
     }
   }
 
+  payoffs = responder.responses[favored_under(responder, option, option_count)].leader_payoffs
+  prove every odds: Odds {
+    if odds.shares.size == option_count and odds.is_certain(option) {
+      odds.weighed(payoffs) == payoffs[option] * odds.total.value()
+    }
+  } by {
+    certain_odds_weigh_one_payoff(odds, option, payoffs)
+  }
+
+  payoffs[option]
+}
+
+// Returns the best reply that's best for the leader, if the leader always takes this option.
+pub fn favored_under(responder: Responder, option: Size, option_count: Size) -> Size {
+  proved require responder.fits(option_count) and option < option_count
+  claim result < responder.responses.size
+  claim every odds: Odds {
+    if odds.shares.size == option_count and odds.is_certain(option) {
+      is_favored(responder, odds, result)
+    }
+  }
+
   responses = responder.responses
   best = responses.find_max_by(
     each => (each.responder_payoffs[option], each.leader_payoffs[option])
@@ -69,8 +91,6 @@ pub fn leader_payoff_under(responder: Responder, option: Size, option_count: Siz
   prove every odds: Odds {
     if odds.shares.size == option_count and odds.is_certain(option) {
       is_favored(responder, odds, best)
-        and for_leader(responder, odds, best)
-          == responses[best].leader_payoffs[option] * odds.total.value()
     }
   } by {
     // Each rival is weighed at that one option, which is where the loop compared them.
@@ -79,7 +99,7 @@ pub fn leader_payoff_under(responder: Responder, option: Size, option_count: Siz
     }
   }
 
-  responses[best].leader_payoffs[option]
+  best
 }
 
 // Whether this is a best reply, with ties settled in the leader's favor and then by the order of

@@ -16,6 +16,8 @@ import ./src/odds as chances
 import ./src/outcome
 import ./src/policy
 import ./src/reply
+import ./src/risk
+import ./src/safety
 
 pub type Game = games.Game
 pub type InvalidGame = games.InvalidGame
@@ -28,6 +30,10 @@ pub type Reply = reply.Reply
 pub type Odds = chances.Odds
 pub type InvalidOdds = chances.InvalidOdds
 pub type Fraction = fraction.Fraction
+
+pub type SafeOutcome = safety.SafeOutcome
+pub type Risk = risk.Risk
+pub type InvalidPlan = safety.InvalidPlan
 
 // Returns the odds that bring the leader the most, each responder's reply to them, and what each
 // fixed choice would bring. The time can grow exponentially with the number of responders.
@@ -77,4 +83,22 @@ pub fn assess(game: Game, odds: Odds) -> Outcome {
   claim identical(result.odds, odds) and result.is_right(game)
 
   outcome.assess(game, odds)
+}
+
+// The same as `assess`, but with a margin for each responder. It adds the responses that are close
+// to each prediction, the one that's counted, and the safe payoff.
+pub fn assess_with_margins(game: Game, odds: Odds, margins: [Int]) -> SafeOutcome
+    fails InvalidPlan {
+  require odds.shares.size == game.options.size
+  claim terminates
+  claim succeeds == safety.are_margins(margins, game)
+  claim if fails reason { reason.is_fault_of(margins, game) }
+  claim if succeeds {
+    identical(result.odds, odds) and result.is_right(game, margins) and result.is_safe(game)
+  }
+
+  safety.check_margins(game, margins)
+  found = safety.assess(game, odds, margins)
+  proof safety.right_outcome_is_safe(found, game, margins)
+  found
 }

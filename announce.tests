@@ -244,3 +244,10 @@ test "every call keeps up with many options, or many responders" {
     expect Fraction(sum, likelihoods).add(best.gain_over(option)) == best.payoff
   }
 }
+
+test "odds aren't assessed with a negative margin, or the wrong number of margins" {
+  (game, odds) = (readme_example(), Odds([1, 3]))
+  expect assess_with_margins(game, odds, [-1]) fails :negative_margin("supplier")
+  expect assess_with_margins(game, odds, []) fails :wrong_margin_count
+  expect assess_with_margins(game, odds, [1, 1]) fails :wrong_margin_count
+}

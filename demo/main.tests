@@ -1,4 +1,4 @@
-import announce { Fraction }
+import announce { Fraction, Reply, Risk }
 import system { FakeLog, FakeStdout }
 
 test "the report gives the odds, each response with its ties, and the gain" {
@@ -73,4 +73,18 @@ test "a report says if the search stopped at its limit, and gives the bound" {
     The search stopped at its limit, so other odds may bring more.
     No odds can bring more than -140439821852363/136783790080000 (about -1.027).
     """
+}
+
+test "the best exact odds rest on ties, so their safe payoff is far lower" {
+  found = announce.assess_with_margins(office(), Odds([9, 11, 13]), margins: [1, 1, 1])
+  expect found.payoff == Fraction(-24, 11) and found.safe_payoff == Fraction(-244, 11)
+}
+
+test "the best exact odds lose most of their gain when they're rounded to percents" {
+  found = announce.assess_with_margins(office(), Odds([27, 33, 40]), margins: [1, 1, 1])
+  expect found.payoff == Fraction(-813, 50) and found.safe_payoff == Fraction(-2217, 100)
+  expect found.replies[1] == Reply { response: 2, tied_with: [] }
+  expect found.risks[1] == Risk { close: [0], counted: 2 }
+  expect found.replies[2] == Reply { response: 1, tied_with: [] }
+  expect found.risks[2] == Risk { close: [3], counted: 3 }
 }

@@ -34,3 +34,24 @@ pub fn payoff(game: Game, shares: [Int]) -> Fraction {
 
   Fraction(sum, shares.sum() * game.responders.sum(responder => responder.likelihood))
 }
+
+// Each responder takes the worst for the leader of its predicted response and those that trail it
+// by less than the margin.
+pub fn safe_payoff(game: Game, shares: [Int], margins: [Int]) -> Fraction {
+  total = shares.sum()
+  var sum = 0
+  for kind, responder in game.responders {
+    replies = responder.responses.map(
+      response => (dot(response.responder_payoffs, shares), dot(response.leader_payoffs, shares))
+    )
+    predicted = replies.max() else panic("a responder has a response")
+    var worst = predicted.1
+    for (own, leaders) in replies {
+      if predicted.0 - own < margins[kind] * total { worst = min(worst, leaders) }
+    }
+
+    sum += responder.likelihood * worst
+  }
+
+  Fraction(sum, total * game.responders.sum(responder => responder.likelihood))
+}

@@ -80,3 +80,8 @@ pub fn checks(kinds: Int, count: Int) -> List<List<Int>> {
 
   all
 }
+
+// Margins that are often 0, and sometimes wider than all of a drawn game's payoffs.
+pub fn margins(edit rng: random.Rng, game: Game) -> List<Int> {
+  game.responders.map(_ => [0, 0, 1, 1, 2, 12][rng.below(6)])
+}

@@ -174,3 +174,17 @@ proof fn equal_ratios_have_one_sign(a: Int, b: Int, c: Int, d: Int) {
   require b > 0, d > 0, a * d == c * b
   claim a.sign() == c.sign()
 }
+
+pub proof fn counted_is_worst(
+  risk: Risk,
+  responder: Responder,
+  odds: Odds,
+  margin: Int,
+  predicted: Int,
+) {
+  require is_favored(responder, odds, predicted), risk.is_right(responder, odds, margin, predicted)
+  claim for_leader(responder, odds, risk.counted) == at_worst(responder, odds, margin)
+
+  prove may_take(responder, odds, margin, risk.counted, predicted)
+  prove is_least(for_leader(responder, odds, risk.counted), responder, odds, margin, predicted)
+}

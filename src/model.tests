@@ -55,3 +55,14 @@ pub fn safe_payoff(game: Game, shares: [Int], margins: [Int]) -> Fraction {
 
   Fraction(sum, total * game.responders.sum(responder => responder.likelihood))
 }
+
+// Every way to share the steps among the options.
+pub fn all_counts(option_count: Int, steps: Int) -> List<List<Int>> {
+  if option_count == 1 { return [[steps]] }
+  var all = List<List<Int>>()
+  for last in 0..=steps {
+    for others in all_counts(option_count - 1, steps - last) { all.push(others + [last]) }
+  }
+
+  all
+}

@@ -258,7 +258,7 @@ fn advantage(payoffs: [Int], rival: [Int]) -> Linear? {
   if margins.any(margin => sign(margin) < 0) { margins } else { none }
 }
 
-fn difference(payoffs: [Int], rival: [Int]) -> Linear {
+pub fn difference(payoffs: [Int], rival: [Int]) -> Linear {
   proved require payoffs.size == rival.size
   claim is_difference(result, payoffs, rival)
 
@@ -289,17 +289,28 @@ fn ties_of(responder: Responder, response: Size, odds: Odds) -> List<Tie> {
   var found = List<Tie>()
   for at, rival in responder.responses {
     if at == response or odds.weigh(rival.responder_payoffs) != payoff { continue }
-    tie = Tie {
-      for_responder: difference(own.responder_payoffs, rival.responder_payoffs),
-      for_leader: difference(own.leader_payoffs, rival.leader_payoffs),
-      is_rival_first: at < response,
-    }
-
-    proof prediction_wins_its_tie(tie, responder, response, at)
-    found.push(tie)
+    found.push(tie_with(responder, response, at))
   }
 
   found
+}
+
+// Returns the tie that a response has to win against another, if it's to be predicted.
+pub fn tie_with(responder: Responder, response: Size, other: Size) -> Tie {
+  proved require terms.option_count(responder) > 0 and responder.fits(terms.option_count(responder))
+  proved require max(response, other) < responder.responses.size
+  claim is_won_with(result, responder, response)
+
+  own = responder.responses[response]
+  rival = responder.responses[other]
+  tie = Tie {
+    for_responder: difference(own.responder_payoffs, rival.responder_payoffs),
+    for_leader: difference(own.leader_payoffs, rival.leader_payoffs),
+    is_rival_first: other < response,
+  }
+
+  proof prediction_wins_its_tie(tie, responder, response, other)
+  tie
 }
 
 // The response that's fixed for each responder, if any is, and the optimum of the branch's program.

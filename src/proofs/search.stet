@@ -198,7 +198,7 @@ proof fn advantages_keep_best_reply(constraints: [Linear], responder: Responder,
   }
 }
 
-proof fn difference_is_weighed(odds: Odds, margins: [Integer], payoffs: [Int], rival: [Int]) {
+pub proof fn difference_is_weighed(odds: Odds, margins: [Integer], payoffs: [Int], rival: [Int]) {
   require is_difference(margins, payoffs, rival), odds.shares.size == margins.size
   claim odds.weighed(values(margins)) == odds.weighed(payoffs) - odds.weighed(rival)
 

@@ -1,0 +1,34 @@
+import ./samples
+
+// The README's game in 10 steps, where response 0 complies and response 1 cheats.
+fn solution(facts: [Fact], margin: Int, best: Int = -999) -> Solution? {
+  supplier = samples.responder(1, [([-4, 0], [0, 0]), ([-4, -20], [-3, 1])])
+  request = Request(samples.game_of([supplier]), 10, [margin]) catch e { panic("{e}") }
+  var program = Program(request), work = Work()
+  for fact in facts { program.add(fact, request) }
+
+  program.solve(Integer.from_int(best), request, edit work)
+}
+
+test "a prediction's program stops at the nearest whole counts that keep it" {
+  expect solution([:predicted(0, 0)], margin: 0)
+    == Solution { odds: Odds([3, 7]), bound: Integer.from_int(-12) }
+}
+
+test "a response is kept away by its margin, or else it counts" {
+  expect solution([:predicted(0, 0), :not_close(0, 0, 1)], margin: 1)
+    == Solution { odds: Odds([5, 5]), bound: Integer.from_int(-20) }
+  expect solution([:predicted(0, 0), :close(0, 0, 1)], margin: 1)
+    == Solution { odds: Odds([4, 6]), bound: Integer.from_int(-136) }
+}
+
+test "a sum of the counts can be limited either way" {
+  six = Integer.from_int(6)
+  expect solution([:predicted(0, 0), :at_most([0, 1], six)], margin: 0)?.odds == Odds([4, 6])
+  expect solution([:predicted(0, 0), :more_than([1, 0], six)], margin: 0)?.odds == Odds([7, 3])
+}
+
+test "a program that can't beat the best so far has no solution" {
+  expect solution([:predicted(0, 0)], margin: 0, best: -12) is none
+  expect solution([:predicted(0, 0)], margin: 0, best: -13) is not none
+}

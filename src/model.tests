@@ -66,3 +66,10 @@ pub fn all_counts(option_count: Int, steps: Int) -> List<List<Int>> {
 
   all
 }
+
+pub fn best_safe_payoff(game: Game, steps: Int, margins: [Int]) -> Fraction {
+  var payoffs =
+    all_counts(game.options.size, steps).map(counts => safe_payoff(game, counts, margins))
+  payoffs.sort_with((a, b) => a.compare(b) > 0)
+  payoffs[0]
+}

@@ -40,3 +40,10 @@ pub spec fn Request.allows(self, odds: Odds) -> Bool {
 }
 
 pub spec fn Request.worth(self, odds: Odds) -> Int { safety.safe_worth(@game, @margins, odds) }
+
+// Whether no counts are worth more than this.
+pub spec fn Request.is_bound(self, most: Int) -> Bool {
+  every odds: Odds {
+    if @allows(odds) { @worth(odds) <= most }
+  }
+}

@@ -85,3 +85,12 @@ pub fn checks(kinds: Int, count: Int) -> List<List<Int>> {
 pub fn margins(edit rng: random.Rng, game: Game) -> List<Int> {
   game.responders.map(_ => [0, 0, 1, 1, 2, 12][rng.below(6)])
 }
+
+// An office checks some kinds of shipment each day. Round numbers make many ties.
+pub fn inspection(edit rng: random.Rng, kinds: Size, checked: Size, suppliers: Size) -> Game {
+  harms = List.filled_by(kinds, _ => 10 * rng.between(1, 9))
+  game_of(List.filled_by(suppliers, _ => {
+    savings = List.filled_by(kinds, _ => 10 * rng.between(1, 5))
+    supplier(checks(kinds, checked), harms, savings, fine: 20 * rng.between(1, 6))
+  }))
+}

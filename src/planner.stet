@@ -1,0 +1,185 @@
+// The search for the counts with the highest safe payoff, by branch and bound.
+//
+// Each branch's program bounds its counts, and the program's best odds are rounded to counts and
+// tried. A branch that may still hold better ones is split. The one with the highest bound always
+// goes next. A search that went depth first could spend a program on each of a million steps, in a
+// branch that another one would soon rule out.
+//
+// Payoffs are compared as worths, which are whole (see `safety.as_payoff`). A limit doesn't change
+// the order of the steps.
+
+part proofs/planner
+
+import big { Integer }
+import ./counts
+import ./integers
+import ./odds { Odds }
+import ./program { Fact, Program, Solution, all_hold }
+import ./reply
+import ./request { Request }
+import ./risk
+import ./safety
+import ./simplex { Work }
+import ./split
+
+// `bound` is a worth that no counts beat.
+pub data Found { counts: Odds, bound: Integer, work: Work }
+
+// Returns the best counts that it finds in at most `limit` programs, or `start` if it finds none
+// better. They reach the bound, unless it took that many.
+pub fn best_counts(request: Request, start: Odds, limit: Int? = none) -> Found {
+  proved require request.allows(start) and if limit is some(most) { most >= 1 }
+  claim request.allows(result.counts) and result.work.limit == limit
+  claim identical(result.counts, start) or request.worth(result.counts) > request.worth(start)
+  claim request.is_bound(result.bound.value())
+  claim result.work.is_spent() or result.bound.value() == request.worth(result.counts)
+
+  var search = Search { request, best: start, best_worth: worth(start, request), work: Work(limit) }
+  all = Program(request)
+  var pending = Heap<Branch>()
+  if search.solve([], all) is some(root) { pending.push(root, goes_before) }
+
+  while pending.pop(goes_before) is some(branch) {
+    invariant search.work.limit == limit and search.keeps_or_beats(start)
+    invariant identical(search.request, request)
+    invariant every each in pending.items() { each.is_bounded(request) }
+    invariant every odds: Odds {
+      if request.allows(odds) {
+        is_accounted_for(odds, request, search.best_worth.value(), pending.items())
+      }
+    }
+
+    children = search.explore(branch, all) else {
+      add_all(edit pending, [branch])
+      break
+    }
+
+    add_all(edit pending, children)
+  }
+
+  bound = highest_bound(search.best_worth, pending.unordered())
+  Found { counts: search.best, bound, work: search.work }
+}
+
+fn worth(odds: Odds, request: Request) -> Integer {
+  proved require request.allows(odds)
+  claim result.value() == request.worth(odds)
+
+  var sum = Integer.from_int(0)
+  for at, responder in request.game.responders {
+    invariant sum.value() == safety.safe_worth_below(at, request.game, request.margins, odds)
+
+    predicted = reply.predict(responder, odds).response
+    found = risk.assess(responder, odds, request.margins[at], predicted)
+    proof risk.counted_is_worst(found, responder, odds, request.margins[at], predicted)
+    payoffs = responder.responses[found.counted].leader_payoffs
+    sum = sum.add(odds.weigh(payoffs).mul_int(responder.likelihood))
+  }
+
+  sum
+}
+
+// `number` says how many programs had been solved when it was made.
+type Branch { facts: List<Fact>, solution: Solution, number: Int }
+
+// Among equals the newest goes first, since it's nearest to being settled.
+fn goes_before(a: Branch, b: Branch) -> Bool {
+  order = a.solution.bound.compare(b.solution.bound)
+  order > 0 or (order == 0 and a.number > b.number)
+}
+
+fn add_all(edit pending: Heap<Branch>, take branches: List<Branch>) {
+  claim is_permutation(pending.items(), (old pending).items() + old branches)
+
+  for at, branch in take branches {
+    invariant is_permutation(pending.items(), (old pending).items() + (old branches)[..at])
+
+    pending.push(branch, goes_before)
+  }
+}
+
+fn highest_bound(best: Integer, pending: [Branch]) -> Integer {
+  claim best.value() <= result.value()
+  claim every branch in pending { branch.solution.bound.value() <= result.value() }
+  claim if pending.size == 0 { result == best }
+
+  all = pending.map(branch => branch.solution.bound) + [best]
+  all[integers.find_highest(all)]
+}
+
+type Search { request: read Request, best: Odds, best_worth: Integer, work: Work }
+  claim @request.allows(@best) and @best_worth.value() == @request.worth(@best)
+
+// Tries the counts nearest to a program's best odds. Returns the branch for these facts, or none if
+// it can't beat the best counts so far.
+fn Search.solve(edit self, take facts: List<Fact>, program: Program) -> Branch? {
+  proved require program.is_for(facts, @request) and not @work.is_spent()
+  proved require every fact in facts { fact.fits(@request) }
+  claim @follows(old self)
+  claim if result is some(branch) { branch.facts == old facts and branch.is_bounded(@request) }
+  claim if result is none { stay_within(old facts, @best_worth.value(), @request) }
+
+  solution = try program.solve(@best_worth, @request, edit @work)
+  rounded = counts.nearest(solution.odds, @request.steps)
+  reached = worth(rounded, @request)
+  if reached.compare(@best_worth) > 0 { (@best, @best_worth) = (rounded, reached) }
+  Branch { facts, solution, number: @work.programs }
+}
+
+// Returns the branches under this one that may still hold better counts, or none if that would take
+// more programs than the limit leaves. `all` is the program for all counts.
+fn Search.explore(edit self, branch: Branch, all: Program) -> List<Branch>? {
+  proved require branch.is_bounded(@request) and all.is_for([], @request)
+  claim @follows(old self) and (result is not none or @work.is_spent())
+  claim if result is some(children) {
+    (every child in children { child.is_bounded(@request) }) and every odds: Odds {
+      if all_hold(branch.facts, odds, @request) {
+        is_accounted_for(odds, @request, @best_worth.value(), children)
+      }
+    }
+  }
+
+  if branch.solution.bound.compare(@best_worth) <= 0 { return [] }
+
+  // A program is far larger than its facts, so pending branches don't keep theirs.
+  program = narrowed(all, branch.facts, @request)
+  cases = split.cases(program, branch.facts, branch.solution.odds, @request)
+  var children = List<Branch>()
+  for at, case in cases {
+    invariant @follows(old self) and every child in children { child.is_bounded(@request) }
+    invariant every earlier in 0..at {
+      is_settled_or_kept(branch.facts, cases[earlier], @request, @best_worth.value(), children)
+    }
+
+    if @work.is_spent() { return none }
+    if @solve(branch.facts + [case], narrowed(program, [case], @request)) is some(child) {
+      children.push(child)
+    }
+  }
+
+  children
+}
+
+fn narrowed(program: Program, facts: [Fact], request: Request) -> Program {
+  proved require program.fits(request) and every fact in facts { fact.fits(request) }
+  claim result.fits(request)
+  claim every odds: Odds {
+    if program.covers(odds, request) and all_hold(facts, odds, request) {
+      result.covers(odds, request)
+    }
+  }
+
+  var narrower = copy program
+  for at, fact in facts {
+    invariant narrower.fits(request)
+    invariant every odds: Odds {
+      if program.covers(odds, request) and all_hold(facts[..at], odds, request) {
+        narrower.covers(odds, request)
+      }
+    }
+
+    narrower.add(fact, request)
+  }
+
+  narrower
+}

@@ -1,0 +1,45 @@
+import random
+import ./fraction { Fraction }
+import ./game { Game }
+import ./model
+import ./samples
+
+// Returns the best safe payoff, which the search has to show is the best within the limit.
+fn best_within(limit: Int, game: Game, steps: Int, margins: [Int]) -> Fraction {
+  request = Request(game, steps, margins) catch e { panic("{e}") }
+  found = best_counts(request, counts.certain(0, game.options.size, steps), limit)
+  expect found.bound == worth(found.counts, request)
+  safety.assess(game, found.counts, margins).safe_payoff
+}
+
+test "no counts beat the ones that it finds" (seed: u32) {
+  var rng = random.new(seed)
+  game =
+    each(samples.small_game(seed), samples.inspection(edit rng, kinds: 3, checked: 1, suppliers: 3))
+  (steps, margins) = (rng.between(1, 14), samples.margins(edit rng, game))
+  expect best_within(1000, game, steps, margins) == model.best_safe_payoff(game, steps, margins)
+}
+
+// The best response needs as many steps on the last option as on the others together.
+test "a best reply that no counts lead to isn't looked for one step at a time" {
+  game = samples.game_of([
+    samples.responder(1, [
+      ([9, 9, 9], [0, 0, 0]),
+      ([0, 0, 0], [1, 1, -1]),
+      ([0, 0, 0], [-1, -1, 1]),
+    ]),
+  ])
+
+  expect best_within(10, game, steps: 1_000_000, margins: [0]) == Fraction(9)
+  expect best_within(10, game, steps: 1_000_001, margins: [0]) == Fraction(0)
+}
+
+// No odds deter these suppliers, and at even odds each one is torn between all five shipments.
+test "ten suppliers and five equal shipments don't have each combination of ties searched" {
+  checks = samples.checks(kinds: 5, count: 1)
+  game = samples.game_of(List.filled_by(10, at => {
+    samples.supplier(checks, harms: [50; 5], savings: List.filled(5, 30 + at), fine: 40)
+  }))
+
+  expect best_within(1000, game, 100, List.filled(10, each(0, 1))) == Fraction(-40)
+}

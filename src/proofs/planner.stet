@@ -1,0 +1,49 @@
+// Why no counts beat the ones that the search returns.
+//
+// All along, any counts are either no better than the best so far, or all the facts of a pending
+// branch are true of them. So none beat the highest of the best so far and the pending branches'
+// bounds, and when none is pending, the best so far are the best.
+
+part of planner
+
+spec fn stay_within(facts: [Fact], most: Int, request: Request) -> Bool {
+  every odds: Odds {
+    if all_hold(facts, odds, request) { request.worth(odds) <= most }
+  }
+}
+
+spec fn Branch.is_bounded(self, request: Request) -> Bool {
+  (every fact in @facts { fact.fits(request) })
+    and @solution.odds.shares.size == request.game.options.size
+    and stay_within(@facts, @solution.bound.value(), request)
+}
+
+spec fn is_accounted_for(odds: Odds, request: Request, best: Int, pending: [Branch]) -> Bool {
+  request.worth(odds) <= best or any branch in pending { all_hold(branch.facts, odds, request) }
+}
+
+// Whether the child for this case has been dealt with.
+spec fn is_settled_or_kept(
+  facts: [Fact],
+  case: Fact,
+  request: Request,
+  best: Int,
+  children: [Branch],
+) -> Bool {
+  every odds: Odds {
+    if all_hold(facts, odds, request) and case.holds(odds, request) {
+      is_accounted_for(odds, request, best, children)
+    }
+  }
+}
+
+spec fn Search.keeps_or_beats(self, earlier: Odds) -> Bool {
+  identical(@best, earlier) or @best_worth.value() > @request.worth(earlier)
+}
+
+spec fn Search.follows(self, earlier: Search) -> Bool {
+  identical(@request, earlier.request)
+    and @work.limit == earlier.work.limit
+    and @best_worth.value() >= earlier.best_worth.value()
+    and @keeps_or_beats(earlier.best)
+}

@@ -2,7 +2,8 @@
 // their own interest. In game theory, that's the strong Stackelberg equilibrium of a Bayesian game.
 //
 // Describe the game with `Game.new`, and pass it to `solve`, or to `solve_within` to limit the
-// search. All arithmetic is exact.
+// search. `plan` and `plan_within` find odds that can be published, in whole steps and with a
+// safety margin. All arithmetic is exact.
 
 pub module
 
@@ -14,8 +15,10 @@ import ./src/fraction
 import ./src/game as games
 import ./src/odds as chances
 import ./src/outcome
+import ./src/plan as plans
 import ./src/policy
 import ./src/reply
+import ./src/request { Request }
 import ./src/risk
 import ./src/safety
 
@@ -31,6 +34,7 @@ pub type Odds = chances.Odds
 pub type InvalidOdds = chances.InvalidOdds
 pub type Fraction = fraction.Fraction
 
+pub type Plan = plans.Plan
 pub type SafeOutcome = safety.SafeOutcome
 pub type Risk = risk.Risk
 pub type InvalidPlan = safety.InvalidPlan
@@ -85,6 +89,54 @@ pub fn assess(game: Game, odds: Odds) -> Outcome {
   outcome.assess(game, odds)
 }
 
+// Returns the whole counts, adding up to `steps`, that have the highest safe payoff. That's what
+// the leader can expect if each responder does its worst among the responses within its margin of
+// its best reply. There has to be a margin for each responder, in its own unit.
+pub fn plan(game: Game, steps: Int, margins: [Int]) -> Plan fails InvalidPlan {
+  claim succeeds == (steps >= 1 and safety.are_margins(margins, game))
+  claim if fails reason { request.is_reason_to_refuse(reason, game, steps, margins) }
+  claim if succeeds {
+    result.is_for(game, steps, margins) and result.is_known_best()
+  }
+
+  claim if succeeds {
+    every odds: Odds {
+      if odds.shares.size == game.options.size
+          and odds.total.value() == steps
+          and assess_with_margins(game, odds, margins) returns other {
+        other.safe_payoff.is_at_most(result.safe_payoff)
+      }
+    }
+  }
+
+  plans.best(Request(game, steps, margins), limit: none)
+}
+
+// The same as `plan`, but it solves at most `limit` linear programs, and returns the best counts
+// that it has found by then. Unless `is_known_best()`, others may have a safe payoff as high as
+// `bound`.
+pub fn plan_within(game: Game, steps: Int, margins: [Int], limit: Int) -> Plan fails InvalidPlan {
+  require limit >= 1
+  claim succeeds == (steps >= 1 and safety.are_margins(margins, game))
+  claim if fails reason { request.is_reason_to_refuse(reason, game, steps, margins) }
+  claim if succeeds {
+    result.is_for(game, steps, margins) and result.programs_solved <= limit
+  }
+
+  claim if succeeds { result.is_known_best() or result.programs_solved == limit }
+  claim if succeeds {
+    every odds: Odds {
+      if odds.shares.size == game.options.size
+          and odds.total.value() == steps
+          and assess_with_margins(game, odds, margins) returns other {
+        other.safe_payoff.is_at_most(result.bound)
+      }
+    }
+  }
+
+  plans.best(Request(game, steps, margins), limit)
+}
+
 // The same as `assess`, but with a margin for each responder. It adds the responses that are close
 // to each prediction, the one that's counted, and the safe payoff.
 pub fn assess_with_margins(game: Game, odds: Odds, margins: [Int]) -> SafeOutcome
@@ -94,7 +146,7 @@ pub fn assess_with_margins(game: Game, odds: Odds, margins: [Int]) -> SafeOutcom
   claim succeeds == safety.are_margins(margins, game)
   claim if fails reason { reason.is_fault_of(margins, game) }
   claim if succeeds {
-    identical(result.odds, odds) and result.is_right(game, margins) and result.is_safe(game)
+    identical(result.odds, odds) and result.is_right_and_safe(game, margins)
   }
 
   safety.check_margins(game, margins)

@@ -155,15 +155,19 @@ test "a limit below 1 panics" {
   expect tasks.isolated(() => solve_within(game, limit)) fails tasks.StopReport { .. }
 }
 
+// Supplier number s is fined s times `fine`.
+fn ten_shipments(suppliers: Size, harms: [Int], fine: Int) -> Game {
+  game_of(List.filled_by(suppliers, at => {
+    s = at + 1
+    savings = List.filled_by(10, bad => 5 + (s * (bad + 1) + (bad + 1) * (bad + 1)) % 53)
+    samples.supplier(samples.checks(kinds: 10, count: 1), harms, savings, fine: fine * s)
+  }))
+}
+
 // Without a limit, this takes 435,136 programs.
 test "ten suppliers and ten equally harmful shipments get good odds from 2,000 programs" {
   set_time_limit(60s)
-  game = game_of(List.filled_by(10, at => {
-    s = at + 1
-    savings = List.filled_by(10, bad => 5 + (s * (bad + 1) + (bad + 1) * (bad + 1)) % 53)
-    samples.supplier(samples.checks(kinds: 10, count: 1), harms: [50; 10], savings, fine: 20 * s)
-  }))
-
+  game = ten_shipments(suppliers: 10, harms: [50; 10], fine: 20)
   found = solve_within(game, limit: 2000)
   expect found.programs_solved <= 2000 and found.fixed_payoffs == List.filled(10, Fraction(-50))
   expect assess(game, Odds([1; 10])).payoff == Fraction(-45)
@@ -250,4 +254,125 @@ test "odds aren't assessed with a negative margin, or the wrong number of margin
   expect assess_with_margins(game, odds, [-1]) fails :negative_margin("supplier")
   expect assess_with_margins(game, odds, []) fails :wrong_margin_count
   expect assess_with_margins(game, odds, [1, 1]) fails :wrong_margin_count
+}
+
+test "with no margin, a plan may rest on a tie" {
+  best = plan(readme_example(), steps: 100, margins: [0])
+  expect best.counts == [25, 75] and "{best.odds.shares}" == "[1, 3]"
+  expect best.replies == [Reply { response: 0, tied_with: [1] }]
+  expect best.risks == [Risk { close: [], counted: 0 }]
+  expect best.payoff == Fraction(-1) and best.safe_payoff == Fraction(-1)
+}
+
+test "a plan in ten steps gives up a little to stay whole" {
+  best = plan(readme_example(), steps: 10, margins: [0])
+  expect best.counts == [3, 7] and not best.replies[0].is_tied()
+  expect best.payoff == Fraction(-6, 5) and best.safe_payoff == Fraction(-6, 5)
+  expect best.gain() == Fraction(14, 5)
+}
+
+test "a plan keeps a harmful response exactly its margin away" {
+  best = plan(readme_example(), steps: 100, margins: [1])
+  expect best.counts == [50, 50] and best.risks == [Risk { close: [], counted: 0 }]
+  expect best.payoff == Fraction(-2) and best.safe_payoff == Fraction(-2)
+  expect best.gain() == Fraction(2)
+}
+
+test "a margin that no odds can keep leads to the safest single option" {
+  best = plan(readme_example(), steps: 100, margins: [4])
+  expect best.counts == [100, 0] and best.risks == [Risk { close: [1], counted: 0 }]
+  expect best.safe_payoff == Fraction(-4) and best.gain() == Fraction(0)
+}
+
+test "a plan is refused for too few steps, a negative margin or the wrong number of margins" {
+  game = readme_example()
+  expect plan(game, steps: each(0, Int.min_value()), margins: [1]) fails :too_few_steps
+  expect plan(game, steps: 100, margins: [-1]) fails :negative_margin("supplier")
+  expect plan(game, steps: 100, margins: [1, 1]) fails :wrong_margin_count
+  expect plan_within(game, steps: 100, margins: [], limit: 1) fails :wrong_margin_count
+}
+
+test "each refusal of a plan says why" {
+  expect "{InvalidPlan.too_few_steps}" == "a plan needs at least one step"
+  expect "{InvalidPlan.wrong_margin_count}" == "there has to be one margin for each responder"
+  expect "{InvalidPlan.negative_margin("a")}" == "responder \"a\" has a negative margin"
+}
+
+test "a response that's never a best reply can still be close" {
+  game = game_of([responder(1, [([10, 6], [1, 5]), ([-50, 0], [0, 0])])])
+  narrow = plan(game, steps: 4, margins: [1])
+  expect narrow.counts == [4, 0] and narrow.safe_payoff == Fraction(10)
+
+  wide = plan(game, steps: 4, margins: [2])
+  expect wide.fixed_safe_payoffs == [Fraction(-50), Fraction(6)] and wide.counts == [3, 1]
+  expect wide.payoff == Fraction(9)
+    and wide.safe_payoff == Fraction(9)
+    and wide.gain() == Fraction(3)
+}
+
+test "five suppliers and ten shipments get the best plan in percents" {
+  set_time_limit(60s)
+  game = ten_shipments(suppliers: 5, harms: List.filled_by(10, at => 10 * (at + 1)), fine: 60)
+  best = plan(game, steps: 100, margins: [2; 5])
+  expect best.safe_payoff == Fraction(-138, 5) and best.bound == Fraction(-138, 5)
+  expect best.gain() == Fraction(132, 5)
+
+  given = Odds([0, 5, 8, 13, 17, 10, 9, 15, 11, 12])
+  expect assess_with_margins(game, given, [2; 5]).safe_payoff == best.safe_payoff
+}
+
+test "ten suppliers and ten equally harmful shipments get a whole plan from a limited search" {
+  set_time_limit(60s)
+  (limit, least) = each((2000, -45), (1, -50))
+  game = ten_shipments(suppliers: 10, harms: [50; 10], fine: 20)
+  found = plan_within(game, steps: 100, margins: [1; 10], limit)
+  expect found.programs_solved <= limit and found.counts.sum() == 100
+  expect found.safe_payoff.compare(Fraction(least)) >= 0
+  expect assess_with_margins(game, found.odds, [1; 10]).safe_payoff == found.safe_payoff
+  expect not found.is_known_best()
+}
+
+test "at every limit, a plan keeps the rules, and is no worse than before" (seed: u32) {
+  set_time_limit(60s)
+  var rng = random.new(seed)
+  game =
+    each(samples.small_game(seed), samples.inspection(edit rng, kinds: 3, checked: 1, suppliers: 2))
+  (steps, margins) = (rng.between(1, 12), samples.margins(edit rng, game))
+  whole = plan(game, steps, margins)
+  expect whole.safe_payoff == model.best_safe_payoff(game, steps, margins) and whole.is_known_best()
+
+  var before = plan_within(game, steps, margins, limit: 1)
+  for limit in 1..=whole.programs_solved {
+    found = plan_within(game, steps, margins, limit)
+    expect found.programs_solved == limit
+    expect found.counts.sum() == steps and found.odds == Odds(found.counts)
+    expect found.payoff == model.payoff(game, found.counts)
+    expect found.safe_payoff == model.safe_payoff(game, found.counts, margins)
+    expect (found.gain() == Fraction(0)) == (found.counts[found.best_fixed] == steps)
+    expect found.safe_payoff.compare(before.safe_payoff) >= 0
+      and found.bound.compare(before.bound) <= 0
+    before = found
+  }
+
+  expect before == whole and plan_within(game, steps, margins, Int.max_value()) == whole
+}
+
+test "a responder with no likelihood changes no counts, even among equally good ones" (seed: u32) {
+  var rng = random.new(seed)
+  game =
+    each(samples.small_game(seed), samples.inspection(edit rng, kinds: 4, checked: 2, suppliers: 2))
+  (steps, margins) = (rng.between(1, 30), samples.margins(edit rng, game))
+  absent = samples.random_game(edit rng, game.options.size, 1, max_responses: 4).responders[0]
+  padded = game_of([Responder { ..absent, likelihood: 0 }] + game.responders)
+  expect plan(padded, steps, [3] + margins).counts == plan(game, steps, margins).counts
+}
+
+test "the largest steps, margins, payoffs and likelihoods stay exact" {
+  (low, high) = (Int.min_value(), Int.max_value())
+  expect plan(readme_example(), high, [0]).counts == [high / 4 + 1, high - high / 4 - 1]
+
+  // The first response leads by the margin from a chance of about 3/4 for the first option.
+  extreme = responder(high, [([0, high], [high, low]), ([low, low], [low, high])])
+  best = plan(game_of([extreme, extreme]), steps: high, margins: [high, high])
+  expect best.counts == [high - high / 4, high / 4] and best.safe_payoff == Fraction(high / 4)
 }

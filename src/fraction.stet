@@ -128,6 +128,11 @@ pub proof fn ratios_are_ordered(a: Int, b: Int, c: Int, d: Int, e: Int, f: Int) 
   claim a * f <= e * b
 }
 
+pub proof fn equal_ratios_have_one_sign(a: Int, b: Int, c: Int, d: Int) {
+  require b > 0, d > 0, a * d == c * b
+  claim a.sign() == c.sign()
+}
+
 pub proof fn scaled_ratio_is_equal(
   scaled: Fraction,
   plain: Fraction,

@@ -3,6 +3,7 @@
 
 part proofs/risk
 
+import ./fraction
 import ./game { Responder }
 import ./odds { Odds, certain_odds_weigh_one_payoff, equal_odds_weigh_alike }
 import ./reply { favored_among, for_leader, for_responder, gives_way, is_favored }

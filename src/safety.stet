@@ -70,6 +70,11 @@ pub fn assess(game: Game, odds: Odds, margins: [Int]) -> SafeOutcome {
 pub fn fixed_safe_payoff(game: Game, margins: [Int], option: Size) -> Fraction {
   proved require option < game.options.size and margins.size == game.responders.size
   claim is_fixed_safe_payoff(result, game, margins, option)
+  claim every odds: Odds {
+    if odds.shares.size == game.options.size and odds.is_certain(option) {
+      result.is_ratio(safe_worth(game, margins, odds), likelihoods(game) * odds.total.value())
+    }
+  }
 
   var sum = Integer.from_int(0)
   for kind, responder in game.responders {
@@ -157,6 +162,10 @@ pub spec fn SafeOutcome.is_safe(self, game: Game) -> Bool {
         <= brought_by(taken, game, @odds, taken.size) * @safe_payoff.denominator.value()
     }
   }
+}
+
+pub spec fn SafeOutcome.is_right_and_safe(self, game: Game, margins: [Int]) -> Bool {
+  @is_right(game, margins) and @is_safe(game)
 }
 
 spec fn SafeOutcome.allows(self, taken: [Size]) -> Bool {

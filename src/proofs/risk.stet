@@ -160,19 +160,19 @@ proof fn equal_odds_rank_alike(
   (ours, theirs) = (a.total.value(), b.total.value())
   our_lead = for_responder(responder, a, y) - for_responder(responder, a, x)
   their_lead = for_responder(responder, b, y) - for_responder(responder, b, x)
-  equal_ratios_have_one_sign(our_lead, ours, their_lead, theirs)
-  equal_ratios_have_one_sign(our_lead - margin * ours, ours, their_lead - margin * theirs, theirs)
-  equal_ratios_have_one_sign(
+  fraction.equal_ratios_have_one_sign(our_lead, ours, their_lead, theirs)
+  fraction.equal_ratios_have_one_sign(
+    our_lead - margin * ours,
+    ours,
+    their_lead - margin * theirs,
+    theirs,
+  )
+  fraction.equal_ratios_have_one_sign(
     for_leader(responder, a, y) - for_leader(responder, a, x),
     ours,
     for_leader(responder, b, y) - for_leader(responder, b, x),
     theirs,
   )
-}
-
-proof fn equal_ratios_have_one_sign(a: Int, b: Int, c: Int, d: Int) {
-  require b > 0, d > 0, a * d == c * b
-  claim a.sign() == c.sign()
 }
 
 pub proof fn counted_is_worst(

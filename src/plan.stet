@@ -1,0 +1,168 @@
+// The best whole counts to publish, set beside what each fixed choice would safely bring.
+
+part proofs/plan
+
+import big { Integer }
+import ./counts { certain }
+import ./fraction { Fraction }
+import ./game { Game }
+import ./odds { Odds, in_lowest_terms }
+import ./planner
+import ./reply { Reply }
+import ./request { Request }
+import ./risk { Risk }
+import ./safety { SafeOutcome, likelihoods }
+import ./vectors { values }
+
+pub type Plan {
+  pub readonly game: Game,
+  pub readonly steps: Int,
+  pub readonly margins: List<Int>,
+  // How many of the steps each option gets, in the order of the game's options.
+  pub readonly counts: List<Int>,
+  pub readonly odds: Odds,
+  // One for each of the game's responders, in the same order.
+  pub readonly replies: List<Reply>,
+  // What the leader can expect if each responder takes its predicted response.
+  pub readonly payoff: Fraction,
+  // One for each responder.
+  pub readonly risks: List<Risk>,
+  // What the leader can expect if each responder takes its counted response.
+  pub readonly safe_payoff: Fraction,
+  // A safe payoff that no counts can beat. It's above `safe_payoff` only if the search stopped at
+  // its limit.
+  pub readonly bound: Fraction,
+  // The safe payoff of each single option, with the same margins.
+  pub readonly fixed_safe_payoffs: List<Fraction>,
+  // The position of the first option with the highest of those.
+  pub readonly best_fixed: Size,
+  // How many linear programs the search took.
+  pub readonly programs_solved: Int,
+}
+  // The counts add up to the steps, and each chance is its count over the steps.
+  claim @counts.sum() == @steps >= 1 and every count in @counts { count >= 0 }
+  claim @counts.size == @odds.shares.size and every option, count in @counts {
+    @odds.shares[option].value() * @steps == count * @odds.total.value()
+  }
+  claim @odds.has_no_common_factor()
+  // The replies and risks are right for those odds, and the payoffs are what they bring.
+  claim SafeOutcome {
+    odds: @odds,
+    replies: @replies,
+    payoff: @payoff,
+    risks: @risks,
+    safe_payoff: @safe_payoff,
+  }.is_right_and_safe(@game, @margins)
+  // No counts have a higher safe payoff than the bound.
+  claim every other: SafeOutcome {
+    if other.is_right(@game, @margins) and other.odds.total.value() == @steps {
+      other.safe_payoff.is_at_most(@bound)
+    }
+  }
+  claim @safe_payoff.is_at_most(@bound)
+  // No single option has a higher one than the plan.
+  claim @best_fixed < @fixed_safe_payoffs.size == @game.options.size
+  claim every option, fixed in @fixed_safe_payoffs {
+    safety.is_fixed_safe_payoff(fixed, @game, @margins, option)
+  }
+  claim every fixed in @fixed_safe_payoffs { fixed.is_at_most(@fixed_safe_payoffs[@best_fixed]) }
+  claim every fixed in @fixed_safe_payoffs { fixed.is_at_most(@safe_payoff) }
+  // The best fixed choice is the first of its equals, and it's announced unless these counts are
+  // safer.
+  claim every earlier in @fixed_safe_payoffs[..@best_fixed] {
+    not @fixed_safe_payoffs[@best_fixed].is_at_most(earlier)
+  }
+  claim if @safe_payoff.is_at_most(@fixed_safe_payoffs[@best_fixed]) {
+    @counts[@best_fixed] == @steps
+  }
+
+// Returns the best plan that's found in at most `limit` linear programs. It's a single option
+// unless some mix that was found is strictly better.
+pub fn best(request: Request, limit: Int?) -> Plan {
+  proved require if limit is some(most) { most >= 1 }
+  claim result.is_for(request.game, request.steps, request.margins)
+  claim if limit is some(most) { result.programs_solved <= most }
+  claim result.bound.is_equal_to(result.safe_payoff) or limit == result.programs_solved
+
+  Request { game, steps, margins } = request
+  fixed_safe_payoffs =
+    List.filled_by(game.options.size, option => safety.fixed_safe_payoff(game, margins, option))
+  best_fixed = fraction.find_highest(fixed_safe_payoffs)
+  start = certain(best_fixed, game.options.size, steps)
+  found = planner.best_counts(request, start, limit)
+  assessed = assess(found.counts, request)
+  bound = safety.as_payoff(found.bound, Integer.from_int(steps), game)
+  proof no_counts_beat_bound(bound, found.bound.value(), request)
+  spec (reached, fixed) = (request.worth(found.counts), fixed_safe_payoffs[best_fixed])
+  prove stands_for(request.worth(start), fixed, request)
+  proof worths_compare_as_payoffs(
+    reached,
+    assessed.safe_payoff,
+    found.bound.value(),
+    bound,
+    request,
+  )
+  proof worths_compare_as_payoffs(
+    reached,
+    assessed.safe_payoff,
+    request.worth(start),
+    fixed,
+    request,
+  )
+
+  SafeOutcome { odds, replies, payoff, risks, safe_payoff } = take assessed
+  Plan {
+    game,
+    steps,
+    margins,
+    counts: as_ints(found.counts, steps),
+    odds,
+    replies,
+    payoff,
+    risks,
+    safe_payoff,
+    bound,
+    fixed_safe_payoffs,
+    best_fixed,
+    programs_solved: found.work.programs,
+  }
+}
+
+fn assess(whole: Odds, request: Request) -> SafeOutcome {
+  proved require request.allows(whole)
+  claim result.odds.has_chances_of(whole) and result.odds.has_no_common_factor()
+  claim result.is_right_and_safe(request.game, request.margins)
+  claim stands_for(request.worth(whole), result.safe_payoff, request)
+
+  assessed = safety.assess(request.game, in_lowest_terms(whole), request.margins)
+  proof safety.right_outcome_is_safe(assessed, request.game, request.margins)
+  proof equal_odds_are_as_safe(assessed, whole, request)
+  assessed
+}
+
+fn as_ints(whole: Odds, steps: Int) -> List<Int> {
+  proved require whole.total.value() == steps
+  claim result == values(whole.shares) and result.sum() == steps
+
+  whole.shares.map(count => count.to_int() else never)
+}
+
+pub spec fn Plan.is_for(self, game: Game, steps: Int, margins: [Int]) -> Bool {
+  @game == game and @steps == steps and @margins == margins
+}
+
+// Whether the search has shown that no other counts have a higher safe payoff.
+pub fn Plan.is_known_best(self) -> Bool {
+  claim result == @bound.is_equal_to(@safe_payoff) and result == (@bound == @safe_payoff)
+
+  proof fraction.equals_by_value(@bound, @safe_payoff)
+  @bound == @safe_payoff
+}
+
+// Returns how much higher the plan's safe payoff is than the best fixed choice's.
+pub fn Plan.gain(self) -> Fraction {
+  claim result.is_difference(@safe_payoff, @fixed_safe_payoffs[@best_fixed])
+  claim result.numerator.value() >= 0
+
+  @safe_payoff.sub(@fixed_safe_payoffs[@best_fixed])
+}

@@ -329,7 +329,8 @@ test "ten suppliers and ten equally harmful shipments get a whole plan from a li
   expect found.programs_solved <= limit and found.counts.sum() == 100
   expect found.safe_payoff.compare(Fraction(least)) >= 0
   expect assess_with_margins(game, found.odds, [1; 10]).safe_payoff == found.safe_payoff
-  expect not found.is_known_best()
+  expect not found.is_known_best() and "{found}".contains("The search stopped at its limit")
+  expect "{found}".contains("No counts can have a safe payoff above {found.bound} (about ")
 }
 
 test "at every limit, a plan keeps the rules, and is no worse than before" (seed: u32) {
@@ -351,6 +352,7 @@ test "at every limit, a plan keeps the rules, and is no worse than before" (seed
     expect (found.gain() == Fraction(0)) == (found.counts[found.best_fixed] == steps)
     expect found.safe_payoff.compare(before.safe_payoff) >= 0
       and found.bound.compare(before.bound) <= 0
+    expect "{found}".contains("stopped at its limit") == (found.bound != found.safe_payoff)
     before = found
   }
 
@@ -375,4 +377,28 @@ test "the largest steps, margins, payoffs and likelihoods stay exact" {
   extreme = responder(high, [([0, high], [high, low]), ([low, low], [low, high])])
   best = plan(game_of([extreme, extreme]), steps: high, margins: [high, high])
   expect best.counts == [high - high / 4, high / 4] and best.safe_payoff == Fraction(high / 4)
+}
+
+test "a plan's report has no list of close responses if there are none" {
+  expect "{plan(readme_example(), steps: 100, margins: [1])}" == """
+    Counts to publish:
+      inspect       50 of 100
+      wave through  50 of 100
+
+    Predicted responses:
+      supplier  comply
+
+    Ordinary payoff, if each responder does as predicted:
+      this plan  -2
+
+    Safe payoff, allowing for close responses, against the best fixed choice:
+      this plan       -2
+      always inspect  -4
+      gain            2
+    """
+}
+
+test "a plan's report names a close response that isn't counted" {
+  report = "{plan(readme_example(), steps: 100, margins: [4])}"
+  expect report.contains("Close responses:\n  supplier  cheat\n\n")
 }

@@ -88,3 +88,39 @@ test "the best exact odds lose most of their gain when they're rounded to percen
   expect found.replies[2] == Reply { response: 1, tied_with: [] }
   expect found.risks[2] == Risk { close: [3], counted: 3 }
 }
+
+test "the best plan in percents counts a tied response in its prediction's place" {
+  best = announce.plan(office(), steps: 100, margins: [1, 1, 1])
+  expect best.fixed_safe_payoffs == [Fraction(-90), Fraction(-90), Fraction(-54)]
+  expect "{best}" == """
+    Counts to publish:
+      check fruit  25 of 100
+      check fish   35 of 100
+      check toys   40 of 100
+
+    Predicted responses:
+      household name  comply
+      wholesaler      comply          tied with cheat on fruit
+      fly-by-night    cheat on fruit
+
+    Close responses:
+      wholesaler  cheat on fruit  (cheat on fruit is counted in place of comply)
+
+    Ordinary payoff, if each responder does as predicted:
+      this plan  -9/4 (about -2.250)
+
+    Safe payoff, allowing for close responses, against the best fixed choice:
+      this plan          -15/2 (about -7.500)
+      always check toys  -54
+      gain               93/2 (about 46.500)
+    """
+}
+
+test "other steps and margins give other plans" {
+  expect announce.plan(office(), 20, [1, 1, 1]).counts == [5, 7, 8]
+  expect announce.plan(office(), 1, [1, 1, 1]).counts == [0, 0, 1]
+  expect announce.plan(office(), 1_000_000, [1, 1, 1]).safe_payoff == Fraction(-29697, 4000)
+
+  exact = announce.plan(office(), 100, [0, 0, 0])
+  expect exact.payoff == Fraction(-111, 50) and exact.safe_payoff == Fraction(-111, 50)
+}

@@ -9,6 +9,7 @@ import ./game { Game }
 import ./odds { Odds, in_lowest_terms }
 import ./planner
 import ./reply { Reply }
+import ./report
 import ./request { Request }
 import ./risk { Risk }
 import ./safety { SafeOutcome, likelihoods }
@@ -75,6 +76,11 @@ pub type Plan {
   claim if @safe_payoff.is_at_most(@fixed_safe_payoffs[@best_fixed]) {
     @counts[@best_fixed] == @steps
   }
+
+// Prints as a report of several lines.
+Plan is Shown {
+  fn text(self) -> Text { report.plan_text(self) }
+}
 
 // Returns the best plan that's found in at most `limit` linear programs. It's a single option
 // unless some mix that was found is strictly better.

@@ -48,7 +48,7 @@ pub type Policy {
 
 // Prints as a report of several lines.
 Policy is Shown {
-  fn text(self) -> Text { report.text(self) }
+  fn text(self) -> Text { report.policy_text(self) }
 }
 
 // Returns the best policy that's found in at most `limit` linear programs. It's a single option

@@ -1,12 +1,14 @@
-// A policy as text, for a person to read.
+// A policy or a plan as text, for a person to read.
 
 import unicode
 import ./fraction { Fraction }
 import ./game { Responder }
+import ./plan { Plan }
 import ./policy { Policy }
 import ./reply { Reply }
+import ./risk { Risk }
 
-pub fn text(policy: Policy) -> Text {
+pub fn policy_text(policy: Policy) -> Text {
   options = policy.game.options
   responders = policy.game.responders
   chances = policy.odds.chances()
@@ -36,16 +38,77 @@ pub fn text(policy: Policy) -> Text {
   sections.join("\n\n")
 }
 
+pub fn plan_text(plan: Plan) -> Text {
+  options = plan.game.options
+  responders = plan.game.responders
+  counts: List<List<Text>> =
+    List.filled_by(options.size, at => [options[at], "{plan.counts[at]} of {plan.steps}"])
+  replies = List.filled_by(responders.size, at => reply_row(responders[at], plan.replies[at]))
+  var risks = List<List<Text>>()
+  for at, risk in plan.risks {
+    if not risk.close.is_empty() {
+      risks.push(risk_row(responders[at], risk, plan.replies[at].response))
+    }
+  }
+
+  best_fixed = plan.fixed_safe_payoffs[plan.best_fixed]
+  safe_payoffs: List<List<Text>> = [
+    ["this plan", exact_and_rounded(plan.safe_payoff)],
+    ["always {options[plan.best_fixed]}", exact_and_rounded(best_fixed)],
+    ["gain", exact_and_rounded(plan.gain())],
+  ]
+
+  var sections: List<Text> = [
+    section("Counts to publish", counts),
+    section("Predicted responses", replies),
+  ]
+  if not risks.is_empty() { sections.push(section("Close responses", risks)) }
+  sections.push(section("Ordinary payoff, if each responder does as predicted", [
+    ["this plan", exact_and_rounded(plan.payoff)],
+  ]))
+  sections.push(
+    section(
+      "Safe payoff, allowing for close responses, against the best fixed choice",
+      safe_payoffs,
+    )
+  )
+  if not plan.is_known_best() {
+    sections.push(
+      "The search stopped at its limit, so other counts may have a higher safe payoff.\n"
+        + "No counts can have a safe payoff above {exact_and_rounded(plan.bound)}."
+    )
+  }
+
+  sections.join("\n\n")
+}
+
 fn reply_row(responder: Responder, reply: Reply) -> List<Text> {
   proved require reply.response < responder.responses.size
   proved require every other in reply.tied_with { other < responder.responses.size }
 
   var row: List<Text> = [responder.name, responder.responses[reply.response].name]
-  if reply.is_tied() {
-    row.push("tied with {reply.tied_with.map(other => responder.responses[other].name).join(", ")}")
+  if reply.is_tied() { row.push("tied with {names(responder, reply.tied_with)}") }
+
+  row
+}
+
+fn risk_row(responder: Responder, risk: Risk, predicted: Size) -> List<Text> {
+  proved require max(risk.counted, predicted) < responder.responses.size
+  proved require every other in risk.close { other < responder.responses.size }
+
+  responses = responder.responses
+  var row: List<Text> = [responder.name, names(responder, risk.close)]
+  if risk.counted != predicted {
+    row.push("({responses[risk.counted].name} is counted in place of {responses[predicted].name})")
   }
 
   row
+}
+
+fn names(responder: Responder, responses: [Size]) -> Text {
+  proved require every response in responses { response < responder.responses.size }
+
+  responses.map(response => responder.responses[response].name).join(", ")
 }
 
 fn exact_and_rounded(number: Fraction) -> Text {

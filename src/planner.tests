@@ -43,3 +43,21 @@ test "ten suppliers and five equal shipments don't have each combination of ties
 
   expect best_within(1000, game, 100, List.filled(10, each(0, 1))) == Fraction(-40)
 }
+
+// Very many counts check each kind equally often, and it's only how often that matters.
+test "an office that checks two of six kinds doesn't have each way to pair them searched" {
+  var rng = random.new(each(1, 2, 3))
+  game = samples.inspection(edit rng, kinds: 6, checked: 2, suppliers: 2)
+  _ = best_within(500, game, steps: 100, margins: [1, 1])
+}
+
+// Odds can shift between the first two shipments at no cost, and their total is never whole.
+test "odds that shift among equal shipments aren't followed one step at a time" {
+  (checks, harms) = (samples.checks(kinds: 4, count: 1), [70, 50, 70, 50])
+  game = samples.game_of([
+    samples.supplier(checks, harms, savings: [50, 20, 50, 50], fine: 120),
+    samples.supplier(checks, harms, savings: [10, 20, 20, 10], fine: 40),
+  ])
+
+  _ = best_within(500, game, steps: 1_000_000, margins: [1, 2])
+}

@@ -7,6 +7,7 @@ import ./program { Fact, Program, all_hold }
 import ./reply { favored_among, is_predicted }
 import ./request { Request }
 import ./risk
+import ./sums { Sum }
 import ./terms
 
 // Returns a fact for each child of a branch, whose program is highest at these odds. Either it
@@ -22,7 +23,8 @@ pub fn cases(program: Program, facts: [Fact], odds: Odds, request: Request) -> L
     else most_overrated(program, facts, counts.nearest(odds, request.steps), request)
   if overrated is some((at, counted)) { return by_response(at, counted, facts, request) }
 
-  weights = fractional_sum(odds, request) else panic("whole counts that reach a bound settle it")
+  weights = sums.choose(request.game, odds, request.steps, used: facts.filter_map(sum_in))
+    else panic("whole counts that reach a bound settle it")
   sum = (odds.weigh(weights).mul_int(request.steps).div_rem_floor(odds.total) else never).quotient
   [:at_most(weights, sum), :more_than(weights, sum)]
 }
@@ -86,14 +88,9 @@ fn by_response(at: Size, counted: Size, facts: [Fact], request: Request) -> List
   predictions
 }
 
-// Returns the weights for a sum of the counts that isn't whole at these odds, if there is one.
-fn fractional_sum(odds: Odds, request: Request) -> List<Int>? {
-  claim if result is some(weights) { weights.size == odds.shares.size }
-
-  option = try odds.shares.find_where(share => not is_whole(share, odds, request.steps))
-  List.filled_by(odds.shares.size, at => Int(at == option))
-}
-
-fn is_whole(share: Integer, odds: Odds, steps: Int) -> Bool {
-  (share.mul_int(steps).div_rem_floor(odds.total) else never).remainder.is_zero()
+fn sum_in(fact: Fact) -> Sum? {
+  match fact {
+    :at_most(weights, _) | :more_than(weights, _) => weights
+    :predicted(_, _) | :close(_, _, _) | :not_close(_, _, _) => none
+  }
 }

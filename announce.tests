@@ -402,3 +402,9 @@ test "a plan's report names a close response that isn't counted" {
   report = "{plan(readme_example(), steps: 100, margins: [4])}"
   expect report.contains("Close responses:\n  supplier  cheat\n\n")
 }
+
+test "counting the leader's payoffs in cents doesn't weaken a limited plan's bound" {
+  cents = game_of([responder(1, [([-400, 0], [0, 0]), ([-400, -2000], [-3, 1])])])
+  found = plan_within(cents, steps: 10, margins: [0], limit: 1)
+  expect found.bound == Fraction(-120)
+}

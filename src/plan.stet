@@ -90,7 +90,7 @@ pub fn best(request: Request, limit: Int?) -> Plan {
   claim if limit is some(most) { result.programs_solved <= most }
   claim result.bound.is_equal_to(result.safe_payoff) or limit == result.programs_solved
 
-  Request { game, steps, margins } = request
+  Request { game, steps, margins, .. } = request
   fixed_safe_payoffs =
     List.filled_by(game.options.size, option => safety.fixed_safe_payoff(game, margins, option))
   best_fixed = fraction.find_highest(fixed_safe_payoffs)

@@ -7,6 +7,7 @@ import big { Integer }
 import ./counts
 import ./fraction
 import ./game { Responder }
+import ./grain
 import ./integers { sign }
 import ./odds { Odds }
 import ./reply { favored_among, for_leader, is_predicted }
@@ -91,7 +92,7 @@ fn constraints_for(fact: Fact, request: Request) -> List<Linear> {
     if request.allows(odds) and fact.holds(odds, request) { meets(odds, result) }
   }
 
-  Request { game, steps, margins } = request
+  Request { game, steps, margins, .. } = request
   match fact {
     :predicted(at, response) => prediction_constraints(game.responders[at], response, steps)
     :close(at, predicted, other) => {
@@ -191,20 +192,21 @@ pub fn Program.solve(self, best: Integer, request: Request, edit work: Work) -> 
     objective.push(term)
   }
 
-  // A worth is whole, so a program has to reach the next whole number to matter.
+  // A program has to reach the next whole grain to matter.
   steps = Integer.from_int(request.steps)
-  floor = fraction.reduced(best.add_int(1).mul_int(precision).sub_int(1), steps)
+  grain_value = request.grain.mul_int(precision)
+  reached = (best.div_rem_floor(request.grain) else never).quotient
+  floor = fraction.reduced(reached.add_int(1).mul(grain_value).sub_int(1), steps)
   spec limit = floor
   optimum = simplex.maximize(objective, @constraints, floor, edit work) else {
-    proof limit_holds_for_counts(self, objective, limit, best.value(), request)
+    proof limit_holds_for_counts(self, objective, limit, reached.value(), request)
     return none
   }
 
   value = optimum.value
-  bound = (value.numerator.mul(steps).div_rem_floor(value.denominator.mul_int(precision))
-    else never).quotient
-  proof limit_holds_for_counts(self, objective, value, bound.value(), request)
-  Solution { odds: optimum.odds, bound }
+  grains = value.numerator.mul(steps).div_rem_floor(value.denominator.mul(grain_value)) else never
+  proof limit_holds_for_counts(self, objective, value, grains.quotient.value(), request)
+  Solution { odds: optimum.odds, bound: grains.quotient.mul(request.grain) }
 }
 
 pub spec fn Fact.fits(self, request: Request) -> Bool {

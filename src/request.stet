@@ -1,7 +1,9 @@
 // What a plan is asked for, which is checked once, as it's made.
 
+import big { Integer }
 import ./counts { are_counts }
 import ./game { Game }
+import ./grain
 import ./odds { Odds }
 import ./safety { InvalidPlan, are_margins }
 
@@ -9,8 +11,10 @@ pub type Request {
   pub readonly game: Game,
   pub readonly steps: Int,
   pub readonly margins: List<Int>,
+  pub readonly grain: Integer,
 }
   claim @steps >= 1 and are_margins(@margins, @game)
+  claim grain.is_grain(@grain.value(), @game)
 
 pub fn Request.new(game: Game, steps: Int, margins: [Int]) -> Request fails InvalidPlan {
   claim succeeds == (steps >= 1 and are_margins(margins, game))
@@ -22,7 +26,7 @@ pub fn Request.new(game: Game, steps: Int, margins: [Int]) -> Request fails Inva
 
   if steps < 1 { fail :too_few_steps }
   safety.check_margins(game, margins)
-  Request { game, steps, margins }
+  Request { game, steps, margins, grain: grain.of(game) }
 }
 
 pub spec fn is_reason_to_refuse(

@@ -70,21 +70,23 @@ proof fn ceilings_cover_all_counts(program: Program, request: Request) {
   }
 }
 
-// If the objective stays below the value of a worth of `most` + 1, no counts are worth more than
-// `most`.
+// If the objective stays below one more grain than this, no counts are worth more than these
+// grains.
 proof fn limit_holds_for_counts(
   program: Program,
   objective: [read Term],
   limit: fraction.Fraction,
-  most: Int,
+  grains: Int,
   request: Request,
 ) {
   (top, bottom) = (limit.numerator.value(), limit.denominator.value())
+  size = request.grain.value()
+  most = grains * size
 
   require program.fits(request), objective.size == program.terms.size
   require every at, term in program.terms { objective[at] == term }
   require simplex.is_limit(limit, objective, program.constraints)
-  require top * request.steps < (most + 1) * precision * bottom
+  require top * request.steps < (most + size) * precision * bottom
 
   claim program.stays_within(most, request)
 
@@ -102,6 +104,8 @@ proof fn limit_holds_for_counts(
     }
 
     prove limit.is_at_least(objective_value(objective, odds), request.steps)
-    prove objective_value(objective, odds) < (most + 1) * precision
+    prove objective_value(objective, odds) < (most + size) * precision
+    grain.divides_safe_worth(size, request.game, request.margins, odds)
+    prove request.worth(odds) / size <= grains
   }
 }

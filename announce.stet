@@ -93,6 +93,7 @@ pub fn assess(game: Game, odds: Odds) -> Outcome {
 // the leader can expect if each responder does its worst among the responses within its margin of
 // its best reply. There has to be a margin for each responder, in its own unit.
 pub fn plan(game: Game, steps: Int, margins: [Int]) -> Plan fails InvalidPlan {
+  claim terminates
   claim succeeds == (steps >= 1 and safety.are_margins(margins, game))
   claim if fails reason { request.is_reason_to_refuse(reason, game, steps, margins) }
   claim if succeeds {
@@ -117,6 +118,7 @@ pub fn plan(game: Game, steps: Int, margins: [Int]) -> Plan fails InvalidPlan {
 // `bound`.
 pub fn plan_within(game: Game, steps: Int, margins: [Int], limit: Int) -> Plan fails InvalidPlan {
   require limit >= 1
+  claim terminates
   claim succeeds == (steps >= 1 and safety.are_margins(margins, game))
   claim if fails reason { request.is_reason_to_refuse(reason, game, steps, margins) }
   claim if succeeds {

@@ -8,7 +8,7 @@
 // Payoffs are compared as worths, which are whole (see `safety.as_payoff`). A limit doesn't change
 // the order of the steps.
 
-part proofs/planner
+part proofs/planner, proofs/planner_ends
 
 import big { Integer }
 import ./counts
@@ -20,7 +20,7 @@ import ./request { Request }
 import ./risk
 import ./safety
 import ./simplex { Work }
-import ./split
+import ./split { keys_left }
 
 // `bound` is a worth that no counts beat.
 pub data Found { counts: Odds, bound: Integer, work: Work }
@@ -29,6 +29,7 @@ pub data Found { counts: Odds, bound: Integer, work: Work }
 // better. They reach the bound, unless it took that many.
 pub fn best_counts(request: Request, start: Odds, limit: Int? = none) -> Found {
   proved require request.allows(start) and if limit is some(most) { most >= 1 }
+  claim terminates
   claim request.allows(result.counts) and result.work.limit == limit
   claim identical(result.counts, start) or request.worth(result.counts) > request.worth(start)
   claim request.is_bound(result.bound.value())
@@ -40,6 +41,7 @@ pub fn best_counts(request: Request, start: Odds, limit: Int? = none) -> Found {
   if search.solve([], all) is some(root) { pending.push(root, goes_before) }
 
   while pending.pop(goes_before) is some(branch) {
+    decreases total_size(pending.items(), request)
     invariant search.work.limit == limit and search.keeps_or_beats(start)
     invariant identical(search.request, request)
     invariant every each in pending.items() { each.is_bounded(request) }
@@ -131,6 +133,7 @@ fn Search.solve(edit self, take facts: List<Fact>, program: Program) -> Branch? 
 fn Search.explore(edit self, branch: Branch, all: Program) -> List<Branch>? {
   proved require branch.is_bounded(@request) and all.is_for([], @request)
   claim @follows(old self) and (result is not none or @work.is_spent())
+  claim if result is some(children) { total_size(children, @request) < branch.size(@request) }
   claim if result is some(children) {
     (every child in children { child.is_bounded(@request) }) and every odds: Odds {
       if all_hold(branch.facts, odds, @request) {
@@ -147,6 +150,10 @@ fn Search.explore(edit self, branch: Branch, all: Program) -> List<Branch>? {
   var children = List<Branch>()
   for at, case in cases {
     invariant @follows(old self) and every child in children { child.is_bounded(@request) }
+    invariant children.size <= at and every child in children {
+      keys_left(child.facts, @request) < keys_left(branch.facts, @request)
+    }
+
     invariant every earlier in 0..at {
       is_settled_or_kept(branch.facts, cases[earlier], @request, @best_worth.value(), children)
     }
@@ -157,6 +164,7 @@ fn Search.explore(edit self, branch: Branch, all: Program) -> List<Branch>? {
     }
   }
 
+  proof children_are_smaller(children, branch, @request)
   children
 }
 

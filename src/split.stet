@@ -1,5 +1,7 @@
 // How the search for a plan divides a branch, so that its program's optimum is ruled out.
 
+part proofs/split
+
 import big { Integer }
 import ./counts
 import ./odds { Odds }
@@ -9,13 +11,34 @@ import ./request { Request }
 import ./risk
 import ./sums { Sum }
 import ./terms
+import ./vectors
 
-// Returns a fact for each child of a branch, whose program is highest at these odds. Either it
-// overrates a responder there, or the odds aren't whole, since otherwise they'd have settled it.
+// Returns a fact for each child of a branch, whose program is highest at these odds.
 pub fn cases(program: Program, facts: [Fact], odds: Odds, request: Request) -> List<Fact> {
   proved require program.fits(request) and odds.shares.size == request.game.options.size
   proved require every fact in facts { fact.fits(request) }
-  claim leave_nothing_out(result, facts, request)
+  claim leave_nothing_out(result, facts, request) and result.size <= widest(request)
+  claim every case in result {
+    keys_left(facts + [case], request) < keys_left(facts, request)
+  }
+
+  chosen = choose(program, facts, odds, request)
+  if chosen.any(case => facts.has(case)) { panic("a split adds something to what a branch knows") }
+  prove every case in chosen {
+    keys_left(facts + [case], request) < keys_left(facts, request)
+  } by {
+    new_fact_uses_a_key(case, facts, request)
+  }
+
+  chosen
+}
+
+// Either the program overrates a responder at its best odds, or they aren't whole. Otherwise they
+// would have settled the branch.
+fn choose(program: Program, facts: [Fact], odds: Odds, request: Request) -> List<Fact> {
+  proved require program.fits(request) and odds.shares.size == request.game.options.size
+  proved require every fact in facts { fact.fits(request) }
+  claim leave_nothing_out(result, facts, request) and are_few_and_small(result, request)
 
   // A reply may hold only between whole counts. Fixing it shows that at once, where splitting the
   // counts could take a program for each step.
@@ -26,6 +49,7 @@ pub fn cases(program: Program, facts: [Fact], odds: Odds, request: Request) -> L
   weights = sums.choose(request.game, odds, request.steps, used: facts.filter_map(sum_in))
     else panic("whole counts that reach a bound settle it")
   sum = (odds.weigh(weights).mul_int(request.steps).div_rem_floor(odds.total) else never).quotient
+  proof sum_is_small(odds, weights, sum.value(), request.steps)
   [:at_most(weights, sum), :more_than(weights, sum)]
 }
 
@@ -44,7 +68,7 @@ fn most_overrated(program: Program, facts: [Fact], odds: Odds, request: Request)
   proved require program.fits(request) and odds.shares.size == request.game.options.size
   claim if result is some((at, counted)) { Fact.predicted(at, counted).fits(request) }
 
-  var found: (Size, Size)? = none, widest = Integer.from_int(0)
+  var found: (Size, Size)? = none, largest = Integer.from_int(0)
   for at, responder in request.game.responders {
     invariant if found is some((kind, response)) { Fact.predicted(kind, response).fits(request) }
 
@@ -58,7 +82,7 @@ fn most_overrated(program: Program, facts: [Fact], odds: Odds, request: Request)
 
     earned = terms.weigh(terms.earnings(responder, responder.responses[counted]), odds)
     gap = terms.weigh(program.terms[at], odds).sub(earned)
-    if gap.compare(widest) > 0 { (found, widest) = ((at, counted), gap) }
+    if gap.compare(largest) > 0 { (found, largest) = ((at, counted), gap) }
   }
 
   found
@@ -68,7 +92,7 @@ fn most_overrated(program: Program, facts: [Fact], odds: Odds, request: Request)
 fn by_response(at: Size, counted: Size, facts: [Fact], request: Request) -> List<Fact> {
   proved require Fact.predicted(at, counted).fits(request)
   proved require every fact in facts { fact.fits(request) }
-  claim leave_nothing_out(result, facts, request)
+  claim leave_nothing_out(result, facts, request) and are_few_and_small(result, request)
 
   for fact in facts {
     if fact is :predicted(kind, predicted) and kind == at {

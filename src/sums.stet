@@ -11,6 +11,10 @@ import ./odds { Odds }
 // A sum of the counts, given by a weight for each option.
 pub type Sum = List<Int>
 
+pub spec fn is_sum(weights: [Int], option_count: Int) -> Bool {
+  weights.size == option_count and every weight in weights { 0 <= weight <= 2 }
+}
+
 // Some options, by their positions.
 type Group = List<Size>
 
@@ -19,7 +23,7 @@ type Group = List<Size>
 pub fn choose(game: Game, odds: Odds, steps: Int, used: [Sum]) -> Sum? {
   proved require odds.shares.size == game.options.size
   proved require every sum in used { sum.size == odds.shares.size }
-  claim if result is some(sum) { sum.size == odds.shares.size }
+  claim if result is some(sum) { is_sum(sum, odds.shares.size) }
 
   var groups = fractional_groups(game, odds, steps)
   if groups.is_empty() {
@@ -73,7 +77,7 @@ fn fractional_groups_of(payoffs: [Int], odds: Odds, steps: Int) -> List<Group> {
 }
 
 fn sum_of(group: Group, option_count: Size) -> Sum {
-  claim result.size == option_count
+  claim is_sum(result, option_count)
 
   members = Set.of(group)
   List.filled_by(option_count, option => Int(members.has(option)))
@@ -82,11 +86,15 @@ fn sum_of(group: Group, option_count: Size) -> Sum {
 // If odds keep shifting from one group to another, the two together keep their total.
 fn pairs(used: [Sum], option_count: Size) -> List<Sum> {
   proved require every sum in used { sum.size == option_count }
-  claim every sum in result { sum.size == option_count }
+  claim every sum in result { is_sum(sum, option_count) }
 
   var groups = List<Sum>(), found = List<Sum>()
   for sum in used {
-    invariant every group in groups { group.size == option_count }
+    invariant every group in groups {
+      group.size == option_count and every weight in group { 0 <= weight <= 1 }
+    }
+
+    invariant every each in found { is_sum(each, option_count) }
 
     if groups.has(sum) or sum.any(weight => not 0 <= weight <= 1) { continue }
     for other in groups {

@@ -227,17 +227,21 @@ test "a game with 50,000 options gets its answer in good time" {
   expect best.payoff == Fraction(49_999) and best.best_fixed == 0
 }
 
-// One program settles these games, so what's timed is everything around the search. Work that grows
-// with the square of either count shows as this test running out of time.
-test "every call keeps up with many options, or many responders" {
-  (options, responders) = each((40_000, 2), (2, 40_000))
+// No response makes any difference to the leader.
+fn easy_game(options: Size, responders: Size) -> Game {
   var rng = random.new(1)
-  game = game_of(List.filled_by(responders, _ => {
+  game_of(List.filled_by(responders, _ => {
     leaders = List.filled_by(options, _ => rng.between(-99, 99))
     own = List.filled_by(2, _ => List.filled_by(options, _ => rng.between(-99, 99)))
     responder(rng.between(1, 9), own.map(payoffs => (leaders, payoffs)))
   }))
+}
 
+// One program settles these games, so what's timed is everything around the search. Work that grows
+// with the square of either count shows as this test running out of time.
+test "every call keeps up with many options, or many responders" {
+  (options, responders) = each((40_000, 2), (2, 40_000))
+  game = easy_game(options, responders)
   best = solve(game)
   expect best.programs_solved == 1 and assess(game, best.odds).payoff == best.payoff
   expect "{best}".lines().size > options + responders
@@ -407,4 +411,18 @@ test "counting the leader's payoffs in cents doesn't weaken a limited plan's bou
   cents = game_of([responder(1, [([-400, 0], [0, 0]), ([-400, -2000], [-3, 1])])])
   found = plan_within(cents, steps: 10, margins: [0], limit: 1)
   expect found.bound == Fraction(-120)
+}
+
+test "a plan's limit below 1 panics" {
+  sim.allow_panics(1)
+  (game, limit) = (readme_example(), each(0, -1))
+  expect tasks.isolated(() => plan_within(game, 100, [1], limit)) fails tasks.StopReport { .. }
+}
+
+test "a plan keeps up with many options, or many responders" {
+  set_time_limit(30s)
+  (options, responders) = each((40_000, 2), (2, 40_000))
+  best = plan(easy_game(options, responders), steps: 100, margins: List.filled(responders, 5))
+  expect best.programs_solved == 1 and best.gain() == Fraction(0)
+  expect "{best}".lines().size > options + responders
 }

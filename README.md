@@ -4,7 +4,8 @@ Finds the best random policy to commit to in public, when others will see the od
 their own interest. You give the leader's options, the kinds of responder with their likelihoods,
 and everyone's payoffs. You get the odds to announce, each predicted response, and the gain over
 any fixed choice, all as exact fractions. In game theory, that's the strong Stackelberg equilibrium
-of a Bayesian game.
+of a Bayesian game. It also finds [odds that can be published](#a-plan-that-can-be-published), in
+whole steps and with a safety margin.
 
 ## Using it
 
@@ -70,7 +71,73 @@ can't be a Map's keys or go in a Set, but their `chances()` can.
 **Mind the ties.** The best odds often leave a responder exactly indifferent, as above, and the
 prediction then counts on its settling the tie your way. Rounding the odds the wrong way can change
 its reply. `announce.assess(game, Odds([26, 74]))` gives the `replies` and `payoff` for odds of your
-own, with a share for each option, so you can see what a safety margin costs.
+own, with a share for each option. For odds that need no rounding and no goodwill, ask for a plan.
+
+## A plan that can be published
+
+A plan gives each option a whole count out of some number of steps, such as 100 for percents or 20
+for days. It also takes a margin for each responder. With the supplier from above:
+
+```stet
+game = Game(["inspect", "wave through"], [supplier])
+plan = announce.plan(game, steps: 100, margins: [1])
+Console.print("{plan}")
+```
+
+```text
+Counts to publish:
+  inspect       50 of 100
+  wave through  50 of 100
+
+Predicted responses:
+  supplier  comply
+
+Ordinary payoff, if each responder does as predicted:
+  this plan  -2
+
+Safe payoff, allowing for close responses, against the best fixed choice:
+  this plan       -2
+  always inspect  -4
+  gain            2
+```
+
+A response is *close* if its expected payoff to the responder trails the predicted one's by less
+than the margin. Of the predicted and close responses, the worst for the leader is *counted*, and
+the *safe payoff* is what the counted responses bring. A plan has the highest safe payoff of any
+counts. Here cheating trails by exactly 1, so it isn't close, but at 49 of 100 it would be. If any
+response is close, the report names it, and says if it's counted in the prediction's place.
+
+| Of a `Plan` | What it is |
+|-|-|
+| `counts` | Each option's steps, as published, so 50 and 50 |
+| `odds` | The odds that they make, whose shares have no common factor, so 1 and 1 |
+| `replies`, `payoff` | The predictions, ties and ordinary payoff, as in a `Policy` |
+| `risks[responder].close`, `.counted` | The positions of its close responses, and of the one that's counted |
+| `safe_payoff` | The least to expect, while each responder takes its predicted response or a close one |
+| `fixed_safe_payoffs`, `best_fixed` | Each single option's safe payoff, and which is best |
+| `gain()` | How far `safe_payoff` is above the best of those |
+| `bound`, `is_known_best()` | A safe payoff that no counts beat, and whether the plan reaches it, as it always does from `plan` |
+| `programs_solved` | How many linear programs the search took |
+
+- **`announce.plan_within(game, steps, margins, limit)`** solves at most `limit` linear programs, by
+  the same rules as `solve_within` below. Its counts are whole however early it stops.
+- **`announce.assess_with_margins(game, Odds([26, 74]), margins)`** gives the `replies`, `payoff`,
+  `risks` and `safe_payoff` for odds of your own.
+- **All three fail** with an `InvalidPlan` for steps below 1, a negative margin, or the wrong number
+  of margins.
+
+**To choose a margin,** ask how wrong you could be about the gap between two of that responder's
+payoffs, in its own unit. If each payoff may be off by up to 2, the gap may be off by 4, so a margin
+of 5 covers every response that could really be a best reply. A margin of 0 trusts your numbers
+exactly, and every tie to go your way. A margin of 1 is the least that doesn't rest on a tie. For a
+finer one, count that responder's payoffs in a smaller unit. Then try a few, to see what they cost:
+
+| Margin | Inspect | Safe payoff | Gain |
+|-:|-:|-:|-:|
+| 0 | 25 of 100 | -1 | 3 |
+| 1 | 50 of 100 | -2 | 2 |
+| 2 | 75 of 100 | -3 | 1 |
+| 3 or more | 100 of 100 | -4 | 0 |
 
 ## How it works, and how long it takes
 
@@ -122,6 +189,28 @@ early, but the bound stays far above them for a long time:
 | 20,000 | -43.255 | -15.724 | about 3.5 s |
 | none, which takes 435,136 | -43.255 | -43.255 | about 90 s |
 
+**The search for a plan** also branches on which responses are close, and on the counts. It always
+takes the branch with the highest bound, so it uses more memory the longer it runs. More steps
+seldom take longer. These are inspection games again:
+
+| Kinds | Checked each day | Suppliers | Harm of each kind | Steps | Margins | Time |
+|-:|-:|-:|-|-:|-:|-:|
+| 3, as in the demo | 1 | 3 | different | 100 or 1,000,000 | 1 | under 0.01 s |
+| 10 | 1 | 5 | different | 100 or 1,000,000 | 2 | about 1 s |
+| 10 | 1 | 5 | different | 20 | 2 | under 2 s |
+| 10 | 1 | 10 | different | 100 | 2 | about 5 s |
+| 10 | 3, which makes 120 options | 2 | different | 100 | 1 | under 1 s |
+| 13 | 4, which makes 715 options | 2 | different | 100 | 1 | about 60 s |
+| 15 | 4, which makes 1,365 options | 2 | different | 100 | 1 | over 180 s |
+
+The game with equal harms needs a limit here too. In 100 steps, with margins of 1:
+
+| Limit | Safe payoff | Bound | Time |
+|-:|-:|-:|-:|
+| 1 | -44.75 | -11.65 | under 0.01 s |
+| 2,000 | -44.2 | -24.9 | under 1.5 s |
+| 20,000 | -44.2 | -33.45 | about 14 s |
+
 ## What's proved, and what's tested
 
 Proved, for every policy that's returned, whatever the size of the game and however early it stops:
@@ -151,11 +240,32 @@ The first three are also proved of `assess`. These are proved too:
   zero, and says which of the two it is.
 - No index in this package is out of range, and the search always has odds to return.
 
+Proved, for every plan that's returned, however early it stops:
+- The counts are whole, none is negative, and they add up to the steps. Each chance is its count
+  over the steps. The replies, ties and ordinary payoff are right for exactly those odds, as above.
+- `close` names exactly the close responses, each once and in order. `counted` is the worst for the
+  leader of those and the predicted one. Among equals it's the predicted one, and else the first.
+- The safe payoff is exactly what the counted responses bring, and **no choice of predicted and
+  close responses brings less.** Each of `fixed_safe_payoffs` is `==` to the one that
+  `assess_with_margins` gives for always taking that option.
+- **No counts have a safe payoff above `bound`.** `is_known_best()` is true just when that's the
+  plan's own. **From `plan` it always is.** From `plan_within`, `programs_solved` is at most the
+  limit, and it's exactly the limit if the plan isn't known to be the best.
+- No single option has a higher safe payoff, and the gain is exactly the difference from the best.
+  `best_fixed` is the first of the best, and it gets every step unless the safe payoff is higher.
+
+What those say of replies, close and counted responses and both payoffs is also proved of
+`assess_with_margins`. All three calls are proved to end, and to refuse just the steps and margins
+listed above, with a reason that's true.
+
 Checked on every call, with a panic if it fails:
 - That each division in the linear programs, and in putting a fraction or odds in lowest terms, is
   exact. So a slip there can't give a wrong answer, but it's only tested that this panic never
   happens. That's what keeps "every game that isn't refused gets an answer" from being proved
   outright.
+- That the divisions that tighten a plan's constraints and bounds are exact too, and that each
+  branch that isn't settled can be split in a new way. The proof that the search ends counts a panic
+  as an end, and it's only tested that these never happen.
 
 Only tested:
 - That a higher limit never brings a lower payoff, and that a limit of at least what `solve` takes
@@ -163,7 +273,8 @@ Only tested:
 - That a limited search returns the best odds that it has found, with a bound as low as it has
   shown, and that `programs_solved` leaves out no program.
 - That a responder with a likelihood of zero doesn't change which of several best mixes is returned.
-- That the search prunes well, and that many options don't make a call stall.
+- The same three things of plans, with the safe payoff in place of the payoff.
+- That the searches prune well, and that many options or many steps don't make a call stall.
 - Everything in the printed report: its wording, its rounding, which number is beside which name,
   and that it says when the search stopped at its limit. So are the wording of refusals and
   `Fraction.to_float`.
@@ -172,4 +283,5 @@ The proofs rest on the claims of the `big` package and of std, and suppose that 
 don't run out, and that the counts of linear programs and of their steps fit an Int. As a check on
 what the claims say, tests also compare whole games with plain models that share nothing with the
 search: generated small ones, and seven with 10 to 40 options and responses (`stet test --scripts`).
-Others give the simplex method programs on which it would cycle without its rule against that.
+Small plans are compared with a model that tries all the counts. Other tests give the simplex method
+programs on which it would cycle without its rule against that.

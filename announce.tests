@@ -426,3 +426,11 @@ test "a plan keeps up with many options, or many responders" {
   expect best.programs_solved == 1 and best.gain() == Fraction(0)
   expect "{best}".lines().size > options + responders
 }
+
+test "each margin costs what the README's table says" {
+  (margin, inspected, safe) =
+    each((0, 25, -1), (1, 50, -2), (2, 75, -3), (3, 100, -4), (99, 100, -4))
+  best = plan(readme_example(), steps: 100, margins: [margin])
+  expect best.counts[0] == inspected and best.safe_payoff == Fraction(safe)
+  expect best.gain() == Fraction(safe + 4)
+}

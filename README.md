@@ -123,8 +123,8 @@ response is close, the report names it, and says if it's counted in the predicti
   the same rules as `solve_within` below. Its counts are whole however early it stops.
 - **`announce.assess_with_margins(game, Odds([26, 74]), margins)`** gives the `replies`, `payoff`,
   `risks` and `safe_payoff` for odds of your own.
-- **All three fail** with an `InvalidPlan` for steps below 1, a negative margin, or the wrong number
-  of margins.
+- **These calls fail** with an `InvalidPlan` for steps below 1, a negative margin, or the wrong
+  number of margins.
 
 **To choose a margin,** ask how wrong you could be about the gap between two of that responder's
 payoffs, in its own unit. If each payoff may be off by up to 2, the gap may be off by 4, so a margin
@@ -255,8 +255,8 @@ Proved, for every plan that's returned, however early it stops:
   `best_fixed` is the first of the best, and it gets every step unless the safe payoff is higher.
 
 What those say of replies, close and counted responses and both payoffs is also proved of
-`assess_with_margins`. All three calls are proved to end, and to refuse just the steps and margins
-listed above, with a reason that's true.
+`assess_with_margins`. It, `plan` and `plan_within` are proved to end, and to refuse just the steps
+and margins listed above, with a reason that's true.
 
 Checked on every call, with a panic if it fails:
 - That each division in the linear programs, and in putting a fraction or odds in lowest terms, is

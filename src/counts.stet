@@ -20,7 +20,6 @@ pub fn certain(option: Size, option_count: Size, steps: Int) -> Odds {
 
   var counts = List.filled(option_count, Integer.from_int(0))
   counts[option] = Integer.from_int(steps)
-  prove counts[option].value() == steps
   Odds.of_integers(counts) catch _ { never }
 }
 
@@ -117,7 +116,6 @@ pub fn winning(tie: Tie, steps: Int) -> List<Linear> {
     vectors.dot_equals(1, values(both), weight.value(), own, 1, leaders, values(odds.shares))
     lowest_is_weighed(odds, leaders, lowest.value())
     prove weight.value() > 0 and weight.value() + odds.weighed(leaders) >= 1
-    if odds.weighed(own) > 0 { mul_monotonic(1, odds.weighed(own), weight.value()) }
   }
 
   [no_worse, at_least(Integer.from_int(Int(is_rival_first)), both, steps)]

@@ -6,7 +6,6 @@ import ./divisors
 import ./fraction { exact_quotient }
 import ./game { Game, Responder }
 import ./odds { Odds }
-import ./reply { favored_among, for_leader, is_favored }
 import ./risk { at_worst }
 import ./safety { safe_worth, safe_worth_below }
 import ./vectors { values }
@@ -23,9 +22,7 @@ pub fn of(game: Game) -> Integer {
   }
 
   grain = if common.is_zero() { Integer.from_int(1) } else { common }
-  for at, responder in game.responders {
-    invariant every earlier in game.responders[..at] { is_grain_of(grain.value(), earlier) }
-
+  for responder in game.responders {
     for done, response in responder.responses {
       invariant every earlier in responder.responses[..done] {
         divides_worth(grain.value(), responder.likelihood, earlier.leader_payoffs)
@@ -88,11 +85,6 @@ pub proof fn divides_safe_worth(grain: Int, game: Game, margins: [Int], odds: Od
 
   prove every at, responder in game.responders {
     (responder.likelihood * at_worst(responder, odds, margins[at])) % grain == 0
-  } by {
-    prove is_favored(responder, odds, favored_among(responder, odds, responder.responses.size))
-    prove every response in 0..responder.responses.size {
-      (responder.likelihood * for_leader(responder, odds, response)) % grain == 0
-    }
   }
 
   prove every end in 0..=margins.size { safe_worth_below(end, game, margins, odds) % grain == 0 }

@@ -42,8 +42,6 @@ pub fn best_counts(request: Request, start: Odds, limit: Int? = none) -> Found {
 
   while pending.pop(goes_before) is some(branch) {
     decreases total_size(pending.items(), request)
-    invariant search.work.limit == limit and search.keeps_or_beats(start)
-    invariant identical(search.request, request)
     invariant every each in pending.items() { each.is_bounded(request) }
     invariant every odds: Odds {
       if request.allows(odds) {
@@ -69,8 +67,6 @@ fn worth(odds: Odds, request: Request) -> Integer {
 
   var sum = Integer.from_int(0)
   for at, responder in request.game.responders {
-    invariant sum.value() == safety.safe_worth_below(at, request.game, request.margins, odds)
-
     predicted = reply.predict(responder, odds).response
     found = risk.assess(responder, odds, request.margins[at], predicted)
     proof risk.counted_is_worst(found, responder, odds, request.margins[at], predicted)
@@ -149,7 +145,7 @@ fn Search.explore(edit self, branch: Branch, all: Program) -> List<Branch>? {
   cases = split.cases(program, branch.facts, branch.solution.odds, @request)
   var children = List<Branch>()
   for at, case in cases {
-    invariant @follows(old self) and every child in children { child.is_bounded(@request) }
+    // There's at most one child for each case, and each has less left to learn than its parent.
     invariant children.size <= at and every child in children {
       keys_left(child.facts, @request) < keys_left(branch.facts, @request)
     }
@@ -178,16 +174,7 @@ fn narrowed(program: Program, facts: [Fact], request: Request) -> Program {
   }
 
   var narrower = copy program
-  for at, fact in facts {
-    invariant narrower.fits(request)
-    invariant every odds: Odds {
-      if program.covers(odds, request) and all_hold(facts[..at], odds, request) {
-        narrower.covers(odds, request)
-      }
-    }
-
-    narrower.add(fact, request)
-  }
+  for fact in facts { narrower.add(fact, request) }
 
   narrower
 }

@@ -10,7 +10,7 @@ import ./game { Responder }
 import ./grain
 import ./integers { sign }
 import ./odds { Odds }
-import ./reply { favored_among, for_leader, is_predicted }
+import ./reply { is_predicted }
 import ./request { Request }
 import ./risk { at_worst, is_within_margin, may_take }
 import ./safety
@@ -55,7 +55,6 @@ pub fn Program.add(edit self, fact: Fact, request: Request) {
 
   spec before = old self
   for constraint in take constraints_for(fact, request) {
-    invariant every each in @constraints { each.size == request.game.options.size }
     invariant every odds: Odds {
       if request.allows(odds) and meets(odds, before.constraints) and fact.holds(odds, request) {
         meets(odds, @constraints)
@@ -81,7 +80,6 @@ fn earnings(responder: Responder, response: Size) -> Term {
   claim caps_safe_payoff(result, responder, response)
 
   term = terms.earnings(responder, responder.responses[response])
-  proof earnings_cap_safe_payoff(term, responder, response)
   term
 }
 
@@ -118,8 +116,6 @@ fn prediction_constraints(responder: Responder, response: Size, steps: Int) -> L
 
   var constraints = List<Linear>()
   for rival in 0..responder.responses.size {
-    invariant follow_from_prediction(constraints, responder, response, steps)
-
     added = counts.winning(search.tie_with(responder, response, rival), steps)
     constraints.append(added)
   }

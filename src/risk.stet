@@ -64,8 +64,6 @@ pub fn safe_payoff_under(
   cutoff = i128(responses[predicted].responder_payoffs[option]) - margin
   var counted = predicted
   for other, response in responses {
-    invariant is_worst_under(responder, option, cutoff, counted, predicted, other)
-
     if response.responder_payoffs[option] > cutoff
         and response.leader_payoffs[option] < responses[counted].leader_payoffs[option] {
       counted = other

@@ -7,7 +7,7 @@ import ./game { Game }
 import ./odds { Odds }
 import ./outcome { Outcome }
 import ./reply { Reply, for_leader }
-import ./risk { Risk, at_worst, may_take }
+import ./risk { Risk, at_worst }
 
 pub data SafeOutcome {
   odds: Odds,
@@ -115,7 +115,6 @@ pub fn as_payoff(worth: Integer, total: Integer, game: Game) -> Fraction {
     sum = sum.add_int(responder.likelihood)
   }
 
-  prove sum.value() == likelihoods(game)
   fraction.reduced(worth, sum.mul(total))
 }
 
@@ -243,11 +242,5 @@ pub proof fn right_outcome_is_safe(found: SafeOutcome, game: Game, margins: [Int
       risk.counted_is_worst(found.risks[kind], responder, odds, margins[kind], predicted)
       prove at_worst(responder, odds, margins[kind]) <= for_leader(responder, odds, taken[kind])
     }
-
-    prove every end in 0..=taken.size {
-      safe_worth_below(end, game, margins, odds) <= brought_by(taken, game, odds, end)
-    }
-
-    mul_monotonic(safe_worth(game, margins, odds), brought_by(taken, game, odds, taken.size), scale)
   }
 }

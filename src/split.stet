@@ -70,8 +70,6 @@ fn most_overrated(program: Program, facts: [Fact], odds: Odds, request: Request)
 
   var found: (Size, Size)? = none, largest = Integer.from_int(0)
   for at, responder in request.game.responders {
-    invariant if found is some((kind, response)) { Fact.predicted(kind, response).fits(request) }
-
     predicted = reply.predict(responder, odds).response
     counted = risk.assess(responder, odds, request.margins[at], predicted).counted
 

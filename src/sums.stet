@@ -94,8 +94,6 @@ fn pairs(used: [Sum], option_count: Size) -> List<Sum> {
       group.size == option_count and every weight in group { 0 <= weight <= 1 }
     }
 
-    invariant every each in found { is_sum(each, option_count) }
-
     if groups.has(sum) or sum.any(weight => not 0 <= weight <= 1) { continue }
     for other in groups {
       found.push(List.filled_by(option_count, at => sum[at] + other[at]))

@@ -40,7 +40,4 @@ proof fn children_are_smaller(children: [Branch], branch: Branch, request: Reque
   prove every child in children { child.size(request) <= largest } by {
     deeper_trees_are_larger(keys_left(child.facts, request), depth - 1, request)
   }
-
-  prove total_size(children, request) <= children.size * largest
-  mul_monotonic(children.size, split.widest(request), largest)
 }

@@ -41,12 +41,6 @@ spec fn follow_from_prediction(
   }
 }
 
-proof fn earnings_cap_safe_payoff(term: [Linear], responder: Responder, response: Int) {
-  require responder.fits(terms.option_count(responder)), 0 <= response < responder.responses.size
-  require terms.is_earnings(term, responder, responder.responses[response])
-  claim caps_safe_payoff(term, responder, response)
-}
-
 proof fn ceilings_cover_all_counts(program: Program, request: Request) {
   responders = request.game.responders
 
@@ -55,18 +49,6 @@ proof fn ceilings_cover_all_counts(program: Program, request: Request) {
 
   claim every odds: Odds {
     if request.allows(odds) { program.covers(odds, request) }
-  } by {
-    prove every at, responder in responders {
-      is_high_enough(program.terms[at], responder, odds, request.margins[at])
-    } by {
-      predicted = favored_among(responder, odds, responder.responses.size)
-      prove is_predicted(responder, odds, predicted)
-      mul_monotonic(
-        at_worst(responder, odds, request.margins[at]),
-        for_leader(responder, odds, predicted),
-        weight_of(responder),
-      )
-    }
   }
 }
 

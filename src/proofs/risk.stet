@@ -95,15 +95,8 @@ proof fn worst_under_option_is_counted(
         and for_leader(responder, odds, other) == leaders_under(responder, option, other) * total
     } by {
       certain_odds_weigh_one_payoff(odds, option, responder.responses[other].responder_payoffs)
-      certain_odds_weigh_one_payoff(odds, option, responder.responses[other].leader_payoffs)
     }
 
-    prove every other in 0..count {
-      is_within_margin(responder, odds, margin, other, predicted)
-        == (own_under(responder, option, other) > cutoff)
-    }
-
-    prove may_take(responder, odds, margin, counted, predicted)
     prove is_least(for_leader(responder, odds, counted), responder, odds, margin, predicted)
   }
 }
@@ -131,9 +124,6 @@ pub proof fn equal_odds_run_one_risk(responder: Responder, a: Odds, b: Odds, mar
     equal_odds_rank_alike(responder, a, b, margin, worst, other)
   }
 
-  prove is_favored(responder, a, best) and is_favored(responder, b, best)
-  prove may_take(responder, a, margin, worst, best) and may_take(responder, b, margin, worst, best)
-  prove at_worst(responder, a, margin) == for_leader(responder, a, worst)
   prove at_worst(responder, b, margin) == for_leader(responder, b, worst)
   equal_odds_weigh_alike(a, b, responder.responses[worst].leader_payoffs)
 }
@@ -154,9 +144,6 @@ proof fn equal_odds_rank_alike(
   claim is_within_margin(responder, a, margin, x, y) == is_within_margin(responder, b, margin, x, y)
 
   equal_odds_weigh_alike(a, b, responder.responses[x].responder_payoffs)
-  equal_odds_weigh_alike(a, b, responder.responses[y].responder_payoffs)
-  equal_odds_weigh_alike(a, b, responder.responses[x].leader_payoffs)
-  equal_odds_weigh_alike(a, b, responder.responses[y].leader_payoffs)
   (ours, theirs) = (a.total.value(), b.total.value())
   our_lead = for_responder(responder, a, y) - for_responder(responder, a, x)
   their_lead = for_responder(responder, b, y) - for_responder(responder, b, x)
@@ -184,7 +171,4 @@ pub proof fn counted_is_worst(
 ) {
   require is_favored(responder, odds, predicted), risk.is_right(responder, odds, margin, predicted)
   claim for_leader(responder, odds, risk.counted) == at_worst(responder, odds, margin)
-
-  prove may_take(responder, odds, margin, risk.counted, predicted)
-  prove is_least(for_leader(responder, odds, risk.counted), responder, odds, margin, predicted)
 }

@@ -64,10 +64,6 @@ proof fn keys_tell_facts_apart(a: Fact, b: Fact) {
   require key_of(a) == key_of(b)
   claim a == b
 
-  prove key_of(a)[0] == key_of(b)[0]
-    and key_of(a)[1] == key_of(b)[1]
-    and key_of(a)[2..] == key_of(b)[2..]
-
   if a is :at_most(_, sum) and b is :at_most(_, other) { sum.equals_by_value(other) }
   if a is :more_than(_, sum) and b is :more_than(_, other) { sum.equals_by_value(other) }
 }
@@ -96,6 +92,4 @@ proof fn sum_is_small(odds: Odds, weights: [Int], sum: Int, steps: Int) {
   prove every end in 0..=weights.size {
     0 <= vectors.dot_below(end, weights, shares) <= 2 * shares[..end].sum()
   }
-
-  prove 0 <= weighed <= 2 * total
 }

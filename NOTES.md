@@ -1,7 +1,12 @@
 # Notes
 
 ## Open questions about the spec
-None.
+- **May minimums make a plan worse than the best single option?** They can force that: in the
+  README's example, with a margin of 3 and minimums of 0 and 10, the best counts have a safe payoff
+  of -5.6, and always inspecting has -4. The ticket for minimums doesn't mention it, and SPEC.md and
+  rule 12 say that a result is never worse than a single option. So for now those minimums are
+  refused, with both numbers, and a gain is never negative. An office that has to keep its minimums
+  at any cost would want that plan anyway, which needs the owner to change rule 12.
 
 ## Rules that must always hold
 1. The announced odds are exact fractions, none is negative, and they add up to one.
@@ -23,8 +28,9 @@ Rules 4 and 6, and the bound in rule 8, are about a policy. A plan has these in 
     best replies to exactly those odds.
 11. The safe payoff is exactly the least that I can expect while every responder takes its predicted
     response or a close one. That goes for odds of my own too.
-12. No single option has a higher safe payoff than the plan. Nor do any other counts, unless I'm
-    told that the search stopped at my limit, and then none beats the bound.
+12. No single option has a higher safe payoff than the plan. Nor do any other counts that meet my
+    minimums, unless I'm told that the search stopped at my limit, and then none beats the bound.
+13. Every plan that I get gives each option at least its minimum, however early the search stops.
 
 ## Other rules
 The owner has settled these three readings of the spec:
@@ -72,3 +78,17 @@ For plans and margins:
 - Steps below 1, the wrong number of margins and a negative margin are refused, with the first of
   those reasons that applies. Any other Ints are allowed. A responder with a likelihood of zero
   needs a margin too.
+
+For minimums:
+- No minimums are the same as a zero for each option, and the plan gives back those zeros. An empty
+  list is the wrong number of minimums.
+- After the reasons above, the wrong number of minimums, a negative one and a sum above the steps
+  are refused, with the first of those reasons that applies, and the first negative one's option.
+- The fixed choices, and the gain over them, take no notice of minimums. A single option is only
+  announced if it meets them. Counts that are just as safe as the best one are a plan, with no gain.
+- If the best counts that were found are less safe than the best single option, the minimums are
+  refused. The reason says whether no counts can be as safe, or the limit came before that was
+  known. A higher limit never turns a plan into a refusal.
+- Minimums that use up the steps take no linear program, so their plan is known to be the best at
+  any limit.
+- A report only mentions minimums if one is above zero.

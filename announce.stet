@@ -95,7 +95,10 @@ pub fn assess(game: Game, odds: Odds) -> Outcome {
 pub fn plan(game: Game, steps: Int, margins: [Int]) -> Plan fails InvalidPlan {
   claim terminates
   claim succeeds == (steps >= 1 and safety.are_margins(margins, game))
-  claim if fails reason { request.is_reason_to_refuse(reason, game, steps, margins) }
+  claim if fails reason {
+    request.is_reason_to_refuse(reason, game, steps, margins, request.or_zeros(none, game))
+  }
+
   claim if succeeds {
     result.is_for(game, steps, margins) and result.is_known_best()
   }
@@ -120,7 +123,10 @@ pub fn plan_within(game: Game, steps: Int, margins: [Int], limit: Int) -> Plan f
   require limit >= 1
   claim terminates
   claim succeeds == (steps >= 1 and safety.are_margins(margins, game))
-  claim if fails reason { request.is_reason_to_refuse(reason, game, steps, margins) }
+  claim if fails reason {
+    request.is_reason_to_refuse(reason, game, steps, margins, request.or_zeros(none, game))
+  }
+
   claim if succeeds {
     result.is_for(game, steps, margins) and result.programs_solved <= limit
   }

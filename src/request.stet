@@ -4,6 +4,7 @@ import big { Integer }
 import ./counts { are_counts }
 import ./game { Game }
 import ./grain
+import ./minimums { Minimums, are_minimums }
 import ./odds { Odds }
 import ./safety { InvalidPlan, are_margins }
 
@@ -11,22 +12,38 @@ pub type Request {
   pub readonly game: Game,
   pub readonly steps: Int,
   pub readonly margins: List<Int>,
+  pub readonly minimums: Minimums,
   pub readonly grain: Integer,
 }
   claim @steps >= 1 and are_margins(@margins, @game)
+  claim @minimums.fit(@game.options.size, @steps)
   claim grain.is_grain(@grain.value(), @game)
 
-pub fn Request.new(game: Game, steps: Int, margins: [Int]) -> Request fails InvalidPlan {
-  claim succeeds == (steps >= 1 and are_margins(margins, game))
+pub fn Request.new(game: Game, steps: Int, margins: [Int], least: [Int]? = none) -> Request
+    fails InvalidPlan {
+  spec given = or_zeros(least, game)
+
+  claim succeeds == is_request(game, steps, margins, given)
   claim if succeeds {
-    result.game == game and result.steps == steps and result.margins == margins
+    result.game == game
+      and result.steps == steps
+      and result.margins == margins
+      and result.minimums.counts == given
   }
 
-  claim if fails reason { is_reason_to_refuse(reason, game, steps, margins) }
+  claim if fails reason { is_reason_to_refuse(reason, game, steps, margins, given) }
 
   if steps < 1 { fail :too_few_steps }
   safety.check_margins(game, margins)
-  Request { game, steps, margins, grain: grain.of(game) }
+  checked = Minimums(least else List.filled(game.options.size, 0), game, steps)
+  Request { game, steps, margins, minimums: checked, grain: grain.of(game) }
+}
+
+// Giving no minimums is the same as giving a zero for each option.
+pub spec fn or_zeros(least: [Int]?, game: Game) -> [Int] { least else game.options.map(_ => 0) }
+
+pub spec fn is_request(game: Game, steps: Int, margins: [Int], least: [Int]) -> Bool {
+  steps >= 1 and are_margins(margins, game) and are_minimums(least, game, steps)
 }
 
 pub spec fn is_reason_to_refuse(
@@ -34,8 +51,11 @@ pub spec fn is_reason_to_refuse(
   game: Game,
   steps: Int,
   margins: [Int],
+  least: [Int],
 ) -> Bool {
-  if steps < 1 { reason is :too_few_steps } else { reason.is_fault_of(margins, game) }
+  if steps < 1 { return reason is :too_few_steps }
+  if not are_margins(margins, game) { return reason.is_fault_of(margins, game) }
+  minimums.is_first_fault(reason, least, game, steps)
 }
 
 // Whether these shares could be the plan's counts.

@@ -21,8 +21,14 @@ pub data SafeOutcome {
   safe_payoff: Fraction,
 }
 
-// Why some steps or margins were refused.
-pub type InvalidPlan = too_few_steps | wrong_margin_count | negative_margin(responder: Text)
+// Why some steps, margins or minimums were refused.
+pub type InvalidPlan =
+  | too_few_steps
+  | wrong_margin_count
+  | negative_margin(responder: Text)
+  | wrong_minimum_count
+  | negative_minimum(option: Text)
+  | minimums_above_steps
 
 InvalidPlan is Shown {
   fn text(self) -> Text {
@@ -30,6 +36,9 @@ InvalidPlan is Shown {
       :too_few_steps => "a plan needs at least one step"
       :wrong_margin_count => "there has to be one margin for each responder"
       :negative_margin(responder) => "responder \"{responder}\" has a negative margin"
+      :wrong_minimum_count => "there has to be one minimum for each option"
+      :negative_minimum(option) => "option \"{option}\" has a negative minimum"
+      :minimums_above_steps => "the minimums add up to more than the steps"
     }
   }
 }
@@ -131,10 +140,10 @@ pub spec fn are_margins(margins: [Int], game: Game) -> Bool {
 // Whether the margins really have this fault, for a responder with the name that it gives.
 pub spec fn InvalidPlan.is_fault_of(self, margins: [Int], game: Game) -> Bool {
   match self {
-    :too_few_steps => false
     :wrong_margin_count => margins.size != game.responders.size
     :negative_margin(name) => margins.size == game.responders.size
       and any kind, margin in margins { margin < 0 and name == game.responders[kind].name }
+    else => false
   }
 }
 

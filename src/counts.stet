@@ -13,20 +13,15 @@ pub spec fn are_counts(odds: Odds, option_count: Int, steps: Int) -> Bool {
   odds.shares.size == option_count and odds.total.value() == steps
 }
 
-// Returns the counts that give one option every step.
-pub fn certain(option: Size, option_count: Size, steps: Int) -> Odds {
-  proved require option < option_count and steps >= 1
-  claim are_counts(result, option_count, steps) and result.is_certain(option)
-
-  var counts = List.filled(option_count, Integer.from_int(0))
-  counts[option] = Integer.from_int(steps)
-  Odds.of_integers(counts) catch _ { never }
-}
-
 // Rounds each option's steps down, and gives those left over to the options that lost the most.
 pub fn nearest(odds: Odds, steps: Int) -> Odds {
   proved require steps >= 1
   claim are_counts(result, odds.shares.size, steps)
+
+  // No option loses a whole step, so odds that meet a minimum give counts that do.
+  claim every option, share in odds.shares {
+    (result.shares[option].value() + 1) * odds.total.value() > share.value() * steps
+  }
 
   var counts = List<Integer>(), lost = List<Integer>(), left = Integer.from_int(steps)
   for option, share in odds.shares {

@@ -15,7 +15,7 @@ test "the steps that rounding leaves go to the options that lost the most" {
   expect nearest(Odds([9, 11, 13]), 100).shares == linear([27, 33, 40])
   expect nearest(Odds([1, 0, 1, 1]), 2).shares == linear([1, 0, 1, 0])
   expect nearest(Odds([13, 37]), 100).shares == linear([26, 74])
-  expect nearest(Odds([0, 5]), Int.max_value()).shares == certain(1, 2, Int.max_value()).shares
+  expect nearest(Odds([0, 5]), Int.max_value()).shares == linear([0, Int.max_value()])
 }
 
 test "a constraint is raised to the next value that counts can give" {

@@ -1,6 +1,8 @@
 // The least count that a plan has to give each option.
 
+import big { Integer }
 import ./game { Game }
+import ./odds { Odds }
 import ./safety { InvalidPlan }
 
 // `spare` is how many of the steps are left once each option has its minimum.
@@ -33,6 +35,19 @@ pub fn Minimums.new(counts: [Int], game: Game, steps: Int) -> Minimums fails Inv
   Minimums { counts, spare }
 }
 
+// Returns the counts that give each option its minimum, and one option all the spare steps too.
+pub fn Minimums.topped_up(self, option: Size) -> Odds {
+  spec steps = @counts.sum() + @spare
+
+  proved require option < @counts.size and steps >= 1
+  claim result.total.value() == steps and @are_met(result, steps)
+  claim if @allow_always(option) { result.is_certain(option) }
+
+  var shares = @counts.map(count => Integer.from_int(count))
+  shares[option] = shares[option].add_int(@spare)
+  Odds.of_integers(shares) catch _ { never }
+}
+
 pub spec fn are_minimums(counts: [Int], game: Game, steps: Int) -> Bool {
   counts.size == game.options.size
     and (every count in counts { count >= 0 })
@@ -53,4 +68,16 @@ pub spec fn is_first_fault(reason: InvalidPlan, counts: [Int], game: Game, steps
 
 pub spec fn Minimums.fit(self, option_count: Int, steps: Int) -> Bool {
   @counts.size == option_count and @counts.sum() + @spare == steps >= 1
+}
+
+// Whether these odds, which may not be whole, give each option at least its minimum of the steps.
+pub spec fn Minimums.are_met(self, odds: Odds, steps: Int) -> Bool {
+  odds.shares.size == @counts.size and every option, count in @counts {
+    odds.shares[option].value() * steps >= count * odds.total.value()
+  }
+}
+
+// Whether this option may have every step.
+pub spec fn Minimums.allow_always(self, option: Int) -> Bool {
+  every other, count in @counts { other == option or count == 0 }
 }

@@ -67,9 +67,17 @@ pub fn all_counts(option_count: Int, steps: Int) -> List<List<Int>> {
   all
 }
 
-pub fn best_safe_payoff(game: Game, steps: Int, margins: [Int]) -> Fraction {
-  var payoffs =
-    all_counts(game.options.size, steps).map(counts => safe_payoff(game, counts, margins))
+pub fn meets(counts: [Int], minimums: [Int]) -> Bool {
+  for option, minimum in minimums {
+    if counts[option] < minimum { return false }
+  }
+
+  true
+}
+
+pub fn best_safe_payoff(game: Game, steps: Int, margins: [Int], minimums: [Int] = []) -> Fraction {
+  allowed = all_counts(game.options.size, steps).filter(counts => meets(counts, minimums))
+  var payoffs = allowed.map(counts => safe_payoff(game, counts, margins))
   payoffs.sort_with((a, b) => a.compare(b) > 0)
   payoffs[0]
 }

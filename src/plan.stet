@@ -3,7 +3,6 @@
 part proofs/plan
 
 import big { Integer }
-import ./counts { certain }
 import ./fraction { Fraction }
 import ./game { Game }
 import ./odds { Odds, in_lowest_terms }
@@ -94,7 +93,7 @@ pub fn best(request: Request, limit: Int?) -> Plan {
   fixed_safe_payoffs =
     List.filled_by(game.options.size, option => safety.fixed_safe_payoff(game, margins, option))
   best_fixed = fraction.find_highest(fixed_safe_payoffs)
-  start = certain(best_fixed, game.options.size, steps)
+  start = request.minimums.topped_up(best_fixed)
   found = planner.best_counts(request, start, limit)
   assessed = assess(found.counts, request)
   bound = safety.as_payoff(found.bound, Integer.from_int(steps), game)

@@ -1,4 +1,5 @@
-// The search for the counts with the highest safe payoff, by branch and bound.
+// The search for the counts with the highest safe payoff, by branch and bound. Here, counts are
+// only those that meet the request's minimums.
 //
 // Each branch's program bounds its counts, and the program's best odds are rounded to counts and
 // tried. A branch that may still hold better ones is split. The one with the highest bound always
@@ -35,7 +36,12 @@ pub fn best_counts(request: Request, start: Odds, limit: Int? = none) -> Found {
   claim request.is_bound(result.bound.value())
   claim result.work.is_spent() or result.bound.value() == request.worth(result.counts)
 
-  var search = Search { request, best: start, best_worth: worth(start, request), work: Work(limit) }
+  (best_worth, work) = (worth(start, request), Work(limit))
+
+  // Minimums that use up the steps leave nothing to choose.
+  if request.minimums.spare == 0 { return Found { counts: start, bound: best_worth, work } }
+
+  var search = Search { request, best: start, best_worth, work }
   all = Program(request)
   var pending = Heap<Branch>()
   if search.solve([], all) is some(root) { pending.push(root, goes_before) }
@@ -107,6 +113,7 @@ fn highest_bound(best: Integer, pending: [Branch]) -> Integer {
 
 type Search { request: read Request, best: Odds, best_worth: Integer, work: Work }
   claim @request.allows(@best) and @best_worth.value() == @request.worth(@best)
+  claim @request.minimums.spare > 0
 
 // Tries the counts nearest to a program's best odds. Returns the branch for these facts, or none if
 // it can't beat the best counts so far.

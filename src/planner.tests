@@ -5,10 +5,20 @@ import ./model
 import ./samples
 
 // Returns the best safe payoff, which the search has to show is the best within the limit.
-fn best_within(limit: Int, game: Game, steps: Int, margins: [Int]) -> Fraction {
-  request = Request(game, steps, margins) catch e { panic("{e}") }
-  found = best_counts(request, counts.certain(0, game.options.size, steps), limit)
+fn best_within(
+  limit: Int,
+  game: Game,
+  steps: Int,
+  margins: [Int],
+  minimums: [Int]? = none,
+) -> Fraction {
+  request = Request(game, steps, margins, minimums) catch e { panic("{e}") }
+  found = best_counts(request, request.minimums.topped_up(0), limit)
   expect found.bound == worth(found.counts, request)
+  expect model.meets(
+    found.counts.shares.map(count => count.to_int() else panic("it's within the steps")),
+    request.minimums.counts,
+  )
   safety.assess(game, found.counts, margins).safe_payoff
 }
 
@@ -18,6 +28,16 @@ test "no counts beat the ones that it finds" (seed: u32) {
     each(samples.small_game(seed), samples.inspection(edit rng, kinds: 3, checked: 1, suppliers: 3))
   (steps, margins) = (rng.between(1, 14), samples.margins(edit rng, game))
   expect best_within(1000, game, steps, margins) == model.best_safe_payoff(game, steps, margins)
+}
+
+test "no counts that meet the minimums beat the ones that it finds" (seed: u32) {
+  var rng = random.new(seed)
+  game =
+    each(samples.small_game(seed), samples.inspection(edit rng, kinds: 3, checked: 1, suppliers: 3))
+  (steps, margins) = (rng.between(1, 14), samples.margins(edit rng, game))
+  minimums = samples.minimums(edit rng, game, steps)
+  expect best_within(1000, game, steps, margins, minimums)
+    == model.best_safe_payoff(game, steps, margins, minimums)
 }
 
 // The best response needs as many steps on the last option as on the others together.

@@ -5,7 +5,6 @@ part proofs/program
 
 import big { Integer }
 import ./counts
-import ./fraction
 import ./game { Responder }
 import ./grain
 import ./integers { sign }
@@ -16,6 +15,7 @@ import ./risk { at_worst, is_within_margin, may_take }
 import ./safety
 import ./search { difference }
 import ./simplex { Linear, Term, Work, is_term, meets, objective_value, term_value }
+import ./spare
 import ./terms { precision, weight_of }
 import ./vectors { values }
 
@@ -172,37 +172,27 @@ pub data Solution { odds: Odds, bound: Integer }
 
 // Returns none if none of the program's counts can be worth more than `best`.
 pub fn Program.solve(self, best: Integer, request: Request, edit work: Work) -> Solution? {
-  proved require @fits(request) and not work.is_spent()
+  proved require @fits(request) and request.minimums.spare > 0 and not work.is_spent()
   claim work.programs == old work.programs + 1 and work.limit == old work.limit
   claim if result is none { @stays_within(best.value(), request) }
   claim if result is some(found) {
-    found.odds.shares.size == request.game.options.size
+    request.minimums.are_met(found.odds, request.steps)
       and @stays_within(found.bound.value(), request)
   }
 
-  var objective = List<read Term>()
-  for at, term in @terms {
-    invariant objective.size == at
-      and every earlier in 0..at { objective[earlier] == @terms[earlier] }
-
-    objective.push(term)
-  }
-
   // A program has to reach the next whole grain to matter.
-  steps = Integer.from_int(request.steps)
+  objective = simplex.borrowed(@terms)
   grain_value = request.grain.mul_int(precision)
   reached = (best.div_rem_floor(request.grain) else never).quotient
-  floor = fraction.reduced(reached.add_int(1).mul(grain_value).sub_int(1), steps)
-  spec limit = floor
-  optimum = simplex.maximize(objective, @constraints, floor, edit work) else {
-    proof limit_holds_for_counts(self, objective, limit, reached.value(), request)
+  floor = reached.add_int(1).mul(grain_value).sub_int(1)
+  peak = spare.maximize(objective, @constraints, floor, request, edit work) else {
+    proof limit_holds_for_counts(self, objective, floor.value(), reached.value(), request)
     return none
   }
 
-  value = optimum.value
-  grains = value.numerator.mul(steps).div_rem_floor(value.denominator.mul(grain_value)) else never
-  proof limit_holds_for_counts(self, objective, value, grains.quotient.value(), request)
-  Solution { odds: optimum.odds, bound: grains.quotient.mul(request.grain) }
+  grains = (peak.most.div_rem_floor(grain_value) else never).quotient
+  proof limit_holds_for_counts(self, objective, peak.most.value(), grains.value(), request)
+  Solution { odds: peak.odds, bound: grains.mul(request.grain) }
 }
 
 pub spec fn Fact.fits(self, request: Request) -> Bool {

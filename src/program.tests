@@ -1,9 +1,9 @@
 import ./samples
 
 // The README's game in 10 steps, where response 0 complies and response 1 cheats.
-fn solution(facts: [Fact], margin: Int, best: Int = -999) -> Solution? {
+fn solution(facts: [Fact], margin: Int, best: Int = -999, minimums: [Int]? = none) -> Solution? {
   supplier = samples.responder(1, [([-4, 0], [0, 0]), ([-4, -20], [-3, 1])])
-  request = Request(samples.game_of([supplier]), 10, [margin]) catch e { panic("{e}") }
+  request = Request(samples.game_of([supplier]), 10, [margin], minimums) catch e { panic("{e}") }
   var program = Program(request), work = Work()
   for fact in facts { program.add(fact, request) }
 
@@ -31,4 +31,13 @@ test "a sum of the counts can be limited either way" {
 test "a program that can't beat the best so far has no solution" {
   expect solution([:predicted(0, 0)], margin: 0, best: -12) is none
   expect solution([:predicted(0, 0)], margin: 0, best: -13) is not none
+}
+
+test "a program's best odds meet the minimums, and its bound is for counts that do" {
+  complies = [Fact.predicted(0, 0)]
+  expect solution(complies, margin: 0, minimums: [6, 1])
+    == Solution { odds: Odds([6, 4]), bound: Integer.from_int(-24) }
+  expect solution(complies, margin: 0, minimums: [2, 5]) == solution(complies, margin: 0)
+  expect solution(complies, margin: 0, minimums: [0, 8]) is none
+  expect solution(complies, margin: 0, best: -24, minimums: [6, 1]) is none
 }

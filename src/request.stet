@@ -60,7 +60,7 @@ pub spec fn is_reason_to_refuse(
 
 // Whether these shares could be the plan's counts.
 pub spec fn Request.allows(self, odds: Odds) -> Bool {
-  are_counts(odds, @game.options.size, @steps)
+  are_counts(odds, @game.options.size, @steps) and @minimums.are_met(odds, @steps)
 }
 
 pub spec fn Request.worth(self, odds: Odds) -> Int { safety.safe_worth(@game, @margins, odds) }

@@ -86,6 +86,18 @@ pub fn margins(edit rng: random.Rng, game: Game) -> List<Int> {
   game.responders.map(_ => [0, 0, 1, 1, 2, 12][rng.below(6)])
 }
 
+// Minimums that are often 0, and sometimes use up the steps.
+pub fn minimums(edit rng: random.Rng, game: Game, steps: Int) -> List<Int> {
+  var drawn = List.filled(game.options.size, 0), left = steps
+  for _ in 0..rng.between(1, 4) {
+    part = rng.between(0, left / rng.between(1, 3))
+    drawn[rng.below(drawn.size)] += part
+    left -= part
+  }
+
+  drawn
+}
+
 // An office checks some kinds of shipment each day. Round numbers make many ties.
 pub fn inspection(edit rng: random.Rng, kinds: Size, checked: Size, suppliers: Size) -> Game {
   harms = List.filled_by(kinds, _ => 10 * rng.between(1, 9))

@@ -90,6 +90,20 @@ pub fn Work.new(limit: Int? = none) -> Work {
 
 pub fn Work.is_spent(self) -> Bool { @limit == @programs }
 
+// Returns some terms in the form that `maximize` takes, without copying them.
+pub fn borrowed(terms: [Term]) -> List<read Term> {
+  claim result.size == terms.size and every at, term in terms { result[at] == term }
+
+  var all = List<read Term>()
+  for at, term in terms {
+    invariant all.size == at and every earlier in 0..at { all[earlier] == terms[earlier] }
+
+    all.push(term)
+  }
+
+  all
+}
+
 // Finds the odds with the highest sum of terms, among those for which no constraint is negative.
 // Returns none if there are no such odds, or if their sum isn't above `floor`.
 //

@@ -57,18 +57,17 @@ proof fn ceilings_cover_all_counts(program: Program, request: Request) {
 proof fn limit_holds_for_counts(
   program: Program,
   objective: [read Term],
-  limit: fraction.Fraction,
+  limit: Int,
   grains: Int,
   request: Request,
 ) {
-  (top, bottom) = (limit.numerator.value(), limit.denominator.value())
   size = request.grain.value()
   most = grains * size
 
   require program.fits(request), objective.size == program.terms.size
   require every at, term in program.terms { objective[at] == term }
-  require simplex.is_limit(limit, objective, program.constraints)
-  require top * request.steps < (most + size) * precision * bottom
+  require spare.is_most(limit, objective, program.constraints, request)
+  require limit < (most + size) * precision
 
   claim program.stays_within(most, request)
 
@@ -85,7 +84,6 @@ proof fn limit_holds_for_counts(
         <= objective_value(objective[..end], odds)
     }
 
-    prove limit.is_at_least(objective_value(objective, odds), request.steps)
     prove objective_value(objective, odds) < (most + size) * precision
     grain.divides_safe_worth(size, request.game, request.margins, odds)
     prove request.worth(odds) / size <= grains

@@ -13,6 +13,7 @@ must only panic explicitly
 
 import ./src/fraction
 import ./src/game as games
+import ./src/minimums { are_kept }
 import ./src/odds as chances
 import ./src/outcome
 import ./src/plan as plans
@@ -92,43 +93,70 @@ pub fn assess(game: Game, odds: Odds) -> Outcome {
 // Returns the whole counts, adding up to `steps`, that have the highest safe payoff. That's what
 // the leader can expect if each responder does its worst among the responses within its margin of
 // its best reply. There has to be a margin for each responder, in its own unit.
-pub fn plan(game: Game, steps: Int, margins: [Int]) -> Plan fails InvalidPlan {
+//
+// With `minimums`, one for each option, it only looks among the counts that give every option at
+// least its own. They're refused if all such counts are less safe than some single option.
+pub fn plan(game: Game, steps: Int, margins: [Int], minimums: [Int]? = none) -> Plan
+    fails InvalidPlan {
+  spec least = request.or_zeros(minimums, game)
+  spec makes_sense = request.is_request(game, steps, margins, least)
+
   claim terminates
-  claim succeeds == (steps >= 1 and safety.are_margins(margins, game))
-  claim if fails reason {
-    request.is_reason_to_refuse(reason, game, steps, margins, request.or_zeros(none, game))
+  claim if not makes_sense {
+    fails reason and request.is_reason_to_refuse(reason, game, steps, margins, least)
+  }
+
+  claim if makes_sense and fails reason {
+    (any minimum in least { minimum > 0 })
+      and plans.is_cost_of_minimums(reason, game, steps, margins, least)
   }
 
   claim if succeeds {
-    result.is_for(game, steps, margins) and result.is_known_best()
+    result.is_for(game, steps, margins, least) and result.is_known_best()
   }
 
   claim if succeeds {
     every odds: Odds {
       if odds.shares.size == game.options.size
           and odds.total.value() == steps
+          and are_kept(least, odds)
           and assess_with_margins(game, odds, margins) returns other {
         other.safe_payoff.is_at_most(result.safe_payoff)
       }
     }
   }
 
-  plans.best(Request(game, steps, margins), limit: none)
+  plans.best(Request(game, steps, margins, minimums), limit: none)
 }
 
 // The same as `plan`, but it solves at most `limit` linear programs, and returns the best counts
 // that it has found by then. Unless `is_known_best()`, others may have a safe payoff as high as
-// `bound`.
-pub fn plan_within(game: Game, steps: Int, margins: [Int], limit: Int) -> Plan fails InvalidPlan {
+// `bound`. With minimums, it fails if those that it has found are less safe than some single
+// option.
+pub fn plan_within(
+  game: Game,
+  steps: Int,
+  margins: [Int],
+  limit: Int,
+  minimums: [Int]? = none,
+) -> Plan fails InvalidPlan {
+  spec least = request.or_zeros(minimums, game)
+  spec makes_sense = request.is_request(game, steps, margins, least)
+
   require limit >= 1
   claim terminates
-  claim succeeds == (steps >= 1 and safety.are_margins(margins, game))
-  claim if fails reason {
-    request.is_reason_to_refuse(reason, game, steps, margins, request.or_zeros(none, game))
+  claim if not makes_sense {
+    fails reason and request.is_reason_to_refuse(reason, game, steps, margins, least)
+  }
+
+  claim if makes_sense and fails reason {
+    (any minimum in least { minimum > 0 })
+      and (reason is :limit_too_low
+        or plans.is_cost_of_minimums(reason, game, steps, margins, least))
   }
 
   claim if succeeds {
-    result.is_for(game, steps, margins) and result.programs_solved <= limit
+    result.is_for(game, steps, margins, least) and result.programs_solved <= limit
   }
 
   claim if succeeds { result.is_known_best() or result.programs_solved == limit }
@@ -136,13 +164,14 @@ pub fn plan_within(game: Game, steps: Int, margins: [Int], limit: Int) -> Plan f
     every odds: Odds {
       if odds.shares.size == game.options.size
           and odds.total.value() == steps
+          and are_kept(least, odds)
           and assess_with_margins(game, odds, margins) returns other {
         other.safe_payoff.is_at_most(result.bound)
       }
     }
   }
 
-  plans.best(Request(game, steps, margins), limit)
+  plans.best(Request(game, steps, margins, minimums), limit)
 }
 
 // The same as `assess`, but with a margin for each responder. It adds the responses that are close

@@ -434,3 +434,124 @@ test "each margin costs what the README's table says" {
   expect best.counts[0] == inspected and best.safe_payoff == Fraction(safe)
   expect best.gain() == Fraction(safe + 4)
 }
+
+test "a plan gives each option its minimum, and gives the minimums back" {
+  best = plan(readme_example(), steps: 100, margins: [1], minimums: [60, 10])
+  expect best.counts == [60, 40] and best.minimums == [60, 10]
+  expect best.replies == [Reply { response: 0, tied_with: [] }]
+  expect best.risks == [Risk { close: [], counted: 0 }]
+  expect best.payoff == Fraction(-12, 5) and best.safe_payoff == Fraction(-12, 5)
+  expect best.gain() == Fraction(8, 5)
+}
+
+test "minimums that are all zero are the same as none" (seed: u32) {
+  var rng = random.new(seed)
+  game = samples.small_game(seed)
+  (steps, margins) = (rng.between(1, 30), samples.margins(edit rng, game))
+  zeros = List.filled(game.options.size, 0)
+  expect plan(game, steps, margins, zeros) == plan(game, steps, margins)
+  expect plan_within(game, steps, margins, 2, zeros) == plan_within(game, steps, margins, 2)
+}
+
+test "minimums that make every plan less safe than a single option are refused" {
+  (game, minimums) = (readme_example(), [0, 10])
+  reason = InvalidPlan.minimums_less_safe("inspect", Fraction(-4), Fraction(-28, 5))
+  expect plan(game, steps: 100, margins: [3], minimums) fails e and e == reason
+  expect "{reason}"
+    == "counts that meet the minimums have a safe payoff of at most -28/5, "
+      + "but always taking option \"inspect\" has -4"
+}
+
+test "counts that meet the minimums and are just as safe as the best single option are a plan" {
+  game = game_of([responder(1, [([5, 5, 0], [0, 0, 0])])])
+  mixed = plan(game, steps: 10, margins: [1], minimums: [1, 2, 0])
+  expect model.meets(mixed.counts, [1, 2, 0]) and mixed.gain() == Fraction(0)
+
+  single = plan_within(game, steps: 10, margins: [1], limit: 1, minimums: [0, 2, 0])
+  expect single.counts == [0, 10, 0] and single.best_fixed == 0
+}
+
+// Returns the plan, unless it's refused for a reason that's true of `best`, the highest safe payoff
+// of any counts that meet the minimums.
+fn plan_unless_less_safe(
+  game: Game,
+  steps: Int,
+  margins: [Int],
+  limit: Int,
+  minimums: [Int],
+  best: Fraction,
+) -> Plan? {
+  plan_within(game, steps, margins, limit, minimums) catch reason {
+    if reason is :limit_too_low { return none }
+    :minimums_less_safe(name, fixed, bound) = reason else panic("{reason}")
+    expect fixed == model.safe_payoff(game, game.options.map(each => Int(each == name)), margins)
+    expect best.compare(bound) <= 0 and bound.compare(fixed) < 0
+    return none
+  }
+}
+
+test "at every limit, a plan meets its minimums and the other rules, or is rightly refused" (
+  seed: u32,
+) {
+  set_time_limit(60s)
+  var rng = random.new(seed)
+  game =
+    each(samples.small_game(seed), samples.inspection(edit rng, kinds: 3, checked: 1, suppliers: 2))
+  (steps, margins) = (rng.between(1, 12), samples.margins(edit rng, game))
+  minimums = samples.minimums(edit rng, game, steps)
+  best = model.best_safe_payoff(game, steps, margins, minimums)
+  best_fixed = model.best_safe_payoff(game, 1, margins)
+  if best.compare(best_fixed) < 0 {
+    expect plan(game, steps, margins, minimums) fails :minimums_less_safe(_, fixed, bound)
+      and fixed == best_fixed
+      and bound == best
+    for limit in 1..=20 {
+      expect plan_unless_less_safe(game, steps, margins, limit, minimums, best) is none
+    }
+
+    return
+  }
+
+  whole = plan(game, steps, margins, minimums)
+  expect whole.safe_payoff == best and whole.is_known_best()
+
+  var before: Plan? = none
+  for limit in 1..=max(1, whole.programs_solved) {
+    found = plan_unless_less_safe(game, steps, margins, limit, minimums, best) else {
+      expect before is none
+      continue
+    }
+
+    expect found.programs_solved == min(limit, whole.programs_solved)
+    expect found.counts.sum() == steps and model.meets(found.counts, minimums)
+    expect found.safe_payoff == model.safe_payoff(game, found.counts, margins)
+    expect found.gain() == found.safe_payoff.sub(best_fixed)
+      and found.gain().compare(Fraction(0)) >= 0
+    if before is some(earlier) {
+      expect found.safe_payoff.compare(earlier.safe_payoff) >= 0
+        and found.bound.compare(earlier.bound) <= 0
+    }
+
+    before = found
+  }
+
+  expect before == whole
+}
+
+test "five suppliers and ten shipments get the best plan that checks each one 5 times" {
+  set_time_limit(60s)
+  game = ten_shipments(suppliers: 5, harms: List.filled_by(10, at => 10 * (at + 1)), fine: 60)
+  best = plan(game, steps: 100, margins: [2; 5], minimums: [5; 10])
+  expect best.safe_payoff == Fraction(-1923, 50) and best.bound == Fraction(-1923, 50)
+  expect best.gain() == Fraction(777, 50) and best.counts.all(count => count >= 5)
+
+  given = Odds([5, 5, 5, 11, 16, 11, 8, 14, 12, 13])
+  expect assess_with_margins(game, given, [2; 5]).safe_payoff == best.safe_payoff
+}
+
+test "the largest steps and minimums stay exact" {
+  (game, high) = (readme_example(), Int.max_value())
+  expect plan(game, high, [0], minimums: [high / 2, 1]).counts == [high / 2, high - high / 2]
+  expect plan(game, high, [0], minimums: [high - 1, 0]).counts == [high - 1, 1]
+  expect plan(game, high, [0], minimums: [high, 0]).counts == [high, 0]
+}

@@ -124,3 +124,66 @@ test "other steps and margins give other plans" {
   exact = announce.plan(office(), 100, [0, 0, 0])
   expect exact.payoff == Fraction(-111, 50) and exact.safe_payoff == Fraction(-111, 50)
 }
+
+test "a minimum takes steps from the other options, and changes what the suppliers do" {
+  best = announce.plan(office(), steps: 100, margins: [1, 1, 1], minimums: [30, 0, 0])
+  expect best.counts == [30, 35, 35] and best.replies.map(reply => reply.response) == [0, 0, 3]
+  expect not best.replies.any(reply => reply.is_tied())
+    and best.risks.all(risk => risk.close.is_empty())
+  expect [best.payoff, best.safe_payoff, best.bound].all(each => each == Fraction(-351, 40))
+  expect best.gain() == Fraction(1809, 40)
+  expect announce.plan(office(), 20, [1, 1, 1], minimums: [6, 0, 0]).counts == [6, 7, 7]
+
+  toys = announce.plan(office(), 100, [1, 1, 1], minimums: [0, 0, 50])
+  expect toys.counts == [20, 30, 50]
+    and toys.replies[1].response == 1
+    and toys.replies[2].response == 1
+  expect toys.payoff == Fraction(-8)
+    and toys.safe_payoff == Fraction(-8)
+    and toys.gain() == Fraction(46)
+}
+
+test "minimums that the best plan already meets cost nothing" {
+  best = announce.plan(office(), 100, [1, 1, 1], minimums: [10, 10, 10])
+  expect best.counts == [25, 35, 40] and best.safe_payoff == Fraction(-15, 2)
+}
+
+test "minimums that use up the steps are the counts, and are known to be the best" {
+  best = announce.plan(office(), 100, [1, 1, 1], minimums: [27, 33, 40])
+  expect best.counts == [27, 33, 40] and best.payoff == Fraction(-813, 50)
+  expect best.safe_payoff == Fraction(-2217, 100) and best.bound == Fraction(-2217, 100)
+  expect best.is_known_best()
+  expect announce.plan_within(office(), 100, [1, 1, 1], limit: 1, minimums: [27, 33, 40]) == best
+}
+
+test "minimums that make no sense are refused, after the steps and margins" {
+  (game, margins) = (office(), [1, 1, 1])
+  expect announce.plan(game, 100, margins, [10, 10]) fails :wrong_minimum_count
+  expect announce.plan(game, 100, margins, []) fails :wrong_minimum_count
+  expect announce.plan(game, 100, margins, [10, -1, 10]) fails :negative_minimum("check fish")
+  expect announce.plan(game, 100, margins, [34, 34, 33]) fails :minimums_above_steps
+  expect announce.plan(game, 100, margins, [Int.max_value(); 3]) fails :minimums_above_steps
+  expect announce.plan(game, 0, margins, [10, 10]) fails :too_few_steps
+  expect announce.plan(game, 100, [1, 1], [10, 10]) fails :wrong_margin_count
+  expect announce.plan_within(game, 100, [1, -1, 1], 1, [10, 10]) fails :negative_margin(
+    "wholesaler"
+  )
+}
+
+test "a plan meets its minimums after a single program" {
+  (margins, minimums) = ([1, 1, 1], [30, 30, 30])
+  found = announce.plan_within(office(), 100, margins, limit: 1, minimums)
+  expect found.counts.all(count => count >= 30) and found.counts.sum() == 100
+  expect found.safe_payoff.compare(Fraction(-63, 2)) >= 0
+  expect found.bound.compare(Fraction(-351, 40)) >= 0
+  expect announce.plan(office(), 100, margins, minimums).counts == [30, 35, 35]
+}
+
+test "a limit is refused if it comes before any counts that are as safe as a single option" {
+  (margins, minimums) = ([1, 1, 1], [60, 0, 0])
+  expect announce.plan(office(), 100, margins, minimums).counts == [60, 19, 21]
+  expect announce.plan_within(office(), 100, margins, limit: 1, minimums) fails :limit_too_low
+  expect "{announce.InvalidPlan.limit_too_low}"
+    == "the search stopped at its limit before it found counts that meet the minimums "
+      + "and are as safe as the best single option"
+}

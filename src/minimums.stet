@@ -41,7 +41,7 @@ pub fn Minimums.topped_up(self, option: Size) -> Odds {
 
   proved require option < @counts.size and steps >= 1
   claim result.total.value() == steps and @are_met(result, steps)
-  claim if @allow_always(option) { result.is_certain(option) }
+  claim if allow_always(@counts, option) { result.is_certain(option) }
 
   var shares = @counts.map(count => Integer.from_int(count))
   shares[option] = shares[option].add_int(@spare)
@@ -77,7 +77,13 @@ pub spec fn Minimums.are_met(self, odds: Odds, steps: Int) -> Bool {
   }
 }
 
+// Whether these whole counts give each option at least its minimum.
+pub spec fn are_kept(least: [Int], whole: Odds) -> Bool {
+  whole.shares.size == least.size
+    and every option, count in least { whole.shares[option].value() >= count }
+}
+
 // Whether this option may have every step.
-pub spec fn Minimums.allow_always(self, option: Int) -> Bool {
-  every other, count in @counts { other == option or count == 0 }
+pub spec fn allow_always(least: [Int], option: Int) -> Bool {
+  every other, count in least { other == option or count == 0 }
 }

@@ -5,19 +5,22 @@ part proofs/plan
 import big { Integer }
 import ./fraction { Fraction }
 import ./game { Game }
+import ./minimums { allow_always, are_kept }
 import ./odds { Odds, in_lowest_terms }
 import ./planner
 import ./reply { Reply }
 import ./report
 import ./request { Request }
 import ./risk { Risk }
-import ./safety { SafeOutcome, likelihoods }
+import ./safety { InvalidPlan, SafeOutcome, likelihoods }
 import ./vectors { values }
 
 pub type Plan {
   pub readonly game: Game,
   pub readonly steps: Int,
   pub readonly margins: List<Int>,
+  // The least count that each option had to get, which is zero if none was given.
+  pub readonly minimums: List<Int>,
   // How many of the steps each option gets, in the order of the game's options.
   pub readonly counts: List<Int>,
   pub readonly odds: Odds,
@@ -29,10 +32,11 @@ pub type Plan {
   pub readonly risks: List<Risk>,
   // What the leader can expect if each responder takes its counted response.
   pub readonly safe_payoff: Fraction,
-  // A safe payoff that no counts can beat. It's above `safe_payoff` only if the search stopped at
-  // its limit.
+  // A safe payoff that no counts can beat while they meet the minimums. It's above `safe_payoff`
+  // only if the search stopped at its limit.
   pub readonly bound: Fraction,
-  // The safe payoff of each single option, with the same margins.
+  // The safe payoff of each single option, with the same margins, whether or not it meets the
+  // minimums.
   pub readonly fixed_safe_payoffs: List<Fraction>,
   // The position of the first option with the highest of those.
   pub readonly best_fixed: Size,
@@ -45,6 +49,9 @@ pub type Plan {
     @odds.shares[option].value() * @steps == count * @odds.total.value()
   }
   claim @odds.has_no_common_factor()
+  // Each option gets at least its minimum.
+  claim @minimums.size == @counts.size
+    and every option, count in @counts { count >= @minimums[option] }
   // The replies and risks are right for those odds, and the payoffs are what they bring.
   claim SafeOutcome {
     odds: @odds,
@@ -53,12 +60,8 @@ pub type Plan {
     risks: @risks,
     safe_payoff: @safe_payoff,
   }.is_right_and_safe(@game, @margins)
-  // No counts have a higher safe payoff than the bound.
-  claim every other: SafeOutcome {
-    if other.is_right(@game, @margins) and other.odds.total.value() == @steps {
-      other.safe_payoff.is_at_most(@bound)
-    }
-  }
+  // No counts that meet the minimums have a higher safe payoff than the bound.
+  claim is_bound(@bound, @game, @steps, @margins, @minimums)
   claim @safe_payoff.is_at_most(@bound)
   // No single option has a higher one than the plan.
   claim @best_fixed < @fixed_safe_payoffs.size == @game.options.size
@@ -68,13 +71,14 @@ pub type Plan {
   claim every fixed in @fixed_safe_payoffs { fixed.is_at_most(@fixed_safe_payoffs[@best_fixed]) }
   claim every fixed in @fixed_safe_payoffs { fixed.is_at_most(@safe_payoff) }
   // The best fixed choice is the first of its equals, and it's announced unless these counts are
-  // safer.
+  // safer, or the minimums rule it out.
   claim every earlier in @fixed_safe_payoffs[..@best_fixed] {
     not @fixed_safe_payoffs[@best_fixed].is_at_most(earlier)
   }
-  claim if @safe_payoff.is_at_most(@fixed_safe_payoffs[@best_fixed]) {
-    @counts[@best_fixed] == @steps
-  }
+  claim if @safe_payoff.is_at_most(@fixed_safe_payoffs[@best_fixed])
+      and allow_always(@minimums, @best_fixed) {
+        @counts[@best_fixed] == @steps
+      }
 
 // Prints as a report of several lines.
 Plan is Shown {
@@ -82,24 +86,42 @@ Plan is Shown {
 }
 
 // Returns the best plan that's found in at most `limit` linear programs. It's a single option
-// unless some mix that was found is strictly better.
-pub fn best(request: Request, limit: Int?) -> Plan {
+// unless some mix that was found is strictly better, or the minimums rule out the best ones. A plan
+// is never less safe than a single option, so it fails if the minimums leave it with one that is.
+pub fn best(request: Request, limit: Int?) -> Plan fails InvalidPlan {
+  spec least = request.minimums.counts
+
   proved require if limit is some(most) { most >= 1 }
-  claim result.is_for(request.game, request.steps, request.margins)
-  claim if limit is some(most) { result.programs_solved <= most }
-  claim result.bound.is_equal_to(result.safe_payoff) or limit == result.programs_solved
+  claim if succeeds {
+    result.is_for(request.game, request.steps, request.margins, least)
+  }
+
+  claim if succeeds and limit is some(most) { result.programs_solved <= most }
+  claim if succeeds {
+    result.bound.is_equal_to(result.safe_payoff) or limit == result.programs_solved
+  }
+
+  claim if fails reason {
+    is_cost_of_minimums(reason, request.game, request.steps, request.margins, least)
+      or (reason is :limit_too_low and limit is not none)
+  }
+
+  claim if fails {
+    any minimum in least { minimum > 0 }
+  }
 
   Request { game, steps, margins, .. } = request
   fixed_safe_payoffs =
     List.filled_by(game.options.size, option => safety.fixed_safe_payoff(game, margins, option))
   best_fixed = fraction.find_highest(fixed_safe_payoffs)
-  start = request.minimums.topped_up(best_fixed)
+  fixed = fixed_safe_payoffs[best_fixed]
+  start =
+    request.minimums.topped_up(favorite(fixed_safe_payoffs, best_fixed, request.minimums.counts))
   found = planner.best_counts(request, start, limit)
   assessed = assess(found.counts, request)
   bound = safety.as_payoff(found.bound, Integer.from_int(steps), game)
   proof no_counts_beat_bound(bound, found.bound.value(), request)
-  spec (reached, fixed) = (request.worth(found.counts), fixed_safe_payoffs[best_fixed])
-  prove stands_for(request.worth(start), fixed, request)
+  spec reached = request.worth(found.counts)
   proof worths_compare_as_payoffs(
     reached,
     assessed.safe_payoff,
@@ -107,19 +129,18 @@ pub fn best(request: Request, limit: Int?) -> Plan {
     bound,
     request,
   )
-  proof worths_compare_as_payoffs(
-    reached,
-    assessed.safe_payoff,
-    request.worth(start),
-    fixed,
-    request,
-  )
+  if bound.compare(fixed) < 0 {
+    fail :minimums_less_safe(game.options[best_fixed], fixed, bound)
+  }
+
+  if assessed.safe_payoff.compare(fixed) < 0 { fail :limit_too_low }
 
   SafeOutcome { odds, replies, payoff, risks, safe_payoff } = take assessed
   Plan {
     game,
     steps,
     margins,
+    minimums: request.minimums.counts,
     counts: as_ints(found.counts, steps),
     odds,
     replies,
@@ -131,6 +152,21 @@ pub fn best(request: Request, limit: Int?) -> Plan {
     best_fixed,
     programs_solved: found.work.programs,
   }
+}
+
+// Returns the option that gets the spare steps, until the search finds better. Of the best single
+// options, it's the first with the highest minimum, since only such a one could meet them all.
+fn favorite(fixed: [Fraction], best_fixed: Size, least: [Int]) -> Size {
+  proved require best_fixed < fixed.size == least.size
+  claim result < fixed.size and fixed[result] == fixed[best_fixed]
+  claim result == best_fixed or least[result] > least[best_fixed]
+
+  var found = best_fixed
+  for option, payoff in fixed {
+    if least[option] > least[found] and payoff == fixed[best_fixed] { found = option }
+  }
+
+  found
 }
 
 fn assess(whole: Odds, request: Request) -> SafeOutcome {
@@ -152,11 +188,40 @@ fn as_ints(whole: Odds, steps: Int) -> List<Int> {
   whole.shares.map(count => count.to_int() else never)
 }
 
-pub spec fn Plan.is_for(self, game: Game, steps: Int, margins: [Int]) -> Bool {
-  @game == game and @steps == steps and @margins == margins
+pub spec fn Plan.is_for(self, game: Game, steps: Int, margins: [Int], least: [Int]) -> Bool {
+  @game == game and @steps == steps and @margins == margins and @minimums == least
 }
 
-// Whether the search has shown that no other counts have a higher safe payoff.
+// Whether no counts that meet the minimums have a higher safe payoff than this.
+spec fn is_bound(bound: Fraction, game: Game, steps: Int, margins: [Int], least: [Int]) -> Bool {
+  every other: SafeOutcome {
+    if other.is_right(game, margins)
+        and other.odds.total.value() == steps
+        and are_kept(least, other.odds) {
+      other.safe_payoff.is_at_most(bound)
+    }
+  }
+}
+
+// Whether the reason is that an option is safer than all the counts that meet the minimums, and its
+// name and numbers are true.
+pub spec fn is_cost_of_minimums(
+  reason: InvalidPlan,
+  game: Game,
+  steps: Int,
+  margins: [Int],
+  least: [Int],
+) -> Bool {
+  reason is :minimums_less_safe(name, fixed, bound)
+    and not fixed.is_at_most(bound)
+    and is_bound(bound, game, steps, margins, least)
+    and any option, each in game.options {
+      each == name and safety.is_fixed_safe_payoff(fixed, game, margins, option)
+    }
+}
+
+// Whether the search has shown that no other counts that meet the minimums have a higher safe
+// payoff.
 pub fn Plan.is_known_best(self) -> Bool {
   claim result == @bound.is_equal_to(@safe_payoff) and result == (@bound == @safe_payoff)
 

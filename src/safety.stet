@@ -29,6 +29,11 @@ pub type InvalidPlan =
   | wrong_minimum_count
   | negative_minimum(option: Text)
   | minimums_above_steps
+  // Always taking this option has the safe payoff `fixed`, and no counts that meet the minimums
+  // have one above `bound`, which is lower.
+  | minimums_less_safe(option: Text, fixed: Fraction, bound: Fraction)
+  // Counts that meet the minimums may be as safe as every single option, but none were found.
+  | limit_too_low
 
 InvalidPlan is Shown {
   fn text(self) -> Text {
@@ -39,6 +44,12 @@ InvalidPlan is Shown {
       :wrong_minimum_count => "there has to be one minimum for each option"
       :negative_minimum(option) => "option \"{option}\" has a negative minimum"
       :minimums_above_steps => "the minimums add up to more than the steps"
+      :minimums_less_safe(option, fixed, bound) =>
+        "counts that meet the minimums have a safe payoff of at most {bound}, "
+          + "but always taking option \"{option}\" has {fixed}"
+      :limit_too_low =>
+        "the search stopped at its limit before it found counts that meet the minimums "
+          + "and are as safe as the best single option"
     }
   }
 }

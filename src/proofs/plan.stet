@@ -27,7 +27,9 @@ proof fn worths_compare_as_payoffs(
 proof fn no_counts_beat_bound(bound: Fraction, most: Int, request: Request) {
   require request.is_bound(most), stands_for(most, bound, request)
   claim every other: SafeOutcome {
-    if other.is_right(request.game, request.margins) and other.odds.total.value() == request.steps {
+    if other.is_right(request.game, request.margins)
+        and other.odds.total.value() == request.steps
+        and are_kept(request.minimums.counts, other.odds) {
       other.safe_payoff.is_at_most(bound)
     }
   } by {

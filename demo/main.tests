@@ -187,3 +187,28 @@ test "a limit is refused if it comes before any counts that are as safe as a sin
     == "the search stopped at its limit before it found counts that meet the minimums "
       + "and are as safe as the best single option"
 }
+
+test "a report gives each minimum that's above zero beside its count" {
+  report = "{announce.plan(office(), 100, [1, 1, 1], minimums: [30, 0, 0])}"
+  expect report.cut_text("\n\n").0 == """
+    Counts to publish:
+      check fruit  30 of 100  at least 30
+      check fish   35 of 100
+      check toys   35 of 100
+    """
+}
+
+test "a report says that its bound is for counts that meet the minimums" {
+  found = announce.plan_within(office(), 100, [1, 1, 1], limit: 1, minimums: [30, 30, 30])
+  expect "{found}".contains("check toys   {found.counts[2]} of 100  at least 30\n")
+  expect "{found}".contains(
+    "\nNo counts that meet the minimums can have a safe payoff above {found.bound}"
+  )
+}
+
+test "minimums that are all zero leave the report as it is without them" {
+  (margins, limit) = ([1, 1, 1], each(1, 1000))
+  report = "{announce.plan_within(office(), 100, margins, limit, minimums: [0, 0, 0])}"
+  expect report == "{announce.plan_within(office(), 100, margins, limit)}"
+  expect not report.contains("minimum") and not report.contains("at least")
+}

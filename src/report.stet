@@ -41,8 +41,7 @@ pub fn policy_text(policy: Policy) -> Text {
 pub fn plan_text(plan: Plan) -> Text {
   options = plan.game.options
   responders = plan.game.responders
-  counts: List<List<Text>> =
-    List.filled_by(options.size, at => [options[at], "{plan.counts[at]} of {plan.steps}"])
+  counts = List.filled_by(options.size, at => count_row(plan, at))
   replies = List.filled_by(responders.size, at => reply_row(responders[at], plan.replies[at]))
   var risks = List<List<Text>>()
   for at, risk in plan.risks {
@@ -73,13 +72,28 @@ pub fn plan_text(plan: Plan) -> Text {
     )
   )
   if not plan.is_known_best() {
+    allowed = if plan.minimums.any(least => least > 0) {
+      "counts that meet the minimums"
+    } else {
+      "counts"
+    }
+
     sections.push(
       "The search stopped at its limit, so other counts may have a higher safe payoff.\n"
-        + "No counts can have a safe payoff above {exact_and_rounded(plan.bound)}."
+        + "No {allowed} can have a safe payoff above {exact_and_rounded(plan.bound)}."
     )
   }
 
   sections.join("\n\n")
+}
+
+fn count_row(plan: Plan, option: Size) -> List<Text> {
+  proved require option < plan.game.options.size
+
+  var row: List<Text> = [plan.game.options[option], "{plan.counts[option]} of {plan.steps}"]
+  if plan.minimums[option] > 0 { row.push("at least {plan.minimums[option]}") }
+
+  row
 }
 
 fn reply_row(responder: Responder, reply: Reply) -> List<Text> {

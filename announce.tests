@@ -555,3 +555,34 @@ test "the largest steps and minimums stay exact" {
   expect plan(game, high, [0], minimums: [high - 1, 0]).counts == [high - 1, 1]
   expect plan(game, high, [0], minimums: [high, 0]).counts == [high, 0]
 }
+
+// A constraint for each minimum would take 40,000 times 40,000 numbers.
+test "minimums for every option keep up with many options, or many responders" {
+  set_time_limit(30s)
+  (options, responders) = each((40_000, 2), (2, 40_000))
+  nothing = List.filled(options, 0)
+  game = game_of(List.filled(responders, responder(1, [(nothing, nothing)])))
+  best = plan(
+    game,
+    steps: 100_000,
+    margins: List.filled(responders, 5),
+    minimums: List.filled(options, 2),
+  )
+  expect best.programs_solved == 1 and best.counts.all(count => count >= 2)
+  expect "{best}".count("at least 2") == options
+}
+
+test "a responder with no likelihood changes no counts that meet minimums" (seed: u32) {
+  var rng = random.new(seed)
+  game = samples.inspection(edit rng, kinds: 4, checked: 2, suppliers: 2)
+  (steps, margins) = (rng.between(1, 30), samples.margins(edit rng, game))
+  minimums = samples.minimums(edit rng, game, steps)
+  absent = samples.random_game(edit rng, game.options.size, 1, max_responses: 4).responders[0]
+  padded = game_of([Responder { ..absent, likelihood: 0 }] + game.responders)
+  alone = plan(game, steps, margins, minimums) catch reason {
+    expect plan(padded, steps, [3] + margins, minimums) fails same and same == reason
+    return
+  }
+
+  expect plan(padded, steps, [3] + margins, minimums).counts == alone.counts
+}

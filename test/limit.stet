@@ -19,6 +19,10 @@ fn main() -> u8 {
       "a plan in millionths",
       () => announce.plan(graded, 1_000_000, [2; 5]).programs_solved,
     ),
+    is_quick(
+      "a plan with minimums",
+      () => announce.plan(graded, 100, [2; 5], [5; 10]).programs_solved,
+    ),
   ]
 
   if results.has(false) { 1 } else { 0 }

@@ -29,6 +29,9 @@ pub fn nearest(odds: Odds, steps: Int) -> Odds {
     invariant counts.sum(count => count.value()) + left.value() == steps
     invariant (steps - left.value()) * odds.total.value()
       <= steps * odds.shares[..option].sum(each => each.value())
+    invariant every at, count in counts {
+      (count.value() + 1) * odds.total.value() > odds.shares[at].value() * steps
+    }
 
     division = share.mul_int(steps).div_rem_floor(odds.total) else never
     left = left.sub(division.quotient)
@@ -37,10 +40,13 @@ pub fn nearest(odds: Odds, steps: Int) -> Odds {
   }
 
   prove left.value() >= 0
+  spec rounded_down = counts
   while not left.is_zero() {
     decreases left.value()
     invariant left.value() >= 0 and every count in counts { count.value() >= 0 }
     invariant counts.sum(count => count.value()) + left.value() == steps
+    invariant counts.size == rounded_down.size
+      and every at, count in counts { count.value() >= rounded_down[at].value() }
 
     option = integers.find_highest(lost)
     counts[option] = counts[option].add_int(1)
@@ -116,7 +122,7 @@ pub fn winning(tie: Tie, steps: Int) -> List<Linear> {
   [no_worse, at_least(Integer.from_int(Int(is_rival_first)), both, steps)]
 }
 
-proof fn line_is_weighed(odds: Odds, line: [Int], slope: Int, base: [Int], offset: Int) {
+pub proof fn line_is_weighed(odds: Odds, line: [Int], slope: Int, base: [Int], offset: Int) {
   require line.size == base.size == odds.shares.size
   require every at, value in line { value == slope * base[at] + offset }
   claim odds.weighed(line) == slope * odds.weighed(base) + offset * odds.total.value()

@@ -4,6 +4,7 @@ import big { Integer }
 import ./game { Game }
 import ./odds { Odds }
 import ./safety { InvalidPlan }
+import ./vectors { values }
 
 // `spare` is how many of the steps are left once each option has its minimum.
 pub type Minimums { pub readonly counts: List<Int>, pub readonly spare: Int }
@@ -86,4 +87,18 @@ pub spec fn are_kept(least: [Int], whole: Odds) -> Bool {
 // Whether this option may have every step.
 pub spec fn allow_always(least: [Int], option: Int) -> Bool {
   every other, count in least { other == option or count == 0 }
+}
+
+pub proof fn leave_one_choice(least: Minimums, whole: Odds, steps: Int) {
+  require least.spare == 0, least.fit(whole.shares.size, steps)
+  require whole.total.value() == steps, least.are_met(whole, steps)
+  claim values(whole.shares) == least.counts
+
+  shares = values(whole.shares)
+  prove every option, count in least.counts { shares[option] >= count }
+  prove every end in 0..=shares.size {
+    shares[..end].sum() >= least.counts[..end].sum()
+      and (shares[..end].sum() > least.counts[..end].sum()
+        or every option in 0..end { shares[option] == least.counts[option] })
+  }
 }

@@ -177,3 +177,28 @@ pub spec fn Odds.example(option_count: Int) -> Odds {
   one = Integer { negative: false, magnitude: Nat { limbs: [1] } }
   Odds { shares: [one] + range_list(1, option_count).map(_ => zero), total: one }
 }
+
+// The odds with these shares, for a proof that there are such odds.
+pub spec fn Odds.with_shares(shares: [Int]) -> Odds {
+  opaque
+
+  require shares.size <= 1 << 48 and 0 < shares.sum() <= Int.max_value()
+  require every share in shares { share >= 0 }
+  claim values(result.shares) == shares and result.total.value() == shares.sum()
+
+  prove every share in shares { share <= shares.sum() }
+
+  numbers = shares.map(share => small_integer(share))
+  prove values(numbers) == shares
+  Odds { shares: numbers, total: small_integer(shares.sum()) }
+}
+
+spec fn small_integer(number: Int) -> Integer {
+  require 0 <= number <= Int.max_value()
+  claim result.value() == number
+
+  Integer {
+    negative: false,
+    magnitude: Nat { limbs: if number == 0 { [] } else { [u64(number)] } },
+  }
+}

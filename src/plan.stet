@@ -115,8 +115,7 @@ pub fn best(request: Request, limit: Int?) -> Plan fails InvalidPlan {
     List.filled_by(game.options.size, option => safety.fixed_safe_payoff(game, margins, option))
   best_fixed = fraction.find_highest(fixed_safe_payoffs)
   fixed = fixed_safe_payoffs[best_fixed]
-  start =
-    request.minimums.topped_up(favorite(fixed_safe_payoffs, best_fixed, request.minimums.counts))
+  start = starting_counts(request, fixed_safe_payoffs, best_fixed)
   found = planner.best_counts(request, start, limit)
   assessed = assess(found.counts, request)
   bound = safety.as_payoff(found.bound, Integer.from_int(steps), game)
@@ -129,11 +128,24 @@ pub fn best(request: Request, limit: Int?) -> Plan fails InvalidPlan {
     bound,
     request,
   )
+  prove if allow_always(least, best_fixed) {
+    fixed.is_at_most(assessed.safe_payoff)
+      and fixed.is_at_most(bound)
+      and (not assessed.safe_payoff.is_at_most(fixed) or found.counts.is_certain(best_fixed))
+  } by {
+    prove stands_for(request.worth(start), fixed, request)
+    worths_compare_as_payoffs(reached, assessed.safe_payoff, request.worth(start), fixed, request)
+    worths_compare_as_payoffs(found.bound.value(), bound, request.worth(start), fixed, request)
+  }
+
   if bound.compare(fixed) < 0 {
     fail :minimums_less_safe(game.options[best_fixed], fixed, bound)
   }
 
-  if assessed.safe_payoff.compare(fixed) < 0 { fail :limit_too_low }
+  if assessed.safe_payoff.compare(fixed) < 0 {
+    prove not bound.is_at_most(assessed.safe_payoff)
+    fail :limit_too_low
+  }
 
   SafeOutcome { odds, replies, payoff, risks, safe_payoff } = take assessed
   Plan {
@@ -154,19 +166,22 @@ pub fn best(request: Request, limit: Int?) -> Plan fails InvalidPlan {
   }
 }
 
-// Returns the option that gets the spare steps, until the search finds better. Of the best single
-// options, it's the first with the highest minimum, since only such a one could meet them all.
-fn favorite(fixed: [Fraction], best_fixed: Size, least: [Int]) -> Size {
-  proved require best_fixed < fixed.size == least.size
-  claim result < fixed.size and fixed[result] == fixed[best_fixed]
-  claim result == best_fixed or least[result] > least[best_fixed]
+// Returns the counts to beat, which give the spare steps to one of the best single options. That's
+// the first with the highest minimum, since no other could have every step.
+fn starting_counts(request: Request, fixed: [Fraction], best_fixed: Size) -> Odds {
+  proved require best_fixed < fixed.size == request.game.options.size
+  claim request.allows(result)
+  claim if allow_always(request.minimums.counts, best_fixed) { result.is_certain(best_fixed) }
 
-  var found = best_fixed
+  least = request.minimums.counts
+  var chosen = best_fixed
   for option, payoff in fixed {
-    if least[option] > least[found] and payoff == fixed[best_fixed] { found = option }
+    invariant chosen < fixed.size and (chosen == best_fixed or least[chosen] > least[best_fixed])
+
+    if least[option] > least[chosen] and payoff == fixed[best_fixed] { chosen = option }
   }
 
-  found
+  request.minimums.topped_up(chosen)
 }
 
 fn assess(whole: Odds, request: Request) -> SafeOutcome {

@@ -14,6 +14,7 @@ part proofs/planner, proofs/planner_ends
 import big { Integer }
 import ./counts
 import ./integers
+import ./minimums
 import ./odds { Odds }
 import ./program { Fact, Program, Solution, all_hold }
 import ./reply
@@ -39,7 +40,10 @@ pub fn best_counts(request: Request, start: Odds, limit: Int? = none) -> Found {
   (best_worth, work) = (worth(start, request), Work(limit))
 
   // Minimums that use up the steps leave nothing to choose.
-  if request.minimums.spare == 0 { return Found { counts: start, bound: best_worth, work } }
+  if request.minimums.spare == 0 {
+    proof only_counts_are_best(start, request)
+    return Found { counts: start, bound: best_worth, work }
+  }
 
   var search = Search { request, best: start, best_worth, work }
   all = Program(request)

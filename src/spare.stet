@@ -4,12 +4,15 @@
 // rewritten in terms of those shares, and stays the same size. A constraint for each minimum would
 // make it grow with the square of the options.
 
+part proofs/spare
+
 import big { Integer }
+import ./counts
 import ./fraction
 import ./minimums { Minimums }
 import ./odds { Odds }
 import ./request { Request }
-import ./simplex { Linear, Term, Work, is_program, meets, objective_value, width }
+import ./simplex { Linear, Term, Work, is_program, meets, objective_value, term_value, width }
 import ./vectors { dot, dot_below, values }
 
 // A program's best odds, which may not be whole, and an objective that none of its counts beat.
@@ -36,9 +39,28 @@ pub fn maximize(
   Request { steps, minimums: least, .. } = request
   if least.spare == steps { return peak_of(terms, constraints, floor, steps, edit work) }
 
-  spare_terms = terms.map(term => all_shifted(term, least))
-  spare_constraints = all_shifted(constraints, least)
-  peak = try peak_of(simplex.borrowed(spare_terms), spare_constraints, floor, 1, edit work)
+  moved = terms.map(term => all_shifted(term, least))
+  (spare_terms, spare_constraints) = (simplex.borrowed(moved), all_shifted(constraints, least))
+  peak = peak_of(spare_terms, spare_constraints, floor, 1, edit work) else {
+    proof shifted_limit_holds(
+      floor.value(),
+      terms,
+      constraints,
+      spare_terms,
+      spare_constraints,
+      request,
+    )
+    return none
+  }
+
+  proof shifted_limit_holds(
+    peak.most.value(),
+    terms,
+    constraints,
+    spare_terms,
+    spare_constraints,
+    request,
+  )
   Peak { odds: with_minimums(peak.odds, least), most: peak.most }
 }
 
@@ -51,6 +73,12 @@ fn peak_of(
   edit work: Work,
 ) -> Peak? {
   proved require is_program(terms, constraints) and scale >= 1 and not work.is_spent()
+  claim work.programs == old work.programs + 1 and work.limit == old work.limit
+  claim if result is none { stays_within(floor.value(), scale, terms, constraints) }
+  claim if result is some(peak) {
+    peak.odds.shares.size == width(terms)
+      and stays_within(peak.most.value(), scale, terms, constraints)
+  }
 
   lowest = fraction.reduced(floor, Integer.from_int(scale))
   best = try simplex.maximize(terms, constraints, lowest, edit work)
@@ -60,6 +88,7 @@ fn peak_of(
 
 fn all_shifted(functions: [Linear], least: Minimums) -> List<Linear> {
   proved require every function in functions { function.size == least.counts.size }
+  claim are_shifted(result, functions, least)
 
   functions.map(function => shifted(function, least))
 }
@@ -67,9 +96,14 @@ fn all_shifted(functions: [Linear], least: Minimums) -> List<Linear> {
 // Returns, for each option, the function's value at the counts that give it all the spare steps.
 fn shifted(function: Linear, least: Minimums) -> Linear {
   proved require function.size == least.counts.size
+  claim is_shifted(result, function, least)
 
   var base = Integer.from_int(0)
-  for option, count in least.counts { base = base.add(function[option].mul_int(count)) }
+  for option, count in least.counts {
+    invariant base.value() == dot_below(option, values(function), least.counts)
+
+    base = base.add(function[option].mul_int(count))
+  }
 
   function.map(value => value.mul_int(least.spare).add(base))
 }
@@ -77,12 +111,29 @@ fn shifted(function: Linear, least: Minimums) -> Linear {
 // Returns the odds that come of sharing the spare steps by these ones.
 fn with_minimums(odds: Odds, least: Minimums) -> Odds {
   proved require odds.shares.size == least.counts.size and least.spare > 0
+  claim least.are_met(result, least.counts.sum() + least.spare)
 
   shares = List.filled_by(
     odds.shares.size,
     option => odds.total.mul_int(least.counts[option])
       .add(odds.shares[option].mul_int(least.spare)),
   )
+  proof vectors.sum_equals(
+    1,
+    values(shares),
+    odds.total.value(),
+    least.counts,
+    least.spare,
+    values(odds.shares),
+  )
+  spec steps = least.counts.sum() + least.spare
+  prove shares.sum(share => share.value()) == odds.total.value() * steps
+  prove every option, count in least.counts {
+    shares[option].value() * steps >= count * (odds.total.value() * steps)
+  } by {
+    mul_monotonic(count * odds.total.value(), shares[option].value(), steps)
+  }
+
   Odds.of_integers(shares) catch _ { never }
 }
 

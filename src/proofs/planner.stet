@@ -47,3 +47,21 @@ spec fn Search.follows(self, earlier: Search) -> Bool {
     and @best_worth.value() >= earlier.best_worth.value()
     and @keeps_or_beats(earlier.best)
 }
+
+proof fn only_counts_are_best(only: Odds, request: Request) {
+  require request.minimums.spare == 0, request.allows(only)
+  claim request.is_bound(request.worth(only))
+
+  prove every odds: Odds {
+    if request.allows(odds) { request.worth(odds) <= request.worth(only) }
+  } by {
+    minimums.leave_one_choice(request.minimums, odds, request.steps)
+    minimums.leave_one_choice(request.minimums, only, request.steps)
+    prove every option, share in odds.shares { share == only.shares[option] } by {
+      share.equals_by_value(only.shares[option])
+    }
+
+    odds.total.equals_by_value(only.total)
+    prove identical(odds, only)
+  }
+}

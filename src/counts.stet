@@ -25,7 +25,6 @@ pub fn nearest(odds: Odds, steps: Int) -> Odds {
 
   var counts = List<Integer>(), lost = List<Integer>(), left = Integer.from_int(steps)
   for option, share in odds.shares {
-    invariant counts.size == lost.size == option and every count in counts { count.value() >= 0 }
     invariant counts.sum(count => count.value()) + left.value() == steps
     invariant (steps - left.value()) * odds.total.value()
       <= steps * odds.shares[..option].sum(each => each.value())

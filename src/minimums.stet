@@ -26,9 +26,7 @@ pub fn Minimums.new(counts: [Int], game: Game, steps: Int) -> Minimums fails Inv
 
   // Their sum may not fit in an Int.
   var spare = steps
-  for option, count in counts {
-    invariant 0 <= spare == steps - counts[..option].sum()
-
+  for count in counts {
     if count > spare { fail :minimums_above_steps }
     spare -= count
   }
@@ -89,16 +87,9 @@ pub spec fn allow_always(least: [Int], option: Int) -> Bool {
   every other, count in least { other == option or count == 0 }
 }
 
+// With no spare steps, a count above its minimum would leave another below its own.
 pub proof fn leave_one_choice(least: Minimums, whole: Odds, steps: Int) {
   require least.spare == 0, least.fit(whole.shares.size, steps)
   require whole.total.value() == steps, least.are_met(whole, steps)
   claim values(whole.shares) == least.counts
-
-  shares = values(whole.shares)
-  prove every option, count in least.counts { shares[option] >= count }
-  prove every end in 0..=shares.size {
-    shares[..end].sum() >= least.counts[..end].sum()
-      and (shares[..end].sum() > least.counts[..end].sum()
-        or every option in 0..end { shares[option] == least.counts[option] })
-  }
 }

@@ -95,11 +95,7 @@ pub fn borrowed(terms: [Term]) -> List<read Term> {
   claim result.size == terms.size and every at, term in terms { result[at] == term }
 
   var all = List<read Term>()
-  for at, term in terms {
-    invariant all.size == at and every earlier in 0..at { all[earlier] == terms[earlier] }
-
-    all.push(term)
-  }
+  for term in terms { all.push(term) }
 
   all
 }

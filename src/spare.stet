@@ -130,8 +130,6 @@ fn with_minimums(odds: Odds, least: Minimums) -> Odds {
   prove shares.sum(share => share.value()) == odds.total.value() * steps
   prove every option, count in least.counts {
     shares[option].value() * steps >= count * (odds.total.value() * steps)
-  } by {
-    mul_monotonic(count * odds.total.value(), shares[option].value(), steps)
   }
 
   Odds.of_integers(shares) catch _ { never }

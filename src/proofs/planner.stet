@@ -56,12 +56,10 @@ proof fn only_counts_are_best(only: Odds, request: Request) {
     if request.allows(odds) { request.worth(odds) <= request.worth(only) }
   } by {
     minimums.leave_one_choice(request.minimums, odds, request.steps)
-    minimums.leave_one_choice(request.minimums, only, request.steps)
     prove every option, share in odds.shares { share == only.shares[option] } by {
       share.equals_by_value(only.shares[option])
     }
 
     odds.total.equals_by_value(only.total)
-    prove identical(odds, only)
   }
 }

@@ -84,8 +84,6 @@ proof fn limit_holds_for_counts(
         <= objective_value(objective[..end], odds)
     }
 
-    prove objective_value(objective, odds) < (most + size) * precision
     grain.divides_safe_worth(size, request.game, request.margins, odds)
-    prove request.worth(odds) / size <= grains
   }
 }

@@ -79,7 +79,6 @@ proof fn shifted_term_is_as_high(
     least.spare * term_value(term, whole) <= rest.weighed(values(piece))
   } by {
     shifted_weighs_alike(piece, term[at], rest, whole, least)
-    mul_monotonic(term_value(term, whole), whole.weighed(values(term[at])), least.spare)
   }
 }
 

@@ -110,6 +110,7 @@ response is close, the report names it, and says if it's counted in the predicti
 | Of a `Plan` | What it is |
 |-|-|
 | `counts` | Each option's steps, as published, so 50 and 50 |
+| `minimums` | Each option's [minimum](#a-minimum-for-each-option), or zeros if you gave none |
 | `odds` | The odds that they make, whose shares have no common factor, so 1 and 1 |
 | `replies`, `payoff` | The predictions, ties and ordinary payoff, as in a `Policy` |
 | `risks[responder].close`, `.counted` | The positions of its close responses, and of the one that's counted |
@@ -138,6 +139,50 @@ finer one, count that responder's payoffs in a smaller unit. Then try a few, to 
 | 1 | 50 of 100 | -2 | 2 |
 | 2 | 75 of 100 | -3 | 1 |
 | 3 or more | 100 of 100 | -4 | 0 |
+
+## A minimum for each option
+
+A plan may leave an option at zero. To prevent that, give `plan` or `plan_within` a whole minimum
+for each option, out of the same steps:
+
+```stet
+plan = announce.plan(game, steps: 100, margins: [1], minimums: [60, 10])
+Console.print("{plan}")
+```
+
+```text
+Counts to publish:
+  inspect       60 of 100  at least 60
+  wave through  40 of 100  at least 10
+
+Predicted responses:
+  supplier  comply
+
+Ordinary payoff, if each responder does as predicted:
+  this plan  -12/5 (about -2.400)
+
+Safe payoff, allowing for close responses, against the best fixed choice:
+  this plan       -12/5 (about -2.400)
+  always inspect  -4
+  gain            8/5 (about 1.600)
+```
+
+The search only looks among the counts that meet the minimums, and `bound` and `is_known_best()`
+speak of just those. The gain is still over the best single option, whether or not that meets them.
+Minimums that are all zero are the same as none.
+
+**A plan is never less safe than a single option,** so minimums that would make it so are refused.
+These reasons come after those for steps and margins:
+
+| `InvalidPlan` | Why |
+|-|-|
+| `wrong_minimum_count` | There isn't one for each option |
+| `negative_minimum(option)` | That option's is negative |
+| `minimums_above_steps` | They add up to more than the steps |
+| `minimums_less_safe(option, fixed, bound)` | Always taking that option has the safe payoff `fixed`, and counts that meet the minimums have at most `bound`, which is lower |
+| `limit_too_low` | `plan_within` stopped before it found counts that are as safe as the best single option, or showed that there are none. Try a higher limit |
+
+To see what such counts would bring anyway, pass them to `assess_with_margins`.
 
 ## How it works, and how long it takes
 
@@ -203,6 +248,9 @@ seldom take longer. These are inspection games again:
 | 13 | 4, which makes 715 options | 2 | different | 100 | 1 | about 60 s |
 | 15 | 4, which makes 1,365 options | 2 | different | 100 | 1 | over 180 s |
 
+Minimums seldom take longer. With a minimum of 5 in 100 for each kind, the second row's game still
+takes about 1 s, and the fourth's about 3.5 s.
+
 The game with equal harms needs a limit here too. In 100 steps, with margins of 1:
 
 | Limit | Safe payoff | Bound | Time |
@@ -243,20 +291,25 @@ The first three are also proved of `assess`. These are proved too:
 Proved, for every plan that's returned, however early it stops:
 - The counts are whole, none is negative, and they add up to the steps. Each chance is its count
   over the steps. The replies, ties and ordinary payoff are right for exactly those odds, as above.
+- **Each option gets at least its minimum,** and `minimums` are the ones that you gave, or zeros.
 - `close` names exactly the close responses, each once and in order. `counted` is the worst for the
   leader of those and the predicted one. Among equals it's the predicted one, and else the first.
 - The safe payoff is exactly what the counted responses bring, and **no choice of predicted and
   close responses brings less.** Each of `fixed_safe_payoffs` is `==` to the one that
   `assess_with_margins` gives for always taking that option.
-- **No counts have a safe payoff above `bound`.** `is_known_best()` is true just when that's the
-  plan's own. **From `plan` it always is.** From `plan_within`, `programs_solved` is at most the
-  limit, and it's exactly the limit if the plan isn't known to be the best.
+- **No counts that meet the minimums have a safe payoff above `bound`.** `is_known_best()` is true
+  just when that's the plan's own. **From `plan` it always is.** From `plan_within`,
+  `programs_solved` is at most the limit, and it's exactly the limit if the plan isn't known to be
+  the best.
 - No single option has a higher safe payoff, and the gain is exactly the difference from the best.
-  `best_fixed` is the first of the best, and it gets every step unless the safe payoff is higher.
+  `best_fixed` is the first of the best, and it gets every step unless the safe payoff is higher,
+  or another option has a minimum above zero.
 
 What those say of replies, close and counted responses and both payoffs is also proved of
-`assess_with_margins`. It, `plan` and `plan_within` are proved to end, and to refuse just the steps
-and margins listed above, with a reason that's true.
+`assess_with_margins`. It, `plan` and `plan_within` are proved to end, and to refuse the steps,
+margins and minimums that make no sense, with a reason that's true. They refuse nothing else unless
+a minimum is above zero. Then `plan` only refuses with `minimums_less_safe`, whose option and numbers
+are true, so it gives a plan whenever there is one. `plan_within` may also give `limit_too_low`.
 
 Checked on every call, with a panic if it fails:
 - That each division in the linear programs, and in putting a fraction or odds in lowest terms, is
@@ -274,6 +327,9 @@ Only tested:
   shown, and that `programs_solved` leaves out no program.
 - That a responder with a likelihood of zero doesn't change which of several best mixes is returned.
 - The same three things of plans, with the safe payoff in place of the payoff.
+- That a high enough limit never gives `limit_too_low`, and that a higher limit never turns a plan
+  into a refusal.
+- That minimums that are all zero give the very same counts as none.
 - That the searches prune well, and that many options or many steps don't make a call stall.
 - Everything in the printed report: its wording, its rounding, which number is beside which name,
   and that it says when the search stopped at its limit. So are the wording of refusals and

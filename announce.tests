@@ -442,6 +442,22 @@ test "a plan gives each option its minimum, and gives the minimums back" {
   expect best.risks == [Risk { close: [], counted: 0 }]
   expect best.payoff == Fraction(-12, 5) and best.safe_payoff == Fraction(-12, 5)
   expect best.gain() == Fraction(8, 5)
+  expect "{best}" == """
+    Counts to publish:
+      inspect       60 of 100  at least 60
+      wave through  40 of 100  at least 10
+
+    Predicted responses:
+      supplier  comply
+
+    Ordinary payoff, if each responder does as predicted:
+      this plan  -12/5 (about -2.400)
+
+    Safe payoff, allowing for close responses, against the best fixed choice:
+      this plan       -12/5 (about -2.400)
+      always inspect  -4
+      gain            8/5 (about 1.600)
+    """
 }
 
 test "minimums that are all zero are the same as none" (seed: u32) {
@@ -505,6 +521,7 @@ test "at every limit, a plan meets its minimums and the other rules, or is right
     expect plan(game, steps, margins, minimums) fails :minimums_less_safe(_, fixed, bound)
       and fixed == best_fixed
       and bound == best
+    expect plan_within(game, steps, margins, 1000, minimums) fails :minimums_less_safe(_, _, _)
     for limit in 1..=20 {
       expect plan_unless_less_safe(game, steps, margins, limit, minimums, best) is none
     }

@@ -308,8 +308,9 @@ Proved, for every plan that's returned, however early it stops:
 What those say of replies, close and counted responses and both payoffs is also proved of
 `assess_with_margins`. It, `plan` and `plan_within` are proved to end, and to refuse the steps,
 margins and minimums that make no sense, with a reason that's true. They refuse nothing else unless
-a minimum is above zero. Then `plan` only refuses with `minimums_less_safe`, whose option and numbers
-are true, so it gives a plan whenever there is one. `plan_within` may also give `limit_too_low`.
+a minimum is above zero. Then `plan` only refuses with `minimums_less_safe`, whose option and
+numbers are true, so it gives a plan whenever there is one. `plan_within` may also give
+`limit_too_low`.
 
 Checked on every call, with a panic if it fails:
 - That each division in the linear programs, and in putting a fraction or odds in lowest terms, is

@@ -269,8 +269,8 @@ Proved, for every policy that's returned, whatever the size of the game and howe
 - The payoff is exactly what those odds and responses bring, and likewise each fixed choice's. Each
   of `fixed_payoffs` is `==` to the payoff that `assess` gives for always taking that option.
 - **No odds would bring more than `bound`,** when each responder replies to them in that same way.
-  `is_known_best()` is true just when that's the payoff. **From `solve` it always is,** so no other
-  odds would bring more.
+  `is_known_best()` is true just when the payoff equals `bound`. **From `solve` it always does,** so
+  no other odds would bring more.
 - The payoff is at least that of every single option, and each gain is exactly the difference.
   `best_fixed` is the first of the best single options, and it's announced unless the payoff is
   higher.
@@ -278,7 +278,8 @@ Proved, for every policy that's returned, whatever the size of the game and howe
 The first three are also proved of `assess`. These are proved too:
 - From `solve_within`, `programs_solved` is at most the limit, and it's exactly the limit if the
   odds aren't known to be the best.
-- `solve`, `solve_within` and `assess` always end. That says nothing about how long they take.
+- Every call that searches or assesses, for a policy or for a plan, comes to an end. That says
+  nothing about how long it takes, and one of the panics below counts as an end.
 - Every fraction is in lowest terms, so two are `==` just when their values are equal.
 - A game is refused just when it has one of the faults listed above. The reason is a fault that it
   has, and gives the name of a responder, and of a response, with that fault.
@@ -298,28 +299,32 @@ Proved, for every plan that's returned, however early it stops:
   close responses brings less.** Each of `fixed_safe_payoffs` is `==` to the one that
   `assess_with_margins` gives for always taking that option.
 - **No counts that meet the minimums have a safe payoff above `bound`.** `is_known_best()` is true
-  just when that's the plan's own. **From `plan` it always is.** From `plan_within`,
-  `programs_solved` is at most the limit, and it's exactly the limit if the plan isn't known to be
-  the best.
+  just when the plan's safe payoff equals `bound`. **From `plan` it always does.**
+- From `plan_within`, `programs_solved` is at most the limit, and it's exactly the limit if the plan
+  isn't known to be the best.
 - No single option has a higher safe payoff, and the gain is exactly the difference from the best.
   `best_fixed` is the first of the best, and it gets every step unless the safe payoff is higher,
   or another option has a minimum above zero.
 
 What those say of replies, close and counted responses and both payoffs is also proved of
-`assess_with_margins`. It, `plan` and `plan_within` are proved to end, and to refuse the steps,
-margins and minimums that make no sense, with a reason that's true. They refuse nothing else unless
-a minimum is above zero. Then `plan` only refuses with `minimums_less_safe`, whose option and
-numbers are true, so it gives a plan whenever there is one. `plan_within` may also give
-`limit_too_low`.
+`assess_with_margins`.
+
+Proved, of refusals to plan:
+- Steps, margins and minimums that make no sense are refused, with a reason that's true. If no
+  minimum is above zero, nothing else is refused.
+- **Minimums that fit in the steps can still be refused.** `plan` does that just when all the counts
+  that meet them are less safe than some single option. The reason is then `minimums_less_safe`, and
+  its option and numbers are true.
+- `plan_within` only gives that reason when it's true, too. But with a minimum above zero it may
+  give `limit_too_low`, whether or not there's a plan. When it does so is only tested.
 
 Checked on every call, with a panic if it fails:
-- That each division in the linear programs, and in putting a fraction or odds in lowest terms, is
-  exact. So a slip there can't give a wrong answer, but it's only tested that this panic never
-  happens. That's what keeps "every game that isn't refused gets an answer" from being proved
-  outright.
-- That the divisions that tighten a plan's constraints and bounds are exact too, and that each
-  branch that isn't settled can be split in a new way. The proof that the search ends counts a panic
-  as an end, and it's only tested that these never happen.
+- That the divisions are exact: in the linear programs, in putting a fraction or odds in lowest
+  terms, and in tightening a plan's constraints and bounds.
+- That the search for a plan can split each unsettled branch in a new way.
+
+So a slip there can't give a wrong answer. But it's only tested that these panics never happen, so
+it isn't proved that every call that isn't refused gets an answer.
 
 Only tested:
 - That a higher limit never brings a lower payoff, and that a limit of at least what `solve` takes
@@ -331,7 +336,8 @@ Only tested:
 - That a high enough limit never gives `limit_too_low`, and that a higher limit never turns a plan
   into a refusal.
 - That minimums that are all zero give the very same counts as none.
-- That the searches prune well, and that many options or many steps don't make a call stall.
+- That the searches prune well, and that many options or many steps don't make a call stall. That
+  only holds for the games tested: [REVIEWS.md](REVIEWS.md) has small ones whose plans take minutes.
 - Everything in the printed report: its wording, its rounding, which number is beside which name,
   and that it says when the search stopped at its limit. So are the wording of refusals and
   `Fraction.to_float`.

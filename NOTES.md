@@ -1,12 +1,7 @@
 # Notes
 
 ## Open questions about the spec
-- **May minimums make a plan worse than the best single option?** They can force that: in the
-  README's example, with a margin of 3 and minimums of 0 and 10, the best counts have a safe payoff
-  of -5.6, and always inspecting has -4. The ticket for minimums doesn't mention it, and SPEC.md and
-  rule 12 say that a result is never worse than a single option. So for now those minimums are
-  refused, with both numbers, and a gain is never negative. An office that has to keep its minimums
-  at any cost would want that plan anyway, which needs the owner to change rule 12.
+None.
 
 ## Rules that must always hold
 1. The announced odds are exact fractions, none is negative, and they add up to one.
@@ -31,6 +26,8 @@ Rules 4 and 6, and the bound in rule 8, are about a policy. A plan has these in 
 12. No single option has a higher safe payoff than the plan. Nor do any other counts that meet my
     minimums, unless I'm told that the search stopped at my limit, and then none beats the bound.
 13. Every plan that I get gives each option at least its minimum, however early the search stops.
+14. A plan's limited search never solves more linear programs than I allowed, and a higher limit
+    never gives me a less safe plan.
 
 ## Other rules
 The owner has settled these three readings of the spec:
@@ -42,7 +39,8 @@ The owner has settled these three readings of the spec:
 
 And these hold too:
 - A limit counts programs as `programs_solved` does, so the same game and limit always give the same
-  answer. A limit below 1 is the caller's bug, and panics.
+  answer. The owner has settled that it isn't a time. A limit below 1 is the caller's bug, and
+  panics.
 - A limited search gives the best odds that it has found, and a bound as low as it has shown. Its
   odds are known to be the best just when the bound equals the payoff. If they aren't, the report
   says that the search stopped at its limit, and gives the bound.
@@ -88,7 +86,7 @@ For minimums:
   announced if it meets them. Counts that are just as safe as the best one are a plan, with no gain.
 - If the best counts that were found are less safe than the best single option, the minimums are
   refused. The reason says whether no counts can be as safe, or the limit came before that was
-  known. A higher limit never turns a plan into a refusal.
+  known. The owner has settled both refusals. A higher limit never turns a plan into a refusal.
 - Minimums that use up the steps take no linear program, so their plan is known to be the best at
   any limit.
 - A report only mentions minimums if one is above zero.

@@ -3,7 +3,7 @@ import sim
 import tasks
 import ./src/corners { dot }
 import ./src/model
-import ./src/samples { game_of, responder }
+import ./src/samples { Amount, game_of, responder }
 
 // This is the example in Conitzer and Sandholm's "Computing the Optimal Strategy to Commit to".
 test "committing to a mix beats committing to either option" {
@@ -478,6 +478,11 @@ test "minimums that make every plan less safe than a single option are refused" 
       + "but always taking option \"inspect\" has -4"
 }
 
+test "even a minimum of 1 is refused if it makes every plan less safe than a single option" {
+  expect plan(readme_example(), steps: 100, margins: [3], minimums: [0, 1]) fails e
+    and e == InvalidPlan.minimums_less_safe("inspect", Fraction(-4), Fraction(-104, 25))
+}
+
 test "counts that meet the minimums and are just as safe as the best single option are a plan" {
   game = game_of([responder(1, [([5, 5, 0], [0, 0, 0])])])
   mixed = plan(game, steps: 10, margins: [1], minimums: [1, 2, 0])
@@ -602,4 +607,91 @@ test "a responder with no likelihood changes no counts that meet minimums" (seed
   }
 
   expect plan(padded, steps, [3] + margins, minimums).counts == alone.counts
+}
+
+// Returns the plan with no limit, which mustn't take more than this many programs.
+fn quick_plan(
+  programs: Int,
+  game: Game,
+  steps: Int,
+  margins: [Int],
+  minimums: [Int]? = none,
+) -> Plan {
+  limited = plan_within(game, steps, margins, programs, minimums)
+  expect limited.is_known_best()
+  best = plan(game, steps, margins, minimums)
+  expect best == limited
+  best
+}
+
+fn two_checks_of_seven() -> Game {
+  samples.costly_checks(
+    checked: 2,
+    costs: [0, 3, 0, 0, 1, 0, 3],
+    harms: [10, 50, 10, 10, 10, 20, 10],
+    savings: [25, 10, 5, 5, 20, 20, 5],
+    fine: 20,
+  )
+}
+
+test "two costly checks of seven kinds get the best plan quickly" {
+  best = quick_plan(200, two_checks_of_seven(), steps: 100, margins: [1])
+  expect best.safe_payoff == Fraction(-669, 100) and best.gain() == Fraction(331, 100)
+}
+
+test "two costly checks of seven kinds get a whole plan from a single program" {
+  found = plan_within(two_checks_of_seven(), steps: 100, margins: [1], limit: 1)
+  expect found.counts.sum() == 100 and found.safe_payoff.compare(Fraction(-10)) >= 0
+  expect found.bound.compare(Fraction(-669, 100)) >= 0
+}
+
+test "two costly checks of six kinds get the best plan quickly" {
+  game = samples.costly_checks(
+    checked: 2,
+    costs: [3, 0, 1, 2, 3, 0],
+    harms: [10, 10, 10, 50, 10, 50],
+    savings: [30, 5, 30, 25, 25, 15],
+    fine: 30,
+  )
+  best = quick_plan(200, game, steps: 100, margins: [1])
+  expect best.safe_payoff == Fraction(-471, 50) and best.gain() == Fraction(29, 50)
+}
+
+test "two costly checks of eight kinds get the best plan quickly" {
+  game = samples.costly_checks(
+    checked: 2,
+    costs: [2, 2, 0, 3, 1, 0, 1, 0],
+    harms: [10, 50, 10, 10, 10, 20, 10, 10],
+    savings: [30, 15, 25, 5, 20, 15, 5, 30],
+    fine: 20,
+  )
+  best = quick_plan(200, game, steps: 100, margins: [1])
+  expect best.safe_payoff == Fraction(-367, 50) and best.gain() == Fraction(133, 50)
+}
+
+test "up to two inspectors and three tests get the best plan quickly" {
+  (saving, safe) =
+    each((30, Fraction(-566, 73)), (20, Fraction(-1918, 365)), (40, Fraction(-3743, 365)))
+  inspectors = Amount { most: 2, cost: 3, fine: 11 }
+  game = samples.amounts(inspectors, tests: Amount { most: 3, cost: 5, fine: 20 }, saving)
+  best = quick_plan(200, game, steps: 365, margins: [1])
+  expect best.safe_payoff == safe
+  if saving == 30 { expect best.gain() == Fraction(18, 73) }
+}
+
+test "up to three inspectors and three tests get the best plan quickly" {
+  inspectors = Amount { most: 3, cost: 10, fine: 14 }
+  game = samples.amounts(inspectors, tests: Amount { most: 3, cost: 8, fine: 20 }, saving: 32)
+  best = quick_plan(200, game, steps: 365, margins: [1])
+  expect best.safe_payoff == Fraction(-4824, 365) and best.gain() == Fraction(1016, 365)
+}
+
+test "four options in very many steps get the best plan quickly" {
+  (steps, safe) = each((10_000, Fraction(-639, 1250)), (1_000_000, Fraction(-63889, 125000)))
+  expect quick_plan(200, samples.four_options(), steps, margins: [1, 1]).safe_payoff == safe
+}
+
+test "five options in very many steps get the best plan that meets minimums of 1 quickly" {
+  best = quick_plan(200, samples.five_options(), 10_000, margins: [0, 1], minimums: [1; 5])
+  expect best.safe_payoff == Fraction(-10011, 50000)
 }

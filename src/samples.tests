@@ -106,3 +106,55 @@ pub fn inspection(edit rng: random.Rng, kinds: Size, checked: Size, suppliers: S
     supplier(checks(kinds, checked), harms, savings, fine: 20 * rng.between(1, 6))
   }))
 }
+
+// One supplier, at an office that checks `checked` kinds each day and pays for each that it checks.
+pub fn costly_checks(checked: Size, costs: [Int], harms: [Int], savings: [Int], fine: Int) -> Game {
+  options = checks(costs.size, checked).sorted()
+  var paid = supplier(options, harms, savings, fine)
+  for edit response in paid.responses {
+    for option, edit payoff in response.leader_payoffs {
+      payoff -= options[option].sum(kind => costs[kind])
+    }
+  }
+
+  game_of([paid])
+}
+
+// Something that an office can use up to `most` of each day. Each one has a cost, and takes its
+// fine off what cheating brings.
+pub data Amount { most: Int, cost: Int, fine: Int }
+
+// One supplier complies or cheats, which has a harm of 100. There's an option for each two amounts.
+pub fn amounts(inspectors: Amount, tests: Amount, saving: Int) -> Game {
+  var payoffs = List<Int>(), cheating = List<Int>()
+  for sent in 0..=inspectors.most {
+    for run in 0..=tests.most {
+      payoffs.push(-sent * inspectors.cost - run * tests.cost)
+      cheating.push(saving - sent * inspectors.fine - run * tests.fine)
+    }
+  }
+
+  game_of([
+    responder(1, [(payoffs, payoffs.map(_ => 0)), (payoffs.map(each => each - 100), cheating)]),
+  ])
+}
+
+// In these two games, a branch's best odds lie along a line that passes between whole counts.
+pub fn four_options() -> Game {
+  game_of([
+    responder(2, [([-4, -7, -8, 8], [2, -1, -6, -1]), ([-4, 2, -7, 0], [5, -4, -6, 3])]),
+    responder(3, [([7, -9, -1, 1], [-9, 6, 9, 1]), ([-7, 4, 0, -5], [4, -9, -5, 5])]),
+  ])
+}
+
+pub fn five_options() -> Game {
+  game_of([
+    responder(1, [
+      ([3, 3, 1, 3, 3], [-3, -2, -1, -2, -3]),
+      ([0, -3, 2, 3, 1], [1, 3, -1, -3, -1]),
+      ([-1, 1, 2, 3, 3], [1, -1, -2, -2, -3]),
+      ([-3, -3, 2, 1, -3], [3, 3, -1, -1, 3]),
+    ]),
+    responder(4, [([3, 1, -1, -1, -1], [-2, -1, 2, 1, 1]), ([-2, -2, -3, 0, 2], [2, 2, 3, 1, -2])]),
+  ])
+}

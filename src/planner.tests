@@ -2,7 +2,7 @@ import random
 import ./fraction { Fraction }
 import ./game { Game }
 import ./model
-import ./samples
+import ./samples { Amount }
 
 // Returns the best safe payoff, which the search has to show is the best within the limit.
 fn best_within(
@@ -80,4 +80,66 @@ test "odds that shift among equal shipments aren't followed one step at a time" 
   ])
 
   _ = best_within(500, game, steps: 1_000_000, margins: [1, 2])
+}
+
+// However many steps there are, a small game has to be settled in few programs.
+fn some_steps(edit rng: random.Rng) -> Int {
+  [100, 365, 10_000, 1_000_000_000][rng.below(4)] + rng.below(2)
+}
+
+fn drawn_costly_checks(edit rng: random.Rng, kinds: Size) -> Game {
+  samples.costly_checks(
+    checked: 2,
+    costs: List.filled_by(kinds, _ => rng.between(0, 3)),
+    harms: List.filled_by(kinds, _ => [10, 10, 20, 50][rng.below(4)]),
+    savings: List.filled_by(kinds, _ => 5 * rng.between(1, 6)),
+    fine: 10 * rng.between(2, 6),
+  )
+}
+
+test "any two costly checks a day are settled in few programs" (seed: u32) {
+  set_time_limit(120s)
+  var rng = random.new(seed)
+  kinds = rng.between(5, 8)
+  game = drawn_costly_checks(edit rng, kinds)
+  minimums = List.filled(game.options.size, rng.below(4) / 3)
+  _ = best_within(1000, game, some_steps(edit rng), [rng.between(0, 2)], minimums)
+}
+
+test "no counts of two costly checks beat the ones that it finds" (seed: u32) {
+  var rng = random.new(seed)
+  game = drawn_costly_checks(edit rng, kinds: 4)
+  (steps, margins) = (rng.between(1, 9), samples.margins(edit rng, game))
+  expect best_within(1000, game, steps, margins) == model.best_safe_payoff(game, steps, margins)
+}
+
+fn drawn_amount(edit rng: random.Rng) -> Amount {
+  Amount { most: rng.between(1, 4), cost: rng.between(1, 10), fine: rng.between(5, 25) }
+}
+
+// Only the totals matter. The office does nothing, or pays the least that keeps cheating 1 behind.
+fn best_for_amounts(inspectors: Amount, tests: Amount, saving: Int, steps: Int) -> Fraction {
+  var loss = 100 * steps
+  for sent in 0..=inspectors.most * steps {
+    run = max(0, ((saving + 1) * steps - sent * inspectors.fine).ceil_div(tests.fine))
+    if run <= tests.most * steps { loss = min(loss, sent * inspectors.cost + run * tests.cost) }
+  }
+
+  Fraction(-loss, steps)
+}
+
+test "any two amounts get their best totals in few programs" (seed: u32) {
+  var rng = random.new(seed)
+  (inspectors, tests, saving) =
+    (drawn_amount(edit rng), drawn_amount(edit rng), rng.between(10, 45))
+  steps = each(100, 365, 10_000)
+  expect best_within(1000, samples.amounts(inspectors, tests, saving), steps, margins: [1])
+    == best_for_amounts(inspectors, tests, saving, steps)
+}
+
+test "a line of best odds is settled in few programs, whatever the steps and minimums" (seed: u32) {
+  var rng = random.new(seed)
+  (game, margins) = each((samples.four_options(), [1, 1]), (samples.five_options(), [0, 1]))
+  minimums = game.options.map(_ => rng.between(0, 2))
+  _ = best_within(200, game, rng.between(1000, Int.max_value()), margins, minimums)
 }

@@ -1,0 +1,124 @@
+// The rough shape of a region that has flat walls, as an ellipsoid around its center.
+//
+// The center is where the product of the distances to the walls is highest, and the ellipsoid is
+// Dikin's. It's all in floats, so it may only be used to choose among steps that are all right.
+
+pub type Vector = List<F64>
+
+// The region is on the side where `room` plus the slopes times the point isn't negative. So `room`
+// is what the origin has, and it should be above zero.
+pub data Wall { slopes: Vector, room: F64 }
+
+// The points that `rows` take to a vector no longer than 1. Each row is zero after its own
+// position.
+pub type Ellipsoid { pub readonly rows: List<Vector> }
+  claim every row in @rows { row.size == @rows.size }
+
+// About ten are usually enough, and stopping early only makes the shape rougher.
+const most_moves = 40
+
+// Moves from the origin to the center by Newton's method, and returns the ellipsoid there.
+pub fn Ellipsoid.new(size: Size, take walls: List<Wall>) -> Ellipsoid {
+  proved require every wall in walls { wall.slopes.size == size }
+  claim result.rows.size == size
+
+  var shape = at_origin(size, walls)
+  for _ in 0..most_moves {
+    invariant shape.rows.size == size and every wall in walls { wall.slopes.size == size }
+
+    pull = shape.image(List.filled_by(size, at => walls.sum(wall => wall.slopes[at] / wall.room)))
+    if length(pull) < 0.7 { break }
+
+    move = shape.point_with_image(pull)
+    rates = walls.map(wall => dot(wall.slopes, move) / wall.room)
+    distance = best_distance(rates)
+    for at, edit wall in walls { wall.room *= 1.0 + distance * rates[at] }
+
+    shape = at_origin(size, walls)
+  }
+
+  shape
+}
+
+// Each wall is a row, and rotations fold them all into a triangle. Multiplying the rows out would
+// be quicker, but would lose half of the digits.
+fn at_origin(size: Size, walls: [Wall]) -> Ellipsoid {
+  proved require every wall in walls { wall.slopes.size == size }
+  claim result.rows.size == size
+
+  var rows = List.filled(size, List.filled(size, 0.0))
+  for wall in walls {
+    var extra = wall.slopes.map(slope => slope / wall.room)
+    for last in reverse 0..size {
+      if extra[last] == 0.0 { continue }
+      edit row = rows[last]
+      rotation = Rotation(row[last], extra[last])
+      for at in 0..=last { (row[at], extra[at]) = rotation.apply(row[at], extra[at]) }
+    }
+  }
+
+  Ellipsoid { rows }
+}
+
+// Each wall's room grows at its own rate along a line. Returns where their product is highest.
+fn best_distance(rates: [F64]) -> F64 {
+  var low = 0.0, high = -1.0 / (rates.min() else return 0.0)
+  for _ in 0..12 {
+    middle = (low + high) / 2.0
+    if rates.sum(rate => rate / (1.0 + middle * rate)) > 0.0 { low = middle } else { high = middle }
+  }
+
+  low
+}
+
+// Returns a vector whose length is how far a sum with these weights can move from its value at the
+// center. It's linear in the weights, and is zero after the last one that isn't.
+pub fn Ellipsoid.image(self, weights: [F64]) -> Vector {
+  proved require weights.size == @rows.size
+  claim result.size == @rows.size
+
+  var image = copy weights
+  for last, row in reverse @rows {
+    value = image[last] / row[last]
+    image[last] = value
+    if value == 0.0 { continue }
+    for at in 0..last { image[at] -= value * row[at] }
+  }
+
+  image
+}
+
+fn Ellipsoid.point_with_image(self, image: [F64]) -> Vector {
+  proved require image.size == @rows.size
+  claim result.size == @rows.size
+
+  var point = copy image
+  for at, row in @rows {
+    point[at] = (image[at] - dot(row[..at], point[..at])) / row[at]
+  }
+
+  point
+}
+
+pub type Rotation { cosine: F64, sine: F64 }
+
+// Returns the rotation that takes this point to the first axis.
+pub fn Rotation.new(x: F64, y: F64) -> Rotation {
+  radius = length([x, y])
+  Rotation { cosine: x / radius, sine: y / radius }
+}
+
+pub fn Rotation.apply(self, x: F64, y: F64) -> (F64, F64) {
+  (@cosine * x + @sine * y, @cosine * y - @sine * x)
+}
+
+pub fn length(vector: [F64]) -> F64 { dot(vector, vector).sqrt() }
+
+fn dot(a: [F64], b: [F64]) -> F64 {
+  proved require a.size == b.size
+
+  var sum = 0.0
+  for at, value in a { sum += value * b[at] }
+
+  sum
+}

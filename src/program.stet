@@ -29,7 +29,7 @@ pub type Fact =
   | more_than(weights: List<Int>, sum: Integer)
 
 // There's a term for each responder.
-pub type Program { pub readonly terms: List<Term>, constraints: List<Linear> }
+pub type Program { pub readonly terms: List<Term>, pub readonly constraints: List<Linear> }
 
 // Returns the program for all counts. No safe payoff is above the ordinary one, so the ordinary
 // ceilings will do.

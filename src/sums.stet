@@ -2,25 +2,82 @@
 //
 // Any sum that isn't whole gives the right answer, so this only affects the time. But if odds can
 // shift among options at no cost, then splitting on one option's count just shifts them, a step for
-// each program. What helps is a sum that the shift leaves alone.
+// each program. What helps is a sum that the shift leaves alone: one across which the branch is
+// thin.
 
 import big { Integer }
 import ./game { Game }
+import ./lattice
 import ./odds { Odds }
+import ./program { Program }
+import ./region
+import ./request { Request }
 
 // A sum of the counts, given by a weight for each option.
 pub type Sum = List<Int>
 
+// The proof that the search ends needs some limit on a weight. The floats can't find larger ones.
+pub const heaviest = 1_000_000
+
 pub spec fn is_sum(weights: [Int], option_count: Int) -> Bool {
-  weights.size == option_count and every weight in weights { 0 <= weight <= 2 }
+  weights.size == option_count and every weight in weights { 0 <= weight <= heaviest }
+}
+
+// Finding thin sums takes time that grows with the cube of the options. Above this many, it would
+// take far longer than a program does.
+const most_options = 130
+
+// Returns a sum that isn't whole at these odds, or none if all the counts are. `used` has the sum
+// for each split that led to the branch.
+pub fn choose(program: Program, odds: Odds, request: Request, used: [Sum]) -> Sum? {
+  proved require program.fits(request) and odds.shares.size == request.game.options.size
+  proved require every sum in used { sum.size == odds.shares.size }
+  claim if result is some(sum) { is_sum(sum, odds.shares.size) }
+
+  if odds.shares.size <= most_options and thin_sum(program, odds, request) is some(sum) {
+    return sum
+  }
+
+  sum_of_groups(request.game, odds, request.steps, used)
+}
+
+// Returns the thin sum that's furthest from being whole, for its width. The further that is, the
+// more both halves of the split have to give up.
+fn thin_sum(program: Program, odds: Odds, request: Request) -> Sum? {
+  proved require program.fits(request) and odds.shares.size == request.game.options.size
+  claim if result is some(sum) { is_sum(sum, odds.shares.size) }
+
+  var chosen: Sum? = none, highest = 0.0
+  for direction in lattice.thin_directions(region.shape(program, odds, request)) {
+    invariant if chosen is some(sum) { is_sum(sum, odds.shares.size) }
+
+    sum = as_sum(direction.weights + [0.0]) else continue
+    over = remainder(odds.weigh(sum), odds, request.steps)
+    if over.is_zero() { continue }
+    fraction = region.ratio(over, odds.total)
+    score = min(fraction, 1.0 - fraction) / direction.width()
+    if score > highest { (chosen, highest) = (sum, score) }
+  }
+
+  chosen
+}
+
+// The counts have a fixed total, so adding the same to every weight gives the same split.
+fn as_sum(weights: [F64]) -> Sum? {
+  claim if result is some(sum) { is_sum(sum, weights.size) }
+
+  lowest = try weights.min()
+  var sum = List<Int>()
+  for weight in weights { sum.push(try (weight - lowest).to_int(0, heaviest)) }
+
+  sum
 }
 
 // Some options, by their positions.
 type Group = List<Size>
 
-// Returns a sum that isn't whole at these odds, or none if all the counts are. `used` has the sum
-// for each split that led to the branch.
-pub fn choose(game: Game, odds: Odds, steps: Int, used: [Sum]) -> Sum? {
+// Without the branch's shape, the best guess is the total for some options that are paid alike.
+fn sum_of_groups(game: Game, odds: Odds, steps: Int, used: [Sum]) -> Sum? {
   proved require odds.shares.size == game.options.size
   proved require every sum in used { sum.size == odds.shares.size }
   claim if result is some(sum) { is_sum(sum, odds.shares.size) }
@@ -106,5 +163,10 @@ fn pairs(used: [Sum], option_count: Size) -> List<Sum> {
 }
 
 fn is_whole(share: Integer, odds: Odds, steps: Int) -> Bool {
-  (share.mul_int(steps).div_rem_floor(odds.total) else never).remainder.is_zero()
+  remainder(share, odds, steps).is_zero()
+}
+
+// How far a share is above a whole count, times the odds' total.
+fn remainder(share: Integer, odds: Odds, steps: Int) -> Integer {
+  (share.mul_int(steps).div_rem_floor(odds.total) else never).remainder
 }

@@ -115,7 +115,8 @@ pub fn weigh(term: Term, odds: Odds) -> Integer {
   weighed[integers.find_lowest(weighed)]
 }
 
-fn weigh_piece(piece: Linear, odds: Odds) -> Integer {
+// Returns a linear function's value at some odds, times their total.
+pub fn weigh_piece(piece: Linear, odds: Odds) -> Integer {
   proved require piece.size == odds.shares.size
   claim result.value() == odds.weighed(values(piece))
 

@@ -5,10 +5,12 @@ part of split
 
 // More than any number in a key, and than the cases of any split.
 pub spec fn widest(request: Request) -> Int {
-  claim result >= 5 + 2 * request.steps + request.game.responders.size
+  claim result >= 5 + sums.heaviest * request.steps + request.game.responders.size
   claim every responder in request.game.responders { responder.responses.size < result }
 
-  5 + 2 * request.steps + request.game.responders.sum(responder => 1 + responder.responses.size)
+  5
+    + sums.heaviest * request.steps
+    + request.game.responders.sum(responder => 1 + responder.responses.size)
 }
 
 spec fn key_of(fact: Fact) -> [Int] {
@@ -86,10 +88,10 @@ proof fn sum_is_small(odds: Odds, weights: [Int], sum: Int, steps: Int) {
   require sums.is_sum(weights, odds.shares.size), steps >= 1
   require sum * total <= weighed * steps < (sum + 1) * total
 
-  claim 0 <= sum <= 2 * steps
+  claim 0 <= sum <= sums.heaviest * steps
 
   shares = vectors.values(odds.shares)
   prove every end in 0..=weights.size {
-    0 <= vectors.dot_below(end, weights, shares) <= 2 * shares[..end].sum()
+    0 <= vectors.dot_below(end, weights, shares) <= sums.heaviest * shares[..end].sum()
   }
 }

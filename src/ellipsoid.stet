@@ -9,10 +9,10 @@ pub type Vector = List<F64>
 // is what the origin has, and it should be above zero.
 pub data Wall { slopes: Vector, room: F64 }
 
-// The points that `rows` take to a vector no longer than 1. Each row is zero after its own
-// position.
-pub type Ellipsoid { pub readonly rows: List<Vector> }
-  claim every row in @rows { row.size == @rows.size }
+// The center plus any move that `rows` take to a vector no longer than 1. Each row is zero after
+// its own position.
+pub type Ellipsoid { pub readonly center: Vector, rows: List<Vector> }
+  claim @rows.size == @center.size and every row in @rows { row.size == @center.size }
 
 // About ten are usually enough, and stopping early only makes the shape rougher.
 const most_moves = 40
@@ -20,11 +20,11 @@ const most_moves = 40
 // Moves from the origin to the center by Newton's method, and returns the ellipsoid there.
 pub fn Ellipsoid.new(size: Size, take walls: List<Wall>) -> Ellipsoid {
   proved require every wall in walls { wall.slopes.size == size }
-  claim result.rows.size == size
+  claim result.center.size == size
 
-  var shape = at_origin(size, walls)
+  var shape = around(List.filled(size, 0.0), walls)
   for _ in 0..most_moves {
-    invariant shape.rows.size == size and every wall in walls { wall.slopes.size == size }
+    invariant shape.center.size == size and every wall in walls { wall.slopes.size == size }
 
     pull = shape.image(List.filled_by(size, at => walls.sum(wall => wall.slopes[at] / wall.room)))
     if length(pull) < 0.7 { break }
@@ -34,18 +34,19 @@ pub fn Ellipsoid.new(size: Size, take walls: List<Wall>) -> Ellipsoid {
     distance = best_distance(rates)
     for at, edit wall in walls { wall.room *= 1.0 + distance * rates[at] }
 
-    shape = at_origin(size, walls)
+    shape = around(List.filled_by(size, at => shape.center[at] + distance * move[at]), walls)
   }
 
   shape
 }
 
-// Each wall is a row, and rotations fold them all into a triangle. Multiplying the rows out would
-// be quicker, but would lose half of the digits.
-fn at_origin(size: Size, walls: [Wall]) -> Ellipsoid {
-  proved require every wall in walls { wall.slopes.size == size }
-  claim result.rows.size == size
+// Here each wall's room is what this center has. Each wall is a row, and rotations fold them all
+// into a triangle. Multiplying the rows out would be quicker, but would lose half of the digits.
+fn around(take center: Vector, walls: [Wall]) -> Ellipsoid {
+  proved require every wall in walls { wall.slopes.size == center.size }
+  claim result.center.size == (old center).size
 
+  size = center.size
   var rows = List.filled(size, List.filled(size, 0.0))
   for wall in walls {
     var extra = wall.slopes.map(slope => slope / wall.room)
@@ -57,7 +58,7 @@ fn at_origin(size: Size, walls: [Wall]) -> Ellipsoid {
     }
   }
 
-  Ellipsoid { rows }
+  Ellipsoid { center, rows }
 }
 
 // Each wall's room grows at its own rate along a line. Returns where their product is highest.
@@ -74,8 +75,8 @@ fn best_distance(rates: [F64]) -> F64 {
 // Returns a vector whose length is how far a sum with these weights can move from its value at the
 // center. It's linear in the weights, and is zero after the last one that isn't.
 pub fn Ellipsoid.image(self, weights: [F64]) -> Vector {
-  proved require weights.size == @rows.size
-  claim result.size == @rows.size
+  proved require weights.size == @center.size
+  claim result.size == @center.size
 
   var image = copy weights
   for last, row in reverse @rows {
@@ -89,8 +90,8 @@ pub fn Ellipsoid.image(self, weights: [F64]) -> Vector {
 }
 
 fn Ellipsoid.point_with_image(self, image: [F64]) -> Vector {
-  proved require image.size == @rows.size
-  claim result.size == @rows.size
+  proved require image.size == @center.size
+  claim result.size == @center.size
 
   var point = copy image
   for at, row in @rows {
@@ -114,7 +115,7 @@ pub fn Rotation.apply(self, x: F64, y: F64) -> (F64, F64) {
 
 pub fn length(vector: [F64]) -> F64 { dot(vector, vector).sqrt() }
 
-fn dot(a: [F64], b: [F64]) -> F64 {
+pub fn dot(a: [F64], b: [F64]) -> F64 {
   proved require a.size == b.size
 
   var sum = 0.0

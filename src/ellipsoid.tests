@@ -16,6 +16,7 @@ test "a box's shape is found from anywhere in it, even a corner" {
   shape = Ellipsoid(2, between(-near, [1.0, 0.0], 1.0) + between(-near, [0.0, 1.0], 10_000.0))
   expect is_about_as_wide(shape, [1.0, 0.0], 1.0 + near)
   expect is_about_as_wide(shape, [0.0, 1.0], 10_000.0)
+  expect 2000.0 < shape.center[1] < 8000.0
 }
 
 test "a slanted sliver is only thin across its slant" {

@@ -12,11 +12,11 @@ pub fn Direction.width(self) -> F64 { length(@image) }
 // Returns a thin direction for each dimension. Any whole weights are a whole combination of theirs,
 // so if all their sums are whole at some point, so are its coordinates.
 pub fn thin_directions(shape: Ellipsoid) -> List<Direction> {
-  spec size = shape.rows.size
+  spec size = shape.center.size
   claim every direction in result { direction.weights.size == size }
 
-  var directions = List.filled_by(shape.rows.size, axis => {
-    weights = List.filled_by(shape.rows.size, at => if at == axis { 1.0 } else { 0.0 })
+  var directions = List.filled_by(shape.center.size, axis => {
+    weights = List.filled_by(shape.center.size, at => if at == axis { 1.0 } else { 0.0 })
     Direction { weights, image: shape.image(weights) }
   })
 

@@ -143,3 +143,15 @@ test "a line of best odds is settled in few programs, whatever the steps and min
   minimums = game.options.map(_ => rng.between(0, 2))
   _ = best_within(200, game, rng.between(1000, Int.max_value()), margins, minimums)
 }
+
+// A fraction of a step can go to any of many pairs that are otherwise unused.
+test "a fraction that any of many options can hold isn't chased through each of them" {
+  game = samples.costly_checks(
+    checked: 2,
+    costs: [2, 2, 3, 3, 1, 3, 1, 1, 0],
+    harms: [50, 10, 50, 20, 50, 50, 10, 50, 20],
+    savings: [25, 20, 25, 20, 15, 25, 20, 20, 20],
+    fine: 60,
+  )
+  expect best_within(300, game, steps: 365, margins: [0]) == Fraction(-4033, 365)
+}

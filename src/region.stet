@@ -12,19 +12,25 @@ import ./request { Request }
 import ./simplex { Linear, Term, is_term }
 import ./terms
 
+// These numbers were chosen by timing drawn games, and can't change a safe payoff.
+
 // The best odds are on some walls, so each wall is moved out by this many steps.
 const give = 0.000_01
 
 // A wall that's further than this many steps is brought in. Such a direction is wide either way.
 const reach = 10_000.0
 
-// Odds are nearly as good if they lose no more than the dearest step would, divided by this. It was
-// chosen by timing. Far deeper regions hide the directions in which odds shift at no cost.
-const shallowness = 8
+// Odds are nearly as good if they lose no more than the dearest step would, divided by this. A far
+// deeper region would hide the directions in which odds shift at no cost.
+const shallowness = 16
+
+// An option that's in use is given this many more steps to lose. One that held only a fraction of a
+// step would look thin, though splitting on it just passes the fraction to another option.
+const leeway = 30.0
 
 pub fn shape(program: Program, odds: Odds, request: Request) -> Ellipsoid {
   proved require program.fits(request) and odds.shares.size == request.game.options.size
-  claim result.rows.size == odds.shares.size - 1
+  claim result.center.size == odds.shares.size - 1
 
   (steps, size) = (request.steps, odds.shares.size - 1)
   var walls = List.filled_by(size + 1, option => minimum_wall(option, odds, request))
@@ -42,9 +48,10 @@ fn minimum_wall(option: Size, odds: Odds, request: Request) -> Wall {
 
   last = odds.shares.size - 1
   least = odds.total.mul_int(request.minimums.counts[option])
+  excess = odds.shares[option].mul_int(request.steps).sub(least)
   Wall {
     slopes: List.filled_by(last, at => F64(Int(option == at) - Int(option == last))),
-    room: as_room(odds.shares[option].mul_int(request.steps).sub(least), odds.total),
+    room: as_room(excess, odds.total) + (if excess.is_zero() { 0.0 } else { leeway }),
   }
 }
 

@@ -6,6 +6,7 @@
 // thin.
 
 import big { Integer }
+import ./ellipsoid { dot }
 import ./game { Game }
 import ./lattice
 import ./odds { Odds }
@@ -47,15 +48,19 @@ fn thin_sum(program: Program, odds: Odds, request: Request) -> Sum? {
   proved require program.fits(request) and odds.shares.size == request.game.options.size
   claim if result is some(sum) { is_sum(sum, odds.shares.size) }
 
+  shape = region.shape(program, odds, request)
   var chosen: Sum? = none, highest = 0.0
-  for direction in lattice.thin_directions(region.shape(program, odds, request)) {
+  for direction in lattice.thin_directions(shape) {
     invariant if chosen is some(sum) { is_sum(sum, odds.shares.size) }
 
     sum = as_sum(direction.weights + [0.0]) else continue
     over = remainder(odds.weigh(sum), odds, request.steps)
     if over.is_zero() { continue }
+
+    // These odds are a corner of the branch, and may be far outside its ellipsoid.
+    width = direction.width() + dot(direction.weights, shape.center).abs()
     fraction = region.ratio(over, odds.total)
-    score = min(fraction, 1.0 - fraction) / direction.width()
+    score = min(fraction, 1.0 - fraction) / width
     if score > highest { (chosen, highest) = (sum, score) }
   }
 

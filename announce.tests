@@ -695,3 +695,22 @@ test "five options in very many steps get the best plan that meets minimums of 1
   best = quick_plan(200, samples.five_options(), 10_000, margins: [0, 1], minimums: [1; 5])
   expect best.safe_payoff == Fraction(-10011, 50000)
 }
+
+fn sixty_kinds(harms: [Int], savings: [Int]) -> Game {
+  game_of([samples.supplier(samples.checks(kinds: 60, count: 1), harms, savings, fine: 60)])
+}
+
+test "sixty kinds in twenty days have the twenty most harmful checked once each" {
+  set_time_limit(60s)
+  game = sixty_kinds(harms: List.filled_by(60, at => 10 + at), savings: [5; 60])
+  best = quick_plan(100, game, steps: 20, margins: [1])
+  expect best.safe_payoff == Fraction(-49) and best.gain() == Fraction(19)
+  expect best.counts == List.filled_by(60, at => Int(at >= 40))
+}
+
+test "sixty equally harmful kinds with a wide margin get the best plan quickly" {
+  set_time_limit(60s)
+  savings = List.filled_by(60, at => [5, 12, 9, 6, 13, 10, 7, 14, 11, 8][at % 10])
+  best = quick_plan(100, sixty_kinds(harms: [50; 60], savings), steps: 100, margins: [5])
+  expect best.safe_payoff == Fraction(-49) and best.gain() == Fraction(1)
+}

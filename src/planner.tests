@@ -155,3 +155,45 @@ test "a fraction that any of many options can hold isn't chased through each of 
   )
   expect best_within(300, game, steps: 365, margins: [0]) == Fraction(-4033, 365)
 }
+
+// One supplier, and one check a day, which may have a cost.
+fn drawn_single_checks(edit rng: random.Rng, kinds: Size) -> Game {
+  (dearest, harm_range, saving_range) = (3 * rng.below(2), 90 * rng.below(2), 25 * rng.below(2))
+  samples.costly_checks(
+    checked: 1,
+    costs: List.filled_by(kinds, _ => rng.between(0, dearest)),
+    harms: List.filled_by(kinds, _ => 10 + rng.between(0, harm_range)),
+    savings: List.filled_by(kinds, _ => 5 + rng.between(0, saving_range)),
+    fine: 20 * rng.between(1, 5),
+  )
+}
+
+test "one supplier and many kinds take about a program for each kind" (seed: u32) {
+  set_time_limit(120s)
+  var rng = random.new(seed)
+  kinds = rng.between(15, 25)
+  game = drawn_single_checks(edit rng, kinds)
+  (steps, margins) = ([10, 20, 100, 365, 10_000][rng.below(5)], [rng.between(0, 5)])
+  _ = best_within(5 * kinds, game, steps, margins, samples.minimums(edit rng, game, steps / 2))
+}
+
+test "with fewer days than kinds, the most harmful kind that goes unchecked is counted" (
+  seed: u32,
+) {
+  set_time_limit(120s)
+  var rng = random.new(seed)
+  (kinds, steps) = (rng.between(15, 25), rng.between(1, 14))
+  harms = List.filled_by(kinds, _ => rng.between(1, 99))
+  supplier = samples.supplier(samples.checks(kinds, count: 1), harms, List.filled(kinds, 5), 60)
+  expect best_within(2 * kinds, samples.game_of([supplier]), steps, margins: [1])
+    == Fraction(-harms.sorted().reversed()[steps])
+}
+
+test "no counts of one check a day beat the ones that it finds" (seed: u32) {
+  var rng = random.new(seed)
+  game = drawn_single_checks(edit rng, kinds: 5)
+  (steps, margins) = (rng.between(1, 10), [rng.between(0, 12)])
+  minimums = samples.minimums(edit rng, game, steps)
+  expect best_within(1000, game, steps, margins, minimums)
+    == model.best_safe_payoff(game, steps, margins, minimums)
+}

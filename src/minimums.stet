@@ -82,6 +82,11 @@ pub spec fn are_kept(least: [Int], whole: Odds) -> Bool {
     and every option, count in least { whole.shares[option].value() >= count }
 }
 
+// Whether these whole counts are the minimums, plus a share of the spare steps for each option.
+pub spec fn Minimums.are_shared_in(self, whole: Odds) -> Bool {
+  are_kept(@counts, whole) and whole.total.value() == @counts.sum() + @spare
+}
+
 // Whether this option may have every step.
 pub spec fn allow_always(least: [Int], option: Int) -> Bool {
   every other, count in least { other == option or count == 0 }

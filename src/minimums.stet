@@ -34,6 +34,19 @@ pub fn Minimums.new(counts: [Int], game: Game, steps: Int) -> Minimums fails Inv
   Minimums { counts, spare }
 }
 
+// Adds some of the spare steps to an option's minimum.
+pub fn Minimums.raise(edit self, option: Size, steps: Int) {
+  proved require option < @counts.size and 0 <= steps <= @spare
+  proved require @counts.sum() + @spare <= Int.max_value()
+  claim @counts.size == old @counts.size and @counts.sum() + @spare == old @counts.sum() + old @spare
+  claim every at, count in @counts {
+    count == (old @counts)[at] + (if at == option { steps } else { 0 })
+  }
+
+  @counts[option] += steps
+  @spare -= steps
+}
+
 // Returns the counts that give each option its minimum, and one option all the spare steps too.
 pub fn Minimums.topped_up(self, option: Size) -> Odds {
   spec steps = @counts.sum() + @spare

@@ -1,0 +1,187 @@
+// Looks for counts that reach a target without a linear program, where only one responder matters
+// and its prediction is fixed.
+//
+// Each of its responses then has to be too far behind to be close, or else bring the leader the
+// target. A program can't say "or", so the search would have to branch on every response. But often
+// both ways need more steps on the same option, as when cheating on a kind is only deterred, and
+// only made harmless, by checking that kind. That option then needs the smaller number either way.
+
+part proofs/lone
+
+import big { Integer }
+import ./counts
+import ./game { Game }
+import ./minimums { Minimums }
+import ./need { Lack, Need }
+import ./odds { Odds }
+import ./program { Fact, Program }
+import ./reply { for_leader, for_responder, is_predicted }
+import ./request { Request }
+import ./risk { at_worst, is_within_margin }
+import ./safety
+import ./search { difference }
+import ./vectors { values }
+
+// Whether no other responder has any likelihood.
+pub fn is_lone(responder: Size, game: Game) -> Bool {
+  claim result == every at, other in game.responders { at == responder or other.likelihood == 0 }
+
+  for at, other in game.responders {
+    if at != responder and other.likelihood != 0 { return false }
+  }
+
+  true
+}
+
+// Counts have to meet the need, or else the other one.
+pub type Demand { need: Need, otherwise: Need? = none }
+
+// Returns what's true of any of a program's counts that lead to this prediction and reach a target.
+pub fn demands(program: Program, at: Size, predicted: Size, request: Request) -> List<Demand> {
+  proved require program.fits(request) and Fact.predicted(at, predicted).fits(request)
+  proved require is_lone(at, request.game)
+  claim all_fit(result, request) and follow(result, program, at, predicted, request)
+
+  proof worth_is_capped(at, predicted, request)
+  var found: List<Demand> = [Demand { need: harmless(at, predicted, request) }]
+  for constraint in program.constraints {
+    invariant all_fit(found, request) and follow(found, program, at, predicted, request)
+
+    found.push(Demand { need: Need(constraint, :fixed(Integer.from_int(0)), request.steps) })
+  }
+
+  for other in 0..request.game.responders[at].responses.size {
+    invariant all_fit(found, request) and follow(found, program, at, predicted, request)
+
+    otherwise = harmless(at, other, request)
+    found.push(Demand { need: far_behind(at, other, predicted, request), otherwise })
+  }
+
+  found
+}
+
+// The need for a response to bring the leader the target, as it must if it may be taken.
+fn harmless(at: Size, response: Size, request: Request) -> Need {
+  proved require Fact.predicted(at, response).fits(request)
+  claim result.fits(request.game.options.size)
+  claim every odds: Odds {
+    every target: Integer {
+      if request.allows(odds) and brings(odds, at, response, request) >= target.value() {
+        result.is_met(odds, target)
+      }
+    }
+  }
+
+  responder = request.game.responders[at]
+  payoffs = responder.responses[response].leader_payoffs
+  worths = payoffs.map(payoff => Integer.from_int(payoff).mul_int(responder.likelihood))
+  prove every odds: Odds {
+    if request.allows(odds) {
+      odds.weighed(values(worths)) == brings(odds, at, response, request)
+    }
+  } by {
+    counts.line_is_weighed(odds, values(worths), responder.likelihood, payoffs, 0)
+  }
+
+  Need(worths, :target, request.steps)
+}
+
+// The need for a response not to be close.
+fn far_behind(at: Size, other: Size, predicted: Size, request: Request) -> Need {
+  spec fact = Fact.not_close(at, predicted, other)
+
+  proved require fact.fits(request)
+  claim result.fits(request.game.options.size)
+  claim every odds: Odds {
+    every target: Integer {
+      if request.allows(odds) and fact.holds(odds, request) { result.is_met(odds, target) }
+    }
+  }
+
+  responses = request.game.responders[at].responses
+  (own, rival) = (responses[predicted].responder_payoffs, responses[other].responder_payoffs)
+  leads = difference(own, rival)
+  prove every odds: Odds {
+    if request.allows(odds) {
+      odds.weighed(values(leads)) == odds.weighed(own) - odds.weighed(rival)
+    }
+  } by {
+    search.difference_is_weighed(odds, leads, own, rival)
+  }
+
+  Need(leads, :fixed(Integer.from_int(request.margins[at]).mul_int(request.steps)), request.steps)
+}
+
+// Demands can raise each other a step at a time, and stopping early only leaves more to the
+// programs.
+const most_passes = 20
+
+// Returns none if no counts meet all the demands. Otherwise it returns its best guess at some that
+// do.
+pub fn counts_for(target: Integer, all: [Demand], request: Request) -> Odds? {
+  proved require all_fit(all, request)
+  claim if result is some(guess) { request.allows(guess) }
+  claim if result is none {
+    every odds: Odds { not (request.allows(odds) and are_met(all, odds, target)) }
+  }
+
+  var least = copy request.minimums
+  for _ in 0..most_passes {
+    invariant are_needed(least, all, target, request)
+
+    spare = least.spare
+    for demand in all {
+      invariant are_needed(least, all, target, request)
+
+      lack = try demand.lack(target, least)
+      least.raise(lack.option, lack.steps)
+    }
+
+    if least.spare == spare { break }
+  }
+
+  least.topped_up(safest_option(target, all, least))
+}
+
+// Returns none if no counts that meet these minimums can meet the demand.
+fn Demand.lack(self, target: Integer, least: Minimums) -> Lack? {
+  proved require @fits(least.counts.size)
+  claim if result is some(lack) { lack.fits(least) }
+  claim every odds: Odds {
+    if least.are_shared_in(odds) and @is_met(odds, target) {
+      result is some(lack) and lack.is_made_up(odds, least)
+    }
+  }
+
+  one_way = @need.lack(target, least)
+  otherwise = @otherwise else return one_way
+  second = otherwise.lack(target, least) else return one_way
+  first = one_way else return second
+  steps = if first.option == second.option { min(first.steps, second.steps) } else { 0 }
+  Lack { option: first.option, steps }
+}
+
+// Returns the option that breaks the fewest demands if it gets all the spare steps.
+fn safest_option(target: Integer, all: [Demand], least: Minimums) -> Size {
+  proved require least.counts.size > 0 and every demand in all { demand.fits(least.counts.size) }
+  claim result < least.counts.size
+
+  var broken = List.filled(least.counts.size, 0)
+  for done, demand in all {
+    invariant every count in broken { count <= done }
+
+    is_met = demand.is_met_by_each(target, least)
+    broken = List.filled_by(broken.size, option => broken[option] + Int(not is_met[option]))
+  }
+
+  broken.find_min_by(count => count) else never
+}
+
+fn Demand.is_met_by_each(self, target: Integer, least: Minimums) -> List<Bool> {
+  proved require @fits(least.counts.size)
+  claim result.size == least.counts.size
+
+  one_way = @need.is_met_by_each(target, least)
+  other_way = (@otherwise else return one_way).is_met_by_each(target, least)
+  List.filled_by(one_way.size, option => one_way[option] or other_way[option])
+}

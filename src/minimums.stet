@@ -38,7 +38,8 @@ pub fn Minimums.new(counts: [Int], game: Game, steps: Int) -> Minimums fails Inv
 pub fn Minimums.raise(edit self, option: Size, steps: Int) {
   proved require option < @counts.size and 0 <= steps <= @spare
   proved require @counts.sum() + @spare <= Int.max_value()
-  claim @counts.size == old @counts.size and @counts.sum() + @spare == old @counts.sum() + old @spare
+  claim @counts.size == old @counts.size
+    and @counts.sum() + @spare == old @counts.sum() + old @spare
   claim every at, count in @counts {
     count == (old @counts)[at] + (if at == option { steps } else { 0 })
   }

@@ -14,6 +14,7 @@ part proofs/planner, proofs/planner_ends
 import big { Integer }
 import ./counts
 import ./integers
+import ./lone
 import ./minimums
 import ./odds { Odds }
 import ./program { Fact, Program, Solution, all_hold }
@@ -48,7 +49,7 @@ pub fn best_counts(request: Request, start: Odds, limit: Int? = none) -> Found {
   var search = Search { request, best: start, best_worth, work }
   all = Program(request)
   var pending = Heap<Branch>()
-  if search.solve([], all) is some(root) { pending.push(root, goes_before) }
+  if search.solve([], all, known: none) is some(root) { pending.push(root, goes_before) }
 
   while pending.pop(goes_before) is some(branch) {
     decreases total_size(pending.items(), request)
@@ -120,19 +121,68 @@ type Search { request: read Request, best: Odds, best_worth: Integer, work: Work
   claim @request.minimums.spare > 0
 
 // Tries the counts nearest to a program's best odds. Returns the branch for these facts, or none if
-// it can't beat the best counts so far.
-fn Search.solve(edit self, take facts: List<Fact>, program: Program) -> Branch? {
+// it can't beat the best counts so far. `known` is a bound that it already has.
+fn Search.solve(edit self, take facts: List<Fact>, program: Program, known: Integer?) -> Branch? {
   proved require program.is_for(facts, @request) and not @work.is_spent()
+  proved require if known is some(most) { stay_within(facts, most.value(), @request) }
   proved require every fact in facts { fact.fits(@request) }
   claim @follows(old self)
   claim if result is some(branch) { branch.facts == old facts and branch.is_bounded(@request) }
   claim if result is none { stay_within(old facts, @best_worth.value(), @request) }
 
-  solution = try program.solve(@best_worth, @request, edit @work)
-  rounded = counts.nearest(solution.odds, @request.steps)
-  reached = worth(rounded, @request)
-  if reached.compare(@best_worth) > 0 { (@best, @best_worth) = (rounded, reached) }
+  if known is some(most) and most.compare(@best_worth) <= 0 {
+    @work.skip_program()
+    return none
+  }
+
+  var solution = try program.solve(@best_worth, @request, edit @work)
+  if known is some(most) and most.compare(solution.bound) < 0 { solution.bound = most }
+  @try_counts(counts.nearest(solution.odds, @request.steps))
   Branch { facts, solution, number: @work.programs }
+}
+
+fn Search.try_counts(edit self, take tried: Odds) {
+  proved require @request.allows(tried)
+  claim @follows(old self) and @work == old @work
+
+  reached = worth(tried, @request)
+  if reached.compare(@best_worth) > 0 { (@best, @best_worth) = (tried, reached) }
+}
+
+// If the last fact fixes a lone responder's prediction, this halves the gap between the best counts
+// and the branch's bound, for as long as each target is either reached or ruled out. Returns the
+// new bound.
+fn Search.close_gap(edit self, facts: [Fact], program: Program, bound: Integer) -> Integer {
+  proved require program.is_for(facts, @request) and every fact in facts { fact.fits(@request) }
+  proved require stay_within(facts, bound.value(), @request)
+  claim @follows(old self) and @work == old @work
+  claim stay_within(facts, result.value(), @request)
+
+  [.., :predicted(at, response)] = facts else return bound
+  if not lone.is_lone(at, @request.game) { return bound }
+
+  // Most predictions can't beat the best counts at all, so that's the first target.
+  demands = lone.demands(program, at, response, @request)
+  var most = copy bound, target = @best_worth.add_int(1)
+  while @best_worth.compare(most) < 0 {
+    decreases most.value() - @best_worth.value()
+    invariant @follows(old self) and @work == old @work
+    invariant stay_within(facts, most.value(), @request)
+    invariant if @best_worth.value() < most.value() {
+      @best_worth.value() < target.value() <= most.value()
+    }
+
+    if lone.counts_for(target, demands, @request) is some(guess) {
+      @try_counts(guess)
+      if @best_worth.compare(target) < 0 { break }
+    } else {
+      most = target.sub_int(1)
+    }
+
+    target = @best_worth.add(most).div_rounded(Integer.from_int(2), :ceiling) else never
+  }
+
+  most
 }
 
 // Returns the branches under this one that may still hold better counts, or none if that would take
@@ -166,9 +216,9 @@ fn Search.explore(edit self, branch: Branch, all: Program) -> List<Branch>? {
     }
 
     if @work.is_spent() { return none }
-    if @solve(branch.facts + [case], narrowed(program, [case], @request)) is some(child) {
-      children.push(child)
-    }
+    (facts, narrower) = (branch.facts + [case], narrowed(program, [case], @request))
+    known = @close_gap(facts, narrower, branch.solution.bound)
+    if @solve(facts, narrower, known) is some(child) { children.push(child) }
   }
 
   proof children_are_smaller(children, branch, @request)

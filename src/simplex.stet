@@ -90,6 +90,14 @@ pub fn Work.new(limit: Int? = none) -> Work {
 
 pub fn Work.is_spent(self) -> Bool { @limit == @programs }
 
+// Counts a program that was settled some other way, so that a limit still bounds the work.
+pub fn Work.skip_program(edit self) {
+  proved require not @is_spent()
+  claim @programs == old @programs + 1 and @limit == old @limit
+
+  @programs += 1
+}
+
 // Returns some terms in the form that `maximize` takes, without copying them.
 pub fn borrowed(terms: [Term]) -> List<read Term> {
   claim result.size == terms.size and every at, term in terms { result[at] == term }

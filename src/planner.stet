@@ -216,7 +216,8 @@ fn Search.explore(edit self, branch: Branch, all: Program) -> List<Branch>? {
     }
 
     if @work.is_spent() { return none }
-    (facts, narrower) = (branch.facts + [case], narrowed(program, [case], @request))
+    facts = copy branch.facts + [case]
+    narrower = narrowed(program, [case], @request)
     known = @close_gap(facts, narrower, branch.solution.bound)
     if @solve(facts, narrower, known) is some(child) { children.push(child) }
   }

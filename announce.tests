@@ -701,7 +701,7 @@ fn sixty_kinds(harms: [Int], savings: [Int]) -> Game {
 }
 
 test "sixty kinds in twenty days have the twenty most harmful checked once each" {
-  set_time_limit(60s)
+  set_time_limit(10s)
   game = sixty_kinds(harms: List.filled_by(60, at => 10 + at), savings: [5; 60])
   best = quick_plan(100, game, steps: 20, margins: [1])
   expect best.safe_payoff == Fraction(-49) and best.gain() == Fraction(19)
@@ -709,7 +709,7 @@ test "sixty kinds in twenty days have the twenty most harmful checked once each"
 }
 
 test "sixty equally harmful kinds with a wide margin get the best plan quickly" {
-  set_time_limit(60s)
+  set_time_limit(10s)
   savings = List.filled_by(60, at => [5, 12, 9, 6, 13, 10, 7, 14, 11, 8][at % 10])
   best = quick_plan(100, sixty_kinds(harms: [50; 60], savings), steps: 100, margins: [5])
   expect best.safe_payoff == Fraction(-49) and best.gain() == Fraction(1)

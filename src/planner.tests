@@ -73,7 +73,11 @@ test "an office that checks two of six kinds doesn't have each way to pair them 
 
 // Odds can shift between the first two shipments at no cost, and their total is never whole.
 test "odds that shift among equal shipments aren't followed one step at a time" {
-  (checks, harms) = (samples.checks(kinds: 4, count: 1), [70, 50, 70, 50])
+  set_time_limit(60s)
+
+  // With 500 more options, which check nothing, a branch's shape isn't used.
+  idle = List.filled(each(0, 500), List<Int>())
+  (checks, harms) = (samples.checks(kinds: 4, count: 1) + idle, [70, 50, 70, 50])
   game = samples.game_of([
     samples.supplier(checks, harms, savings: [50, 20, 50, 50], fine: 120),
     samples.supplier(checks, harms, savings: [10, 20, 20, 10], fine: 40),
@@ -196,4 +200,13 @@ test "no counts of one check a day beat the ones that it finds" (seed: u32) {
   minimums = samples.minimums(edit rng, game, steps)
   expect best_within(1000, game, steps, margins, minimums)
     == model.best_safe_payoff(game, steps, margins, minimums)
+}
+
+test "amounts that make 144 options get their best totals in few programs" {
+  set_time_limit(60s)
+  (inspectors, tests) =
+    (Amount { most: 11, cost: 3, fine: 11 }, Amount { most: 11, cost: 5, fine: 20 })
+  saving = each(30, 40)
+  expect best_within(200, samples.amounts(inspectors, tests, saving), steps: 365, margins: [1])
+    == best_for_amounts(inspectors, tests, saving, steps: 365)
 }

@@ -24,9 +24,11 @@ pub spec fn is_sum(weights: [Int], option_count: Int) -> Bool {
   weights.size == option_count and every weight in weights { 0 <= weight <= heaviest }
 }
 
-// Finding thin sums takes time that grows with the cube of the options. Above this many, it would
-// take far longer than a program does.
-const most_options = 130
+// Finding thin sums takes time that grows with the cube of the options. With a few hundred it takes
+// longer than a program, so it waits until some plain splits have failed to settle the branch.
+fn is_worth_shaping(option_count: Size, splits: Size) -> Bool {
+  option_count <= 130 or (option_count <= 500 and splits >= 3)
+}
 
 // Returns a sum that isn't whole at these odds, or none if all the counts are. `used` has the sum
 // for each split that led to the branch.
@@ -35,7 +37,8 @@ pub fn choose(program: Program, odds: Odds, request: Request, used: [Sum]) -> Su
   proved require every sum in used { sum.size == odds.shares.size }
   claim if result is some(sum) { is_sum(sum, odds.shares.size) }
 
-  if odds.shares.size <= most_options and thin_sum(program, odds, request) is some(sum) {
+  if is_worth_shaping(odds.shares.size, used.size)
+      and thin_sum(program, odds, request) is some(sum) {
     return sum
   }
 

@@ -112,9 +112,10 @@ fn far_behind(at: Size, other: Size, predicted: Size, request: Request) -> Need 
   Need(leads, :fixed(Integer.from_int(request.margins[at]).mul_int(request.steps)), request.steps)
 }
 
-// Demands can raise each other a step at a time, and stopping early only leaves more to the
-// programs.
-const most_passes = 20
+// Where checks have costs, each raise calls for a smaller one, so the passes that it takes for them
+// to die out grow with the steps' digits. They may never die out, and stopping only leaves more to
+// the programs.
+fn most_passes(request: Request) -> Int { 20 * (64 - u64(request.steps).leading_zeros()) }
 
 // Returns none if no counts meet all the demands. Otherwise it returns its best guess at some that
 // do.
@@ -126,7 +127,7 @@ pub fn counts_for(target: Integer, all: [Demand], request: Request) -> Odds? {
   }
 
   var least = copy request.minimums
-  for _ in 0..most_passes {
+  for _ in 0..most_passes(request) {
     invariant are_needed(least, all, target, request)
 
     spare = least.spare

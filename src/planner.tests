@@ -177,7 +177,8 @@ test "one supplier and many kinds take about a program for each kind" (seed: u32
   var rng = random.new(seed)
   kinds = rng.between(15, 25)
   game = drawn_single_checks(edit rng, kinds)
-  (steps, margins) = ([10, 20, 100, 365, 10_000][rng.below(5)], [rng.between(0, 5)])
+  (steps, margins) =
+    ([10, 20, 100, 365, 10_000, Int.max_value()][rng.below(6)], [rng.between(0, 5)])
   _ = best_within(5 * kinds, game, steps, margins, samples.minimums(edit rng, game, steps / 2))
 }
 
@@ -209,4 +210,12 @@ test "amounts that make 144 options get their best totals in few programs" {
   saving = each(30, 40)
   expect best_within(200, samples.amounts(inspectors, tests, saving), steps: 365, margins: [1])
     == best_for_amounts(inspectors, tests, saving, steps: 365)
+}
+
+test "costly checks in the most steps that an Int holds take a program for each kind" {
+  set_time_limit(60s)
+  costs = [1, 1, 3, 0, 0, 3, 2, 3, 2, 0, 1, 1, 1, 3, 3, 0, 0, 0, 2, 3]
+  savings = List.filled_by(20, at => 5 + 7 * at % 25)
+  game = samples.costly_checks(checked: 1, costs, harms: [10; 20], savings, fine: 100)
+  _ = best_within(22, game, steps: Int.max_value(), margins: [0])
 }

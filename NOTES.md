@@ -71,6 +71,8 @@ For plans and margins:
 - The rules above for a limit, for single options, for equally good mixes and for a likelihood of
   zero hold for a plan too, with the safe payoff in place of the payoff. Its gain is over the best
   single option's safe payoff, with the same margins.
+- A branch that's settled without solving its program still counts as one, in `programs_solved` and
+  toward a limit. So a limit bounds that work too.
 - A plan's counts stay as they're published, such as 26 and 74. Its odds have the same chances, in
   shares with no common factor.
 - Steps below 1, the wrong number of margins and a negative margin are refused, with the first of

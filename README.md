@@ -118,7 +118,7 @@ response is close, the report names it, and says if it's counted in the predicti
 | `fixed_safe_payoffs`, `best_fixed` | Each single option's safe payoff, and which is best |
 | `gain()` | How far `safe_payoff` is above the best of those |
 | `bound`, `is_known_best()` | A safe payoff that no counts beat, and whether the plan reaches it, as it always does from `plan` |
-| `programs_solved` | How many linear programs the search took |
+| `programs_solved` | How many linear programs the search took, counting one for each branch that was settled without its program |
 
 - **`announce.plan_within(game, steps, margins, limit)`** solves at most `limit` linear programs, by
   the same rules as `solve_within` below. Its counts are whole however early it stops.
@@ -224,6 +224,10 @@ You get a whole `Policy` for the best odds found by then. If they aren't known t
 report says that the search stopped at its limit, and gives the bound. A limit isn't a time, so the
 same game and limit always give the same answer. A limit below 1 panics.
 
+**Try a limit on a game of your own size,** for a policy or for a plan, since one program takes
+longer in a larger game. It's about a millisecond with 10 kinds of shipment, but can be a tenth of a
+second with 60, and over 10 s with 200.
+
 Here is a game like the third row's, in which every fixed choice brings -50. Its best odds come
 early, but the bound stays far above them for a long time:
 
@@ -234,30 +238,54 @@ early, but the bound stays far above them for a long time:
 | 20,000 | -43.255 | -15.724 | about 3.5 s |
 | none, which takes 435,136 | -43.255 | -43.255 | about 90 s |
 
-**The search for a plan** also branches on which responses are close, and on the counts. It always
-takes the branch with the highest bound, so it uses more memory the longer it runs. More steps
-seldom take longer. These are inspection games again:
+**The search for a plan** also branches on which responses are close, and on sums of the counts,
+which it chooses from each branch's shape. With just one responder, it first works out how many
+steps each option needs, and that often settles a branch. It always takes the branch with the
+highest bound, so it uses more memory the longer it runs. These are inspection games again:
 
 | Kinds | Checked each day | Suppliers | Harm of each kind | Steps | Margins | Time |
 |-:|-:|-:|-|-:|-:|-:|
 | 3, as in the demo | 1 | 3 | different | 100 or 1,000,000 | 1 | under 0.01 s |
-| 10 | 1 | 5 | different | 100 or 1,000,000 | 2 | about 1 s |
-| 10 | 1 | 5 | different | 20 | 2 | under 2 s |
-| 10 | 1 | 10 | different | 100 | 2 | about 5 s |
-| 10 | 3, which makes 120 options | 2 | different | 100 | 1 | under 1 s |
-| 13 | 4, which makes 715 options | 2 | different | 100 | 1 | about 60 s |
-| 15 | 4, which makes 1,365 options | 2 | different | 100 | 1 | over 180 s |
+| 6 to 8 | 2, at a cost | 1 | some equal | 100 or 365 | 1 | under 0.5 s |
+| 60 | 1, with or without a cost | 1 | different or equal | 20 to 1,000,000 | 0 to 5 | under 1 s |
+| 10 | 1 | 5 | different | 100 or 1,000,000 | 2 | 1 to 2 s |
+| 10 | 1 | 5 | different | 20 | 2 | about 3 s |
+| 10 | 1 | 10 | different | 100 | 2 | about 8 s |
+| 10 | 3, which makes 120 options | 2 | different | 100 | 1 | about 2 s |
 
-Minimums seldom take longer. With a minimum of 5 in 100 for each kind, the second row's game still
-takes about 1 s, and the fourth's about 3.5 s.
+If the options are amounts, such as 0 to 3 inspectors with 0 to 3 tests, and each supplier complies
+or cheats, a plan takes under 0.5 s.
 
-The game with equal harms needs a limit here too. In 100 steps, with margins of 1:
+With up to 500 options, more steps seldom take much longer, and very few can take longer, as above.
+Minimums seldom do either. With a minimum of 5 in 100 for each kind, the game with five suppliers
+still takes 1 to 2 s, and the one with ten about 5 s. Of 80,000 drawn games with three to six
+options, in 10,000 to a million million steps, a third with minimums of 1, none took over 0.1 s.
+
+**Some plans still take over 10 seconds.** These are the kinds that are known. The first two can be
+quite small:
+
+| Kind of game | Example | Steps | Margins | Time |
+|-|-|-:|-:|-:|
+| Several suppliers, and 15 or more kinds with one checked each day | 2 suppliers, 20 kinds | 20 | 5 | up to 10 s |
+| | 3 suppliers, 15 kinds | 10,000 | 5 | up to 16 s |
+| | 3 suppliers, 20 kinds | 100 | 5 | about 40 s |
+| | 2 suppliers, 30 kinds | 100 | 5 | about 35 s |
+| | 2 suppliers, 60 kinds | 20 | 1 | over 60 s |
+| One supplier and many kinds, where a check covers two neighboring kinds | 40 kinds | 10 | 1 | about 18 s |
+| | 60 kinds | 20 | 1 | over 60 s |
+| So many kinds that the first program is slow | 1 supplier, 200 kinds | 20 | 1 | about 15 s |
+| Over 500 options, where a branch's shape isn't used | 0 to 30 inspectors with 0 to 30 tests | 365 | 1 | over 60 s |
+| | 2 suppliers, 4 checks of 13 kinds | 100 | 1 | 10 to 60 s |
+| | 2 suppliers, 4 checks of 15 kinds | 100 | 1 | 45 s to over 180 s |
+
+So does the game with ten suppliers and ten equal harms, which needs a limit here too. In 100 steps,
+with margins of 1:
 
 | Limit | Safe payoff | Bound | Time |
 |-:|-:|-:|-:|
 | 1 | -44.75 | -11.65 | under 0.01 s |
-| 2,000 | -44.2 | -24.9 | under 1.5 s |
-| 20,000 | -44.2 | -33.45 | about 14 s |
+| 2,000 | -44.2 | -24.9 | about 2 s |
+| 20,000 | -44.2 | -33.45 | about 20 s |
 
 ## What's proved, and what's tested
 
@@ -337,7 +365,9 @@ Only tested:
   into a refusal.
 - That minimums that are all zero give the very same counts as none.
 - That the searches prune well, and that many options or many steps don't make a call stall. That
-  only holds for the games tested: [REVIEWS.md](REVIEWS.md) has small ones whose plans take minutes.
+  only holds for the kinds of game tested, and the slow ones above are exceptions. A plan's search
+  uses floats to choose where to split, which can change its time and which of several equally safe
+  counts it finds, but nothing that's proved.
 - Everything in the printed report: its wording, its rounding, which number is beside which name,
   and that it says when the search stopped at its limit. So are the wording of refusals and
   `Fraction.to_float`.
@@ -346,5 +376,6 @@ The proofs rest on the claims of the `big` package and of std, and suppose that 
 don't run out, and that the counts of linear programs and of their steps fit an Int. As a check on
 what the claims say, tests also compare whole games with plain models that share nothing with the
 search: generated small ones, and seven with 10 to 40 options and responses (`stet test --scripts`).
-Small plans are compared with a model that tries all the counts. Other tests give the simplex method
-programs on which it would cycle without its rule against that.
+Small plans are compared with a model that tries all the counts, and drawn games with costly checks,
+amounts, many kinds or very many steps have to be settled in few programs. Other tests give the
+simplex method programs on which it would cycle without its rule against that.

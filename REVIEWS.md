@@ -1,5 +1,7 @@
 # Reviews
 
+Bugs 1 to 5 below have since been mended, and the owner has settled the three questions.
+
 ## 2027-01-09, after minimums were added
 
 I found no wrong answer and no panic. I found two kinds of small game on which `plan` takes minutes.

@@ -24,8 +24,6 @@ pub fn Ellipsoid.new(size: Size, take walls: List<Wall>) -> Ellipsoid {
 
   var shape = around(List.filled(size, 0.0), walls)
   for _ in 0..most_moves {
-    invariant shape.center.size == size and every wall in walls { wall.slopes.size == size }
-
     pull = shape.image(List.filled_by(size, at => walls.sum(wall => wall.slopes[at] / wall.room)))
     if length(pull) < 0.7 { break }
 

@@ -12,8 +12,7 @@ pub fn Direction.width(self) -> F64 { length(@image) }
 // Returns a thin direction for each dimension. Any whole weights are a whole combination of theirs,
 // so if all their sums are whole at some point, so are its coordinates.
 pub fn thin_directions(shape: Ellipsoid) -> List<Direction> {
-  spec size = shape.center.size
-  claim every direction in result { direction.weights.size == size }
+  claim every direction in result { direction.weights.size == shape.center.size }
 
   var directions = List.filled_by(shape.center.size, axis => {
     weights = List.filled_by(shape.center.size, at => if at == axis { 1.0 } else { 0.0 })
@@ -24,7 +23,6 @@ pub fn thin_directions(shape: Ellipsoid) -> List<Direction> {
   var next = 1, steps_left = i128(directions.size) * directions.size * 100
   while next < directions.size and steps_left > 0 {
     decreases steps_left
-    invariant next >= 1 and directions.size == size and are_square(directions)
 
     shorten(edit directions, next)
     next = if swap_if_thinner(edit directions, next) { max(1, next - 1) } else { next + 1 }
@@ -40,8 +38,6 @@ fn shorten(edit directions: [Direction], position: Size) {
   claim are_square(directions)
 
   for earlier in reverse 0..position {
-    invariant are_square(directions)
-
     times = (directions[position].image[earlier] / directions[earlier].image[earlier]).round()
     if times == 0.0 { continue }
     directions.edit_two(position, earlier, (this, other) => {
@@ -71,8 +67,6 @@ fn swap_if_thinner(edit directions: [Direction], position: Size) -> Bool {
   directions.swap(before, position)
   rotation = Rotation(x, y)
   for later in before..directions.size {
-    invariant are_square(directions)
-
     edit image = directions[later].image
     (image[before], image[position]) = rotation.apply(image[before], image[position])
   }

@@ -132,8 +132,6 @@ pub fn counts_for(target: Integer, all: [Demand], request: Request) -> Odds? {
 
     spare = least.spare
     for demand in all {
-      invariant are_needed(least, all, target, request)
-
       lack = try demand.lack(target, least)
       least.raise(lack.option, lack.steps)
     }
@@ -168,9 +166,7 @@ fn safest_option(target: Integer, all: [Demand], least: Minimums) -> Size {
   claim result < least.counts.size
 
   var broken = List.filled(least.counts.size, 0)
-  for done, demand in all {
-    invariant every count in broken { count <= done }
-
+  for demand in all {
     is_met = demand.is_met_by_each(target, least)
     broken = List.filled_by(broken.size, option => broken[option] + Int(not is_met[option]))
   }

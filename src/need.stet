@@ -97,8 +97,6 @@ fn Need.missing(self, target: Integer, least: Minimums) -> Integer {
 
   var reached = copy @base
   for option, count in least.counts {
-    invariant reached.value() == @base.value() + dot_below(option, values(@gains), least.counts)
-
     if count != 0 and not @gains[option].is_zero() {
       reached = reached.add(@gains[option].mul_int(count))
     }

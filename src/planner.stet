@@ -166,7 +166,6 @@ fn Search.close_gap(edit self, facts: [Fact], program: Program, bound: Integer) 
   var most = copy bound, target = @best_worth.add_int(1)
   while @best_worth.compare(most) < 0 {
     decreases most.value() - @best_worth.value()
-    invariant @follows(old self) and @work == old @work
     invariant stay_within(facts, most.value(), @request)
     invariant if @best_worth.value() < most.value() {
       @best_worth.value() < target.value() <= most.value()

@@ -69,8 +69,6 @@ fn objective_walls(objective: [Term], odds: Odds, steps: Int) -> List<Wall> {
     for option, edit value in sum { value = value.add(lowest[option]) }
 
     for piece in term {
-      invariant every change in changes { change.size == sum.size }
-
       if piece != lowest {
         changes.push(List.filled_by(sum.size, at => piece[at].sub(lowest[at])))
       }

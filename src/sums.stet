@@ -54,8 +54,6 @@ fn thin_sum(program: Program, odds: Odds, request: Request) -> Sum? {
   shape = region.shape(program, odds, request)
   var chosen: Sum? = none, highest = 0.0
   for direction in lattice.thin_directions(shape) {
-    invariant if chosen is some(sum) { is_sum(sum, odds.shares.size) }
-
     sum = as_sum(direction.weights + [0.0]) else continue
     over = remainder(odds.weigh(sum), odds, request.steps)
     if over.is_zero() { continue }

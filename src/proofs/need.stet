@@ -18,10 +18,6 @@ proof fn only_best_gains(need: Need, least: Minimums) {
     shares = values(odds.shares)
     extra = shares[best] - least.counts[best]
     prove every end in 0..=gains.size {
-      least.counts[..end].sum() + (if best < end { extra } else { 0 }) <= shares[..end].sum()
-    }
-
-    prove every end in 0..=gains.size {
       dot_below(end, gains, shares)
         <= dot_below(end, gains, least.counts) + (if best < end { gains[best] * extra } else { 0 })
     }

@@ -253,8 +253,8 @@ highest bound, so it uses more memory the longer it runs. These are inspection g
 | 10 | 1 | 10 | different | 100 | 2 | about 8 s |
 | 10 | 3, which makes 120 options | 2 | different | 100 | 1 | about 2 s |
 
-If the options are amounts, such as 0 to 3 inspectors with 0 to 3 tests, and each supplier complies
-or cheats, a plan takes under 0.5 s.
+If there are up to 100 options that are amounts, such as 0 to 3 inspectors with 0 to 3 tests, and a
+supplier complies or cheats, a plan takes under 0.5 s.
 
 With up to 500 options, more steps seldom take much longer, and very few can take longer, as above.
 Minimums seldom do either. With a minimum of 5 in 100 for each kind, the game with five suppliers
@@ -266,7 +266,7 @@ quite small:
 
 | Kind of game | Example | Steps | Margins | Time |
 |-|-|-:|-:|-:|
-| Several suppliers, and 15 or more kinds with one checked each day | 2 suppliers, 20 kinds | 20 | 5 | up to 10 s |
+| Several suppliers, and 15 or more kinds with one checked each day | 2 suppliers, 20 kinds | 20 | 5 | up to 11 s |
 | | 3 suppliers, 15 kinds | 10,000 | 5 | up to 16 s |
 | | 3 suppliers, 20 kinds | 100 | 5 | about 40 s |
 | | 2 suppliers, 30 kinds | 100 | 5 | about 35 s |

@@ -15,9 +15,9 @@ import ./minimums { Minimums }
 import ./need { Lack, Need }
 import ./odds { Odds }
 import ./program { Fact, Program }
-import ./reply { for_leader, for_responder, is_predicted }
+import ./reply { for_leader }
 import ./request { Request }
-import ./risk { at_worst, is_within_margin }
+import ./risk { at_worst }
 import ./safety
 import ./search { difference }
 import ./vectors { values }

@@ -1,9 +1,9 @@
 import random
 import sim
 import tasks
-import ./src/corners { dot }
-import ./src/model
-import ./src/samples { Amount, game_of, responder }
+import ./tests/support/corners { dot }
+import ./tests/support/model
+import ./tests/support/samples { Amount, game_of, readme_example, responder }
 
 // This is the example in Conitzer and Sandholm's "Computing the Optimal Strategy to Commit to".
 test "committing to a mix beats committing to either option" {
@@ -13,13 +13,6 @@ test "committing to a mix beats committing to either option" {
   expect best.payoff == Fraction(7, 2)
   expect best.fixed_payoffs == [Fraction(2), Fraction(3)] and best.best_fixed == 1
   expect best.gain() == Fraction(1, 2) and best.gain_over(0) == Fraction(3, 2)
-}
-
-fn readme_example() -> Game {
-  comply = Response { name: "comply", leader_payoffs: [-4, 0], responder_payoffs: [0, 0] }
-  cheat = Response { name: "cheat", leader_payoffs: [-4, -20], responder_payoffs: [-3, 1] }
-  supplier = Responder { name: "supplier", likelihood: 1, responses: [comply, cheat] }
-  Game(["inspect", "wave through"], [supplier])
 }
 
 test "the best odds equal published ones with the same chances" {
@@ -686,13 +679,19 @@ test "up to three inspectors and three tests get the best plan quickly" {
   expect best.safe_payoff == Fraction(-4824, 365) and best.gain() == Fraction(1016, 365)
 }
 
-test "four options in very many steps get the best plan quickly" {
+test "a line of best odds in very many steps gets the best plan quickly" {
   (steps, safe) = each((10_000, Fraction(-639, 1250)), (1_000_000, Fraction(-63889, 125000)))
-  expect quick_plan(200, samples.four_options(), steps, margins: [1, 1]).safe_payoff == safe
+  expect quick_plan(200, samples.line_between_counts(), steps, margins: [1, 1]).safe_payoff == safe
 }
 
-test "five options in very many steps get the best plan that meets minimums of 1 quickly" {
-  best = quick_plan(200, samples.five_options(), 10_000, margins: [0, 1], minimums: [1; 5])
+test "a line of best odds that comes of minimums of 1 gets the best plan quickly" {
+  best = quick_plan(
+    200,
+    samples.line_between_counts_at_minimums(),
+    10_000,
+    margins: [0, 1],
+    minimums: [1; 5],
+  )
   expect best.safe_payoff == Fraction(-10011, 50000)
 }
 

@@ -1,11 +1,10 @@
-import ./corners { dot }
-import ./model
+import /tests/support/corners { dot }
+import /tests/support/model
+import /tests/support/samples { linear }
 import ./terms
 
 type Small = Int where -6 <= it <= 6
 type Steps = Int where 1 <= it <= 6
-
-fn linear(numbers: [Int]) -> Linear { numbers.map(number => Integer.from_int(number)) }
 
 fn is_met(constraints: List<Linear>, shares: [Int]) -> Bool {
   terms.weigh(constraints, Odds(shares) catch e { panic("{e}") }).sign() >= 0

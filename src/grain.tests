@@ -1,4 +1,4 @@
-import ./samples { game_of, responder }
+import /tests/support/samples { game_of, responder }
 
 test "the grain divides each of the leader's payoffs, times its likelihood" {
   game = game_of([

@@ -1,6 +1,6 @@
 import random
-import ./model
-import ./samples
+import /tests/support/model
+import /tests/support/samples
 
 fn guess(game: Game, steps: Int, margin: Int, predicted: Size, target: Int) -> List<Int>? {
   request = Request(game, steps, [margin]) catch e { panic("{e}") }

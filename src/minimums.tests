@@ -1,4 +1,4 @@
-import ./samples
+import /tests/support/samples
 
 fn of_ten(counts: [Int]) -> Minimums { Minimums(counts, samples.two_suppliers(1, 1), steps: 10) }
 

@@ -1,6 +1,6 @@
-import ./corners
-import ./model
-import ./samples
+import /tests/support/corners
+import /tests/support/model
+import /tests/support/samples { linear }
 
 type Small = Int where -6 <= it <= 6
 type Count = Int where 0 <= it <= 2
@@ -9,8 +9,6 @@ fn minimums_of(counts: [Int], steps: Int) -> Minimums {
   game = samples.game_of([samples.responder(1, [(counts, counts)])])
   Minimums(counts, game, steps) catch e { panic("{e}") }
 }
-
-fn linear(numbers: [Int]) -> Linear { numbers.map(number => Integer.from_int(number)) }
 
 test "checking a kind has to make up for the harm that's left" {
   need = Need(linear([-50, 0, -50]), :target, steps: 20)

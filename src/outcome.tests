@@ -1,4 +1,4 @@
-import ./samples
+import /tests/support/samples
 
 test "the payoff is weighed by the odds and the likelihoods" {
   outcome = assess(samples.two_suppliers(timid: 3, bold: 1), Odds([1, 1]))

@@ -1,8 +1,8 @@
 import random
+import /tests/support/model
+import /tests/support/samples { Amount }
 import ./fraction { Fraction }
 import ./game { Game }
-import ./model
-import ./samples { Amount }
 
 // Returns the best safe payoff, which the search has to show is the best within the limit.
 fn best_within(
@@ -143,7 +143,10 @@ test "any two amounts get their best totals in few programs" (seed: u32) {
 
 test "a line of best odds is settled in few programs, whatever the steps and minimums" (seed: u32) {
   var rng = random.new(seed)
-  (game, margins) = each((samples.four_options(), [1, 1]), (samples.five_options(), [0, 1]))
+  (game, margins) = each(
+    (samples.line_between_counts(), [1, 1]),
+    (samples.line_between_counts_at_minimums(), [0, 1]),
+  )
   minimums = game.options.map(_ => rng.between(0, 2))
   _ = best_within(200, game, rng.between(1000, Int.max_value()), margins, minimums)
 }

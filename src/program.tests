@@ -1,9 +1,8 @@
-import ./samples
+import /tests/support/samples
 
 // The README's game in 10 steps, where response 0 complies and response 1 cheats.
 fn solution(facts: [Fact], margin: Int, best: Int = -999, minimums: [Int]? = none) -> Solution? {
-  supplier = samples.responder(1, [([-4, 0], [0, 0]), ([-4, -20], [-3, 1])])
-  request = Request(samples.game_of([supplier]), 10, [margin], minimums) catch e { panic("{e}") }
+  request = Request(samples.readme_example(), 10, [margin], minimums) catch e { panic("{e}") }
   var program = Program(request), work = Work()
   for fact in facts { program.add(fact, request) }
 

@@ -1,4 +1,4 @@
-import ./samples
+import /tests/support/samples
 
 // Each pair is what a response brings the leader and the responder, under the only option.
 fn risk_of(payoffs: [(Int, Int)], margin: Int) -> Risk {

@@ -1,6 +1,6 @@
 import random
-import ./model
-import ./samples
+import /tests/support/model
+import /tests/support/samples
 
 test "the safe payoff is the model's, and margins change nothing else" (seed: u32) {
   var rng = random.new(seed)

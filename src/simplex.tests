@@ -1,7 +1,6 @@
 import random
-import ./corners
-
-fn linear(values: [Int]) -> Linear { values.map(value => Integer.from_int(value)) }
+import /tests/support/corners
+import /tests/support/samples { linear }
 
 fn maximize_sum(
   terms: [List<List<Int>>],

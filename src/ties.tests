@@ -1,6 +1,4 @@
-import big { Integer }
-
-fn linear(values: [Int]) -> Linear { values.map(value => Integer.from_int(value)) }
+import /tests/support/samples { linear }
 
 fn tie(own: [Int], leaders: [Int], is_rival_first: Bool) -> Tie {
   Tie { for_responder: linear(own), for_leader: linear(leaders), is_rival_first }

@@ -1,9 +1,9 @@
 // A slow, plain answer to a game, written from the spec, for the tests to compare with. It has no
 // linear programs and no pruning, and is only for small numbers.
 
+import /src/fraction { Fraction }
+import /src/game { Game }
 import ./corners { dot }
-import ./fraction { Fraction }
-import ./game { Game }
 
 // Replies only change where a responder is indifferent between two responses, and there a tie goes
 // the leader's way. So the best odds are at a corner of those planes.

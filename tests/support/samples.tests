@@ -1,7 +1,11 @@
-// Games that several modules' tests use.
+// Games and other values that several files of tests use.
 
+import big { Integer }
 import random
-import ./game { Game, Responder, Response }
+import /src/game { Game, Responder, Response }
+import /src/simplex { Linear }
+
+pub fn linear(numbers: [Int]) -> Linear { numbers.map(number => Integer.from_int(number)) }
 
 // Each pair is a response's payoffs for the leader, and then its payoffs for the responder.
 pub fn responder(likelihood: Int, payoffs: [(List<Int>, List<Int>)]) -> Responder {
@@ -17,6 +21,13 @@ pub fn responder(likelihood: Int, payoffs: [(List<Int>, List<Int>)]) -> Responde
 pub fn game_of(responders: List<Responder>) -> Game {
   option_count = responders[0].responses[0].leader_payoffs.size
   Game(List.filled_by(option_count, at => "option {at}"), responders) catch e { panic("{e}") }
+}
+
+pub fn readme_example() -> Game {
+  comply = Response { name: "comply", leader_payoffs: [-4, 0], responder_payoffs: [0, 0] }
+  cheat = Response { name: "cheat", leader_payoffs: [-4, -20], responder_payoffs: [-3, 1] }
+  supplier = Responder { name: "supplier", likelihood: 1, responses: [comply, cheat] }
+  Game(["inspect", "wave through"], [supplier]) catch e { panic("{e}") }
 }
 
 // The leader checks or doesn't, and each supplier complies or cheats. Checking 1/4 of the time
@@ -139,15 +150,17 @@ pub fn amounts(inspectors: Amount, tests: Amount, saving: Int) -> Game {
   ])
 }
 
-// In these two games, a branch's best odds lie along a line that passes between whole counts.
-pub fn four_options() -> Game {
+// With margins of 1, a branch's best odds lie along a line that passes between whole counts. A
+// search that splits along that line takes a program for every few steps.
+pub fn line_between_counts() -> Game {
   game_of([
     responder(2, [([-4, -7, -8, 8], [2, -1, -6, -1]), ([-4, 2, -7, 0], [5, -4, -6, 3])]),
     responder(3, [([7, -9, -1, 1], [-9, 6, 9, 1]), ([-7, 4, 0, -5], [4, -9, -5, 5])]),
   ])
 }
 
-pub fn five_options() -> Game {
+// The same happens here, with margins of 0 and 1, once each option has a minimum of 1.
+pub fn line_between_counts_at_minimums() -> Game {
   game_of([
     responder(1, [
       ([3, 3, 1, 3, 3], [-3, -2, -1, -2, -3]),

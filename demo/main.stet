@@ -29,7 +29,8 @@ fn supplier(name: Str, likelihood: Int, savings: [Int], fine: Int) -> Responder 
   Responder { name, likelihood, responses: [comply] + cheats }
 }
 
-fn office() -> Game {
+// The package's own tests use this game too.
+pub fn office() -> Game {
   Game(shipments.map(shipment => "check {shipment}"), [
     supplier("household name", likelihood: 50, savings: [10, 20, 30], fine: 120),
     supplier("wholesaler", likelihood: 35, savings: [20, 30, 30], fine: 60),

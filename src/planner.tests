@@ -22,22 +22,36 @@ fn best_within(
   safety.assess(game, found.counts, margins).safe_payoff
 }
 
-test "no counts beat the ones that it finds" (seed: u32) {
-  var rng = random.new(seed)
-  game =
-    each(samples.small_game(seed), samples.inspection(edit rng, kinds: 3, checked: 1, suppliers: 3))
-  (steps, margins) = (rng.between(1, 14), samples.margins(edit rng, game))
-  expect best_within(1000, game, steps, margins) == model.best_safe_payoff(game, steps, margins)
+type Sample = small | inspection | costly_checks | single_checks
+
+// Returns a game, steps and margins for which the model can try all the counts.
+fn drawn_for_model(edit rng: random.Rng, sample: Sample) -> (Game, Int, List<Int>) {
+  (game, most_steps) = match sample {
+    :small => (samples.small_game(u32(rng.below(1 << 32))), 14)
+    :inspection => (samples.inspection(edit rng, kinds: 3, checked: 1, suppliers: 3), 14)
+    :costly_checks => (drawn_costly_checks(edit rng, kinds: 4), 9)
+    :single_checks => (drawn_single_checks(edit rng, kinds: 5), 10)
+  }
+
+  margins: List<Int> = if sample is :single_checks {
+    [rng.between(0, 12)]
+  } else {
+    samples.margins(edit rng, game)
+  }
+
+  (game, rng.between(1, most_steps), margins)
 }
 
-test "no counts that meet the minimums beat the ones that it finds" (seed: u32) {
+// A thorough run only has a few hundred seeds for each choice, so each seed draws several games.
+test "no counts beat the ones that it finds, with minimums or without" (seed: u32) {
+  (sample, has_minimums) = (each(Sample.all), each(false, true))
   var rng = random.new(seed)
-  game =
-    each(samples.small_game(seed), samples.inspection(edit rng, kinds: 3, checked: 1, suppliers: 3))
-  (steps, margins) = (rng.between(1, 14), samples.margins(edit rng, game))
-  minimums = samples.minimums(edit rng, game, steps)
-  expect best_within(1000, game, steps, margins, minimums)
-    == model.best_safe_payoff(game, steps, margins, minimums)
+  for _ in 0..8 {
+    (game, steps, margins) = drawn_for_model(edit rng, sample)
+    minimums = if has_minimums { samples.minimums(edit rng, game, steps) } else { none }
+    expect best_within(1000, game, steps, margins, minimums)
+      == model.best_safe_payoff(game, steps, margins, minimums else [])
+  }
 }
 
 // The best response needs as many steps on the last option as on the others together.
@@ -54,13 +68,8 @@ test "a best reply that no counts lead to isn't looked for one step at a time" {
   expect best_within(10, game, steps: 1_000_001, margins: [0]) == Fraction(0)
 }
 
-// No odds deter these suppliers, and at even odds each one is torn between all five shipments.
 test "ten suppliers and five equal shipments don't have each combination of ties searched" {
-  checks = samples.checks(kinds: 5, count: 1)
-  game = samples.game_of(List.filled_by(10, at => {
-    samples.supplier(checks, harms: [50; 5], savings: List.filled(5, 30 + at), fine: 40)
-  }))
-
+  game = samples.ten_torn_suppliers()
   expect best_within(1000, game, 100, List.filled(10, each(0, 1))) == Fraction(-40)
 }
 
@@ -108,13 +117,6 @@ test "any two costly checks a day are settled in few programs" (seed: u32) {
   game = drawn_costly_checks(edit rng, kinds)
   minimums = List.filled(game.options.size, rng.below(4) / 3)
   _ = best_within(1000, game, some_steps(edit rng), [rng.between(0, 2)], minimums)
-}
-
-test "no counts of two costly checks beat the ones that it finds" (seed: u32) {
-  var rng = random.new(seed)
-  game = drawn_costly_checks(edit rng, kinds: 4)
-  (steps, margins) = (rng.between(1, 9), samples.margins(edit rng, game))
-  expect best_within(1000, game, steps, margins) == model.best_safe_payoff(game, steps, margins)
 }
 
 fn drawn_amount(edit rng: random.Rng) -> Amount {
@@ -195,15 +197,6 @@ test "with fewer days than kinds, the most harmful kind that goes unchecked is c
   supplier = samples.supplier(samples.checks(kinds, count: 1), harms, List.filled(kinds, 5), 60)
   expect best_within(2 * kinds, samples.game_of([supplier]), steps, margins: [1])
     == Fraction(-harms.sorted().reversed()[steps])
-}
-
-test "no counts of one check a day beat the ones that it finds" (seed: u32) {
-  var rng = random.new(seed)
-  game = drawn_single_checks(edit rng, kinds: 5)
-  (steps, margins) = (rng.between(1, 10), [rng.between(0, 12)])
-  minimums = samples.minimums(edit rng, game, steps)
-  expect best_within(1000, game, steps, margins, minimums)
-    == model.best_safe_payoff(game, steps, margins, minimums)
 }
 
 test "amounts that make 144 options get their best totals in few programs" {

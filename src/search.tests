@@ -91,13 +91,8 @@ test "pruning gets through 244 million combinations in under a thousand programs
   expect best_odds(game).work.programs < 1000
 }
 
-// No odds deter these suppliers, and at even odds each one is torn between all five shipments.
 test "ten suppliers and five equal shipments don't have each combination of ties searched" {
-  checks = samples.checks(kinds: 5, count: 1)
-  game = samples.game_of(List.filled_by(10, at => {
-    samples.supplier(checks, harms: [50; 5], savings: List.filled(5, 30 + at), fine: 40)
-  }))
-
+  game = samples.ten_torn_suppliers()
   found = best_odds(game)
   expect found.odds.chances() == List.filled(5, Fraction(1, 5))
   expect found.work.programs < 10_000

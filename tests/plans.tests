@@ -97,54 +97,23 @@ test "a responder with no likelihood changes no counts, even among equally good 
   var rng = random.new(seed)
   game =
     each(samples.small_game(seed), samples.inspection(edit rng, kinds: 4, checked: 2, suppliers: 2))
-  (steps, margins) = (rng.between(1, 30), samples.margins(edit rng, game))
-  absent = samples.random_game(edit rng, game.options.size, 1, max_responses: 4).responders[0]
-  padded = game_of([Responder { ..absent, likelihood: 0 }] + game.responders)
-  expect plan(padded, steps, [3] + margins).counts == plan(game, steps, margins).counts
-}
+  has_minimums = each(false, true)
+  for _ in 0..3 {
+    (steps, margins) = (rng.between(1, 30), samples.margins(edit rng, game))
+    minimums = if has_minimums { samples.minimums(edit rng, game, steps) } else { none }
+    absent = samples.random_game(edit rng, game.options.size, 1, max_responses: 4).responders[0]
+    padded = game_of([Responder { ..absent, likelihood: 0 }] + game.responders)
+    alone = plan(game, steps, margins, minimums) catch reason {
+      expect has_minimums
+      expect plan(padded, steps, [3] + margins, minimums) fails same and same == reason
+      continue
+    }
 
-test "a responder with no likelihood changes no counts that meet minimums" (seed: u32) {
-  var rng = random.new(seed)
-  game = samples.inspection(edit rng, kinds: 4, checked: 2, suppliers: 2)
-  (steps, margins) = (rng.between(1, 30), samples.margins(edit rng, game))
-  minimums = samples.minimums(edit rng, game, steps)
-  absent = samples.random_game(edit rng, game.options.size, 1, max_responses: 4).responders[0]
-  padded = game_of([Responder { ..absent, likelihood: 0 }] + game.responders)
-  alone = plan(game, steps, margins, minimums) catch reason {
-    expect plan(padded, steps, [3] + margins, minimums) fails same and same == reason
-    return
+    expect plan(padded, steps, [3] + margins, minimums).counts == alone.counts
   }
-
-  expect plan(padded, steps, [3] + margins, minimums).counts == alone.counts
 }
 
-test "at every limit, a plan keeps the rules, and is no worse than before" (seed: u32) {
-  set_time_limit(60s)
-  var rng = random.new(seed)
-  game =
-    each(samples.small_game(seed), samples.inspection(edit rng, kinds: 3, checked: 1, suppliers: 2))
-  (steps, margins) = (rng.between(1, 12), samples.margins(edit rng, game))
-  whole = plan(game, steps, margins)
-  expect whole.safe_payoff == model.best_safe_payoff(game, steps, margins) and whole.is_known_best()
-
-  var before = plan_within(game, steps, margins, limit: 1)
-  for limit in 1..=whole.programs_solved {
-    found = plan_within(game, steps, margins, limit)
-    expect found.programs_solved == limit
-    expect found.counts.sum() == steps and found.odds == Odds(found.counts)
-    expect found.payoff == model.payoff(game, found.counts)
-    expect found.safe_payoff == model.safe_payoff(game, found.counts, margins)
-    expect (found.gain() == Fraction(0)) == (found.counts[found.best_fixed] == steps)
-    expect found.safe_payoff.compare(before.safe_payoff) >= 0
-      and found.bound.compare(before.bound) <= 0
-    expect "{found}".contains("stopped at its limit") == (found.bound != found.safe_payoff)
-    before = found
-  }
-
-  expect before == whole and plan_within(game, steps, margins, Int.max_value()) == whole
-}
-
-test "at every limit, a plan meets its minimums and the other rules, or is rightly refused" (
+test "at every limit, a plan keeps the rules and is no worse than before, or is rightly refused" (
   seed: u32,
 ) {
   set_time_limit(60s)
@@ -152,8 +121,8 @@ test "at every limit, a plan meets its minimums and the other rules, or is right
   game =
     each(samples.small_game(seed), samples.inspection(edit rng, kinds: 3, checked: 1, suppliers: 2))
   (steps, margins) = (rng.between(1, 12), samples.margins(edit rng, game))
-  minimums = samples.minimums(edit rng, game, steps)
-  best = model.best_safe_payoff(game, steps, margins, minimums)
+  minimums: List<Int>? = each(none, samples.minimums(edit rng, game, steps))
+  best = model.best_safe_payoff(game, steps, margins, minimums else [])
   best_fixed = model.best_safe_payoff(game, 1, margins)
   if best.compare(best_fixed) < 0 {
     expect plan(game, steps, margins, minimums) fails :minimums_less_safe(_, fixed, bound)
@@ -178,10 +147,8 @@ test "at every limit, a plan meets its minimums and the other rules, or is right
     }
 
     expect found.programs_solved == min(limit, whole.programs_solved)
-    expect found.counts.sum() == steps and model.meets(found.counts, minimums)
-    expect found.safe_payoff == model.safe_payoff(game, found.counts, margins)
     expect found.gain() == found.safe_payoff.sub(best_fixed)
-      and found.gain().compare(Fraction(0)) >= 0
+    expect_the_rules_of_any_plan(found, game, steps, margins, minimums else [])
     if before is some(earlier) {
       expect found.safe_payoff.compare(earlier.safe_payoff) >= 0
         and found.bound.compare(earlier.bound) <= 0
@@ -190,7 +157,27 @@ test "at every limit, a plan meets its minimums and the other rules, or is right
     before = found
   }
 
-  expect before == whole
+  expect before == whole and plan_within(game, steps, margins, Int.max_value(), minimums) == whole
+}
+
+fn expect_the_rules_of_any_plan(
+  found: Plan,
+  game: Game,
+  steps: Int,
+  margins: [Int],
+  minimums: [Int],
+) {
+  expect found.counts.sum() == steps and found.odds == Odds(found.counts)
+  expect model.meets(found.counts, minimums)
+  expect found.payoff == model.payoff(game, found.counts)
+  expect found.safe_payoff == model.safe_payoff(game, found.counts, margins)
+  expect found.gain().compare(Fraction(0)) >= 0
+  expect "{found}".contains("stopped at its limit") == (found.bound != found.safe_payoff)
+
+  always = List.filled_by(game.options.size, at => if at == found.best_fixed { steps } else { 0 })
+  if model.meets(always, minimums) {
+    expect (found.gain() == Fraction(0)) == (found.counts == always)
+  }
 }
 
 // Returns the plan, unless it's refused for a reason that's true of `best`, the highest safe payoff
@@ -200,10 +187,11 @@ fn plan_unless_less_safe(
   steps: Int,
   margins: [Int],
   limit: Int,
-  minimums: [Int],
+  minimums: [Int]?,
   best: Fraction,
 ) -> Plan? {
   plan_within(game, steps, margins, limit, minimums) catch reason {
+    expect minimums is not none
     if reason is :limit_too_low { return none }
     :minimums_less_safe(name, fixed, bound) = reason else panic("{reason}")
     expect fixed == model.safe_payoff(game, game.options.map(each => Int(each == name)), margins)

@@ -118,6 +118,13 @@ pub fn inspection(edit rng: random.Rng, kinds: Size, checked: Size, suppliers: S
   }))
 }
 
+// No odds deter these suppliers, and at even odds each one is torn between all five shipments.
+pub fn ten_torn_suppliers() -> Game {
+  game_of(List.filled_by(10, at => {
+    supplier(checks(kinds: 5, count: 1), harms: [50; 5], savings: List.filled(5, 30 + at), fine: 40)
+  }))
+}
+
 // One supplier, at an office that checks `checked` kinds each day and pays for each that it checks.
 pub fn costly_checks(checked: Size, costs: [Int], harms: [Int], savings: [Int], fine: Int) -> Game {
   options = checks(costs.size, checked).sorted()

@@ -1,5 +1,5 @@
-// Times the built package on searches that have to answer within 10 seconds. The slow game takes
-// minutes without a limit.
+// Times the built package on five searches, each of which has to answer within 10 seconds. Two are
+// of a game that takes minutes without a limit. The other three are plans that run to their end.
 
 import announce { Game, Responder, Response }
 

@@ -34,6 +34,11 @@ test "shares that give no odds are refused" {
   expect Odds([]) fails :no_positive_share
 }
 
+test "each refusal of shares says why" {
+  expect Odds([3, -1]) fails e and "{e}" == "an option has a negative share of the odds"
+  expect Odds([0, 0]) fails e and "{e}" == "no option has a share of the odds"
+}
+
 test "chances add up to one" (others: List<Size>) {
   var sum = Fraction(0)
   for chance in Odds([Int.max_value()] + others.map(share => Int(share))).chances() {

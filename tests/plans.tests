@@ -12,6 +12,15 @@ import /demo/main { office }
 import ./support/model
 import ./support/samples { game_of, readme_example, responder }
 
+test "odds of my own keep their shares, and have a close response counted" {
+  found = assess_with_margins(readme_example(), Odds([26, 74]), margins: [1])
+  expect "{found.odds.shares}" == "[26, 74]"
+  expect found.replies == [Reply { response: 0, tied_with: [] }]
+    and found.payoff == Fraction(-26, 25)
+  expect found.risks == [Risk { close: [1], counted: 1 }]
+    and found.safe_payoff == Fraction(-396, 25)
+}
+
 test "the best exact odds rest on ties, so their safe payoff is far lower" {
   found = assess_with_margins(office(), Odds([9, 11, 13]), margins: [1, 1, 1])
   expect found.payoff == Fraction(-24, 11) and found.safe_payoff == Fraction(-244, 11)
@@ -81,6 +90,10 @@ test "other steps and margins give other plans" {
 
   exact = plan(office(), 100, [0, 0, 0])
   expect exact.payoff == Fraction(-111, 50) and exact.safe_payoff == Fraction(-111, 50)
+}
+
+test "names that are all empty change no plan" {
+  expect plan(samples.readme_without_names(), steps: 100, margins: [1]).counts == [50, 50]
 }
 
 test "the largest steps, margins, payoffs and likelihoods stay exact" {
@@ -236,6 +249,20 @@ test "a plan's report names a close response that isn't counted" {
   expect report.contains("Close responses:\n  supplier  cheat\n\n")
 }
 
+test "a plan's report names all of a responder's close responses on one line" {
+  best = plan(samples.readme_with_skimping(), steps: 100, margins: [4])
+  expect best.counts == [100, 0] and best.safe_payoff == Fraction(-4)
+  expect "{best}".contains("Close responses:\n  supplier  cheat, skimp\n\n")
+}
+
+test "a plan's report names what's close for a responder with no likelihood" {
+  best = plan(samples.readme_with_importer(), steps: 100, margins: [1, 4])
+  expect best.counts == [50, 50] and best.safe_payoff == Fraction(-2)
+  expect "{best}".contains(
+    "Close responses:\n  importer  cheat  (cheat is counted in place of comply)\n\n"
+  )
+}
+
 test "the best plan in percents counts a tied response in its prediction's place" {
   best = plan(office(), steps: 100, margins: [1, 1, 1])
   expect best.fixed_safe_payoffs == [Fraction(-90), Fraction(-90), Fraction(-54)]
@@ -271,11 +298,25 @@ test "a plan is refused for too few steps, a negative margin or the wrong number
   expect plan_within(game, steps: 100, margins: [], limit: 1) fails :wrong_margin_count
 }
 
+test "a plan with several faults is refused for the first" {
+  game = samples.readme_with_importer()
+  expect plan(game, steps: 0, margins: [-1]) fails :too_few_steps
+  expect plan(game, steps: 100, margins: [each(1, -1)]) fails :wrong_margin_count
+  expect plan(game, steps: 100, margins: [1, -1]) fails :negative_margin("importer")
+  expect plan(game, steps: 100, margins: [-1, -1]) fails :negative_margin("supplier")
+}
+
 test "odds aren't assessed with a negative margin, or the wrong number of margins" {
   (game, odds) = (readme_example(), Odds([1, 3]))
   expect assess_with_margins(game, odds, [-1]) fails :negative_margin("supplier")
   expect assess_with_margins(game, odds, []) fails :wrong_margin_count
   expect assess_with_margins(game, odds, [1, 1]) fails :wrong_margin_count
+}
+
+test "assessing odds for the wrong number of options panics, even with margins" {
+  sim.allow_panics(1)
+  (game, odds) = (readme_example(), Odds([1, 1, 1]))
+  expect tasks.isolated(() => assess_with_margins(game, odds, [1])) fails tasks.StopReport { .. }
 }
 
 test "each refusal of a plan says why" {

@@ -44,6 +44,12 @@ test "a game with one option and one response has an answer" {
   expect best.replies == [Reply { response: 0, tied_with: [] }]
 }
 
+test "names that are all empty change no policy" {
+  best = solve(samples.readme_without_names())
+  expect best.odds.chances() == [Fraction(1, 4), Fraction(3, 4)] and best.payoff == Fraction(-1)
+  expect best.replies == [Reply { response: 0, tied_with: [1] }]
+}
+
 test "a response that's a best reply at a single point is found" {
   narrow = responder(1, [([0, 0], [2, -1]), ([9, 9], [0, 0]), ([0, 0], [-2, 1])])
   best = solve(game_of([narrow]))
@@ -199,6 +205,12 @@ test "a limit that isn't reached changes nothing in the report" {
     """
 }
 
+test "a report names each response that ties with the prediction" {
+  best = solve(samples.readme_with_skimping())
+  expect best.odds.chances() == [Fraction(1, 4), Fraction(3, 4)]
+  expect "{best}".lines().has("  supplier  comply  tied with cheat, skimp")
+}
+
 test "a report says if the search stopped at its limit, and gives the bound" {
   expect "{solve_within(office(), limit: 1)}" == """
     Odds to announce:
@@ -225,4 +237,16 @@ test "a limit below 1 panics" {
   sim.allow_panics(1)
   (game, limit) = (readme_example(), each(0, -1, Int.min_value()))
   expect tasks.isolated(() => solve_within(game, limit)) fails tasks.StopReport { .. }
+}
+
+test "assessing odds for the wrong number of options panics" {
+  sim.allow_panics(1)
+  (game, odds) = (readme_example(), Odds([1, 1, 1]))
+  expect tasks.isolated(() => assess(game, odds)) fails tasks.StopReport { .. }
+}
+
+test "asking for the gain over an option that isn't there panics" {
+  sim.allow_panics(1)
+  best = solve(readme_example())
+  expect tasks.isolated(() => best.gain_over(2)) fails tasks.StopReport { .. }
 }

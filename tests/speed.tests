@@ -242,6 +242,15 @@ test "sixty kinds in twenty days have the twenty most harmful checked once each"
   expect best.counts == List.filled_by(60, at => Int(at >= 40))
 }
 
+test "sixty kinds in twenty days give a day to a minimum on the least harmful" {
+  set_time_limit(10s)
+  game = sixty_kinds(harms: List.filled_by(60, at => 10 + at), savings: [5; 60])
+  minimums = List.filled_by(60, at => Int(at == 0))
+  best = quick_plan(100, game, steps: 20, margins: [1], minimums)
+  expect best.safe_payoff == Fraction(-50) and best.gain() == Fraction(18)
+  expect best.counts == List.filled_by(60, at => Int(at == 0 or at >= 41))
+}
+
 test "sixty equally harmful kinds with a wide margin get the best plan quickly" {
   set_time_limit(10s)
   savings = List.filled_by(60, at => [5, 12, 9, 6, 13, 10, 7, 14, 11, 8][at % 10])

@@ -30,6 +30,27 @@ pub fn readme_example() -> Game {
   Game(["inspect", "wave through"], [supplier]) catch e { panic("{e}") }
 }
 
+// The README's game, with a third response that ties with cheating but does the leader less harm.
+pub fn readme_with_skimping() -> Game {
+  game = readme_example()
+  skimp = Response { name: "skimp", leader_payoffs: [-4, -8], responder_payoffs: [-3, 1] }
+  supplier = Responder { ..game.responders[0], responses: game.responders[0].responses + [skimp] }
+  Game(game.options, [supplier]) catch e { panic("{e}") }
+}
+
+// The README's game, with a second responder that's like the supplier but never turns up.
+pub fn readme_with_importer() -> Game {
+  game = readme_example()
+  importer = Responder { ..game.responders[0], name: "importer", likelihood: 0 }
+  Game(game.options, game.responders + [importer]) catch e { panic("{e}") }
+}
+
+pub fn readme_without_names() -> Game {
+  supplier = readme_example().responders[0]
+  responses = supplier.responses.map(response => Response { ..response, name: "" })
+  Game(["", ""], [Responder { ..supplier, name: "", responses }]) catch e { panic("{e}") }
+}
+
 // The leader checks or doesn't, and each supplier complies or cheats. Checking 1/4 of the time
 // deters the first supplier, and the second takes 3/4.
 pub fn two_suppliers(timid: Int, bold: Int) -> Game {

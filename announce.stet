@@ -11,17 +11,17 @@ pub module
 // says `panic`.
 must only panic explicitly
 
-import ./src/fraction
 import ./src/game as games
-import ./src/minimums { are_kept }
+import ./src/numbers/fraction
 import ./src/odds as chances
 import ./src/outcome
-import ./src/plan as plans
-import ./src/policy
+import ./src/plan/minimums { are_kept }
+import ./src/plan/plan as plans
+import ./src/plan/request { Request }
+import ./src/plan/risk
+import ./src/plan/safety
+import ./src/policy/policy
 import ./src/reply
-import ./src/request { Request }
-import ./src/risk
-import ./src/safety
 
 pub type Game = games.Game
 pub type InvalidGame = games.InvalidGame

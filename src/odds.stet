@@ -1,10 +1,10 @@
 // Odds over the leader's options.
 
 import big { Integer, Nat }
-import ./divisors
-import ./fraction { Fraction }
-import ./integers
-import ./vectors { dot, dot_below, values }
+import ./numbers/divisors
+import ./numbers/fraction { Fraction }
+import ./numbers/integers
+import ./numbers/vectors { dot, dot_below, values }
 
 // Each option's chance is its share of the total, so the chances always add up to one.
 pub type Odds {

@@ -1,8 +1,8 @@
 // What announcing some odds leads to.
 
 import big { Integer }
-import ./fraction { Fraction }
 import ./game { Game, Responder }
+import ./numbers/fraction { Fraction }
 import ./odds { Odds }
 import ./reply { Reply }
 

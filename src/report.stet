@@ -1,12 +1,12 @@
 // A policy or a plan as text, for a person to read.
 
 import unicode
-import ./fraction { Fraction }
 import ./game { Responder }
-import ./plan { Plan }
-import ./policy { Policy }
+import ./numbers/fraction { Fraction }
+import ./plan/plan { Plan }
+import ./plan/risk { Risk }
+import ./policy/policy { Policy }
 import ./reply { Reply }
-import ./risk { Risk }
 
 pub fn policy_text(policy: Policy) -> Text {
   options = policy.game.options

@@ -1,8 +1,8 @@
 // A slow, plain answer to a game, written from the spec, for the tests to compare with. It has no
 // linear programs and no pruning, and is only for small numbers.
 
-import /src/fraction { Fraction }
 import /src/game { Game }
+import /src/numbers/fraction { Fraction }
 import ./corners { dot }
 
 // Replies only change where a responder is indifferent between two responses, and there a tie goes

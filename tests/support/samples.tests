@@ -3,7 +3,7 @@
 import big { Integer }
 import random
 import /src/game { Game, Responder, Response }
-import /src/simplex { Linear }
+import /src/linear/simplex { Linear }
 
 pub fn linear(numbers: [Int]) -> Linear { numbers.map(number => Integer.from_int(number)) }
 

@@ -1,7 +1,7 @@
 import /tests/support/corners { dot }
 import /tests/support/model
 import /tests/support/samples { linear }
-import ./terms
+import ../linear/terms
 
 type Small = Int where -6 <= it <= 6
 type Steps = Int where 1 <= it <= 6

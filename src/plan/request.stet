@@ -1,11 +1,11 @@
 // What a plan is asked for, which is checked once, as it's made.
 
 import big { Integer }
+import ../game { Game }
+import ../odds { Odds }
 import ./counts { are_counts }
-import ./game { Game }
 import ./grain
 import ./minimums { Minimums, are_minimums }
-import ./odds { Odds }
 import ./safety { InvalidPlan, are_margins }
 
 pub type Request {

@@ -1,13 +1,13 @@
 // Whole counts, which are odds whose shares add up to a given number of steps.
 
 import big { Integer }
-import ./divisors
-import ./fraction { exact_quotient }
-import ./integers { find_lowest }
-import ./odds { Odds }
-import ./simplex { Linear, meets }
-import ./ties { Tie }
-import ./vectors { dot_below, values }
+import ../linear/simplex { Linear, meets }
+import ../linear/ties { Tie }
+import ../numbers/divisors
+import ../numbers/fraction { exact_quotient }
+import ../numbers/integers { find_lowest }
+import ../numbers/vectors { dot_below, values }
+import ../odds { Odds }
 
 pub spec fn are_counts(odds: Odds, option_count: Int, steps: Int) -> Bool {
   odds.shares.size == option_count and odds.total.value() == steps

@@ -14,18 +14,20 @@
 part proofs/narrow, proofs/search, proofs/search_ends
 
 import big { Integer }
-import ./fraction { Fraction }
-import ./game { Game, Responder, Response }
-import ./integers { sign }
-import ./odds { Odds, in_lowest_terms }
-import ./outcome { worth }
-import ./reply {
+import ../game { Game, Responder, Response }
+import ../linear/simplex {
+  Linear, Optimum, Term, Work, is_limit, meets, objective_value, term_value,
+}
+import ../linear/terms
+import ../linear/ties { Tie }
+import ../numbers/fraction { Fraction }
+import ../numbers/integers { sign }
+import ../numbers/vectors { values }
+import ../odds { Odds, in_lowest_terms }
+import ../outcome { worth }
+import ../reply {
   Reply, favored_among, for_leader, for_responder, from_reply, gives_way, is_favored, is_predicted,
 }
-import ./simplex { Linear, Optimum, Term, Work, is_limit, meets, objective_value, term_value }
-import ./terms
-import ./ties { Tie }
-import ./vectors { values }
 
 // `bound` is a payoff that no odds beat.
 pub data Found { odds: Odds, bound: Fraction, work: Work }

@@ -2,13 +2,13 @@
 // multiple of it, so that counting in cents takes no longer than counting in dollars.
 
 import big { Integer }
-import ./divisors
-import ./fraction { exact_quotient }
-import ./game { Game, Responder }
-import ./odds { Odds }
+import ../game { Game, Responder }
+import ../numbers/divisors
+import ../numbers/fraction { exact_quotient }
+import ../numbers/vectors { values }
+import ../odds { Odds }
 import ./risk { at_worst }
 import ./safety { safe_worth, safe_worth_below }
-import ./vectors { values }
 
 pub fn of(game: Game) -> Integer {
   claim is_grain(result.value(), game)

@@ -1,7 +1,7 @@
 import random
 import /tests/support/model
 import /tests/support/samples
-import ./outcome
+import ../outcome
 
 test "the likelihoods decide whether the bold supplier is worth deterring" {
   expect best_odds(samples.two_suppliers(timid: 1, bold: 1)).odds.chances()[0] == Fraction(3, 4)

@@ -12,17 +12,17 @@
 part proofs/planner, proofs/planner_ends
 
 import big { Integer }
+import ../linear/simplex { Work }
+import ../numbers/integers
+import ../odds { Odds }
+import ../reply
 import ./counts
-import ./integers
 import ./lone
 import ./minimums
-import ./odds { Odds }
 import ./program { Fact, Program, Solution, all_hold }
-import ./reply
 import ./request { Request }
 import ./risk
 import ./safety
-import ./simplex { Work }
 import ./split { keys_left }
 
 // `bound` is a worth that no counts beat.

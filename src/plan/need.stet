@@ -6,12 +6,12 @@
 part proofs/need
 
 import big { Integer }
+import ../linear/simplex { Linear }
+import ../numbers/integers { find_highest, find_lowest, sign }
+import ../numbers/vectors { dot, dot_below, values }
+import ../odds { Odds }
 import ./counts { are_counts }
-import ./integers { find_highest, find_lowest, sign }
 import ./minimums { Minimums }
-import ./odds { Odds }
-import ./simplex { Linear }
-import ./vectors { dot, dot_below, values }
 
 // What a function of the counts has to come to. The target is only given later, so that one need
 // serves for many targets.

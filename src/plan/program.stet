@@ -4,20 +4,20 @@
 part proofs/program
 
 import big { Integer }
+import ../game { Responder }
+import ../linear/simplex { Linear, Term, Work, is_term, meets, objective_value, term_value }
+import ../linear/terms { precision, weight_of }
+import ../numbers/integers { sign }
+import ../numbers/vectors { values }
+import ../odds { Odds }
+import ../policy/search { difference }
+import ../reply { is_predicted }
 import ./counts
-import ./game { Responder }
 import ./grain
-import ./integers { sign }
-import ./odds { Odds }
-import ./reply { is_predicted }
 import ./request { Request }
 import ./risk { at_worst, is_within_margin, may_take }
 import ./safety
-import ./search { difference }
-import ./simplex { Linear, Term, Work, is_term, meets, objective_value, term_value }
 import ./spare
-import ./terms { precision, weight_of }
-import ./vectors { values }
 
 // Responders and responses are given by their positions.
 pub type Fact =

@@ -1,5 +1,5 @@
 import /tests/support/samples
-import ./outcome
+import ../outcome
 
 type Share = Int where 0 <= it <= 9
 

@@ -3,17 +3,17 @@
 part proofs/plan
 
 import big { Integer }
-import ./fraction { Fraction }
-import ./game { Game }
+import ../game { Game }
+import ../numbers/fraction { Fraction }
+import ../numbers/vectors { values }
+import ../odds { Odds, in_lowest_terms }
+import ../reply { Reply }
+import ../report
 import ./minimums { allow_always, are_kept }
-import ./odds { Odds, in_lowest_terms }
 import ./planner
-import ./reply { Reply }
-import ./report
 import ./request { Request }
 import ./risk { Risk }
 import ./safety { InvalidPlan, SafeOutcome, likelihoods }
-import ./vectors { values }
 
 pub type Plan {
   pub readonly game: Game,

@@ -4,10 +4,10 @@
 // tie is settled for. So where responders share a tie, a program allows every combination of the
 // tied responses, though few of them are ever predicted. This tells the search which to leave out.
 
-import ./fraction { Fraction }
-import ./odds { Odds }
+import ../numbers/fraction { Fraction }
+import ../numbers/vectors { values }
+import ../odds { Odds }
 import ./simplex { Linear, Term, Work, meets }
-import ./vectors { values }
 
 // How much better a response is than its rival, for the responder and for the leader.
 pub data Tie { for_responder: Linear, for_leader: Linear, is_rival_first: Bool }

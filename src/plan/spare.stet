@@ -7,13 +7,15 @@
 part proofs/spare
 
 import big { Integer }
+import ../linear/simplex {
+  Linear, Term, Work, is_program, meets, objective_value, term_value, width,
+}
+import ../numbers/fraction
+import ../numbers/vectors { dot, dot_below, values }
+import ../odds { Odds }
 import ./counts
-import ./fraction
 import ./minimums { Minimums }
-import ./odds { Odds }
 import ./request { Request }
-import ./simplex { Linear, Term, Work, is_program, meets, objective_value, term_value, width }
-import ./vectors { dot, dot_below, values }
 
 // A program's best odds, which may not be whole, and an objective that none of its counts beat.
 pub data Peak { odds: Odds, most: Integer }

@@ -5,12 +5,12 @@
 part proofs/terms
 
 import big { Integer }
-import ./game { Responder, Response }
-import ./integers
-import ./odds { Odds }
-import ./reply { for_leader, for_responder, is_favored }
+import ../game { Responder, Response }
+import ../numbers/integers
+import ../numbers/vectors { dot_at_most, dot_below, dot_equals, values }
+import ../odds { Odds }
+import ../reply { for_leader, for_responder, is_favored }
 import ./simplex { Linear, Term, is_term, term_value }
-import ./vectors { dot_at_most, dot_below, dot_equals, values }
 
 // A ceiling is rounded up to whole steps. Finer steps only make it tighter, and can't change the
 // best payoff.

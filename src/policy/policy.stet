@@ -1,11 +1,11 @@
 // The best odds to announce, set beside what each fixed choice would bring.
 
-import ./fraction { Fraction }
-import ./game { Game }
-import ./odds { Odds }
-import ./outcome { Outcome, assess }
-import ./reply { Reply }
-import ./report
+import ../game { Game }
+import ../numbers/fraction { Fraction }
+import ../odds { Odds }
+import ../outcome { Outcome, assess }
+import ../reply { Reply }
+import ../report
 import ./search
 
 pub type Policy {

@@ -3,15 +3,15 @@
 part proofs/split
 
 import big { Integer }
+import ../linear/terms
+import ../numbers/vectors
+import ../odds { Odds }
+import ../reply { favored_among, is_predicted }
 import ./counts
-import ./odds { Odds }
+import ./heuristics/sums { Sum }
 import ./program { Fact, Program, all_hold }
-import ./reply { favored_among, is_predicted }
 import ./request { Request }
 import ./risk
-import ./sums { Sum }
-import ./terms
-import ./vectors
 
 // Returns a fact for each child of a branch, whose program is highest at these odds.
 pub fn cases(program: Program, facts: [Fact], odds: Odds, request: Request) -> List<Fact> {

@@ -12,10 +12,10 @@
 part proofs/tableau, proofs/simplex, proofs/corner, proofs/bland, proofs/ending
 
 import big { Integer }
-import ./fraction { Fraction, exact_quotient }
-import ./integers { find_highest, find_lowest, sign }
-import ./odds { Odds }
-import ./vectors { dot, dot_below, values }
+import ../numbers/fraction { Fraction, exact_quotient }
+import ../numbers/integers { find_highest, find_lowest, sign }
+import ../numbers/vectors { dot, dot_below, values }
+import ../odds { Odds }
 
 // A linear function of the odds, given by its value for each option.
 pub type Linear = List<Integer>

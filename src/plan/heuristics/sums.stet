@@ -6,13 +6,13 @@
 // thin.
 
 import big { Integer }
+import ../../game { Game }
+import ../../odds { Odds }
+import ../program { Program }
+import ../request { Request }
 import ./ellipsoid { dot }
-import ./game { Game }
 import ./lattice
-import ./odds { Odds }
-import ./program { Program }
 import ./region
-import ./request { Request }
 
 // A sum of the counts, given by a weight for each option.
 pub type Sum = List<Int>

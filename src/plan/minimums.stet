@@ -1,10 +1,10 @@
 // The least count that a plan has to give each option.
 
 import big { Integer }
-import ./game { Game }
-import ./odds { Odds }
+import ../game { Game }
+import ../numbers/vectors { values }
+import ../odds { Odds }
 import ./safety { InvalidPlan }
-import ./vectors { values }
 
 // `spare` is how many of the steps are left once each option has its minimum.
 pub type Minimums { pub readonly counts: List<Int>, pub readonly spare: Int }

@@ -2,11 +2,11 @@
 // predicted one.
 
 import big { Integer }
-import ./fraction { Fraction }
-import ./game { Game }
-import ./odds { Odds }
-import ./outcome { Outcome }
-import ./reply { Reply, for_leader }
+import ../game { Game }
+import ../numbers/fraction { Fraction }
+import ../odds { Odds }
+import ../outcome { Outcome }
+import ../reply { Reply, for_leader }
 import ./risk { Risk, at_worst }
 
 pub data SafeOutcome {

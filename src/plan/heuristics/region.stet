@@ -4,13 +4,13 @@
 // coordinate for each option but the last: how many steps it has taken from the last one.
 
 import big { Integer }
+import ../../linear/simplex { Linear, Term, is_term }
+import ../../linear/terms
+import ../../numbers/integers { find_highest, find_lowest }
+import ../../odds { Odds }
+import ../program { Program }
+import ../request { Request }
 import ./ellipsoid { Ellipsoid, Wall }
-import ./integers { find_highest, find_lowest }
-import ./odds { Odds }
-import ./program { Program }
-import ./request { Request }
-import ./simplex { Linear, Term, is_term }
-import ./terms
 
 // These numbers were chosen by timing drawn games, and can't change a safe payoff.
 

@@ -3,10 +3,10 @@
 
 part proofs/risk
 
-import ./fraction
-import ./game { Responder }
-import ./odds { Odds, certain_odds_weigh_one_payoff, equal_odds_weigh_alike }
-import ./reply { favored_among, for_leader, for_responder, gives_way, is_favored }
+import ../game { Responder }
+import ../numbers/fraction
+import ../odds { Odds, certain_odds_weigh_one_payoff, equal_odds_weigh_alike }
+import ../reply { favored_among, for_leader, for_responder, gives_way, is_favored }
 
 // Responses are given by their positions in the responder's list.
 pub data Risk {

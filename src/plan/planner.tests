@@ -1,8 +1,8 @@
 import random
 import /tests/support/model
 import /tests/support/samples { Amount }
-import ./fraction { Fraction }
-import ./game { Game }
+import ../game { Game }
+import ../numbers/fraction { Fraction }
 
 // Returns the best safe payoff, which the search has to show is the best within the limit.
 fn best_within(

@@ -9,18 +9,18 @@
 part proofs/lone
 
 import big { Integer }
+import ../game { Game }
+import ../numbers/vectors { values }
+import ../odds { Odds }
+import ../policy/search { difference }
+import ../reply { for_leader }
 import ./counts
-import ./game { Game }
 import ./minimums { Minimums }
 import ./need { Lack, Need }
-import ./odds { Odds }
 import ./program { Fact, Program }
-import ./reply { for_leader }
 import ./request { Request }
 import ./risk { at_worst }
 import ./safety
-import ./search { difference }
-import ./vectors { values }
 
 // Whether no other responder has any likelihood.
 pub fn is_lone(responder: Size, game: Game) -> Bool {

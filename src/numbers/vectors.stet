@@ -13,6 +13,11 @@ pub spec fn dot_below(end: Int, a: [Int], b: [Int]) -> Int {
   dot_below(end - 1, a, b) + a[end - 1] * b[end - 1]
 }
 
+// Whether each item of `a` is at least `margin` above that of `b`.
+pub spec fn is_above_by(a: [Int], b: [Int], margin: Int) -> Bool {
+  a.size == b.size and every option, payoff in a { payoff >= b[option] + margin }
+}
+
 // If p * a is at most q * b + r * c in each position, it's so with any weights that aren't
 // negative.
 pub proof fn dot_at_most(p: Int, a: [Int], q: Int, b: [Int], r: Int, c: [Int], weights: [Int]) {

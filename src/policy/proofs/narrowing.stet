@@ -1,6 +1,6 @@
 // Why leaving out responses and responders changes nothing for the leader.
 
-part of search
+part of narrowing
 
 spec fn are_of_one_size(responses: [Response]) -> Bool {
   every response in responses {
@@ -14,10 +14,6 @@ spec fn outranks(a: Response, b: Response) -> Bool {
   is_above_by(a.responder_payoffs, b.responder_payoffs, 1)
     or (is_above_by(a.responder_payoffs, b.responder_payoffs, 0)
       and is_above_by(a.leader_payoffs, b.leader_payoffs, 0))
-}
-
-spec fn is_above_by(a: [Int], b: [Int], margin: Int) -> Bool {
-  a.size == b.size and every option, payoff in a { payoff >= b[option] + margin }
 }
 
 // Whether `kept` are some of the responses, and one of them outranks each response.

@@ -1,16 +1,58 @@
-// Whether some responses can all win the ties that they're in.
+// The ties that a response has to win to be predicted, and whether several can all win theirs.
 //
 // A linear program can only ask that a response is a best reply, and not that it's the one that a
 // tie is settled for. So where responders share a tie, a program allows every combination of the
-// tied responses, though few of them are ever predicted. This tells the search which to leave out.
+// tied responses, though few of them are ever predicted. This tells the search for a policy which
+// to leave out. A plan's whole counts let a tie be a constraint (see `counts.winning`).
 
+import ../game { Responder }
 import ../numbers/fraction { Fraction }
 import ../numbers/vectors { values }
 import ../odds { Odds }
+import ../reply { gives_way, is_predicted }
+import ./leads { difference }
 import ./simplex { Linear, Term, Work, meets }
+import ./terms
 
 // How much better a response is than its rival, for the responder and for the leader.
 pub data Tie { for_responder: Linear, for_leader: Linear, is_rival_first: Bool }
+
+// Returns the tie that a response has to win against another, if it's to be predicted.
+pub fn Tie.new(responder: Responder, response: Size, other: Size) -> Tie {
+  proved require terms.option_count(responder) > 0 and responder.fits(terms.option_count(responder))
+  proved require max(response, other) < responder.responses.size
+  claim is_won_with(result, responder, response)
+
+  own = responder.responses[response]
+  rival = responder.responses[other]
+  tie = Tie {
+    for_responder: difference(own.responder_payoffs, rival.responder_payoffs),
+    for_leader: difference(own.leader_payoffs, rival.leader_payoffs),
+    is_rival_first: other < response,
+  }
+
+  prove every odds: Odds {
+    if odds.shares.size == terms.option_count(responder)
+        and is_predicted(responder, odds, response) {
+      tie.is_won(odds)
+    }
+  } by {
+    // To win the tie is just what it means for the rival to give way.
+    prove gives_way(responder, odds, other, response)
+  }
+
+  tie
+}
+
+// Whether a tie is won at any odds at which the response is predicted.
+pub spec fn is_won_with(tie: Tie, responder: Responder, response: Int) -> Bool {
+  tie.fits(terms.option_count(responder)) and every odds: Odds {
+    if odds.shares.size == terms.option_count(responder)
+        and is_predicted(responder, odds, response) {
+      tie.is_won(odds)
+    }
+  }
+}
 
 // Whether the response would be predicted over its rival.
 pub spec fn Tie.is_won(self, odds: Odds) -> Bool {

@@ -10,9 +10,9 @@ part proofs/lone
 
 import big { Integer }
 import ../game { Game }
+import ../linear/leads { difference }
 import ../numbers/vectors { values }
 import ../odds { Odds }
-import ../policy/search { difference }
 import ../reply { for_leader }
 import ./counts
 import ./minimums { Minimums }
@@ -99,16 +99,7 @@ fn far_behind(at: Size, other: Size, predicted: Size, request: Request) -> Need 
   }
 
   responses = request.game.responders[at].responses
-  (own, rival) = (responses[predicted].responder_payoffs, responses[other].responder_payoffs)
-  leads = difference(own, rival)
-  prove every odds: Odds {
-    if request.allows(odds) {
-      odds.weighed(values(leads)) == odds.weighed(own) - odds.weighed(rival)
-    }
-  } by {
-    search.difference_is_weighed(odds, leads, own, rival)
-  }
-
+  leads = difference(responses[predicted].responder_payoffs, responses[other].responder_payoffs)
   Need(leads, :fixed(Integer.from_int(request.margins[at]).mul_int(request.steps)), request.steps)
 }
 

@@ -5,12 +5,13 @@ part proofs/program
 
 import big { Integer }
 import ../game { Responder }
+import ../linear/leads { difference }
 import ../linear/simplex { Linear, Term, Work, is_term, meets, objective_value, term_value }
 import ../linear/terms { precision, weight_of }
+import ../linear/ties { Tie }
 import ../numbers/integers { sign }
 import ../numbers/vectors { values }
 import ../odds { Odds }
-import ../policy/search { difference }
 import ../reply { is_predicted }
 import ./counts
 import ./grain
@@ -116,7 +117,7 @@ fn prediction_constraints(responder: Responder, response: Size, steps: Int) -> L
 
   var constraints = List<Linear>()
   for rival in 0..responder.responses.size {
-    added = counts.winning(search.tie_with(responder, response, rival), steps)
+    added = counts.winning(Tie(responder, response, rival), steps)
     constraints.append(added)
   }
 
@@ -155,16 +156,7 @@ fn outweighing(weights: [Int], rival: [Int], lead: Integer, steps: Int) -> Linea
     }
   }
 
-  leads = difference(weights, rival)
-  prove every odds: Odds {
-    if odds.shares.size == weights.size {
-      odds.weighed(values(leads)) == odds.weighed(weights) - odds.weighed(rival)
-    }
-  } by {
-    search.difference_is_weighed(odds, leads, weights, rival)
-  }
-
-  counts.at_least(lead, leads, steps)
+  counts.at_least(lead, difference(weights, rival), steps)
 }
 
 // A program's best odds, which may not be whole, and a worth that none of its counts beat.

@@ -15,11 +15,12 @@ part proofs/search, proofs/search_ends
 
 import big { Integer }
 import ../game { Game, Responder, Response }
+import ../linear/leads { difference, difference_is_weighed, is_difference }
 import ../linear/simplex {
   Linear, Optimum, Term, Work, is_limit, meets, objective_value, term_value,
 }
 import ../linear/terms
-import ../linear/ties { Tie }
+import ../linear/ties { Tie, is_won_with }
 import ../numbers/fraction { Fraction }
 import ../numbers/integers { sign }
 import ../numbers/vectors { is_above_by, values }
@@ -180,13 +181,6 @@ fn advantage(payoffs: [Int], rival: [Int]) -> Linear? {
   if margins.any(margin => sign(margin) < 0) { margins } else { none }
 }
 
-pub fn difference(payoffs: [Int], rival: [Int]) -> Linear {
-  proved require payoffs.size == rival.size
-  claim is_difference(result, payoffs, rival)
-
-  List.filled_by(payoffs.size, option => Integer.from_int(payoffs[option]).sub_int(rival[option]))
-}
-
 // Returns the ties that the fixed responses are in at these odds.
 fn ties_in(responses: [Size?], odds: Odds, game: Game) -> List<Tie> {
   proved require are_in_range(responses, game) and odds.shares.size == game.options.size
@@ -211,28 +205,10 @@ fn ties_of(responder: Responder, response: Size, odds: Odds) -> List<Tie> {
   var found = List<Tie>()
   for at, rival in responder.responses {
     if at == response or odds.weigh(rival.responder_payoffs) != payoff { continue }
-    found.push(tie_with(responder, response, at))
+    found.push(Tie(responder, response, at))
   }
 
   found
-}
-
-// Returns the tie that a response has to win against another, if it's to be predicted.
-pub fn tie_with(responder: Responder, response: Size, other: Size) -> Tie {
-  proved require terms.option_count(responder) > 0 and responder.fits(terms.option_count(responder))
-  proved require max(response, other) < responder.responses.size
-  claim is_won_with(result, responder, response)
-
-  own = responder.responses[response]
-  rival = responder.responses[other]
-  tie = Tie {
-    for_responder: difference(own.responder_payoffs, rival.responder_payoffs),
-    for_leader: difference(own.leader_payoffs, rival.leader_payoffs),
-    is_rival_first: other < response,
-  }
-
-  proof prediction_wins_its_tie(tie, responder, response, other)
-  tie
 }
 
 // The response that's fixed for each responder, if any is, and the optimum of the branch's program.

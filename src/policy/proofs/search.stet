@@ -96,11 +96,6 @@ spec fn is_term_for(term: [Linear], kind: Kind, fixed: Size?) -> Bool {
   response < kind.earnings.size and term == kind.earnings[response]
 }
 
-spec fn is_difference(margins: [Integer], payoffs: [Int], rival: [Int]) -> Bool {
-  margins.size == payoffs.size == rival.size
-    and every option, margin in margins { margin.value() == payoffs[option] - rival[option] }
-}
-
 spec fn is_best_reply(responder: Responder, odds: Odds, response: Int) -> Bool {
   0 <= response < responder.responses.size and every other in 0..responder.responses.size {
     for_responder(responder, odds, other) <= for_responder(responder, odds, response)
@@ -198,52 +193,10 @@ proof fn advantages_keep_best_reply(constraints: [Linear], responder: Responder,
   }
 }
 
-pub proof fn difference_is_weighed(odds: Odds, margins: [Integer], payoffs: [Int], rival: [Int]) {
-  require is_difference(margins, payoffs, rival), odds.shares.size == margins.size
-  claim odds.weighed(values(margins)) == odds.weighed(payoffs) - odds.weighed(rival)
-
-  vectors.dot_equals(1, values(margins), 1, payoffs, -1, rival, values(odds.shares))
-}
-
-// Whether a tie is won at any odds at which the response is predicted.
-spec fn is_won_with(tie: Tie, responder: Responder, response: Int) -> Bool {
-  tie.fits(terms.option_count(responder)) and every odds: Odds {
-    if odds.shares.size == terms.option_count(responder)
-        and is_predicted(responder, odds, response) {
-      tie.is_won(odds)
-    }
-  }
-}
-
 // Whether a tie is won at any odds that the branch allows.
 spec fn is_won_in(tie: Tie, responses: [Size?], game: Game) -> Bool {
   tie.fits(game.options.size) and every odds: Odds {
     if allows(responses, odds, game) { tie.is_won(odds) }
-  }
-}
-
-proof fn prediction_wins_its_tie(tie: Tie, responder: Responder, response: Int, other: Int) {
-  require terms.option_count(responder) > 0, responder.fits(terms.option_count(responder))
-  require 0 <= response < responder.responses.size, 0 <= other < responder.responses.size
-
-  (own, rival) = (responder.responses[response], responder.responses[other])
-
-  require is_difference(tie.for_responder, own.responder_payoffs, rival.responder_payoffs)
-  require is_difference(tie.for_leader, own.leader_payoffs, rival.leader_payoffs)
-  require tie.is_rival_first == (other < response)
-
-  claim is_won_with(tie, responder, response)
-
-  prove every odds: Odds {
-    if odds.shares.size == terms.option_count(responder)
-        and is_predicted(responder, odds, response) {
-      tie.is_won(odds)
-    }
-  } by {
-    difference_is_weighed(odds, tie.for_responder, own.responder_payoffs, rival.responder_payoffs)
-
-    // To win the tie is just what it means for the rival to give way.
-    prove gives_way(responder, odds, other, response)
   }
 }
 

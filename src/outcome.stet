@@ -5,6 +5,7 @@ import ./game { Game, Responder }
 import ./numbers/fraction { Fraction }
 import ./odds { Odds }
 import ./reply { Reply }
+import ./worth { as_payoff, total_likelihood }
 
 pub data Outcome {
   odds: Odds,
@@ -20,17 +21,15 @@ pub fn assess(game: Game, odds: Odds) -> Outcome {
   claim identical(result.odds, odds) and result.is_right(game)
 
   replies = game.responders.map(responder => reply.predict(responder, odds))
-  var sum = Integer.from_int(0), likelihoods = Integer.from_int(0)
+  var sum = Integer.from_int(0)
   for kind, responder in game.responders {
     invariant sum.value() == weighed_payoff(game, odds, replies, kind)
-    invariant likelihoods.value() == game.responders[..kind].sum(each => each.likelihood)
 
     response = responder.responses[replies[kind].response]
     sum = sum.add(odds.weigh(response.leader_payoffs).mul_int(responder.likelihood))
-    likelihoods = likelihoods.add_int(responder.likelihood)
   }
 
-  Outcome { odds, replies, payoff: fraction.reduced(sum, likelihoods.mul(odds.total)) }
+  Outcome { odds, replies, payoff: as_payoff(sum, odds.total, game) }
 }
 
 // Returns what always taking one option brings. That's the payoff that `assess` would give, but
@@ -39,21 +38,19 @@ pub fn fixed_payoff(game: Game, option: Size) -> Fraction {
   proved require option < game.options.size
   claim is_fixed_payoff(result, game, option)
 
-  var sum = Integer.from_int(0), likelihoods = Integer.from_int(0)
+  var sum = Integer.from_int(0)
   for kind, responder in game.responders {
-    invariant likelihoods.value() == game.responders[..kind].sum(each => each.likelihood)
     invariant every odds: Odds {
       if odds.shares.size == game.options.size and odds.is_certain(option) {
-        worth(game.responders[..kind], odds) == sum.value() * odds.total.value()
+        ordinary_worth(game.responders[..kind], odds) == sum.value() * odds.total.value()
       }
     }
 
     payoff = reply.leader_payoff_under(responder, option, game.options.size)
     sum = sum.add(Integer.from_int(payoff).mul_int(responder.likelihood))
-    likelihoods = likelihoods.add_int(responder.likelihood)
   }
 
-  fixed = fraction.reduced(sum, likelihoods)
+  fixed = as_payoff(sum, Integer.from_int(1), game)
   prove every outcome: Outcome {
     if outcome.is_right(game) and outcome.odds.is_certain(option) { outcome.payoff == fixed }
   } by {
@@ -62,7 +59,7 @@ pub fn fixed_payoff(game: Game, option: Size) -> Fraction {
       outcome.payoff,
       fixed,
       sum.value(),
-      likelihoods.value(),
+      total_likelihood(game),
       outcome.odds.total.value(),
     )
     fraction.equals_by_value(outcome.payoff, fixed)
@@ -85,11 +82,11 @@ pub spec fn Outcome.is_right(self, game: Game) -> Bool {
     and (every kind, responder in game.responders { @replies[kind].is_right(responder, @odds) })
     and @payoff.is_ratio(
       weighed_payoff(game, @odds, @replies, @replies.size),
-      game.responders.sum(responder => responder.likelihood) * @odds.total.value(),
+      total_likelihood(game) * @odds.total.value(),
     )
 }
 
-// What the first `count` responders bring the leader, each weighed by its likelihood.
+// What the first `count` responders bring the leader with these replies, as a worth.
 spec fn weighed_payoff(game: Game, odds: Odds, replies: [Reply], count: Int) -> Int {
   if not 0 < count <= min(game.responders.size, replies.size) { return 0 }
   last = game.responders[count - 1]
@@ -97,16 +94,16 @@ spec fn weighed_payoff(game: Game, odds: Odds, replies: [Reply], count: Int) -> 
     + last.likelihood * reply.for_leader(last, odds, replies[count - 1].response)
 }
 
-// What some odds bring the leader, times their total and the sum of the likelihoods.
-pub spec fn worth(responders: [Responder], odds: Odds) -> Int {
+// The payoff of some odds, as a worth.
+pub spec fn ordinary_worth(responders: [Responder], odds: Odds) -> Int {
   responders.sum(responder => responder.likelihood * reply.from_reply(responder, odds))
 }
 
 // Whether this is exactly what the odds bring the leader.
 pub spec fn is_payoff_of(payoff: Fraction, odds: Odds, game: Game) -> Bool {
   payoff.is_ratio(
-    worth(game.responders, odds),
-    game.responders.sum(responder => responder.likelihood) * odds.total.value(),
+    ordinary_worth(game.responders, odds),
+    total_likelihood(game) * odds.total.value(),
   )
 }
 
@@ -115,8 +112,8 @@ pub spec fn is_bound(bound: Fraction, game: Game) -> Bool {
   every odds: Odds {
     if odds.shares.size == game.options.size {
       bound.is_at_least(
-        worth(game.responders, odds),
-        game.responders.sum(responder => responder.likelihood) * odds.total.value(),
+        ordinary_worth(game.responders, odds),
+        total_likelihood(game) * odds.total.value(),
       )
     }
   }
@@ -128,12 +125,11 @@ pub proof fn no_outcome_beats_bound(bound: Fraction, game: Game) {
     if other.is_right(game) { other.payoff.is_at_most(bound) }
   } by {
     payoff_is_worth(other, game)
-    likelihoods = game.responders.sum(responder => responder.likelihood)
     fraction.ratios_are_ordered(
       other.payoff.numerator.value(),
       other.payoff.denominator.value(),
-      worth(game.responders, other.odds),
-      likelihoods * other.odds.total.value(),
+      ordinary_worth(game.responders, other.odds),
+      total_likelihood(game) * other.odds.total.value(),
       bound.numerator.value(),
       bound.denominator.value(),
     )
@@ -145,19 +141,22 @@ pub proof fn odds_have_one_payoff(payoff: Fraction, outcome: Outcome, game: Game
   claim payoff == outcome.payoff
 
   payoff_is_worth(outcome, game)
-  likelihoods = game.responders.sum(responder => responder.likelihood)
-  (top, bottom) = (worth(game.responders, outcome.odds), likelihoods * outcome.odds.total.value())
+  (top, bottom) = (
+    ordinary_worth(game.responders, outcome.odds),
+    total_likelihood(game) * outcome.odds.total.value(),
+  )
   fraction.scaled_ratio_is_equal(payoff, outcome.payoff, top, bottom, 1)
   fraction.equals_by_value(payoff, outcome.payoff)
 }
 
 pub proof fn equal_odds_are_worth_the_same(a: Odds, b: Odds, game: Game) {
   require a.has_chances_of(b), a.shares.size == game.options.size
-  claim worth(game.responders, a) * b.total.value() == worth(game.responders, b) * a.total.value()
+  claim ordinary_worth(game.responders, a) * b.total.value()
+    == ordinary_worth(game.responders, b) * a.total.value()
 
   prove every end in 0..=game.responders.size {
-    worth(game.responders[..end], a) * b.total.value()
-      == worth(game.responders[..end], b) * a.total.value()
+    ordinary_worth(game.responders[..end], a) * b.total.value()
+      == ordinary_worth(game.responders[..end], b) * a.total.value()
   } by {
     if end > 0 {
       reply.equal_odds_get_one_reply(game.responders[end - 1], a, b)
@@ -168,10 +167,10 @@ pub proof fn equal_odds_are_worth_the_same(a: Odds, b: Odds, game: Game) {
 proof fn payoff_is_worth(outcome: Outcome, game: Game) {
   require outcome.is_right(game)
   claim weighed_payoff(game, outcome.odds, outcome.replies, outcome.replies.size)
-    == worth(game.responders, outcome.odds)
+    == ordinary_worth(game.responders, outcome.odds)
 
   prove every end in 0..=game.responders.size {
     weighed_payoff(game, outcome.odds, outcome.replies, end)
-      == worth(game.responders[..end], outcome.odds)
+      == ordinary_worth(game.responders[..end], outcome.odds)
   }
 }

@@ -1,5 +1,5 @@
-// A game's *grain* is a number that divides the worth of any counts. Bounds are rounded down to a
-// multiple of it, so that counting in cents takes no longer than counting in dollars.
+// A game's *grain* is a number that divides the safe worth of any counts. Bounds are rounded down
+// to a multiple of it, so that counting in cents takes no longer than counting in dollars.
 
 import big { Integer }
 import ../game { Game, Responder }

@@ -9,11 +9,12 @@ import ../numbers/vectors { values }
 import ../odds { Odds, in_lowest_terms }
 import ../reply { Reply }
 import ../report
+import ../worth { as_payoff, total_likelihood }
 import ./minimums { allow_always, are_kept }
 import ./planner
 import ./request { Request }
 import ./risk { Risk }
-import ./safety { InvalidPlan, SafeOutcome, likelihoods }
+import ./safety { InvalidPlan, SafeOutcome }
 
 pub type Plan {
   pub readonly game: Game,
@@ -118,9 +119,9 @@ pub fn best(request: Request, limit: Int?) -> Plan fails InvalidPlan {
   start = starting_counts(request, fixed_safe_payoffs, best_fixed)
   found = planner.best_counts(request, start, limit)
   assessed = assess(found.counts, request)
-  bound = safety.as_payoff(found.bound, Integer.from_int(steps), game)
+  bound = as_payoff(found.bound, Integer.from_int(steps), game)
   proof no_counts_beat_bound(bound, found.bound.value(), request)
-  spec reached = request.worth(found.counts)
+  spec reached = request.safe_worth(found.counts)
   proof worths_compare_as_payoffs(
     reached,
     assessed.safe_payoff,
@@ -133,9 +134,15 @@ pub fn best(request: Request, limit: Int?) -> Plan fails InvalidPlan {
       and fixed.is_at_most(bound)
       and (not assessed.safe_payoff.is_at_most(fixed) or found.counts.is_certain(best_fixed))
   } by {
-    prove stands_for(request.worth(start), fixed, request)
-    worths_compare_as_payoffs(reached, assessed.safe_payoff, request.worth(start), fixed, request)
-    worths_compare_as_payoffs(found.bound.value(), bound, request.worth(start), fixed, request)
+    prove stands_for(request.safe_worth(start), fixed, request)
+    worths_compare_as_payoffs(
+      reached,
+      assessed.safe_payoff,
+      request.safe_worth(start),
+      fixed,
+      request,
+    )
+    worths_compare_as_payoffs(found.bound.value(), bound, request.safe_worth(start), fixed, request)
   }
 
   if bound.compare(fixed) < 0 {
@@ -188,7 +195,7 @@ fn assess(whole: Odds, request: Request) -> SafeOutcome {
   proved require request.allows(whole)
   claim result.odds.has_chances_of(whole) and result.odds.has_no_common_factor()
   claim result.is_right_and_safe(request.game, request.margins)
-  claim stands_for(request.worth(whole), result.safe_payoff, request)
+  claim stands_for(request.safe_worth(whole), result.safe_payoff, request)
 
   assessed = safety.assess(request.game, in_lowest_terms(whole), request.margins)
   proof safety.right_outcome_is_safe(assessed, request.game, request.margins)

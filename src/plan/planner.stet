@@ -6,7 +6,7 @@
 // goes next. A search that went depth first could spend a program on each of a million steps, in a
 // branch that another one would soon rule out.
 //
-// Payoffs are compared as worths, which are whole (see `safety.as_payoff`). A limit doesn't change
+// Safe payoffs are compared as worths, which are whole (see ../worth.stet). A limit doesn't change
 // the order of the steps.
 
 part proofs/planner, proofs/planner_ends
@@ -25,7 +25,7 @@ import ./risk
 import ./safety
 import ./split { keys_left }
 
-// `bound` is a worth that no counts beat.
+// `bound` is a safe worth that no counts beat.
 pub data Found { counts: Odds, bound: Integer, work: Work }
 
 // Returns the best counts that it finds in at most `limit` programs, or `start` if it finds none
@@ -34,11 +34,12 @@ pub fn best_counts(request: Request, start: Odds, limit: Int? = none) -> Found {
   proved require request.allows(start) and if limit is some(most) { most >= 1 }
   claim terminates
   claim request.allows(result.counts) and result.work.limit == limit
-  claim identical(result.counts, start) or request.worth(result.counts) > request.worth(start)
+  claim identical(result.counts, start)
+    or request.safe_worth(result.counts) > request.safe_worth(start)
   claim request.is_bound(result.bound.value())
-  claim result.work.is_spent() or result.bound.value() == request.worth(result.counts)
+  claim result.work.is_spent() or result.bound.value() == request.safe_worth(result.counts)
 
-  (best_worth, work) = (worth(start, request), Work(limit))
+  (best_worth, work) = (safe_worth(start, request), Work(limit))
 
   // Minimums that use up the steps leave nothing to choose.
   if request.minimums.spare == 0 {
@@ -72,9 +73,9 @@ pub fn best_counts(request: Request, start: Odds, limit: Int? = none) -> Found {
   Found { counts: search.best, bound, work: search.work }
 }
 
-fn worth(odds: Odds, request: Request) -> Integer {
+fn safe_worth(odds: Odds, request: Request) -> Integer {
   proved require request.allows(odds)
-  claim result.value() == request.worth(odds)
+  claim result.value() == request.safe_worth(odds)
 
   var sum = Integer.from_int(0)
   for at, responder in request.game.responders {
@@ -117,7 +118,7 @@ fn highest_bound(best: Integer, pending: [Branch]) -> Integer {
 }
 
 type Search { request: read Request, best: Odds, best_worth: Integer, work: Work }
-  claim @request.allows(@best) and @best_worth.value() == @request.worth(@best)
+  claim @request.allows(@best) and @best_worth.value() == @request.safe_worth(@best)
   claim @request.minimums.spare > 0
 
 // Tries the counts nearest to a program's best odds. Returns the branch for these facts, or none if
@@ -145,7 +146,7 @@ fn Search.try_counts(edit self, take tried: Odds) {
   proved require @request.allows(tried)
   claim @follows(old self) and @work == old @work
 
-  reached = worth(tried, @request)
+  reached = safe_worth(tried, @request)
   if reached.compare(@best_worth) > 0 { (@best, @best_worth) = (tried, reached) }
 }
 

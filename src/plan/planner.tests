@@ -14,7 +14,7 @@ fn best_within(
 ) -> Fraction {
   request = Request(game, steps, margins, minimums) catch e { panic("{e}") }
   found = best_counts(request, request.minimums.topped_up(0), limit)
-  expect found.bound == worth(found.counts, request)
+  expect found.bound == safe_worth(found.counts, request)
   expect model.meets(
     found.counts.shares.map(count => count.to_int() else panic("it's within the steps")),
     request.minimums.counts,

@@ -159,7 +159,7 @@ fn outweighing(weights: [Int], rival: [Int], lead: Integer, steps: Int) -> Linea
   counts.at_least(lead, difference(weights, rival), steps)
 }
 
-// A program's best odds, which may not be whole, and a worth that none of its counts beat.
+// A program's best odds, which may not be whole, and a safe worth that none of its counts beat.
 pub data Solution { odds: Odds, bound: Integer }
 
 // Returns none if none of the program's counts can be worth more than `best`.
@@ -240,6 +240,6 @@ pub spec fn Program.is_for(self, facts: [Fact], request: Request) -> Bool {
 
 pub spec fn Program.stays_within(self, most: Int, request: Request) -> Bool {
   every odds: Odds {
-    if @covers(odds, request) { request.worth(odds) <= most }
+    if @covers(odds, request) { request.safe_worth(odds) <= most }
   }
 }

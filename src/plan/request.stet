@@ -63,11 +63,11 @@ pub spec fn Request.allows(self, odds: Odds) -> Bool {
   are_counts(odds, @game.options.size, @steps) and @minimums.are_met(odds, @steps)
 }
 
-pub spec fn Request.worth(self, odds: Odds) -> Int { safety.safe_worth(@game, @margins, odds) }
+pub spec fn Request.safe_worth(self, odds: Odds) -> Int { safety.safe_worth(@game, @margins, odds) }
 
-// Whether no counts are worth more than this.
+// Whether no counts have a higher safe worth than this.
 pub spec fn Request.is_bound(self, most: Int) -> Bool {
   every odds: Odds {
-    if @allows(odds) { @worth(odds) <= most }
+    if @allows(odds) { @safe_worth(odds) <= most }
   }
 }

@@ -7,6 +7,7 @@ import ../numbers/fraction { Fraction }
 import ../odds { Odds }
 import ../outcome { Outcome }
 import ../reply { Reply, for_leader }
+import ../worth { as_payoff, total_likelihood }
 import ./risk { Risk, at_worst }
 
 pub data SafeOutcome {
@@ -92,7 +93,7 @@ pub fn fixed_safe_payoff(game: Game, margins: [Int], option: Size) -> Fraction {
   claim is_fixed_safe_payoff(result, game, margins, option)
   claim every odds: Odds {
     if odds.shares.size == game.options.size and odds.is_certain(option) {
-      result.is_ratio(safe_worth(game, margins, odds), likelihoods(game) * odds.total.value())
+      result.is_ratio(safe_worth(game, margins, odds), total_likelihood(game) * odds.total.value())
     }
   }
 
@@ -116,32 +117,17 @@ pub fn fixed_safe_payoff(game: Game, margins: [Int], option: Size) -> Fraction {
   } by {
     safe_payoff_is_safe_worth(always, game, margins)
     total = always.odds.total.value()
-    fraction.scaled_ratio_is_equal(always.safe_payoff, fixed, sum.value(), likelihoods(game), total)
+    fraction.scaled_ratio_is_equal(
+      always.safe_payoff,
+      fixed,
+      sum.value(),
+      total_likelihood(game),
+      total,
+    )
     fraction.equals_by_value(always.safe_payoff, fixed)
   }
 
   fixed
-}
-
-// A *worth* is a payoff times the odds' total and the sum of the likelihoods, which makes it whole.
-pub fn as_payoff(worth: Integer, total: Integer, game: Game) -> Fraction {
-  proved require total.value() > 0
-  claim result.is_ratio(worth.value(), likelihoods(game) * total.value())
-
-  var sum = Integer.from_int(0)
-  for kind, responder in game.responders {
-    invariant sum.value() == game.responders[..kind].sum(each => each.likelihood)
-
-    sum = sum.add_int(responder.likelihood)
-  }
-
-  fraction.reduced(worth, sum.mul(total))
-}
-
-pub spec fn likelihoods(game: Game) -> Int {
-  claim result > 0
-
-  game.responders.sum(responder => responder.likelihood)
 }
 
 pub spec fn are_margins(margins: [Int], game: Game) -> Bool {
@@ -168,7 +154,7 @@ pub spec fn SafeOutcome.is_right(self, game: Game, margins: [Int]) -> Bool {
     })
     and @safe_payoff.is_ratio(
       brought_by(@risks.map(each => each.counted), game, @odds, margins.size),
-      likelihoods(game) * @odds.total.value(),
+      total_likelihood(game) * @odds.total.value(),
     )
 }
 
@@ -177,7 +163,7 @@ pub spec fn SafeOutcome.is_right(self, game: Game, margins: [Int]) -> Bool {
 pub spec fn SafeOutcome.is_safe(self, game: Game) -> Bool {
   every taken: List<Size> {
     if @allows(taken) {
-      @safe_payoff.numerator.value() * (likelihoods(game) * @odds.total.value())
+      @safe_payoff.numerator.value() * (total_likelihood(game) * @odds.total.value())
         <= brought_by(taken, game, @odds, taken.size) * @safe_payoff.denominator.value()
     }
   }
@@ -226,7 +212,7 @@ pub proof fn safe_payoff_is_safe_worth(found: SafeOutcome, game: Game, margins: 
   require found.is_right(game, margins)
   claim found.safe_payoff.is_ratio(
     safe_worth(game, margins, found.odds),
-    likelihoods(game) * found.odds.total.value(),
+    total_likelihood(game) * found.odds.total.value(),
   )
 
   counted = found.risks.map(each => each.counted)

@@ -7,14 +7,14 @@ part proofs/narrowing
 import ../game { Game, Responder, Response }
 import ../numbers/vectors { is_above_by, values }
 import ../odds { Odds }
-import ../outcome { worth }
+import ../outcome { ordinary_worth }
 import ../reply { favored_among, from_reply, gives_way }
 
 pub fn narrow(game: Game) -> Game {
   claim result.options == game.options
   claim every odds: Odds {
     if odds.shares.size == game.options.size {
-      worth(result.responders, odds) == worth(game.responders, odds)
+      ordinary_worth(result.responders, odds) == ordinary_worth(game.responders, odds)
     }
   }
 

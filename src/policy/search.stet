@@ -25,10 +25,11 @@ import ../numbers/fraction { Fraction }
 import ../numbers/integers { sign }
 import ../numbers/vectors { is_above_by, values }
 import ../odds { Odds, in_lowest_terms }
-import ../outcome { worth }
+import ../outcome { ordinary_worth }
 import ../reply {
   Reply, favored_among, for_leader, for_responder, from_reply, gives_way, is_favored, is_predicted,
 }
+import ../worth { as_payoff, total_likelihood }
 import ./narrowing { narrow }
 
 // `bound` is a payoff that no odds beat.
@@ -84,7 +85,10 @@ pub fn best_odds(game: Game, limit: Int? = none) -> Found {
   odds = in_lowest_terms(best.odds)
   proof outcome.equal_odds_are_worth_the_same(odds, best.odds, narrowed)
   highest = highest_value(best.value, pending)
-  bound = as_payoff(highest, game)
+
+  // A program's value is a worth times the precision, over the odds' total.
+  bound = as_payoff(highest.numerator, highest.denominator.mul_int(terms.precision), game)
+  prove is_value_of(highest, bound, game)
   proof highest_is_a_limit(highest, best.value, explored, pending, narrowed)
   proof limit_gives_a_bound(highest, bound, narrowed, game)
   proof value_compares_as_payoff(highest, bound, odds, game)
@@ -98,21 +102,6 @@ fn highest_value(best: Fraction, pending: [Branch]) -> Fraction {
 
   all = pending.map(branch => branch.bound.value) + [best]
   all[fraction.find_highest(all)]
-}
-
-// A program's value is a payoff times the precision and the sum of the likelihoods.
-fn as_payoff(value: Fraction, game: Game) -> Fraction {
-  claim is_value_of(value, result, game)
-
-  var likelihoods = Integer.from_int(0)
-  for kind, responder in game.responders {
-    invariant likelihoods.value() == game.responders[..kind].sum(each => each.likelihood)
-
-    likelihoods = likelihoods.add_int(responder.likelihood)
-  }
-
-  prove likelihoods.value() > 0
-  fraction.reduced(value.numerator, value.denominator.mul_int(terms.precision).mul(likelihoods))
 }
 
 // A responder's terms: one for each response, and one for while its response is open.
@@ -334,7 +323,7 @@ fn Search.try_odds(self, odds: Odds) -> Trial {
 
   var sum = Integer.from_int(0)
   for at, each in earned {
-    invariant sum.value() == terms.precision * worth(@game.responders[..at], odds)
+    invariant sum.value() == terms.precision * ordinary_worth(@game.responders[..at], odds)
 
     sum = sum.add(each)
   }

@@ -19,7 +19,7 @@ pub spec fn reaches(
   predicted: Size,
   request: Request,
 ) -> Bool {
-  Fact.predicted(at, predicted).holds(odds, request) and request.worth(odds) >= target.value()
+  Fact.predicted(at, predicted).holds(odds, request) and request.safe_worth(odds) >= target.value()
 }
 
 spec fn Demand.fits(self, option_count: Int) -> Bool {
@@ -71,7 +71,7 @@ proof fn worth_is_capped(at: Size, predicted: Size, request: Request) {
       every response in 0..request.game.responders[at].responses.size {
         if response == predicted
             or not Fact.not_close(at, predicted, response).holds(odds, request) {
-          request.worth(odds) <= brings(odds, at, response, request)
+          request.safe_worth(odds) <= brings(odds, at, response, request)
         }
       }
     }

@@ -4,7 +4,7 @@
 part of plan
 
 spec fn stands_for(worth: Int, payoff: Fraction, request: Request) -> Bool {
-  payoff.is_ratio(worth, likelihoods(request.game) * request.steps)
+  payoff.is_ratio(worth, total_likelihood(request.game) * request.steps)
 }
 
 proof fn worths_compare_as_payoffs(
@@ -18,7 +18,7 @@ proof fn worths_compare_as_payoffs(
   claim payoff.is_at_most(other) == (worth <= other_worth)
   claim other.is_at_most(payoff) == (other_worth <= worth)
 
-  scale = likelihoods(request.game) * request.steps
+  scale = total_likelihood(request.game) * request.steps
   (bottom, other_bottom) = (payoff.denominator.value(), other.denominator.value())
   lead = payoff.numerator.value() * other_bottom - other.numerator.value() * bottom
   fraction.equal_ratios_have_one_sign(lead, bottom * other_bottom, worth - other_worth, scale)
@@ -35,7 +35,13 @@ proof fn no_counts_beat_bound(bound: Fraction, most: Int, request: Request) {
   } by {
     safety.safe_payoff_is_safe_worth(other, request.game, request.margins)
     prove request.allows(other.odds)
-    worths_compare_as_payoffs(request.worth(other.odds), other.safe_payoff, most, bound, request)
+    worths_compare_as_payoffs(
+      request.safe_worth(other.odds),
+      other.safe_payoff,
+      most,
+      bound,
+      request,
+    )
   }
 }
 
@@ -44,7 +50,7 @@ proof fn equal_odds_are_as_safe(assessed: SafeOutcome, whole: Odds, request: Req
 
   require assessed.is_right(game, margins), odds.has_chances_of(whole), request.allows(whole)
 
-  claim stands_for(request.worth(whole), assessed.safe_payoff, request)
+  claim stands_for(request.safe_worth(whole), assessed.safe_payoff, request)
 
   safety.safe_payoff_is_safe_worth(assessed, game, margins)
   prove every end in 0..=margins.size {
@@ -56,5 +62,5 @@ proof fn equal_odds_are_as_safe(assessed: SafeOutcome, whole: Odds, request: Req
     }
   }
 
-  prove request.worth(odds) * request.steps == request.worth(whole) * odds.total.value()
+  prove request.safe_worth(odds) * request.steps == request.safe_worth(whole) * odds.total.value()
 }

@@ -8,7 +8,7 @@ part of planner
 
 spec fn stay_within(facts: [Fact], most: Int, request: Request) -> Bool {
   every odds: Odds {
-    if all_hold(facts, odds, request) { request.worth(odds) <= most }
+    if all_hold(facts, odds, request) { request.safe_worth(odds) <= most }
   }
 }
 
@@ -19,7 +19,8 @@ spec fn Branch.is_bounded(self, request: Request) -> Bool {
 }
 
 spec fn is_accounted_for(odds: Odds, request: Request, best: Int, pending: [Branch]) -> Bool {
-  request.worth(odds) <= best or any branch in pending { all_hold(branch.facts, odds, request) }
+  request.safe_worth(odds) <= best
+    or any branch in pending { all_hold(branch.facts, odds, request) }
 }
 
 // Whether the child for this case has been dealt with.
@@ -38,7 +39,7 @@ spec fn is_settled_or_kept(
 }
 
 spec fn Search.keeps_or_beats(self, earlier: Odds) -> Bool {
-  identical(@best, earlier) or @best_worth.value() > @request.worth(earlier)
+  identical(@best, earlier) or @best_worth.value() > @request.safe_worth(earlier)
 }
 
 spec fn Search.follows(self, earlier: Search) -> Bool {
@@ -50,10 +51,10 @@ spec fn Search.follows(self, earlier: Search) -> Bool {
 
 proof fn only_counts_are_best(only: Odds, request: Request) {
   require request.minimums.spare == 0, request.allows(only)
-  claim request.is_bound(request.worth(only))
+  claim request.is_bound(request.safe_worth(only))
 
   prove every odds: Odds {
-    if request.allows(odds) { request.worth(odds) <= request.worth(only) }
+    if request.allows(odds) { request.safe_worth(odds) <= request.safe_worth(only) }
   } by {
     minimums.leave_one_choice(request.minimums, odds, request.steps)
     prove every option, share in odds.shares { share == only.shares[option] } by {

@@ -72,7 +72,7 @@ proof fn limit_holds_for_counts(
   claim program.stays_within(most, request)
 
   prove every odds: Odds {
-    if program.covers(odds, request) { request.worth(odds) <= most }
+    if program.covers(odds, request) { request.safe_worth(odds) <= most }
   } by {
     prove every at, responder in request.game.responders {
       weight_of(responder) * at_worst(responder, odds, request.margins[at])

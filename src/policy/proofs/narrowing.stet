@@ -93,7 +93,7 @@ proof fn narrowing_keeps_worth(game: Game, likely: [Responder], narrowed: [Respo
 
   claim every odds: Odds {
     if odds.shares.size == game.options.size {
-      worth(narrowed, odds) == worth(game.responders, odds)
+      ordinary_worth(narrowed, odds) == ordinary_worth(game.responders, odds)
     }
   } by {
     prove every at, whole in likely {
@@ -102,6 +102,6 @@ proof fn narrowing_keeps_worth(game: Game, likely: [Responder], narrowed: [Respo
       narrowing_keeps_reply(odds, narrowed[at], whole)
     }
 
-    prove worth(likely, odds) == worth(game.responders, odds)
+    prove ordinary_worth(likely, odds) == ordinary_worth(game.responders, odds)
   }
 }

@@ -25,7 +25,10 @@ spec fn allows(responses: [Size?], odds: Odds, game: Game) -> Bool {
 // Whether these odds bring no more than a limit, which is on the scale of a program's value.
 spec fn is_within(limit: Fraction?, odds: Odds, game: Game) -> Bool {
   limit is some(most)
-    and most.is_at_least(terms.precision * worth(game.responders, odds), odds.total.value())
+    and most.is_at_least(
+      terms.precision * ordinary_worth(game.responders, odds),
+      odds.total.value(),
+    )
 }
 
 spec fn stays_within(limit: Fraction?, responses: [Size?], game: Game) -> Bool {
@@ -49,7 +52,7 @@ spec fn is_no_lower(now: Fraction?, before: Fraction?) -> Bool {
 spec fn is_earned(best: Optimum, game: Game) -> Bool {
   best.odds.shares.size == game.options.size
     and best.value.is_ratio(
-      terms.precision * worth(game.responders, best.odds),
+      terms.precision * ordinary_worth(game.responders, best.odds),
       best.odds.total.value(),
     )
 }
@@ -211,7 +214,7 @@ proof fn objective_is_high_enough(
 ) {
   require is_program_for(objective, constraints, responses, game, kinds),
     allows(responses, odds, game)
-  claim terms.precision * worth(game.responders, odds) <= objective_value(objective, odds)
+  claim terms.precision * ordinary_worth(game.responders, odds) <= objective_value(objective, odds)
 
   prove every at, responder in game.responders {
     terms.weight_of(responder) * from_reply(responder, odds) <= term_value(objective[at], odds)
@@ -308,7 +311,7 @@ proof fn reached_bound_is_within_best(
   kinds: [Kind],
 ) {
   odds = branch.bound.odds
-  real = terms.precision * worth(game.responders, odds)
+  real = terms.precision * ordinary_worth(game.responders, odds)
 
   require branch.is_bounded(game, kinds), are_earned(earned, odds, game)
   require every at, kind in kinds { not is_overrated(kind, branch, at, earned) }
@@ -319,7 +322,7 @@ proof fn reached_bound_is_within_best(
   bound = branch.bound.value
   prove every end in 0..=kinds.size {
     hoped_for(branch.responses, odds, game, kinds, end)
-      <= terms.precision * worth(game.responders[..end], odds)
+      <= terms.precision * ordinary_worth(game.responders[..end], odds)
   }
 
   mul_monotonic(
@@ -391,7 +394,7 @@ proof fn highest_is_a_limit(
 spec fn is_value_of(value: Fraction, payoff: Fraction, game: Game) -> Bool {
   payoff.is_ratio(
     value.numerator.value(),
-    value.denominator.value() * terms.precision * game.responders.sum(each => each.likelihood),
+    value.denominator.value() * terms.precision * total_likelihood(game),
   )
 }
 
@@ -399,15 +402,15 @@ spec fn is_value_of(value: Fraction, payoff: Fraction, game: Game) -> Bool {
 proof fn value_compares_as_payoff(value: Fraction, payoff: Fraction, odds: Odds, game: Game) {
   require is_value_of(value, payoff, game)
 
-  (brought, total) = (worth(game.responders, odds), odds.total.value())
-  likelihoods = game.responders.sum(each => each.likelihood)
+  (brought, total) = (ordinary_worth(game.responders, odds), odds.total.value())
 
-  claim if is_within(value, odds, game) { payoff.is_at_least(brought, likelihoods * total) }
+  claim if is_within(value, odds, game) {
+    payoff.is_at_least(brought, total_likelihood(game) * total)
+  }
+
   claim if value.is_ratio(terms.precision * brought, total) {
     outcome.is_payoff_of(payoff, odds, game)
   }
-
-  prove likelihoods > 0
 }
 
 proof fn limit_gives_a_bound(limit: Fraction, bound: Fraction, narrowed: Game, game: Game) {
@@ -415,16 +418,18 @@ proof fn limit_gives_a_bound(limit: Fraction, bound: Fraction, narrowed: Game, g
   require every odds: Odds {
     if odds.shares.size == game.options.size {
       is_within(limit, odds, narrowed)
-        and worth(narrowed.responders, odds) == worth(game.responders, odds)
+        and ordinary_worth(narrowed.responders, odds) == ordinary_worth(game.responders, odds)
     }
   }
 
   claim outcome.is_bound(bound, game)
 
-  likelihoods = game.responders.sum(each => each.likelihood)
   prove every odds: Odds {
     if odds.shares.size == game.options.size {
-      bound.is_at_least(worth(game.responders, odds), likelihoods * odds.total.value())
+      bound.is_at_least(
+        ordinary_worth(game.responders, odds),
+        total_likelihood(game) * odds.total.value(),
+      )
     }
   } by {
     value_compares_as_payoff(limit, bound, odds, game)

@@ -17,6 +17,7 @@ import ./src/odds as chances
 import ./src/outcome
 import ./src/plan/minimums { are_kept }
 import ./src/plan/plan as plans
+import ./src/plan/refusal
 import ./src/plan/request { Request }
 import ./src/plan/risk
 import ./src/plan/safety
@@ -38,7 +39,7 @@ pub type Fraction = fraction.Fraction
 pub type Plan = plans.Plan
 pub type SafeOutcome = safety.SafeOutcome
 pub type Risk = risk.Risk
-pub type InvalidPlan = safety.InvalidPlan
+pub type InvalidPlan = refusal.InvalidPlan
 
 // Returns the odds that bring the leader the most, each responder's reply to them, and what each
 // fixed choice would bring. The time can grow exponentially with the number of responders.
@@ -180,13 +181,13 @@ pub fn assess_with_margins(game: Game, odds: Odds, margins: [Int]) -> SafeOutcom
     fails InvalidPlan {
   require odds.shares.size == game.options.size
   claim terminates
-  claim succeeds == safety.are_margins(margins, game)
+  claim succeeds == refusal.are_margins(margins, game)
   claim if fails reason { reason.is_fault_of(margins, game) }
   claim if succeeds {
     identical(result.odds, odds) and result.is_right_and_safe(game, margins)
   }
 
-  safety.check_margins(game, margins)
+  refusal.check_margins(game, margins)
   found = safety.assess(game, odds, margins)
   proof safety.right_outcome_is_safe(found, game, margins)
   found

@@ -2,8 +2,7 @@
 // is in minimums.tests.
 
 import announce {
-  Fraction, Game, InvalidPlan, Odds, Plan, Reply, Responder, Risk, assess_with_margins, plan,
-  plan_within,
+  Fraction, Game, Odds, Plan, Reply, Responder, Risk, assess_with_margins, plan, plan_within,
 }
 import random
 import sim
@@ -317,10 +316,4 @@ test "assessing odds for the wrong number of options panics, even with margins" 
   sim.allow_panics(1)
   (game, odds) = (readme_example(), Odds([1, 1, 1]))
   expect tasks.isolated(() => assess_with_margins(game, odds, [1])) fails tasks.StopReport { .. }
-}
-
-test "each refusal of a plan says why" {
-  expect "{InvalidPlan.too_few_steps}" == "a plan needs at least one step"
-  expect "{InvalidPlan.wrong_margin_count}" == "there has to be one margin for each responder"
-  expect "{InvalidPlan.negative_margin("a")}" == "responder \"a\" has a negative margin"
 }

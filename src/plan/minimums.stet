@@ -1,37 +1,18 @@
 // The least count that a plan has to give each option.
 
 import big { Integer }
-import ../game { Game }
 import ../numbers/vectors { values }
 import ../odds { Odds }
-import ./safety { InvalidPlan }
 
 // `spare` is how many of the steps are left once each option has its minimum.
 pub type Minimums { pub readonly counts: List<Int>, pub readonly spare: Int }
   claim @spare >= 0 and every count in @counts { count >= 0 }
 
-pub fn Minimums.new(counts: [Int], game: Game, steps: Int) -> Minimums fails InvalidPlan {
-  proved require steps >= 1
-  claim succeeds == are_minimums(counts, game, steps)
-  claim if succeeds {
-    result.counts == counts and result.fit(game.options.size, steps)
-  }
+pub fn Minimums.new(counts: [Int], steps: Int) -> Minimums {
+  proved require (every count in counts { count >= 0 }) and counts.sum() <= steps
+  claim result.counts == counts and result.counts.sum() + result.spare == steps
 
-  claim if fails reason { is_first_fault(reason, counts, game, steps) }
-
-  if counts.size != game.options.size { fail :wrong_minimum_count }
-  if counts.find_where(count => count < 0) is some(option) {
-    fail :negative_minimum(game.options[option])
-  }
-
-  // Their sum may not fit in an Int.
-  var spare = steps
-  for count in counts {
-    if count > spare { fail :minimums_above_steps }
-    spare -= count
-  }
-
-  Minimums { counts, spare }
+  Minimums { counts, spare: steps - counts.sum() }
 }
 
 // Adds some of the spare steps to an option's minimum.
@@ -59,24 +40,6 @@ pub fn Minimums.topped_up(self, option: Size) -> Odds {
   var shares = @counts.map(count => Integer.from_int(count))
   shares[option] = shares[option].add_int(@spare)
   Odds.of_integers(shares) catch _ { never }
-}
-
-pub spec fn are_minimums(counts: [Int], game: Game, steps: Int) -> Bool {
-  counts.size == game.options.size
-    and (every count in counts { count >= 0 })
-    and counts.sum() <= steps
-}
-
-// Whether the minimums really have this fault, for an option with the name that it gives, and none
-// that's checked before it.
-pub spec fn is_first_fault(reason: InvalidPlan, counts: [Int], game: Game, steps: Int) -> Bool {
-  if counts.size != game.options.size { return reason is :wrong_minimum_count }
-  if any count in counts { count < 0 } {
-    return reason is :negative_minimum(name)
-      and any option, count in counts { count < 0 and name == game.options[option] }
-  }
-
-  reason is :minimums_above_steps and counts.sum() > steps
 }
 
 pub spec fn Minimums.fit(self, option_count: Int, steps: Int) -> Bool {

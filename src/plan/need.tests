@@ -5,14 +5,9 @@ import /tests/support/samples { linear }
 type Small = Int where -6 <= it <= 6
 type Count = Int where 0 <= it <= 2
 
-fn minimums_of(counts: [Int], steps: Int) -> Minimums {
-  game = samples.game_of([samples.responder(1, [(counts, counts)])])
-  Minimums(counts, game, steps) catch e { panic("{e}") }
-}
-
 test "checking a kind has to make up for the harm that's left" {
   need = Need(linear([-50, 0, -50]), :target, steps: 20)
-  least = minimums_of([5, 1, 0], steps: 20)
+  least = Minimums([5, 1, 0], steps: 20)
   expect need.lack(Integer.from_int(-950), least) == Lack { option: 1, steps: 0 }
   expect need.lack(Integer.from_int(-849), least) == Lack { option: 1, steps: 3 }
   expect need.lack(Integer.from_int(-249), least) is none
@@ -24,7 +19,7 @@ test "a lack is the least that any counts which meet the need give its option" (
   drawn: [Count; 3],
 ) {
   (function, counts) = (numbers.map(each => Int(each)), drawn.map(each => Int(each)))
-  (target, least) = (Integer.from_int(4 * goal), minimums_of(counts, steps: 8))
+  (target, least) = (Integer.from_int(4 * goal), Minimums(counts, steps: 8))
   need = Need(linear(function), each(Goal.target, Goal.fixed(target)), steps: 8)
   enough = model.all_counts(3, 8)
     .filter(each => model.meets(each, counts) and corners.dot(function, each) >= 4 * goal)

@@ -12,9 +12,10 @@ import ../report
 import ../worth { as_payoff, total_likelihood }
 import ./minimums { allow_always, are_kept }
 import ./planner
+import ./refusal { InvalidPlan }
 import ./request { Request }
 import ./risk { Risk }
-import ./safety { InvalidPlan, SafeOutcome }
+import ./safety { SafeOutcome }
 
 pub type Plan {
   pub readonly game: Game,

@@ -5,8 +5,9 @@ import ../game { Game }
 import ../odds { Odds }
 import ./counts { are_counts }
 import ./grain
-import ./minimums { Minimums, are_minimums }
-import ./safety { InvalidPlan, are_margins }
+import ./minimums { Minimums }
+import ./refusal { InvalidPlan, are_margins, are_minimums }
+import ./safety
 
 pub type Request {
   pub readonly game: Game,
@@ -34,9 +35,10 @@ pub fn Request.new(game: Game, steps: Int, margins: [Int], least: [Int]? = none)
   claim if fails reason { is_reason_to_refuse(reason, game, steps, margins, given) }
 
   if steps < 1 { fail :too_few_steps }
-  safety.check_margins(game, margins)
-  checked = Minimums(least else List.filled(game.options.size, 0), game, steps)
-  Request { game, steps, margins, minimums: checked, grain: grain.of(game) }
+  refusal.check_margins(game, margins)
+  checked = least else List.filled(game.options.size, 0)
+  refusal.check_minimums(game, steps, checked)
+  Request { game, steps, margins, minimums: Minimums(checked, steps), grain: grain.of(game) }
 }
 
 // Giving no minimums is the same as giving a zero for each option.
@@ -55,7 +57,7 @@ pub spec fn is_reason_to_refuse(
 ) -> Bool {
   if steps < 1 { return reason is :too_few_steps }
   if not are_margins(margins, game) { return reason.is_fault_of(margins, game) }
-  minimums.is_first_fault(reason, least, game, steps)
+  refusal.is_first_fault(reason, least, game, steps)
 }
 
 // Whether these shares could be the plan's counts.

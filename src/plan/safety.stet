@@ -22,49 +22,6 @@ pub data SafeOutcome {
   safe_payoff: Fraction,
 }
 
-// Why some steps, margins or minimums were refused.
-pub type InvalidPlan =
-  | too_few_steps
-  | wrong_margin_count
-  | negative_margin(responder: Text)
-  | wrong_minimum_count
-  | negative_minimum(option: Text)
-  | minimums_above_steps
-  // Always taking this option has the safe payoff `fixed`, and no counts that meet the minimums
-  // have one above `bound`, which is lower.
-  | minimums_less_safe(option: Text, fixed: Fraction, bound: Fraction)
-  // Counts that meet the minimums may be as safe as every single option, but none were found.
-  | limit_too_low
-
-InvalidPlan is Shown {
-  fn text(self) -> Text {
-    match self {
-      :too_few_steps => "a plan needs at least one step"
-      :wrong_margin_count => "there has to be one margin for each responder"
-      :negative_margin(responder) => "responder \"{responder}\" has a negative margin"
-      :wrong_minimum_count => "there has to be one minimum for each option"
-      :negative_minimum(option) => "option \"{option}\" has a negative minimum"
-      :minimums_above_steps => "the minimums add up to more than the steps"
-      :minimums_less_safe(option, fixed, bound) =>
-        "counts that meet the minimums have a safe payoff of at most {bound}, "
-          + "but always taking option \"{option}\" has {fixed}"
-      :limit_too_low =>
-        "the search stopped at its limit before it found counts that meet the minimums "
-          + "and are as safe as the best single option"
-    }
-  }
-}
-
-pub fn check_margins(game: Game, margins: [Int]) fails InvalidPlan {
-  claim succeeds == are_margins(margins, game)
-  claim if fails reason { reason.is_fault_of(margins, game) }
-
-  if margins.size != game.responders.size { fail :wrong_margin_count }
-  for kind, margin in margins {
-    if margin < 0 { fail :negative_margin(game.responders[kind].name) }
-  }
-}
-
 pub fn assess(game: Game, odds: Odds, margins: [Int]) -> SafeOutcome {
   proved require odds.shares.size == game.options.size and margins.size == game.responders.size
   claim identical(result.odds, odds) and result.is_right(game, margins)
@@ -128,20 +85,6 @@ pub fn fixed_safe_payoff(game: Game, margins: [Int], option: Size) -> Fraction {
   }
 
   fixed
-}
-
-pub spec fn are_margins(margins: [Int], game: Game) -> Bool {
-  margins.size == game.responders.size and every margin in margins { margin >= 0 }
-}
-
-// Whether the margins really have this fault, for a responder with the name that it gives.
-pub spec fn InvalidPlan.is_fault_of(self, margins: [Int], game: Game) -> Bool {
-  match self {
-    :wrong_margin_count => margins.size != game.responders.size
-    :negative_margin(name) => margins.size == game.responders.size
-      and any kind, margin in margins { margin < 0 and name == game.responders[kind].name }
-    else => false
-  }
 }
 
 // Whether the replies and risks are right for the odds, and each payoff is exactly what its

@@ -15,7 +15,7 @@ import ./src/game as games
 import ./src/numbers/fraction
 import ./src/odds as chances
 import ./src/outcome
-import ./src/plan/minimums { are_kept }
+import ./src/plan/allotment { counts_meet }
 import ./src/plan/plan as plans
 import ./src/plan/refusal
 import ./src/plan/request { Request }
@@ -99,28 +99,28 @@ pub fn assess(game: Game, odds: Odds) -> Outcome {
 // least its own. They're refused if all such counts are less safe than some single option.
 pub fn plan(game: Game, steps: Int, margins: [Int], minimums: [Int]? = none) -> Plan
     fails InvalidPlan {
-  spec least = request.or_zeros(minimums, game)
-  spec makes_sense = request.is_request(game, steps, margins, least)
+  spec minimums_or_zeros = request.or_zeros(minimums, game)
+  spec makes_sense = request.is_request(game, steps, margins, minimums_or_zeros)
 
   claim terminates
   claim if not makes_sense {
-    fails reason and request.is_reason_to_refuse(reason, game, steps, margins, least)
+    fails reason and request.is_reason_to_refuse(reason, game, steps, margins, minimums_or_zeros)
   }
 
   claim if makes_sense and fails reason {
-    (any minimum in least { minimum > 0 })
-      and plans.is_cost_of_minimums(reason, game, steps, margins, least)
+    (any minimum in minimums_or_zeros { minimum > 0 })
+      and plans.is_cost_of_minimums(reason, game, steps, margins, minimums_or_zeros)
   }
 
   claim if succeeds {
-    result.is_for(game, steps, margins, least) and result.is_known_best()
+    result.is_for(game, steps, margins, minimums_or_zeros) and result.is_known_best()
   }
 
   claim if succeeds {
     every odds: Odds {
       if odds.shares.size == game.options.size
           and odds.total.value() == steps
-          and are_kept(least, odds)
+          and counts_meet(odds, minimums_or_zeros)
           and assess_with_margins(game, odds, margins) returns other {
         other.safe_payoff.is_at_most(result.safe_payoff)
       }
@@ -141,23 +141,23 @@ pub fn plan_within(
   limit: Int,
   minimums: [Int]? = none,
 ) -> Plan fails InvalidPlan {
-  spec least = request.or_zeros(minimums, game)
-  spec makes_sense = request.is_request(game, steps, margins, least)
+  spec minimums_or_zeros = request.or_zeros(minimums, game)
+  spec makes_sense = request.is_request(game, steps, margins, minimums_or_zeros)
 
   require limit >= 1
   claim terminates
   claim if not makes_sense {
-    fails reason and request.is_reason_to_refuse(reason, game, steps, margins, least)
+    fails reason and request.is_reason_to_refuse(reason, game, steps, margins, minimums_or_zeros)
   }
 
   claim if makes_sense and fails reason {
-    (any minimum in least { minimum > 0 })
+    (any minimum in minimums_or_zeros { minimum > 0 })
       and (reason is :limit_too_low
-        or plans.is_cost_of_minimums(reason, game, steps, margins, least))
+        or plans.is_cost_of_minimums(reason, game, steps, margins, minimums_or_zeros))
   }
 
   claim if succeeds {
-    result.is_for(game, steps, margins, least) and result.programs_solved <= limit
+    result.is_for(game, steps, margins, minimums_or_zeros) and result.programs_solved <= limit
   }
 
   claim if succeeds { result.is_known_best() or result.programs_solved == limit }
@@ -165,7 +165,7 @@ pub fn plan_within(
     every odds: Odds {
       if odds.shares.size == game.options.size
           and odds.total.value() == steps
-          and are_kept(least, odds)
+          and counts_meet(odds, minimums_or_zeros)
           and assess_with_margins(game, odds, margins) returns other {
         other.safe_payoff.is_at_most(result.bound)
       }

@@ -72,7 +72,7 @@ pub fn plan_text(plan: Plan) -> Text {
     )
   )
   if not plan.is_known_best() {
-    allowed = if plan.minimums.any(least => least > 0) {
+    allowed = if plan.minimums.any(minimum => minimum > 0) {
       "counts that meet the minimums"
     } else {
       "counts"

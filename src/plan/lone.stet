@@ -14,8 +14,8 @@ import ../linear/leads { difference }
 import ../numbers/vectors { values }
 import ../odds { Odds }
 import ../reply { for_leader }
+import ./allotment { Allotment }
 import ./counts
-import ./minimums { Minimums }
 import ./need { Lack, Need }
 import ./program { Fact, Program }
 import ./request { Request }
@@ -117,59 +117,60 @@ pub fn counts_for(target: Integer, all: [Demand], request: Request) -> Odds? {
     every odds: Odds { not (request.allows(odds) and are_met(all, odds, target)) }
   }
 
-  var least = copy request.minimums
+  var allotment = copy request.allotment
   for _ in 0..most_passes(request) {
-    invariant are_needed(least, all, target, request)
+    invariant are_needed(allotment, all, target, request)
 
-    spare = least.spare
+    spare = allotment.spare
     for demand in all {
-      lack = try demand.lack(target, least)
-      least.raise(lack.option, lack.steps)
+      lack = try demand.lack(target, allotment)
+      allotment.raise(lack.option, lack.steps)
     }
 
-    if least.spare == spare { break }
+    if allotment.spare == spare { break }
   }
 
-  least.topped_up(safest_option(target, all, least))
+  allotment.topped_up(safest_option(target, all, allotment))
 }
 
-// Returns none if no counts that meet these minimums can meet the demand.
-fn Demand.lack(self, target: Integer, least: Minimums) -> Lack? {
-  proved require @fits(least.counts.size)
-  claim if result is some(lack) { lack.fits(least) }
+// Returns none if no counts that fill this allotment can meet the demand.
+fn Demand.lack(self, target: Integer, allotment: Allotment) -> Lack? {
+  proved require @fits(allotment.minimums.size)
+  claim if result is some(lack) { lack.fits(allotment) }
   claim every odds: Odds {
-    if least.are_shared_in(odds) and @is_met(odds, target) {
-      result is some(lack) and lack.is_made_up(odds, least)
+    if allotment.is_filled_by_counts(odds) and @is_met(odds, target) {
+      result is some(lack) and lack.is_made_up(odds, allotment)
     }
   }
 
-  one_way = @need.lack(target, least)
+  one_way = @need.lack(target, allotment)
   otherwise = @otherwise else return one_way
-  second = otherwise.lack(target, least) else return one_way
+  second = otherwise.lack(target, allotment) else return one_way
   first = one_way else return second
   steps = if first.option == second.option { min(first.steps, second.steps) } else { 0 }
   Lack { option: first.option, steps }
 }
 
 // Returns the option that breaks the fewest demands if it gets all the spare steps.
-fn safest_option(target: Integer, all: [Demand], least: Minimums) -> Size {
-  proved require least.counts.size > 0 and every demand in all { demand.fits(least.counts.size) }
-  claim result < least.counts.size
+fn safest_option(target: Integer, all: [Demand], allotment: Allotment) -> Size {
+  proved require allotment.minimums.size > 0
+    and every demand in all { demand.fits(allotment.minimums.size) }
+  claim result < allotment.minimums.size
 
-  var broken = List.filled(least.counts.size, 0)
+  var broken = List.filled(allotment.minimums.size, 0)
   for demand in all {
-    is_met = demand.is_met_by_each(target, least)
+    is_met = demand.is_met_by_each(target, allotment)
     broken = List.filled_by(broken.size, option => broken[option] + Int(not is_met[option]))
   }
 
   broken.find_min_by(count => count) else never
 }
 
-fn Demand.is_met_by_each(self, target: Integer, least: Minimums) -> List<Bool> {
-  proved require @fits(least.counts.size)
-  claim result.size == least.counts.size
+fn Demand.is_met_by_each(self, target: Integer, allotment: Allotment) -> List<Bool> {
+  proved require @fits(allotment.minimums.size)
+  claim result.size == allotment.minimums.size
 
-  one_way = @need.is_met_by_each(target, least)
-  other_way = (@otherwise else return one_way).is_met_by_each(target, least)
+  one_way = @need.is_met_by_each(target, allotment)
+  other_way = (@otherwise else return one_way).is_met_by_each(target, allotment)
   List.filled_by(one_way.size, option => one_way[option] or other_way[option])
 }

@@ -10,8 +10,8 @@ import ../linear/simplex { Linear }
 import ../numbers/integers { find_highest, find_lowest, sign }
 import ../numbers/vectors { dot, dot_below, values }
 import ../odds { Odds }
+import ./allotment { Allotment }
 import ./counts { are_counts }
-import ./minimums { Minimums }
 
 // What a function of the counts has to come to. The target is only given later, so that one need
 // serves for many targets.
@@ -60,45 +60,45 @@ pub fn Goal.least(self, target: Integer) -> Integer {
 // How many more steps than its minimum an option has to get.
 pub data Lack { option: Size, steps: Int }
 
-// Returns none if no counts that meet these minimums can meet the need.
-pub fn Need.lack(self, target: Integer, least: Minimums) -> Lack? {
-  proved require @fits(least.counts.size)
-  claim if result is some(lack) { lack.fits(least) }
+// Returns none if no counts that fill this allotment can meet the need.
+pub fn Need.lack(self, target: Integer, allotment: Allotment) -> Lack? {
+  proved require @fits(allotment.minimums.size)
+  claim if result is some(lack) { lack.fits(allotment) }
   claim every odds: Odds {
-    if least.are_shared_in(odds) and @is_met(odds, target) {
-      result is some(lack) and lack.is_made_up(odds, least)
+    if allotment.is_filled_by_counts(odds) and @is_met(odds, target) {
+      result is some(lack) and lack.is_made_up(odds, allotment)
     }
   }
 
-  missing = @missing(target, least)
-  proof only_best_gains(self, least)
+  missing = @missing(target, allotment)
+  proof only_best_gains(self, allotment)
   if sign(missing) <= 0 { return Lack { option: @best, steps: 0 } }
 
   gain = @gains[@best]
-  if gain.mul_int(least.spare).compare(missing) < 0 { return none }
+  if gain.mul_int(allotment.spare).compare(missing) < 0 { return none }
   steps = (missing.sub_int(1).div_rem_floor(gain) else never).quotient.add_int(1)
   Lack { option: @best, steps: steps.to_int() else never }
 }
 
 // Returns, for each option, whether giving it all the spare steps would meet the need.
-pub fn Need.is_met_by_each(self, target: Integer, least: Minimums) -> List<Bool> {
-  proved require @fits(least.counts.size)
-  claim result.size == least.counts.size
+pub fn Need.is_met_by_each(self, target: Integer, allotment: Allotment) -> List<Bool> {
+  proved require @fits(allotment.minimums.size)
+  claim result.size == allotment.minimums.size
 
-  missing = @missing(target, least)
-  @gains.map(gain => gain.mul_int(least.spare).compare(missing) >= 0)
+  missing = @missing(target, allotment)
+  @gains.map(gain => gain.mul_int(allotment.spare).compare(missing) >= 0)
 }
 
 // What the spare steps have to gain.
-fn Need.missing(self, target: Integer, least: Minimums) -> Integer {
-  proved require @fits(least.counts.size)
+fn Need.missing(self, target: Integer, allotment: Allotment) -> Integer {
+  proved require @fits(allotment.minimums.size)
   claim result.value()
-    == @goal.least(target).value() - @base.value() - dot(values(@gains), least.counts)
+    == @goal.least(target).value() - @base.value() - dot(values(@gains), allotment.minimums)
 
   var reached = copy @base
-  for option, count in least.counts {
-    if count != 0 and not @gains[option].is_zero() {
-      reached = reached.add(@gains[option].mul_int(count))
+  for option, minimum in allotment.minimums {
+    if minimum != 0 and not @gains[option].is_zero() {
+      reached = reached.add(@gains[option].mul_int(minimum))
     }
   }
 
@@ -111,11 +111,11 @@ pub spec fn Need.is_met(self, odds: Odds, target: Integer) -> Bool {
   @base.value() + odds.weighed(values(@gains)) >= @goal.least(target).value()
 }
 
-pub spec fn Lack.fits(self, least: Minimums) -> Bool {
-  @option < least.counts.size and 0 <= @steps <= least.spare
+pub spec fn Lack.fits(self, allotment: Allotment) -> Bool {
+  @option < allotment.minimums.size and 0 <= @steps <= allotment.spare
 }
 
-pub spec fn Lack.is_made_up(self, odds: Odds, least: Minimums) -> Bool {
-  @option < least.counts.size == odds.shares.size
-    and odds.shares[@option].value() >= least.counts[@option] + @steps
+pub spec fn Lack.is_made_up(self, odds: Odds, allotment: Allotment) -> Bool {
+  @option < allotment.minimums.size == odds.shares.size
+    and odds.shares[@option].value() >= allotment.minimums[@option] + @steps
 }

@@ -10,7 +10,7 @@ import ../odds { Odds, in_lowest_terms }
 import ../reply { Reply }
 import ../report
 import ../worth { as_payoff, total_likelihood }
-import ./minimums { allow_always, are_kept }
+import ./allotment { allow_always, counts_meet }
 import ./planner
 import ./refusal { InvalidPlan }
 import ./request { Request }
@@ -91,11 +91,11 @@ Plan is Shown {
 // unless some mix that was found is strictly better, or the minimums rule out the best ones. A plan
 // is never less safe than a single option, so it fails if the minimums leave it with one that is.
 pub fn best(request: Request, limit: Int?) -> Plan fails InvalidPlan {
-  spec least = request.minimums.counts
+  spec minimums = request.allotment.minimums
 
   proved require if limit is some(most) { most >= 1 }
   claim if succeeds {
-    result.is_for(request.game, request.steps, request.margins, least)
+    result.is_for(request.game, request.steps, request.margins, minimums)
   }
 
   claim if succeeds and limit is some(most) { result.programs_solved <= most }
@@ -104,12 +104,12 @@ pub fn best(request: Request, limit: Int?) -> Plan fails InvalidPlan {
   }
 
   claim if fails reason {
-    is_cost_of_minimums(reason, request.game, request.steps, request.margins, least)
+    is_cost_of_minimums(reason, request.game, request.steps, request.margins, minimums)
       or (reason is :limit_too_low and limit is not none)
   }
 
   claim if fails {
-    any minimum in least { minimum > 0 }
+    any minimum in minimums { minimum > 0 }
   }
 
   Request { game, steps, margins, .. } = request
@@ -130,7 +130,7 @@ pub fn best(request: Request, limit: Int?) -> Plan fails InvalidPlan {
     bound,
     request,
   )
-  prove if allow_always(least, best_fixed) {
+  prove if allow_always(minimums, best_fixed) {
     fixed.is_at_most(assessed.safe_payoff)
       and fixed.is_at_most(bound)
       and (not assessed.safe_payoff.is_at_most(fixed) or found.counts.is_certain(best_fixed))
@@ -160,7 +160,7 @@ pub fn best(request: Request, limit: Int?) -> Plan fails InvalidPlan {
     game,
     steps,
     margins,
-    minimums: request.minimums.counts,
+    minimums: request.allotment.minimums,
     counts: as_ints(found.counts, steps),
     odds,
     replies,
@@ -179,17 +179,18 @@ pub fn best(request: Request, limit: Int?) -> Plan fails InvalidPlan {
 fn starting_counts(request: Request, fixed: [Fraction], best_fixed: Size) -> Odds {
   proved require best_fixed < fixed.size == request.game.options.size
   claim request.allows(result)
-  claim if allow_always(request.minimums.counts, best_fixed) { result.is_certain(best_fixed) }
+  claim if allow_always(request.allotment.minimums, best_fixed) { result.is_certain(best_fixed) }
 
-  least = request.minimums.counts
+  minimums = request.allotment.minimums
   var chosen = best_fixed
   for option, payoff in fixed {
-    invariant chosen < fixed.size and (chosen == best_fixed or least[chosen] > least[best_fixed])
+    invariant chosen < fixed.size
+      and (chosen == best_fixed or minimums[chosen] > minimums[best_fixed])
 
-    if least[option] > least[chosen] and payoff == fixed[best_fixed] { chosen = option }
+    if minimums[option] > minimums[chosen] and payoff == fixed[best_fixed] { chosen = option }
   }
 
-  request.minimums.topped_up(chosen)
+  request.allotment.topped_up(chosen)
 }
 
 fn assess(whole: Odds, request: Request) -> SafeOutcome {
@@ -211,16 +212,17 @@ fn as_ints(whole: Odds, steps: Int) -> List<Int> {
   whole.shares.map(count => count.to_int() else never)
 }
 
+// Callers can use this in their own claims, so the minimums keep their public label, `least`.
 pub spec fn Plan.is_for(self, game: Game, steps: Int, margins: [Int], least: [Int]) -> Bool {
   @game == game and @steps == steps and @margins == margins and @minimums == least
 }
 
 // Whether no counts that meet the minimums have a higher safe payoff than this.
-spec fn is_bound(bound: Fraction, game: Game, steps: Int, margins: [Int], least: [Int]) -> Bool {
+spec fn is_bound(bound: Fraction, game: Game, steps: Int, margins: [Int], minimums: [Int]) -> Bool {
   every other: SafeOutcome {
     if other.is_right(game, margins)
         and other.odds.total.value() == steps
-        and are_kept(least, other.odds) {
+        and counts_meet(other.odds, minimums) {
       other.safe_payoff.is_at_most(bound)
     }
   }
@@ -233,11 +235,11 @@ pub spec fn is_cost_of_minimums(
   game: Game,
   steps: Int,
   margins: [Int],
-  least: [Int],
+  minimums: [Int],
 ) -> Bool {
   reason is :minimums_less_safe(name, fixed, bound)
     and not fixed.is_at_most(bound)
-    and is_bound(bound, game, steps, margins, least)
+    and is_bound(bound, game, steps, margins, minimums)
     and any option, each in game.options {
       each == name and safety.is_fixed_safe_payoff(fixed, game, margins, option)
     }

@@ -16,9 +16,9 @@ import ../linear/simplex { Work }
 import ../numbers/integers
 import ../odds { Odds }
 import ../reply
+import ./allotment
 import ./counts
 import ./lone
-import ./minimums
 import ./program { Fact, Program, Solution, all_hold }
 import ./request { Request }
 import ./risk
@@ -42,7 +42,7 @@ pub fn best_counts(request: Request, start: Odds, limit: Int? = none) -> Found {
   (best_worth, work) = (safe_worth(start, request), Work(limit))
 
   // Minimums that use up the steps leave nothing to choose.
-  if request.minimums.spare == 0 {
+  if request.allotment.spare == 0 {
     proof only_counts_are_best(start, request)
     return Found { counts: start, bound: best_worth, work }
   }
@@ -119,7 +119,7 @@ fn highest_bound(best: Integer, pending: [Branch]) -> Integer {
 
 type Search { request: read Request, best: Odds, best_worth: Integer, work: Work }
   claim @request.allows(@best) and @best_worth.value() == @request.safe_worth(@best)
-  claim @request.minimums.spare > 0
+  claim @request.allotment.spare > 0
 
 // Tries the counts nearest to a program's best odds. Returns the branch for these facts, or none if
 // it can't beat the best counts so far. `known` is a bound that it already has.

@@ -13,11 +13,11 @@ fn best_within(
   minimums: [Int]? = none,
 ) -> Fraction {
   request = Request(game, steps, margins, minimums) catch e { panic("{e}") }
-  found = best_counts(request, request.minimums.topped_up(0), limit)
+  found = best_counts(request, request.allotment.topped_up(0), limit)
   expect found.bound == safe_worth(found.counts, request)
   expect model.meets(
     found.counts.shares.map(count => count.to_int() else panic("it's within the steps")),
-    request.minimums.counts,
+    request.allotment.minimums,
   )
   safety.assess(game, found.counts, margins).safe_payoff
 }

@@ -164,11 +164,11 @@ pub data Solution { odds: Odds, bound: Integer }
 
 // Returns none if none of the program's counts can be worth more than `best`.
 pub fn Program.solve(self, best: Integer, request: Request, edit work: Work) -> Solution? {
-  proved require @fits(request) and request.minimums.spare > 0 and not work.is_spent()
+  proved require @fits(request) and request.allotment.spare > 0 and not work.is_spent()
   claim work.programs == old work.programs + 1 and work.limit == old work.limit
   claim if result is none { @stays_within(best.value(), request) }
   claim if result is some(found) {
-    request.minimums.are_met(found.odds, request.steps)
+    request.allotment.is_met_by_chances(found.odds, request.steps)
       and @stays_within(found.bound.value(), request)
   }
 

@@ -13,8 +13,8 @@ import ../linear/simplex {
 import ../numbers/fraction
 import ../numbers/vectors { dot, dot_below, values }
 import ../odds { Odds }
+import ./allotment { Allotment }
 import ./counts
-import ./minimums { Minimums }
 import ./request { Request }
 
 // A program's best odds, which may not be whole, and an objective that none of its counts beat.
@@ -30,19 +30,19 @@ pub fn maximize(
   edit work: Work,
 ) -> Peak? {
   proved require is_program(terms, constraints) and width(terms) == request.game.options.size
-  proved require request.minimums.spare > 0 and not work.is_spent()
+  proved require request.allotment.spare > 0 and not work.is_spent()
   claim work.programs == old work.programs + 1 and work.limit == old work.limit
   claim if result is none { is_most(floor.value(), terms, constraints, request) }
   claim if result is some(peak) {
-    request.minimums.are_met(peak.odds, request.steps)
+    request.allotment.is_met_by_chances(peak.odds, request.steps)
       and is_most(peak.most.value(), terms, constraints, request)
   }
 
-  Request { steps, minimums: least, .. } = request
-  if least.spare == steps { return peak_of(terms, constraints, floor, steps, edit work) }
+  Request { steps, allotment, .. } = request
+  if allotment.spare == steps { return peak_of(terms, constraints, floor, steps, edit work) }
 
-  moved = terms.map(term => all_shifted(term, least))
-  (spare_terms, spare_constraints) = (simplex.borrowed(moved), all_shifted(constraints, least))
+  moved = terms.map(term => all_shifted(term, allotment))
+  (spare_terms, spare_constraints) = (simplex.borrowed(moved), all_shifted(constraints, allotment))
   peak = peak_of(spare_terms, spare_constraints, floor, 1, edit work) else {
     proof shifted_limit_holds(
       floor.value(),
@@ -63,7 +63,7 @@ pub fn maximize(
     spare_constraints,
     request,
   )
-  Peak { odds: with_minimums(peak.odds, least), most: peak.most }
+  Peak { odds: with_minimums(peak.odds, allotment), most: peak.most }
 }
 
 // Here `floor` and `most` are the objective times `scale`.
@@ -88,50 +88,50 @@ fn peak_of(
   Peak { odds: best.odds, most: most.quotient }
 }
 
-fn all_shifted(functions: [Linear], least: Minimums) -> List<Linear> {
-  proved require every function in functions { function.size == least.counts.size }
-  claim are_shifted(result, functions, least)
+fn all_shifted(functions: [Linear], allotment: Allotment) -> List<Linear> {
+  proved require every function in functions { function.size == allotment.minimums.size }
+  claim are_shifted(result, functions, allotment)
 
-  functions.map(function => shifted(function, least))
+  functions.map(function => shifted(function, allotment))
 }
 
 // Returns, for each option, the function's value at the counts that give it all the spare steps.
-fn shifted(function: Linear, least: Minimums) -> Linear {
-  proved require function.size == least.counts.size
-  claim is_shifted(result, function, least)
+fn shifted(function: Linear, allotment: Allotment) -> Linear {
+  proved require function.size == allotment.minimums.size
+  claim is_shifted(result, function, allotment)
 
   var base = Integer.from_int(0)
-  for option, count in least.counts {
-    invariant base.value() == dot_below(option, values(function), least.counts)
+  for option, minimum in allotment.minimums {
+    invariant base.value() == dot_below(option, values(function), allotment.minimums)
 
-    base = base.add(function[option].mul_int(count))
+    base = base.add(function[option].mul_int(minimum))
   }
 
-  function.map(value => value.mul_int(least.spare).add(base))
+  function.map(value => value.mul_int(allotment.spare).add(base))
 }
 
 // Returns the odds that come of sharing the spare steps by these ones.
-fn with_minimums(odds: Odds, least: Minimums) -> Odds {
-  proved require odds.shares.size == least.counts.size and least.spare > 0
-  claim least.are_met(result, least.counts.sum() + least.spare)
+fn with_minimums(odds: Odds, allotment: Allotment) -> Odds {
+  proved require odds.shares.size == allotment.minimums.size and allotment.spare > 0
+  claim allotment.is_met_by_chances(result, allotment.minimums.sum() + allotment.spare)
 
   shares = List.filled_by(
     odds.shares.size,
-    option => odds.total.mul_int(least.counts[option])
-      .add(odds.shares[option].mul_int(least.spare)),
+    option => odds.total.mul_int(allotment.minimums[option])
+      .add(odds.shares[option].mul_int(allotment.spare)),
   )
   proof vectors.sum_equals(
     1,
     values(shares),
     odds.total.value(),
-    least.counts,
-    least.spare,
+    allotment.minimums,
+    allotment.spare,
     values(odds.shares),
   )
-  spec steps = least.counts.sum() + least.spare
+  spec steps = allotment.minimums.sum() + allotment.spare
   prove shares.sum(share => share.value()) == odds.total.value() * steps
-  prove every option, count in least.counts {
-    shares[option].value() * steps >= count * (odds.total.value() * steps)
+  prove every option, minimum in allotment.minimums {
+    shares[option].value() * steps >= minimum * (odds.total.value() * steps)
   }
 
   Odds.of_integers(shares) catch _ { never }

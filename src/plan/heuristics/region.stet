@@ -47,8 +47,8 @@ fn minimum_wall(option: Size, odds: Odds, request: Request) -> Wall {
   claim result.slopes.size == odds.shares.size - 1
 
   last = odds.shares.size - 1
-  least = odds.total.mul_int(request.minimums.counts[option])
-  excess = odds.shares[option].mul_int(request.steps).sub(least)
+  minimum = odds.total.mul_int(request.allotment.minimums[option])
+  excess = odds.shares[option].mul_int(request.steps).sub(minimum)
   Wall {
     slopes: List.filled_by(last, at => F64(Int(option == at) - Int(option == last))),
     room: as_room(excess, odds.total) + (if excess.is_zero() { 0.0 } else { leeway }),

@@ -54,13 +54,15 @@ pub spec fn follow(
   }
 }
 
-// Whether these minimums are no lower than the request's, and all counts that meet the demands keep
-// them.
-spec fn are_needed(least: Minimums, all: [Demand], target: Integer, request: Request) -> Bool {
-  least.fit(request.game.options.size, request.steps)
-    and (every option, count in request.minimums.counts { count <= least.counts[option] })
+// Whether its minimums are no lower than the request's, and all counts that meet the demands fill
+// it.
+spec fn are_needed(allotment: Allotment, all: [Demand], target: Integer, request: Request) -> Bool {
+  allotment.fits(request.game.options.size, request.steps)
+    and (every option, minimum in request.allotment.minimums {
+      minimum <= allotment.minimums[option]
+    })
     and every odds: Odds {
-      if request.allows(odds) and are_met(all, odds, target) { least.are_shared_in(odds) }
+      if request.allows(odds) and are_met(all, odds, target) { allotment.is_filled_by_counts(odds) }
     }
 }
 

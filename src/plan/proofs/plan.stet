@@ -29,7 +29,7 @@ proof fn no_counts_beat_bound(bound: Fraction, most: Int, request: Request) {
   claim every other: SafeOutcome {
     if other.is_right(request.game, request.margins)
         and other.odds.total.value() == request.steps
-        and are_kept(request.minimums.counts, other.odds) {
+        and counts_meet(other.odds, request.allotment.minimums) {
       other.safe_payoff.is_at_most(bound)
     }
   } by {

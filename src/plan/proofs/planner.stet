@@ -50,13 +50,13 @@ spec fn Search.follows(self, earlier: Search) -> Bool {
 }
 
 proof fn only_counts_are_best(only: Odds, request: Request) {
-  require request.minimums.spare == 0, request.allows(only)
+  require request.allotment.spare == 0, request.allows(only)
   claim request.is_bound(request.safe_worth(only))
 
   prove every odds: Odds {
     if request.allows(odds) { request.safe_worth(odds) <= request.safe_worth(only) }
   } by {
-    minimums.leave_one_choice(request.minimums, odds, request.steps)
+    allotment.no_spare_leaves_one_choice(request.allotment, odds, request.steps)
     prove every option, share in odds.shares { share == only.shares[option] } by {
       share.equals_by_value(only.shares[option])
     }

@@ -15,35 +15,37 @@ spec fn stays_within(most: Int, scale: Int, terms: [read Term], constraints: [Li
   }
 }
 
-spec fn is_shifted(moved: [Integer], function: [Integer], least: Minimums) -> Bool {
-  moved.size == function.size == least.counts.size and every option, value in moved {
-    value.value() == least.spare * function[option].value() + dot(values(function), least.counts)
+spec fn is_shifted(moved: [Integer], function: [Integer], allotment: Allotment) -> Bool {
+  moved.size == function.size == allotment.minimums.size and every option, value in moved {
+    value.value()
+      == allotment.spare * function[option].value() + dot(values(function), allotment.minimums)
   }
 }
 
-spec fn are_shifted(moved: [Linear], functions: [Linear], least: Minimums) -> Bool {
+spec fn are_shifted(moved: [Linear], functions: [Linear], allotment: Allotment) -> Bool {
   moved.size == functions.size
-    and every at, each in moved { is_shifted(each, functions[at], least) }
+    and every at, each in moved { is_shifted(each, functions[at], allotment) }
 }
 
-spec fn is_rest_of(rest: Odds, whole: Odds, least: Minimums) -> Bool {
-  rest.total.value() == least.spare
-    and rest.shares.size == whole.shares.size == least.counts.size
-    and every option, count in least.counts {
-      whole.shares[option].value() == count + rest.shares[option].value()
+spec fn is_rest_of(rest: Odds, whole: Odds, allotment: Allotment) -> Bool {
+  rest.total.value() == allotment.spare
+    and rest.shares.size == whole.shares.size == allotment.minimums.size
+    and every option, minimum in allotment.minimums {
+      whole.shares[option].value() == minimum + rest.shares[option].value()
     }
 }
 
 spec fn rest_of(whole: Odds, request: Request) -> Odds {
   opaque
 
-  require request.allows(whole) and request.minimums.spare > 0
-  claim is_rest_of(result, whole, request.minimums)
+  require request.allows(whole) and request.allotment.spare > 0
+  claim is_rest_of(result, whole, request.allotment)
 
-  least = request.minimums.counts
-  shares = range_list(0, least.size).map(option => whole.shares[option].value() - least[option])
+  minimums = request.allotment.minimums
+  shares =
+    range_list(0, minimums.size).map(option => whole.shares[option].value() - minimums[option])
   prove every share in shares { 0 <= share }
-  proof vectors.sum_equals(1, values(whole.shares), 1, least, 1, shares)
+  proof vectors.sum_equals(1, values(whole.shares), 1, minimums, 1, shares)
   Odds.with_shares(shares)
 }
 
@@ -52,16 +54,22 @@ proof fn shifted_weighs_alike(
   function: [Integer],
   rest: Odds,
   whole: Odds,
-  least: Minimums,
+  allotment: Allotment,
 ) {
-  require is_shifted(moved, function, least), is_rest_of(rest, whole, least)
-  claim rest.weighed(values(moved)) == least.spare * whole.weighed(values(function))
+  require is_shifted(moved, function, allotment), is_rest_of(rest, whole, allotment)
+  claim rest.weighed(values(moved)) == allotment.spare * whole.weighed(values(function))
 
   (payoffs, shares) = (values(function), values(rest.shares))
-  counts.line_is_weighed(rest, values(moved), least.spare, payoffs, dot(payoffs, least.counts))
+  counts.line_is_weighed(
+    rest,
+    values(moved),
+    allotment.spare,
+    payoffs,
+    dot(payoffs, allotment.minimums),
+  )
   prove every end in 0..=payoffs.size {
     dot_below(end, payoffs, values(whole.shares))
-      == dot_below(end, payoffs, least.counts) + dot_below(end, payoffs, shares)
+      == dot_below(end, payoffs, allotment.minimums) + dot_below(end, payoffs, shares)
   }
 }
 
@@ -70,15 +78,15 @@ proof fn shifted_term_is_as_high(
   term: [Linear],
   rest: Odds,
   whole: Odds,
-  least: Minimums,
+  allotment: Allotment,
 ) {
-  require are_shifted(moved, term, least), is_rest_of(rest, whole, least)
-  claim least.spare * term_value(term, whole) <= term_value(moved, rest)
+  require are_shifted(moved, term, allotment), is_rest_of(rest, whole, allotment)
+  claim allotment.spare * term_value(term, whole) <= term_value(moved, rest)
 
   prove every at, piece in moved {
-    least.spare * term_value(term, whole) <= rest.weighed(values(piece))
+    allotment.spare * term_value(term, whole) <= rest.weighed(values(piece))
   } by {
-    shifted_weighs_alike(piece, term[at], rest, whole, least)
+    shifted_weighs_alike(piece, term[at], rest, whole, allotment)
   }
 }
 
@@ -90,11 +98,13 @@ proof fn shifted_limit_holds(
   spare_constraints: [Linear],
   request: Request,
 ) {
-  least = request.minimums
+  allotment = request.allotment
 
-  require least.spare > 0, width(spare_terms) == least.counts.size, spare_terms.size == terms.size
-  require every at, term in spare_terms { are_shifted(term, terms[at], least) }
-  require are_shifted(spare_constraints, constraints, least)
+  require allotment.spare > 0,
+    width(spare_terms) == allotment.minimums.size,
+    spare_terms.size == terms.size
+  require every at, term in spare_terms { are_shifted(term, terms[at], allotment) }
+  require are_shifted(spare_constraints, constraints, allotment)
   require stays_within(most, 1, spare_terms, spare_constraints)
 
   claim is_most(most, terms, constraints, request)
@@ -104,20 +114,20 @@ proof fn shifted_limit_holds(
   } by {
     rest = rest_of(whole, request)
     prove every at, constraint in spare_constraints { rest.weighed(values(constraint)) >= 0 } by {
-      shifted_weighs_alike(constraint, constraints[at], rest, whole, least)
+      shifted_weighs_alike(constraint, constraints[at], rest, whole, allotment)
     }
 
     prove every at, term in spare_terms {
-      least.spare * term_value(terms[at], whole) <= term_value(term, rest)
+      allotment.spare * term_value(terms[at], whole) <= term_value(term, rest)
     } by {
-      shifted_term_is_as_high(term, terms[at], rest, whole, least)
+      shifted_term_is_as_high(term, terms[at], rest, whole, allotment)
     }
 
     prove every end in 0..=terms.size {
-      least.spare * objective_value(terms[..end], whole)
+      allotment.spare * objective_value(terms[..end], whole)
         <= objective_value(spare_terms[..end], rest)
     }
 
-    prove objective_value(spare_terms, rest) < (most + 1) * least.spare
+    prove objective_value(spare_terms, rest) < (most + 1) * allotment.spare
   }
 }

@@ -15,14 +15,12 @@ import big { Integer }
 import ../linear/simplex { Work }
 import ../numbers/integers
 import ../odds { Odds }
-import ../reply
 import ./allotment
+import ./best { Best }
 import ./counts
 import ./lone
 import ./program { Fact, Program, Solution, all_hold }
 import ./request { Request }
-import ./risk
-import ./safety
 import ./split { keys_left }
 
 // `bound` is a safe worth that no counts beat.
@@ -39,15 +37,15 @@ pub fn best_counts(request: Request, start: Odds, limit: Int? = none) -> Found {
   claim request.is_bound(result.bound.value())
   claim result.work.is_spent() or result.bound.value() == request.safe_worth(result.counts)
 
-  (best_worth, work) = (safe_worth(start, request), Work(limit))
+  (best, work) = (Best(start, request), Work(limit))
 
   // Minimums that use up the steps leave nothing to choose.
   if request.allotment.spare == 0 {
     proof only_counts_are_best(start, request)
-    return Found { counts: start, bound: best_worth, work }
+    return Found { counts: start, bound: best.safe_worth, work }
   }
 
-  var search = Search { request, best: start, best_worth, work }
+  var search = Search { request, best, work }
   all = Program(request)
   var pending = Heap<Branch>()
   if search.solve([], all, known: none) is some(root) { pending.push(root, goes_before) }
@@ -57,7 +55,7 @@ pub fn best_counts(request: Request, start: Odds, limit: Int? = none) -> Found {
     invariant every each in pending.items() { each.is_bounded(request) }
     invariant every odds: Odds {
       if request.allows(odds) {
-        is_accounted_for(odds, request, search.best_worth.value(), pending.items())
+        is_accounted_for(odds, request, search.best.safe_worth.value(), pending.items())
       }
     }
 
@@ -69,24 +67,8 @@ pub fn best_counts(request: Request, start: Odds, limit: Int? = none) -> Found {
     add_all(edit pending, children)
   }
 
-  bound = highest_bound(search.best_worth, pending.unordered())
-  Found { counts: search.best, bound, work: search.work }
-}
-
-fn safe_worth(odds: Odds, request: Request) -> Integer {
-  proved require request.allows(odds)
-  claim result.value() == request.safe_worth(odds)
-
-  var sum = Integer.from_int(0)
-  for at, responder in request.game.responders {
-    predicted = reply.predict(responder, odds).response
-    found = risk.assess(responder, odds, request.margins[at], predicted)
-    proof risk.counted_is_worst(found, responder, odds, request.margins[at], predicted)
-    payoffs = responder.responses[found.counted].leader_payoffs
-    sum = sum.add(odds.weigh(payoffs).mul_int(responder.likelihood))
-  }
-
-  sum
+  bound = highest_bound(search.best.safe_worth, pending.unordered())
+  Found { counts: search.best.counts, bound, work: search.work }
 }
 
 // `number` says how many programs had been solved when it was made.
@@ -117,9 +99,8 @@ fn highest_bound(best: Integer, pending: [Branch]) -> Integer {
   all[integers.find_highest(all)]
 }
 
-type Search { request: read Request, best: Odds, best_worth: Integer, work: Work }
-  claim @request.allows(@best) and @best_worth.value() == @request.safe_worth(@best)
-  claim @request.allotment.spare > 0
+type Search { request: read Request, best: Best, work: Work }
+  claim @best.is_for(@request) and @request.allotment.spare > 0
 
 // Tries the counts nearest to a program's best odds. Returns the branch for these facts, or none if
 // it can't beat the best counts so far. `known` is a bound that it already has.
@@ -129,25 +110,17 @@ fn Search.solve(edit self, take facts: List<Fact>, program: Program, known: Inte
   proved require every fact in facts { fact.fits(@request) }
   claim @follows(old self)
   claim if result is some(branch) { branch.facts == old facts and branch.is_bounded(@request) }
-  claim if result is none { stay_within(old facts, @best_worth.value(), @request) }
+  claim if result is none { stay_within(old facts, @best.safe_worth.value(), @request) }
 
-  if known is some(most) and most.compare(@best_worth) <= 0 {
+  if known is some(most) and most.compare(@best.safe_worth) <= 0 {
     @work.skip_program()
     return none
   }
 
-  var solution = try program.solve(@best_worth, @request, edit @work)
+  var solution = try program.solve(@best.safe_worth, @request, edit @work)
   if known is some(most) and most.compare(solution.bound) < 0 { solution.bound = most }
-  @try_counts(counts.nearest(solution.odds, @request.steps))
+  @best.offer(counts.nearest(solution.odds, @request.steps), @request)
   Branch { facts, solution, number: @work.programs }
-}
-
-fn Search.try_counts(edit self, take tried: Odds) {
-  proved require @request.allows(tried)
-  claim @follows(old self) and @work == old @work
-
-  reached = safe_worth(tried, @request)
-  if reached.compare(@best_worth) > 0 { (@best, @best_worth) = (tried, reached) }
 }
 
 // If the last fact fixes a lone responder's prediction, this halves the gap between the best counts
@@ -164,22 +137,22 @@ fn Search.close_gap(edit self, facts: [Fact], program: Program, bound: Integer) 
 
   // Most predictions can't beat the best counts at all, so that's the first target.
   demands = lone.demands(program, at, response, @request)
-  var most = copy bound, target = @best_worth.add_int(1)
-  while @best_worth.compare(most) < 0 {
-    decreases most.value() - @best_worth.value()
+  var most = copy bound, target = @best.safe_worth.add_int(1)
+  while @best.safe_worth.compare(most) < 0 {
+    decreases most.value() - @best.safe_worth.value()
     invariant stay_within(facts, most.value(), @request)
-    invariant if @best_worth.value() < most.value() {
-      @best_worth.value() < target.value() <= most.value()
+    invariant if @best.safe_worth.value() < most.value() {
+      @best.safe_worth.value() < target.value() <= most.value()
     }
 
     if lone.counts_for(target, demands, @request) is some(guess) {
-      @try_counts(guess)
-      if @best_worth.compare(target) < 0 { break }
+      @best.offer(guess, @request)
+      if @best.safe_worth.compare(target) < 0 { break }
     } else {
       most = target.sub_int(1)
     }
 
-    target = @best_worth.add(most).div_rounded(Integer.from_int(2), :ceiling) else never
+    target = @best.safe_worth.add(most).div_rounded(Integer.from_int(2), :ceiling) else never
   }
 
   most
@@ -194,12 +167,12 @@ fn Search.explore(edit self, branch: Branch, all: Program) -> List<Branch>? {
   claim if result is some(children) {
     (every child in children { child.is_bounded(@request) }) and every odds: Odds {
       if all_hold(branch.facts, odds, @request) {
-        is_accounted_for(odds, @request, @best_worth.value(), children)
+        is_accounted_for(odds, @request, @best.safe_worth.value(), children)
       }
     }
   }
 
-  if branch.solution.bound.compare(@best_worth) <= 0 { return [] }
+  if branch.solution.bound.compare(@best.safe_worth) <= 0 { return [] }
 
   // A program is far larger than its facts, so pending branches don't keep theirs.
   program = narrowed(all, branch.facts, @request)
@@ -212,7 +185,7 @@ fn Search.explore(edit self, branch: Branch, all: Program) -> List<Branch>? {
     }
 
     invariant every earlier in 0..at {
-      is_settled_or_kept(branch.facts, cases[earlier], @request, @best_worth.value(), children)
+      is_settled_or_kept(branch.facts, cases[earlier], @request, @best.safe_worth.value(), children)
     }
 
     if @work.is_spent() { return none }

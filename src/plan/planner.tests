@@ -3,6 +3,7 @@ import /tests/support/model
 import /tests/support/samples { Amount }
 import ../game { Game }
 import ../numbers/fraction { Fraction }
+import ./safety
 
 // Returns the best safe payoff, which the search has to show is the best within the limit.
 fn best_within(
@@ -14,7 +15,7 @@ fn best_within(
 ) -> Fraction {
   request = Request(game, steps, margins, minimums) catch e { panic("{e}") }
   found = best_counts(request, request.allotment.topped_up(0), limit)
-  expect found.bound == safe_worth(found.counts, request)
+  expect found.bound == Best(found.counts, request).safe_worth
   expect model.meets(
     found.counts.shares.map(count => count.to_int() else panic("it's within the steps")),
     request.allotment.minimums,

@@ -38,15 +38,10 @@ spec fn is_settled_or_kept(
   }
 }
 
-spec fn Search.keeps_or_beats(self, earlier: Odds) -> Bool {
-  identical(@best, earlier) or @best_worth.value() > @request.safe_worth(earlier)
-}
-
 spec fn Search.follows(self, earlier: Search) -> Bool {
   identical(@request, earlier.request)
     and @work.limit == earlier.work.limit
-    and @best_worth.value() >= earlier.best_worth.value()
-    and @keeps_or_beats(earlier.best)
+    and @best.keeps_or_beats(earlier.best)
 }
 
 proof fn only_counts_are_best(only: Odds, request: Request) {

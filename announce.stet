@@ -133,7 +133,7 @@ pub fn plan(game: Game, steps: Int, margins: [Int], minimums: [Int]? = none) -> 
 // The same as `plan`, but it solves at most `limit` linear programs, and returns the best counts
 // that it has found by then. Unless `is_known_best()`, others may have a safe payoff as high as
 // `bound`. With minimums, it fails if those that it has found are less safe than some single
-// option.
+// option. A branch that's settled without its program counts toward the limit as one.
 pub fn plan_within(
   game: Game,
   steps: Int,

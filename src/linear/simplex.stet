@@ -90,8 +90,9 @@ pub fn Work.new(limit: Int? = none) -> Work {
 
 pub fn Work.is_spent(self) -> Bool { @limit == @programs }
 
-// Counts a program that was settled some other way, so that a limit still bounds the work.
-pub fn Work.skip_program(edit self) {
+// Counts a branch that was settled without its program as one, so that a limit still bounds the
+// work.
+pub fn Work.count_settled_branch(edit self) {
   proved require not @is_spent()
   claim @programs == old @programs + 1 and @limit == old @limit
 

@@ -1,7 +1,7 @@
-// Looks for counts that reach a target without a linear program, where only one responder matters
-// and its prediction is fixed.
+// Bounds a branch without a linear program, where only one responder matters and its prediction is
+// fixed. It does that by looking for counts that reach a *target*, which is a safe worth.
 //
-// Each of its responses then has to be too far behind to be close, or else bring the leader the
+// Each of the responses then has to be too far behind to be close, or else bring the leader the
 // target. A program can't say "or", so the search would have to branch on every response. But often
 // both ways need more steps on the same option, as when cheating on a kind is only deterred, and
 // only made harmless, by checking that kind. That option then needs the smaller number either way.
@@ -15,6 +15,7 @@ import ../numbers/vectors { values }
 import ../odds { Odds }
 import ../reply { for_leader }
 import ./allotment { Allotment }
+import ./best { Best }
 import ./counts
 import ./need { Lack, Need }
 import ./program { Fact, Program }
@@ -33,11 +34,48 @@ pub fn is_lone(responder: Size, game: Game) -> Bool {
   true
 }
 
+// `bound` is for the program's counts that lead to this prediction. This halves the gap between it
+// and the best counts, for as long as each target is either reached or ruled out.
+pub fn close_gap(
+  edit best: Best,
+  edit bound: Integer,
+  program: Program,
+  at: Size,
+  predicted: Size,
+  request: Request,
+) {
+  proved require program.fits(request) and Fact.predicted(at, predicted).fits(request)
+  proved require is_lone(at, request.game) and best.is_for(request)
+  claim best.is_for(request) and best.keeps_or_beats(old best)
+  claim has_none_between(bound.value(), (old bound).value(), program, at, predicted, request)
+
+  // Most predictions can't beat the best counts at all, so that's the first target.
+  all = demands(program, at, predicted, request)
+  var target = best.safe_worth.add_int(1)
+  while best.safe_worth.compare(bound) < 0 {
+    decreases bound.value() - best.safe_worth.value()
+    invariant best.is_for(request) and best.keeps_or_beats(old best)
+    invariant has_none_between(bound.value(), (old bound).value(), program, at, predicted, request)
+    invariant if best.safe_worth.value() < bound.value() {
+      best.safe_worth.value() < target.value() <= bound.value()
+    }
+
+    if counts_for(target, all, request) is some(guess) {
+      best.offer(guess, request)
+      if best.safe_worth.compare(target) < 0 { break }
+    } else {
+      bound = target.sub_int(1)
+    }
+
+    target = best.safe_worth.add(bound).div_rounded(Integer.from_int(2), :ceiling) else never
+  }
+}
+
 // Counts have to meet the need, or else the other one.
-pub type Demand { need: Need, otherwise: Need? = none }
+type Demand { need: Need, otherwise: Need? = none }
 
 // Returns what's true of any of a program's counts that lead to this prediction and reach a target.
-pub fn demands(program: Program, at: Size, predicted: Size, request: Request) -> List<Demand> {
+fn demands(program: Program, at: Size, predicted: Size, request: Request) -> List<Demand> {
   proved require program.fits(request) and Fact.predicted(at, predicted).fits(request)
   proved require is_lone(at, request.game)
   claim all_fit(result, request) and follow(result, program, at, predicted, request)
@@ -110,7 +148,7 @@ fn most_passes(request: Request) -> Int { 20 * (64 - u64(request.steps).leading_
 
 // Returns none if no counts meet all the demands. Otherwise it returns its best guess at some that
 // do.
-pub fn counts_for(target: Integer, all: [Demand], request: Request) -> Odds? {
+fn counts_for(target: Integer, all: [Demand], request: Request) -> Odds? {
   proved require all_fit(all, request)
   claim if result is some(guess) { request.allows(guess) }
   claim if result is none {

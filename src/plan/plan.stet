@@ -42,7 +42,8 @@ pub type Plan {
   pub readonly fixed_safe_payoffs: List<Fraction>,
   // The position of the first option with the highest of those.
   pub readonly best_fixed: Size,
-  // How many linear programs the search took.
+  // How many linear programs the search took, counting one for each branch that was settled without
+  // its program. This is what a limit bounds.
   pub readonly programs_solved: Int,
 }
   // The counts add up to the steps, and each chance is its count over the steps.

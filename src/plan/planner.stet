@@ -1,13 +1,16 @@
 // The search for the counts with the highest safe payoff, by branch and bound. Here, counts are
-// only those that meet the request's minimums.
+// only those that meet the request's minimums. Safe payoffs are compared as worths, which are whole
+// (see ../worth.stet).
 //
-// Each branch's program bounds its counts, and the program's best odds are rounded to counts and
-// tried. A branch that may still hold better ones is split. The one with the highest bound always
-// goes next. A search that went depth first could spend a program on each of a million steps, in a
-// branch that another one would soon rule out.
+// A branch starts with its parent's bound. If it fixes the prediction of a *lone* responder, the
+// only one with any likelihood, lone.stet may lower that bound and find better counts. A branch
+// whose bound is then no higher than the best counts is settled, and its program isn't solved.
+// Otherwise its program bounds it too, and the program's best odds are rounded to counts and tried.
+// Either way it counts as one program, so that a limit bounds all the work.
 //
-// Safe payoffs are compared as worths, which are whole (see ../worth.stet). A limit doesn't change
-// the order of the steps.
+// A branch that may still hold better counts is split. The one with the highest bound always goes
+// next. A search that went depth first could spend a program on each of a million steps, in a
+// branch that another one would soon rule out. A limit doesn't change the order of the steps.
 
 part proofs/planner, proofs/planner_ends
 
@@ -48,7 +51,7 @@ pub fn best_counts(request: Request, start: Odds, limit: Int? = none) -> Found {
   var search = Search { request, best, work }
   all = Program(request)
   var pending = Heap<Branch>()
-  if search.solve([], all, known: none) is some(root) { pending.push(root, goes_before) }
+  if search.solve([], all) is some(root) { pending.push(root, goes_before) }
 
   while pending.pop(goes_before) is some(branch) {
     decreases total_size(pending.items(), request)
@@ -71,7 +74,7 @@ pub fn best_counts(request: Request, start: Odds, limit: Int? = none) -> Found {
   Found { counts: search.best.counts, bound, work: search.work }
 }
 
-// `number` says how many programs had been solved when it was made.
+// `number` says how many programs had been counted when it was made.
 type Branch { facts: List<Fact>, solution: Solution, number: Int }
 
 // Among equals the newest goes first, since it's nearest to being settled.
@@ -102,60 +105,18 @@ fn highest_bound(best: Integer, pending: [Branch]) -> Integer {
 type Search { request: read Request, best: Best, work: Work }
   claim @best.is_for(@request) and @request.allotment.spare > 0
 
-// Tries the counts nearest to a program's best odds. Returns the branch for these facts, or none if
-// it can't beat the best counts so far. `known` is a bound that it already has.
-fn Search.solve(edit self, take facts: List<Fact>, program: Program, known: Integer?) -> Branch? {
+// Solves a branch's program, and tries the counts nearest to its best odds. Returns the branch, or
+// none if it can't beat the best counts so far.
+fn Search.solve(edit self, take facts: List<Fact>, program: Program) -> Branch? {
   proved require program.is_for(facts, @request) and not @work.is_spent()
-  proved require if known is some(most) { stay_within(facts, most.value(), @request) }
   proved require every fact in facts { fact.fits(@request) }
   claim @follows(old self)
   claim if result is some(branch) { branch.facts == old facts and branch.is_bounded(@request) }
   claim if result is none { stay_within(old facts, @best.safe_worth.value(), @request) }
 
-  if known is some(most) and most.compare(@best.safe_worth) <= 0 {
-    @work.skip_program()
-    return none
-  }
-
-  var solution = try program.solve(@best.safe_worth, @request, edit @work)
-  if known is some(most) and most.compare(solution.bound) < 0 { solution.bound = most }
+  solution = try program.solve(@best.safe_worth, @request, edit @work)
   @best.offer(counts.nearest(solution.odds, @request.steps), @request)
   Branch { facts, solution, number: @work.programs }
-}
-
-// If the last fact fixes a lone responder's prediction, this halves the gap between the best counts
-// and the branch's bound, for as long as each target is either reached or ruled out. Returns the
-// new bound.
-fn Search.close_gap(edit self, facts: [Fact], program: Program, bound: Integer) -> Integer {
-  proved require program.is_for(facts, @request) and every fact in facts { fact.fits(@request) }
-  proved require stay_within(facts, bound.value(), @request)
-  claim @follows(old self) and @work == old @work
-  claim stay_within(facts, result.value(), @request)
-
-  [.., :predicted(at, response)] = facts else return bound
-  if not lone.is_lone(at, @request.game) { return bound }
-
-  // Most predictions can't beat the best counts at all, so that's the first target.
-  demands = lone.demands(program, at, response, @request)
-  var most = copy bound, target = @best.safe_worth.add_int(1)
-  while @best.safe_worth.compare(most) < 0 {
-    decreases most.value() - @best.safe_worth.value()
-    invariant stay_within(facts, most.value(), @request)
-    invariant if @best.safe_worth.value() < most.value() {
-      @best.safe_worth.value() < target.value() <= most.value()
-    }
-
-    if lone.counts_for(target, demands, @request) is some(guess) {
-      @best.offer(guess, @request)
-      if @best.safe_worth.compare(target) < 0 { break }
-    } else {
-      most = target.sub_int(1)
-    }
-
-    target = @best.safe_worth.add(most).div_rounded(Integer.from_int(2), :ceiling) else never
-  }
-
-  most
 }
 
 // Returns the branches under this one that may still hold better counts, or none if that would take
@@ -189,14 +150,40 @@ fn Search.explore(edit self, branch: Branch, all: Program) -> List<Branch>? {
     }
 
     if @work.is_spent() { return none }
-    facts = copy branch.facts + [case]
-    narrower = narrowed(program, [case], @request)
-    known = @close_gap(facts, narrower, branch.solution.bound)
-    if @solve(facts, narrower, known) is some(child) { children.push(child) }
+    if @make_child(branch, program, case) is some(child) { children.push(child) }
   }
 
   proof children_are_smaller(children, branch, @request)
   children
+}
+
+// Returns a branch's child for one case of its split, or none if that can't beat the best counts so
+// far. `program` is the parent's.
+fn Search.make_child(edit self, parent: Branch, program: Program, case: Fact) -> Branch? {
+  spec facts = parent.facts + [case]
+
+  proved require parent.is_bounded(@request) and program.is_for(parent.facts, @request)
+  proved require case.fits(@request) and not @work.is_spent()
+  claim @follows(old self)
+  claim if result is some(child) { child.facts == facts and child.is_bounded(@request) }
+  claim if result is none { stay_within(facts, @best.safe_worth.value(), @request) }
+
+  narrower = narrowed(program, [case], @request)
+  var bound = copy parent.solution.bound
+  if case is :predicted(at, response) and lone.is_lone(at, @request.game) {
+    lone.close_gap(edit @best, edit bound, narrower, at, response, @request)
+  }
+
+  prove stay_within(facts, bound.value(), @request)
+  if bound.compare(@best.safe_worth) <= 0 {
+    @work.count_settled_branch()
+    return none
+  }
+
+  var child = try @solve(copy parent.facts + [case], narrower)
+  if bound.compare(child.solution.bound) < 0 { child.solution.bound = bound }
+
+  child
 }
 
 fn narrowed(program: Program, facts: [Fact], request: Request) -> Program {

@@ -12,14 +12,25 @@ spec fn brings(odds: Odds, at: Size, response: Size, request: Request) -> Int {
   responder.likelihood * for_leader(responder, odds, response)
 }
 
-pub spec fn reaches(
-  odds: Odds,
-  target: Integer,
+spec fn reaches(odds: Odds, target: Integer, at: Size, predicted: Size, request: Request) -> Bool {
+  Fact.predicted(at, predicted).holds(odds, request) and request.safe_worth(odds) >= target.value()
+}
+
+// Whether none of a program's counts that lead to this prediction have a safe worth above `low` and
+// at most `high`. If so, and `high` bounds some of them, so does `low`.
+pub spec fn has_none_between(
+  low: Int,
+  high: Int,
+  program: Program,
   at: Size,
   predicted: Size,
   request: Request,
 ) -> Bool {
-  Fact.predicted(at, predicted).holds(odds, request) and request.safe_worth(odds) >= target.value()
+  every odds: Odds {
+    if program.covers(odds, request) and Fact.predicted(at, predicted).holds(odds, request) {
+      not low < request.safe_worth(odds) <= high
+    }
+  }
 }
 
 spec fn Demand.fits(self, option_count: Int) -> Bool {
@@ -30,15 +41,15 @@ spec fn Demand.is_met(self, odds: Odds, target: Integer) -> Bool {
   @need.is_met(odds, target) or (@otherwise is some(need) and need.is_met(odds, target))
 }
 
-pub spec fn all_fit(all: [Demand], request: Request) -> Bool {
+spec fn all_fit(all: [Demand], request: Request) -> Bool {
   every demand in all { demand.fits(request.game.options.size) }
 }
 
-pub spec fn are_met(all: [Demand], odds: Odds, target: Integer) -> Bool {
+spec fn are_met(all: [Demand], odds: Odds, target: Integer) -> Bool {
   every demand in all { demand.is_met(odds, target) }
 }
 
-pub spec fn follow(
+spec fn follow(
   all: [Demand],
   program: Program,
   at: Size,

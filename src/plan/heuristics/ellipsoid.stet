@@ -3,7 +3,7 @@
 // The center is where the product of the distances to the walls is highest, and the ellipsoid is
 // Dikin's. It's all in floats, so it may only be used to choose among steps that are all right.
 
-pub type Vector = List<F64>
+import ./floats { Rotation, Vector, dot, length }
 
 // The region is on the side where `room` plus the slopes times the point isn't negative. So `room`
 // is what the origin has, and it should be above zero.
@@ -17,6 +17,14 @@ pub type Ellipsoid { pub readonly center: Vector, rows: List<Vector> }
 // About ten are usually enough, and stopping early only makes the shape rougher.
 const most_moves = 40
 
+// The pull's length is about how far off the center is, where the ellipsoid reaches to 1. Any limit
+// that's well below 1 gives roughly the center's shape, and a lower one takes more moves.
+const near_enough = 0.7
+
+// This finds a move's length to 1/4096 of the way to the wall ahead. The next move makes up for
+// what it misses.
+const halvings = 12
+
 // Moves from the origin to the center by Newton's method, and returns the ellipsoid there.
 pub fn Ellipsoid.new(size: Size, take walls: List<Wall>) -> Ellipsoid {
   proved require every wall in walls { wall.slopes.size == size }
@@ -25,7 +33,7 @@ pub fn Ellipsoid.new(size: Size, take walls: List<Wall>) -> Ellipsoid {
   var shape = around(List.filled(size, 0.0), walls)
   for _ in 0..most_moves {
     pull = shape.image(List.filled_by(size, at => walls.sum(wall => wall.slopes[at] / wall.room)))
-    if length(pull) < 0.7 { break }
+    if length(pull) < near_enough { break }
 
     move = shape.point_with_image(pull)
     rates = walls.map(wall => dot(wall.slopes, move) / wall.room)
@@ -62,7 +70,7 @@ fn around(take center: Vector, walls: [Wall]) -> Ellipsoid {
 // Each wall's room grows at its own rate along a line. Returns where their product is highest.
 fn best_distance(rates: [F64]) -> F64 {
   var low = 0.0, high = -1.0 / (rates.min() else return 0.0)
-  for _ in 0..12 {
+  for _ in 0..halvings {
     middle = (low + high) / 2.0
     if rates.sum(rate => rate / (1.0 + middle * rate)) > 0.0 { low = middle } else { high = middle }
   }
@@ -97,27 +105,4 @@ fn Ellipsoid.point_with_image(self, image: [F64]) -> Vector {
   }
 
   point
-}
-
-pub type Rotation { cosine: F64, sine: F64 }
-
-// Returns the rotation that takes this point to the first axis.
-pub fn Rotation.new(x: F64, y: F64) -> Rotation {
-  radius = length([x, y])
-  Rotation { cosine: x / radius, sine: y / radius }
-}
-
-pub fn Rotation.apply(self, x: F64, y: F64) -> (F64, F64) {
-  (@cosine * x + @sine * y, @cosine * y - @sine * x)
-}
-
-pub fn length(vector: [F64]) -> F64 { dot(vector, vector).sqrt() }
-
-pub fn dot(a: [F64], b: [F64]) -> F64 {
-  proved require a.size == b.size
-
-  var sum = 0.0
-  for at, value in a { sum += value * b[at] }
-
-  sum
 }

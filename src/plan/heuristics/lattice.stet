@@ -1,7 +1,12 @@
 // Finds the sums with whole weights that vary least over an ellipsoid, by the lattice reduction of
 // Lenstra, Lenstra and Lovász. It's in floats, like the ellipsoid.
 
-import ./ellipsoid { Ellipsoid, Rotation, Vector, length }
+import ./ellipsoid { Ellipsoid }
+import ./floats { Rotation, Vector, length }
+
+// A direction is *clearly* thinner at under this share of another's width. At 1, rounding could
+// swap two equal ones back and forth. A lower share takes fewer swaps, but leaves wider directions.
+const clearly_thinner = 0.9
 
 // The weights are whole. `image` is theirs under the ellipsoid, after some rotations.
 pub type Direction { pub readonly weights: Vector, image: Vector }
@@ -61,7 +66,7 @@ fn swap_if_thinner(edit directions: [Direction], position: Size) -> Bool {
 
   before = position - 1
   (x, y) = (directions[position].image[before], directions[position].image[position])
-  if length([x, y]) >= 0.9 * directions[before].image[before].abs() { return false }
+  if length([x, y]) >= clearly_thinner * directions[before].image[before].abs() { return false }
 
   // The rotation keeps each image zero after its own position.
   directions.swap(before, position)

@@ -10,7 +10,7 @@ import ../../game { Game }
 import ../../odds { Odds }
 import ../program { Program }
 import ../request { Request }
-import ./ellipsoid { dot }
+import ./floats { dot }
 import ./lattice
 import ./region
 
@@ -54,6 +54,8 @@ fn thin_sum(program: Program, odds: Odds, request: Request) -> Sum? {
   shape = region.shape(program, odds, request)
   var chosen: Sum? = none, highest = 0.0
   for direction in lattice.thin_directions(shape) {
+    // The shape has no coordinate for the last option, whose count follows from the others'. So its
+    // weight is zero.
     sum = as_sum(direction.weights + [0.0]) else continue
     over = remainder(odds.weigh(sum), odds, request.steps)
     if over.is_zero() { continue }

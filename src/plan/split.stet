@@ -8,6 +8,7 @@ import ../numbers/vectors
 import ../odds { Odds }
 import ../reply { favored_among, is_predicted }
 import ./counts
+import ./heuristics/choice
 import ./heuristics/sums { Sum }
 import ./program { Fact, Program, all_hold }
 import ./request { Request }
@@ -46,7 +47,7 @@ fn choose(program: Program, facts: [Fact], odds: Odds, request: Request) -> List
     else most_overrated(program, facts, counts.nearest(odds, request.steps), request)
   if overrated is some((at, counted)) { return by_response(at, counted, facts, request) }
 
-  weights = sums.choose(program, odds, request, used: facts.filter_map(sum_in))
+  weights = choice.choose(program, odds, request, used: facts.filter_map(sum_in))
     else panic("whole counts that reach a bound settle it")
   sum = (odds.weigh(weights).mul_int(request.steps).div_rem_floor(odds.total) else never).quotient
   proof sum_is_small(odds, weights, sum.value(), request.steps)

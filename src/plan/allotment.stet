@@ -10,11 +10,12 @@ import ../odds { Odds }
 pub type Allotment { pub readonly minimums: List<Int>, pub readonly spare: Int }
   claim @spare >= 0 and every minimum in @minimums { minimum >= 0 }
 
-pub fn Allotment.new(minimums: [Int], steps: Int) -> Allotment {
+pub fn Allotment.new(take minimums: List<Int>, steps: Int) -> Allotment {
   proved require (every minimum in minimums { minimum >= 0 }) and minimums.sum() <= steps
-  claim result.minimums == minimums and result.minimums.sum() + result.spare == steps
+  claim result.minimums == old minimums and result.minimums.sum() + result.spare == steps
 
-  Allotment { minimums, spare: steps - minimums.sum() }
+  spare = steps - minimums.sum()
+  Allotment { minimums, spare }
 }
 
 // Adds some of the spare steps to an option's minimum.

@@ -36,7 +36,7 @@ pub fn Request.new(game: Game, steps: Int, margins: [Int], minimums: [Int]? = no
 
   if steps < 1 { fail :too_few_steps }
   refusal.check_margins(game, margins)
-  minimums_or_zeros = minimums else List.filled(game.options.size, 0)
+  minimums_or_zeros = copy minimums else List.filled(game.options.size, 0)
   refusal.check_minimums(game, steps, minimums_or_zeros)
   Request {
     game,

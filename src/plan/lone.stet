@@ -55,6 +55,8 @@ pub fn close_gap(
   while best.safe_worth.compare(bound) < 0 {
     decreases bound.value() - best.safe_worth.value()
     invariant best.is_for(request) and best.keeps_or_beats(old best)
+
+    // The bound only falls past targets that no counts reach.
     invariant has_none_between(bound.value(), (old bound).value(), program, at, predicted, request)
     invariant if best.safe_worth.value() < bound.value() {
       best.safe_worth.value() < target.value() <= bound.value()

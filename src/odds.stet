@@ -4,7 +4,7 @@ import big { Integer, Nat }
 import ./numbers/divisors
 import ./numbers/fraction { Fraction }
 import ./numbers/integers
-import ./numbers/vectors { dot, dot_below, values }
+import ./numbers/vectors { dot, values }
 
 // Each option's chance is its share of the total, so the chances always add up to one.
 pub type Odds {

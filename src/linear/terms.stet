@@ -7,9 +7,9 @@ part proofs/terms
 import big { Integer }
 import ../game { Responder, Response }
 import ../numbers/integers
-import ../numbers/vectors { dot_at_most, dot_below, dot_equals, values }
+import ../numbers/vectors { dot_at_most, dot_equals, values }
 import ../odds { Odds }
-import ../reply { for_leader, for_responder, is_favored }
+import ../reply { for_leader, is_favored }
 import ./simplex { Linear, Term, is_term, term_value }
 
 // A ceiling is rounded up to whole steps. Finer steps only make it tighter, and can't change the

@@ -5,7 +5,6 @@ import ../odds { Odds }
 import ../reply
 import ./request { Request }
 import ./risk
-import ./safety
 
 pub type Best { pub readonly counts: Odds, pub readonly safe_worth: Integer }
 

@@ -23,12 +23,10 @@ import ../linear/terms
 import ../linear/ties { Tie, is_won_with }
 import ../numbers/fraction { Fraction }
 import ../numbers/integers { sign }
-import ../numbers/vectors { is_above_by, values }
+import ../numbers/vectors { is_above_by }
 import ../odds { Odds, in_lowest_terms }
 import ../outcome { ordinary_worth }
-import ../reply {
-  Reply, favored_among, for_leader, for_responder, from_reply, gives_way, is_favored, is_predicted,
-}
+import ../reply { Reply, favored_among, for_responder, from_reply, is_favored, is_predicted }
 import ../worth { as_payoff, total_likelihood }
 import ./narrowing { narrow }
 
